@@ -1,0 +1,95 @@
+// Keeps track of which lines of the heap are in use, and hands out the rest. It deals only in
+// offsets, and never touches the objects.
+
+import hint
+import ./lines { all_lines, block_words, line_words }
+import ./objects { max_small_words }
+
+const max_small_lines = max_small_words / line_words
+
+pub type Kind = free | small
+
+pub data Block {
+  kind: Kind = :free,
+  used: u64 = 0,  // The lines that the last collection marked, or that were handed out since.
+}
+
+// What's left of a hole that's being filled.
+pub data Cursor { at: Int = 0, end: Int = 0 }
+
+pub inline fn Cursor.bump(edit self, words: Int) -> Int? {
+  start = @at
+  if words > @end - start { return none }
+  @at = start + words
+  start
+}
+
+pub type Space {
+  pub readonly blocks: List<Block>,
+  pub readonly free_blocks: Int,
+  cursor: Cursor = Cursor {},
+
+  // An object of more than a line that doesn't fit at `cursor` goes here, so that it doesn't make
+  // the cursor skip holes that smaller objects could fill.
+  overflow: Cursor = Cursor {},
+
+  // Where the searches go on from. No block from `free_below` up is free, and no small block below
+  // `holes_from[n]` has a hole of n lines.
+  free_below: Int,
+  holes_from: [Int; max_small_lines + 1] = [0; max_small_lines + 1],
+}
+
+pub fn Space.new(block_count: Size) -> Space {
+  Space {
+    blocks: List.filled(block_count, Block {}),
+    free_blocks: block_count,
+    free_below: block_count,
+  }
+}
+
+// Returns the start of some unused room, or none if it's time to collect.
+pub inline fn Space.allocate(edit self, words: Int) -> Int? {
+  @cursor.bump(words) else @allocate_elsewhere(words)
+}
+
+fn Space.allocate_elsewhere(edit self, words: Int) -> Int? {
+  hint.no_inline()
+  if words <= line_words {
+    @cursor = try @take_hole(1)
+    return @cursor.bump(words)
+  }
+
+  if @overflow.bump(words) is some(start) { return start }
+  @overflow = try @take_hole(words.ceil_div(line_words))
+  @overflow.bump(words)
+}
+
+// Takes the first hole that's long enough, or else a free block.
+fn Space.take_hole(edit self, min_lines: Int) -> Cursor? {
+  for index in @holes_from[min_lines]..@blocks.size {
+    edit block = @blocks[index]
+    if block.kind == :small and lines.find_hole(block.used, min_lines) is some(hole) {
+      block.used |= hole.mask()
+      @holes_from[min_lines] = index
+      start = index * block_words + hole.first * line_words
+      return Cursor { at: start, end: start + hole.count * line_words }
+    }
+  }
+
+  @holes_from[min_lines] = @blocks.size
+  if @free_blocks == 0 { return none }
+  @take_free_block(all_lines)
+}
+
+// Takes the highest free block for small objects.
+fn Space.take_free_block(edit self, used: u64) -> Cursor {
+  require @free_blocks > 0
+
+  index = @blocks[..@free_below].find_last_where(block => block.kind == :free)
+    else panic("a free block was counted, but isn't there")
+
+  @blocks[index] = Block { kind: :small, used }
+  @free_below = index
+  @free_blocks -= 1
+  Cursor { at: index * block_words, end: (index + 1) * block_words }
+}

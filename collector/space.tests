@@ -1,0 +1,34 @@
+// A space of one small block, in which these lines are used.
+fn with_used(used: u64) -> Space {
+  Space { blocks: [Block { kind: :small, used }], free_blocks: 0, free_below: 0 }
+}
+
+test "allocation bumps through a hole, and then goes on to the next" {
+  var space = with_used(~u64(0b10_0010))
+  expect space.allocate(20) == 32 and space.allocate(12) == 52
+  expect space.allocate(1) == 160
+  expect space.allocate(32) is none
+}
+
+test "a longer object passes over a short hole, and leaves it for the short ones" {
+  var space = with_used(~u64(0b1101))
+  expect space.allocate(40) == 64
+  expect space.allocate(30) == 0
+}
+
+type SmallWords = Int where 1 <= it <= max_small_words
+
+test "no word is handed out twice, or from a used line" (used: u64, sizes: List<SmallWords>) {
+  var space = Space.new(3)
+  _ = space.take_free_block(used)
+  var is_taken = List.filled_by(3 * block_words, word => {
+    word >= 2 * block_words and ((used >> (word % block_words / line_words)) & 1) == 1
+  })
+
+  for words in sizes {
+    start = space.allocate(words) else continue
+    expect start / block_words == (start + words - 1) / block_words
+    expect not is_taken[start..start + words].has(true)
+    is_taken[start..start + words].fill(true)
+  }
+}
