@@ -5,9 +5,11 @@
 
 pub module
 
+import hint
 import ./collector/lines { block_words, word_bytes }
 import ./collector/objects { Mark, Shape, null }
 import ./collector/space { Space }
+import ./collector/tracer
 
 const block_bytes = block_words * word_bytes
 
@@ -21,6 +23,16 @@ pub type Capacity = Int where 4 * block_bytes <= it <= objects.max_heap_words * 
 // Nothing ties a Ref to one heap, so use it only with the heap that it came from.
 pub type Ref { at: u32, epoch: u64 }
 
+// Keeps an object alive, and follows it when it moves, until it's given to `remove_root`. Dropping
+// a Root without that keeps its object for as long as the heap.
+pub unique type Root { index: Size }
+
+pub data Stats {
+  collections: Int = 0,
+  live_objects: Int = 0,  // What the last collection found.
+  live_bytes: Int = 0,    // The size of those, with their headers.
+}
+
 // There was no room for an object. Everything that's reachable is still there.
 pub data OutOfMemory { ref_count: Size, data_count: Size }
 
@@ -33,6 +45,9 @@ OutOfMemory is Shown {
 pub type Heap {
   words: List<u32>,
   space: Space,
+  roots: List<u32> = [],  // A vacant one is null.
+  vacant_roots: List<Size> = [],
+  pub readonly stats: Stats = Stats {},
   mark: Mark = 0,  // Every object has this mark, except during a collection.
   epoch: u64 = 0,  // Counts the calls that may have moved objects.
 }
@@ -43,11 +58,29 @@ pub fn Heap.new(bytes: Capacity) -> Heap {
   Heap { words: List.filled(block_count * block_words, u32(0)), space: Space.new(block_count) }
 }
 
-// Makes an object with these references and this data. The tag is yours to give a meaning to.
+// Makes an object with these references and this data, and collects first if there's no room. The
+// objects in `refs` are kept through that, so they need no roots. The tag is yours to give a
+// meaning to.
 pub inline fn Heap.allocate(edit self, tag: u8, refs: [Ref?], data: [u32]) -> Ref
     fails OutOfMemory {
   shape = Shape { refs: refs.size, data: data.size }
-  start = @space.allocate(shape.words()) else fail no_room_for(shape)
+  start = @space.allocate(shape.words()) else return @collect_and_allocate(tag, refs, data)
+  @initialize(start, tag, refs, data)
+}
+
+fn Heap.collect_and_allocate(edit self, tag: u8, refs: [Ref?], data: [u32]) -> Ref
+    fails OutOfMemory {
+  hint.no_inline()
+  shape = Shape { refs: refs.size, data: data.size }
+  root_count = @roots.size
+  for target in refs { @roots.push(@encode(target)) }
+  room = @make_room(shape)
+  survivors = @roots.split_off(root_count).map(word => @decode(word))
+  @initialize(room else fail no_room_for(shape), tag, survivors, data)
+}
+
+inline fn Heap.initialize(edit self, start: Int, tag: u8, refs: [Ref?], data: [u32]) -> Ref {
+  shape = Shape { refs: refs.size, data: data.size }
   at = objects.write_header(edit @words, start, tag, shape, @mark)
   for index, target in refs { @words[at + 1 + index] = @encode(target) }
   for index, word in data { @words[at + 1 + refs.size + index] = word }
@@ -58,7 +91,7 @@ pub inline fn Heap.allocate(edit self, tag: u8, refs: [Ref?], data: [u32]) -> Re
 pub fn Heap.allocate_blank(edit self, tag: u8, ref_count: Size, data_count: Size) -> Ref
     fails OutOfMemory {
   shape = Shape { refs: ref_count, data: data_count }
-  start = @space.allocate(shape.words()) else fail no_room_for(shape)
+  start = @space.allocate(shape.words()) else @make_room(shape) else fail no_room_for(shape)
   at = objects.write_header(edit @words, start, tag, shape, @mark)
   data_start = at + 1 + ref_count
   @words[at + 1..data_start].fill(null)
@@ -96,6 +129,44 @@ pub inline fn Heap.offset(self, object: Ref) -> Int {
 
 // Whether a Ref may still be used.
 pub inline fn Heap.is_current(self, object: Ref) -> Bool { object.epoch == @epoch }
+
+pub fn Heap.add_root(edit self, object: Ref) -> Root {
+  root = Root { index: @vacant_roots.pop() else @roots.size }
+  if root.index == @roots.size { @roots.push(null) }
+  @set_root(root, object)
+  root
+}
+
+pub inline fn Heap.root(self, root: Root) -> Ref {
+  @decode(@roots[root.index]) else panic("this Root is from another heap")
+}
+
+pub inline fn Heap.set_root(edit self, root: Root, object: Ref) {
+  @roots[root.index] = @encode(object)
+}
+
+pub fn Heap.remove_root(edit self, take root: Root) {
+  @roots[root.index] = null
+  @vacant_roots.push(root.index)
+}
+
+// Frees whatever no root leads to. Allocation does this by itself when it has to.
+pub fn Heap.collect(edit self) {
+  @epoch += 1
+  @mark = objects.other_mark(@mark)
+  @space.clear_marks()
+  counts = tracer.trace(edit @words, edit @space, @roots, @mark)
+  @space.sweep()
+  @stats.collections += 1
+  @stats.live_objects = counts.live
+  @stats.live_bytes = @space.live_words() * word_bytes
+}
+
+// Collects, and then returns the start of the room for an object, if there is any.
+fn Heap.make_room(edit self, shape: Shape) -> Int? {
+  @collect()
+  @space.allocate(shape.words())
+}
 
 inline fn Heap.expire_all_but(edit self, at: Int) -> Ref {
   @epoch += 1

@@ -42,3 +42,72 @@ test "an expired Ref, or an index outside the object, panics" {
     }
   }) fails tasks.StopReport { .. }
 }
+
+// Allocates about this many bytes that nothing refers to.
+fn Heap.churn(edit self, bytes: Int) {
+  for _ in 0..bytes / 128 { _ = @allocate(0, [], [u32(0xdead_beef); 31]) }
+}
+
+// Adds a link to the front of the chain that `head` holds.
+fn Heap.push_link(edit self, head: Root, data: [u32]) {
+  @set_root(head, @allocate(0, [@root(head)], data))
+}
+
+// The first data word of each link, from the front.
+fn Heap.chain(self, head: Root) -> List<u32> {
+  var values = List<u32>(), link = @root(head)
+  loop {
+    values.push(@data(link)[0])
+    link = @ref(link, 0) else return values
+  }
+}
+
+test "a rooted object outlasts many heapfuls of garbage" {
+  var heap = Heap.new(64 * kib)
+  route = heap.allocate(1, [], [10, 20, 30])
+  bus = heap.add_root(heap.allocate(2, [route], [7]))
+  heap.churn(1000 * kib)
+  expect heap.stats.collections >= 15
+  expect heap.stats.live_objects == 2 and heap.stats.live_bytes == 28
+  expect heap.ref(heap.root(bus), 0) is some(found) and heap.data(found) == [10, 20, 30]
+}
+
+test "a cycle is freed once its root is removed" {
+  var heap = Heap.new(64 * kib)
+  first = heap.add_root(heap.allocate(0, [none], []))
+  second = heap.allocate(0, [heap.root(first)], [])
+  heap.set_ref(heap.root(first), 0, second)
+  heap.collect()
+  expect heap.stats.live_objects == 2 and not heap.is_current(second)
+  heap.remove_root(first)
+  heap.collect()
+  expect heap.stats.live_objects == 0
+}
+
+test "the objects that are passed to allocate survive the collection that it causes" {
+  var heap = Heap.new(32 * kib), car = heap.allocate(0, [none], [0])
+  while heap.stats.collections < 5 {
+    heap.set_ref(car, 0, none)
+    number = heap.data(car)[0]
+    car = heap.allocate(0, [car], [number + 1])
+    expect heap.ref(car, 0) is some(previous) and heap.data(previous) == [number]
+  }
+
+  expect heap.stats.live_objects == 1
+}
+
+test "a full heap refuses, keeps everything, and works again once something is dropped" {
+  var heap = Heap.new(64 * kib), links: u32 = 1
+  head = heap.add_root(heap.allocate(0, [none], [0]))
+  loop {
+    heap.push_link(head, [links; 6]) catch _ { break }
+    links += 1
+  }
+
+  expect heap.push_link(head, [0; 6]) fails OutOfMemory { ref_count: 1, data_count: 6 }
+  expect heap.stats.live_bytes > 47 * kib
+  expect heap.chain(head) == List.filled_by(links, index => links - 1 - u32(index))
+  heap.set_ref(heap.root(head), 0, none)
+  heap.churn(200 * kib)
+  expect heap.chain(head) == [links - 1]
+}

@@ -11,7 +11,8 @@ pub type Kind = free | small
 
 pub data Block {
   kind: Kind = :free,
-  used: u64 = 0,  // The lines that the last collection marked, or that were handed out since.
+  used: u64 = 0,        // The lines that the last collection marked, or that were handed out since.
+  live_words: u16 = 0,  // What the last collection found here.
 }
 
 // What's left of a hole that's being filled.
@@ -93,3 +94,27 @@ fn Space.take_free_block(edit self, used: u64) -> Cursor {
   @free_blocks -= 1
   Cursor { at: index * block_words, end: (index + 1) * block_words }
 }
+
+// Forgets what's in use, so that a trace can say. Nothing may be allocated until `sweep`.
+pub fn Space.clear_marks(edit self) {
+  for edit block in @blocks { block = Block { kind: block.kind } }
+}
+
+pub inline fn Space.mark_small(edit self, start: Int, words: Int) {
+  edit block = @blocks[start / block_words]
+  block.used |= lines.touched(start % block_words, words)
+  block.live_words += u16(words)
+}
+
+// Frees the blocks in which nothing was marked, and starts the searches afresh. The holes in the
+// other blocks need no work, since they're just the lines that weren't marked.
+pub fn Space.sweep(edit self) {
+  for edit block in @blocks {
+    if block.used == 0 { block.kind = :free }
+  }
+
+  free_blocks = @blocks.count(block => block.kind == :free)
+  self = Space { free_blocks, free_below: @blocks.size, blocks: @blocks.take() }
+}
+
+pub fn Space.live_words(self) -> Int { @blocks.sum(block => Int(block.live_words)) }
