@@ -111,3 +111,30 @@ test "a full heap refuses, keeps everything, and works again once something is d
   heap.churn(200 * kib)
   expect heap.chain(head) == [links - 1]
 }
+
+test "a large object keeps the small ones that it refers to, and is freed with them" {
+  var heap = Heap.new(128 * kib)
+  fleet = heap.add_root(heap.allocate_blank(1, 3000, 2000))
+  for index in 0..3000 {
+    car = heap.allocate(2, [], [u32(index)])
+    heap.set_ref(heap.root(fleet), index, car)
+  }
+
+  heap.churn(500 * kib)
+  expect heap.stats.live_bytes == 4 * (5003 + 3000 * 2)
+  expect every index in 0..3000 {
+    heap.ref(heap.root(fleet), index) is some(car) and heap.data(car) == [u32(index)]
+  }
+
+  heap.remove_root(fleet)
+  blank = heap.allocate_blank(1, 0, 25_000)
+  expect heap.data(blank).all(word => word == 0)
+}
+
+test "an object that's larger than the heap is refused" {
+  var heap = Heap.new(64 * kib)
+  car = heap.add_root(heap.allocate(0, [], [7]))
+  count = each(16 * kib, 1 << 32, 1 << 56)
+  expect heap.allocate_blank(0, count, count) fails OutOfMemory { .. }
+  expect heap.data(heap.root(car)) == [7]
+}

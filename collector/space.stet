@@ -1,13 +1,16 @@
 // Keeps track of which lines of the heap are in use, and hands out the rest. It deals only in
 // offsets, and never touches the objects.
+//
+// A block holds either small objects or large ones. Small blocks are taken from the top of the heap
+// and large ones from the bottom, which keeps the free blocks together.
 
 import hint
-import ./lines { all_lines, block_words, line_words }
+import ./lines { all_lines, block_lines, block_words, line_words }
 import ./objects { max_small_words }
 
 const max_small_lines = max_small_words / line_words
 
-pub type Kind = free | small
+pub type Kind = free | small | large
 
 pub data Block {
   kind: Kind = :free,
@@ -38,6 +41,7 @@ pub type Space {
   // `holes_from[n]` has a hole of n lines.
   free_below: Int,
   holes_from: [Int; max_small_lines + 1] = [0; max_small_lines + 1],
+  large_from: Int = 0,
 }
 
 pub fn Space.new(block_count: Size) -> Space {
@@ -50,6 +54,7 @@ pub fn Space.new(block_count: Size) -> Space {
 
 // Returns the start of some unused room, or none if it's time to collect.
 pub inline fn Space.allocate(edit self, words: Int) -> Int? {
+  if words > max_small_words { return @allocate_large(words) }
   @cursor.bump(words) else @allocate_elsewhere(words)
 }
 
@@ -95,15 +100,67 @@ fn Space.take_free_block(edit self, used: u64) -> Cursor {
   Cursor { at: index * block_words, end: (index + 1) * block_words }
 }
 
+// A large object takes a run of whole lines, which may cross blocks.
+fn Space.allocate_large(edit self, words: Int) -> Int? {
+  hint.no_inline()
+  line_count = words.ceil_div(line_words)
+  first_line = try (@find_large_run(@large_from, line_count) else @find_large_run(0, line_count))
+  start = first_line * line_words
+  for_each_piece(start, words, (piece, piece_words) => {
+    @large_from = piece / block_words
+    edit block = @blocks[@large_from]
+    if block.kind == :free { @free_blocks -= 1 }
+    block.kind = :large
+    block.used |= lines.touched(piece % block_words, piece_words)
+  })
+
+  start
+}
+
+// Returns the first line of the lowest run of unused lines in large and free blocks.
+fn Space.find_large_run(self, from_block: Int, line_count: Int) -> Int? {
+  var run_start = 0, run_end = 0
+  for index in from_block..@blocks.size {
+    block = @blocks[index]
+    if block.kind == :small { continue }
+
+    var passed = block.used
+    while lines.first_hole(passed) is some(hole) {
+      first = index * block_lines + hole.first
+      if first != run_end { run_start = first }
+      run_end = first + hole.count
+      if run_end - run_start >= line_count { return run_start }
+      passed |= hole.mask()
+    }
+  }
+
+  none
+}
+
+// Cuts a range at the ends of blocks, and calls `visit` with the start and size of each piece.
+inline fn for_each_piece(start: Int, words: Int, visit: fn(Int, Int)) {
+  var at = start
+  while at < start + words {
+    piece_words = min(block_words - at % block_words, start + words - at)
+    visit(at, piece_words)
+    at += piece_words
+  }
+}
+
 // Forgets what's in use, so that a trace can say. Nothing may be allocated until `sweep`.
 pub fn Space.clear_marks(edit self) {
   for edit block in @blocks { block = Block { kind: block.kind } }
 }
 
-pub inline fn Space.mark_small(edit self, start: Int, words: Int) {
+// Marks the lines of a live range that's all in one block.
+pub inline fn Space.mark(edit self, start: Int, words: Int) {
   edit block = @blocks[start / block_words]
   block.used |= lines.touched(start % block_words, words)
   block.live_words += u16(words)
+}
+
+pub fn Space.mark_large(edit self, start: Int, words: Int) {
+  for_each_piece(start, words, (piece, piece_words) => @mark(piece, piece_words))
 }
 
 // Frees the blocks in which nothing was marked, and starts the searches afresh. The holes in the

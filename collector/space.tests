@@ -16,9 +16,26 @@ test "a longer object passes over a short hole, and leaves it for the short ones
   expect space.allocate(30) == 0
 }
 
-type SmallWords = Int where 1 <= it <= max_small_words
+test "large objects are packed by lines, in blocks that have no small ones" {
+  var space = Space.new(4)
+  expect space.allocate(1) == 3 * block_words
+  expect space.allocate(513) == 0 and space.allocate(3000) == 544 and space.allocate(2592) == 3552
+  expect space.blocks.map(block => block.kind) == [:large, :large, :large, :small]
+  expect space.allocate(513) is none
+}
 
-test "no word is handed out twice, or from a used line" (used: u64, sizes: List<SmallWords>) {
+test "a large object goes back to a gap that a larger one passed over" {
+  var space = Space.new(4)
+  expect space.allocate(4 * block_words) == 0
+  space.clear_marks()
+  space.mark_large(1024, 1024)
+  space.sweep()
+  expect space.allocate(3 * block_words) == block_words and space.allocate(1024) == 0
+}
+
+type Words = Int where 1 <= it <= 2 * block_words
+
+test "no word is handed out twice, or from a used line" (used: u64, sizes: List<Words>) {
   var space = Space.new(3)
   _ = space.take_free_block(used)
   var is_taken = List.filled_by(3 * block_words, word => {
@@ -27,7 +44,7 @@ test "no word is handed out twice, or from a used line" (used: u64, sizes: List<
 
   for words in sizes {
     start = space.allocate(words) else continue
-    expect start / block_words == (start + words - 1) / block_words
+    expect words > max_small_words or start / block_words == (start + words - 1) / block_words
     expect not is_taken[start..start + words].has(true)
     is_taken[start..start + words].fill(true)
   }

@@ -1,6 +1,7 @@
 // Finds everything that's reachable from the roots, and marks the lines that it touches.
 
-import ./objects { Mark, null }
+import hint
+import ./objects { Mark, Shape, null }
 import ./space { Space }
 
 // How many references wait between being prefetched and being followed. Tracing is mostly cache
@@ -55,10 +56,24 @@ inline fn Tracer.visit(edit self, edit words: [u32], edit space: Space, at: u32)
   header = words[at]
   if objects.mark_of(header) == @mark { return }
   @counts.live += 1
+  if objects.is_large(header) { return @visit_large(edit words, edit space, at) }
+
   refs = objects.small_refs(header)
   words[at] = objects.with_other_mark(header)
-  space.mark_small(at, 1 + refs + objects.small_data(header))
-  if refs > 0 {
-    @pending.push(Slots { from: at + 1, to: u32(Int(at) + 1 + refs) })
+  space.mark(at, 1 + refs + objects.small_data(header))
+  @push_slots(at, refs)
+}
+
+fn Tracer.visit_large(edit self, edit words: [u32], edit space: Space, at: u32) {
+  hint.no_inline()
+  shape = Shape { refs: objects.ref_count(words, at), data: objects.data_count(words, at) }
+  words[at] = objects.with_other_mark(words[at])
+  space.mark_large(at - objects.large_prefix_words, shape.words())
+  @push_slots(at, shape.refs)
+}
+
+inline fn Tracer.push_slots(edit self, at: Int, count: Int) {
+  if count > 0 {
+    @pending.push(Slots { from: u32(at + 1), to: u32(at + 1 + count) })
   }
 }
