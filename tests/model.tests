@@ -1,0 +1,180 @@
+// Runs the same steps on a heap and on a plain graph that never frees or moves anything.
+
+import markregion { Heap, Ref, Root }
+import random
+
+// A number in a step picks one of the roots, or one of an object's references or data words.
+type Step =
+  | allocate(ObjectSize, u8, List<u8>)  // The size, the tag, and the roots that it refers to.
+  | allocate_blank(ObjectSize, u8)
+  | link(u8, u8, u8)
+  | unlink(u8, u8)
+  | write(u8, u8, u32)
+  | root_target(u8, u8)
+  | repoint_root(u8, u8)
+  | remove_root(u8)
+  | garbage(u8)
+  | collect
+
+table ObjectSize | data_words: Size {
+  empty          | 0
+  tiny           | 3
+  under_a_line   | 22
+  over_a_line    | 40
+  several_lines  | 170
+  nearly_large   | 510  // It's large if it has two references.
+  over_a_block   | 2100
+}
+
+data Node { tag: u8, refs: List<Int?>, data: List<u32> }
+
+type Pair {
+  heap: Heap,
+  roots: List<Root> = [],
+  nodes: List<Node> = [],
+  root_nodes: List<Int> = [],  // The node that each of `roots` should lead to.
+  refusals: Int = 0,
+}
+
+fn Pair.run(edit self, step: Step) {
+  collections = @heap.stats.collections
+  @apply(step) catch _ { @refusals += 1 }
+  if @heap.stats.collections > collections { _ = @compare() }
+}
+
+fn Pair.apply(edit self, step: Step) {
+  if @roots.is_empty() {
+    @add_node(@heap.allocate(0, [none], []), Node { tag: 0, refs: [none], data: [] })
+  }
+
+  match step {
+    :allocate(size, tag, picks) => {
+      data = List.filled_by(size.data_words, index => u32(@nodes.size * 1000 + index))
+      refs: List<Ref?> = picks.map(pick => some(@object(pick)))
+      node = Node { tag, refs: picks.map(pick => some(@node(pick))), data }
+      @add_node(@heap.allocate(tag, refs, data), node)
+    }
+    :allocate_blank(size, ref_count) => {
+      refs = List<Int?>.filled(ref_count, none)
+      node = Node { tag: 9, refs, data: List.filled(size.data_words, u32(0)) }
+      @add_node(@heap.allocate_blank(9, ref_count, size.data_words), node)
+    }
+    :link(from, pick, to) => if @slot(from, pick) is some(slot) {
+      @heap.set_ref(@object(from), slot, @object(to))
+      @nodes[@node(from)].refs[slot] = @node(to)
+    }
+    :unlink(from, pick) => if @slot(from, pick) is some(slot) {
+      @heap.set_ref(@object(from), slot, none)
+      @nodes[@node(from)].refs[slot] = none
+    }
+    :write(to, pick, word) => {
+      count = @nodes[@node(to)].data.size
+      if count == 0 { return }
+      @heap.data(@object(to))[Int(pick) % count] = word
+      @nodes[@node(to)].data[Int(pick) % count] = word
+    }
+    :root_target(from, pick) => {
+      slot = @slot(from, pick) else return
+      node = @nodes[@node(from)].refs[slot] else return
+      @add_root(@heap.ref(@object(from), slot) else panic("a reference was lost"), node)
+    }
+    :repoint_root(root, to) => {
+      @heap.set_root(@roots[@index(root)], @object(to))
+      @root_nodes[@index(root)] = @node(to)
+    }
+    :remove_root(root) => {
+      index = @index(root)
+      @heap.remove_root(@roots.swap_remove(index))
+      @root_nodes.swap_remove(index)
+    }
+    :garbage(count) => for _ in 0..count { _ = @heap.allocate(0, [], [u32(0xdead_beef); 19]) }
+    :collect => {
+      @heap.collect()
+      expect @compare() == @heap.stats.live_objects
+    }
+  }
+}
+
+fn Pair.index(self, pick: u8) -> Int { Int(pick) % @roots.size }
+fn Pair.object(self, pick: u8) -> Ref { @heap.root(@roots[@index(pick)]) }
+fn Pair.node(self, pick: u8) -> Int { @root_nodes[@index(pick)] }
+
+fn Pair.slot(self, root: u8, pick: u8) -> Int? {
+  count = @nodes[@node(root)].refs.size
+  if count == 0 { none } else { Int(pick) % count }
+}
+
+fn Pair.add_node(edit self, object: Ref, take node: Node) {
+  @nodes.push(node)
+  @add_root(object, @nodes.size - 1)
+}
+
+fn Pair.add_root(edit self, object: Ref, node: Int) {
+  @roots.push(@heap.add_root(object))
+  @root_nodes.push(node)
+}
+
+// Walks both graphs together, and returns how many objects are reachable.
+fn Pair.compare(self) -> Int {
+  var offsets = Map<Int, Int>(), extents = List<(Int, Int)>()
+  var pending = List.filled_by(@roots.size, at => (@heap.root(@roots[at]), @root_nodes[at]))
+  while pending.pop() is some((object, id)) {
+    offset = @heap.offset(object)
+    if offsets.get(id) is some(first_seen) {
+      expect offset == first_seen  // Every reference leads to the same copy.
+      continue
+    }
+
+    offsets[id] = offset
+    node = @nodes[id]
+    expect @heap.tag(object) == node.tag and @heap.ref_count(object) == node.refs.size
+    expect @heap.data(object) == node.data
+    extents.push((offset, offset + 1 + node.refs.size + node.data.size))
+    for slot, expected in node.refs {
+      found = @heap.ref(object, slot)
+      expect (found is none) == (expected is none)
+      if found is some(target) and expected is some(target_id) { pending.push((target, target_id)) }
+    }
+  }
+
+  extents.sort()
+  expect every at in 1..extents.size { extents[at - 1].1 <= extents[at].0 }
+  offsets.size
+}
+
+test "the heap agrees with a plain graph" (steps: List<Step>) {
+  var pair = Pair { heap: Heap.new(32 << 10) }
+  for step in steps { pair.run(step) }
+  pair.run(:collect)
+}
+
+fn random_byte(edit rng: random.Rng) -> u8 { u8(rng.below(256)) }
+
+fn random_step(edit rng: random.Rng, is_growing: Bool) -> Step {
+  (a, b, c) = (random_byte(edit rng), random_byte(edit rng), random_byte(edit rng))
+  size =
+    ObjectSize.all[rng.weighted([10.0, 200.0, 30.0, 20.0, 5.0, 2.0, 0.3]) else panic("no weights")]
+  if not is_growing and rng.chance(0.4) { return :remove_root(a) }
+  match rng.below(100) {
+    0..=34 => :allocate(size, a, rng.bytes(rng.below(3)))
+    35..=39 => :allocate_blank(size, a / 8)
+    40..=49 => :link(a, b, c)
+    50..=54 => :unlink(a, b)
+    55..=59 => :write(a, b, u32.wrap(rng.next()))
+    60..=62 => :root_target(a, b)
+    63..=65 => :repoint_root(a, b)
+    66..=84 => :remove_root(a)
+    85..=98 => :garbage(a / 16)
+    else => if a < 64 { :collect } else { :garbage(a) }
+  }
+}
+
+// Generated lists of steps are short, and seldom fill a heap.
+test "they agree through a long run that fills the heap and empties it again" (seed: u32) {
+  set_time_limit(120s)
+  var pair = Pair { heap: Heap.new(each(40, 96) << 10) }, rng = random.new(seed)
+  while pair.refusals < 10 { pair.run(random_step(edit rng, true)) }
+  while pair.roots.size > 5 { pair.run(random_step(edit rng, false)) }
+  for _ in 0..300 { pair.run(random_step(edit rng, true)) }
+  pair.run(:collect)
+}
