@@ -1,0 +1,43 @@
+// Runs a day of traffic, and reports what the heap did.
+
+import cli
+import markregion { Heap }
+import ./traffic { City }
+
+// Simulates a city's traffic in a garbage-collected heap.
+data Options {
+  vehicles: Vehicles = 1_250_000,  // how many are on the road at once
+  ticks: Size = 50,                // how many junctions each one passes
+  heap_mib: HeapMib = 256,         // the size of the heap
+  seed: Int = 1,
+}
+
+// A place in the fleet, and a junction's number, each have to fit in a word.
+type Vehicles = Int where 0 <= it < 1 << 31
+type HeapMib = Int where 1 <= it <= 8192
+
+Options is cli.Cli
+
+fn main() -> u8 {
+  options = cli.read<Options>("traffic") catch e { return cli.report(e) }
+  start = Clock.monotonic()
+  var city = City.new(Heap.new(options.heap_mib << 20), options.vehicles, options.seed)
+  for _ in 0..options.ticks { city.tick() }
+  report(city, Clock.monotonic() - start)
+  0
+}
+
+fn report(city: City, elapsed: Duration) {
+  totals = city.totals
+  stats = city.heap.stats
+  allocations = totals.vehicles + totals.routes + totals.lane_changes
+  Console.print("vehicles      {totals.vehicles.with_commas()}")
+  Console.print("routes        {totals.routes.with_commas()}")
+  Console.print("lane changes  {totals.lane_changes.with_commas()}")
+  Console.print("checksum      {totals.checksum.hex(16)}")
+  Console.print(
+    "allocations   {allocations.with_commas()} in {elapsed.float_seconds().to_fixed(2)} s"
+  )
+  Console.print("collections   {stats.collections.with_commas()}")
+  Console.print("alive         {stats.live_objects.with_commas()} in {stats.live_bytes >> 20} MiB")
+}
