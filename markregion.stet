@@ -8,6 +8,7 @@ pub module
 import hint
 import ./collector/lines { block_words, word_bytes }
 import ./collector/objects { Mark, Shape, null }
+import ./collector/policy { Plan }
 import ./collector/space { Space }
 import ./collector/tracer
 
@@ -31,6 +32,8 @@ pub data Stats {
   collections: Int = 0,
   live_objects: Int = 0,  // What the last collection found.
   live_bytes: Int = 0,    // The size of those, with their headers.
+  evacuated: Int = 0,     // How many times an object has been moved.
+  stranded: Int = 0,      // How many times one stayed because evacuation had run out of room.
 }
 
 // There was no room for an object. Everything that's reachable is still there.
@@ -55,7 +58,10 @@ pub type Heap {
 // Makes an empty heap. Its size is rounded down to whole blocks of 8 KiB, and never changes.
 pub fn Heap.new(bytes: Capacity) -> Heap {
   block_count = bytes / block_bytes
-  Heap { words: List.filled(block_count * block_words, u32(0)), space: Space.new(block_count) }
+  Heap {
+    words: List.filled(block_count * block_words, u32(0)),
+    space: Space.new(block_count, policy.reserve(block_count)),
+  }
 }
 
 // Makes an object with these references and this data, and collects first if there's no room. The
@@ -151,15 +157,19 @@ pub fn Heap.remove_root(edit self, take root: Root) {
 }
 
 // Frees whatever no root leads to. Allocation does this by itself when it has to.
-pub fn Heap.collect(edit self) {
+pub fn Heap.collect(edit self) { @collect_by(policy.guess(@space)) }
+
+fn Heap.collect_by(edit self, plan: Plan) {
   @epoch += 1
   @mark = objects.other_mark(@mark)
-  @space.clear_marks()
-  counts = tracer.trace(edit @words, edit @space, @roots, @mark)
+  @space.begin_collection(plan.blocks)
+  counts = tracer.trace(edit @words, edit @space, edit @roots, @mark, plan.keep_free)
   @space.sweep()
   @stats.collections += 1
   @stats.live_objects = counts.live
   @stats.live_bytes = @space.live_words() * word_bytes
+  @stats.evacuated += counts.evacuated
+  @stats.stranded += counts.stranded
 }
 
 // Collects, and then returns the start of the room for an object, if there is any.

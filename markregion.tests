@@ -138,3 +138,53 @@ test "an object that's larger than the heap is refused" {
   expect heap.allocate_blank(0, count, count) fails OutOfMemory { .. }
   expect heap.data(heap.root(car)) == [7]
 }
+
+test "after a move, every reference and root leads to the one copy" {
+  var heap = Heap.new(64 * kib)
+  route = heap.add_root(heap.allocate(1, [none], [10]))
+  same_route = heap.add_root(heap.root(route))
+  heap.set_ref(heap.root(route), 0, heap.root(route))
+  bus = heap.add_root(heap.allocate(2, [heap.root(route), heap.root(route)], []))
+  fleet = heap.add_root(heap.allocate_blank(3, 600, 0))
+  heap.set_ref(heap.root(fleet), 599, heap.root(route))
+  (route_was, fleet_was) = (heap.offset(heap.root(route)), heap.offset(heap.root(fleet)))
+
+  // The first collection finds that the block is sparse, and the second evacuates it.
+  heap.collect()
+  heap.collect()
+  moved = heap.root(route)
+  expect heap.offset(moved) != route_was and heap.offset(heap.root(fleet)) == fleet_was
+  expect heap.stats.evacuated == 2 and heap.data(moved) == [10]
+  expect heap.root(same_route) == moved and heap.ref(moved, 0) == moved
+  expect heap.ref(heap.root(bus), 0) == moved and heap.ref(heap.root(bus), 1) == moved
+  expect heap.ref(heap.root(fleet), 599) == moved
+}
+
+test "an evacuation that runs out of room at any point leaves the heap whole" {
+  var heap = Heap.new(96 * kib)
+  head = heap.add_root(heap.allocate(0, [none, none], [0]))
+
+  // Each link also has a reference back from the one before, to cross between moved and unmoved.
+  for number in 1..1000 {
+    link = heap.allocate(0, [heap.root(head), none], [u32(number); 7])
+    heap.set_ref(heap.root(head), 1, link)
+    heap.set_root(head, link)
+  }
+
+  room = each(0..5)
+  keep_free = heap.space.free_blocks - room
+  heap.collect_by(Plan { blocks: [7, 8, 9, 10, 11], keep_free })
+  expect heap.stats.evacuated == room * (2048 / 10) + Int(room > 0)
+  expect heap.stats.stranded == 1000 - heap.stats.evacuated
+
+  for _ in 0..2 {
+    expect heap.chain(head) == List.filled_by(1000, index => u32(999 - index))
+    var link = heap.root(head)
+    while heap.ref(link, 0) is some(next) {
+      expect heap.ref(next, 1) == link
+      link = next
+    }
+
+    heap.churn(200 * kib)
+  }
+}

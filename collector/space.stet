@@ -10,7 +10,8 @@ import ./objects { max_small_words }
 
 const max_small_lines = max_small_words / line_words
 
-pub type Kind = free | small | large
+// A small block is `evacuating` during a collection that moves its objects out.
+pub type Kind = free | small | large | evacuating
 
 pub data Block {
   kind: Kind = :free,
@@ -31,6 +32,7 @@ pub inline fn Cursor.bump(edit self, words: Int) -> Int? {
 pub type Space {
   pub readonly blocks: List<Block>,
   pub readonly free_blocks: Int,
+  pub readonly reserve: Int,  // Allocation leaves this many free blocks for evacuation.
   cursor: Cursor = Cursor {},
 
   // An object of more than a line that doesn't fit at `cursor` goes here, so that it doesn't make
@@ -44,10 +46,11 @@ pub type Space {
   large_from: Int = 0,
 }
 
-pub fn Space.new(block_count: Size) -> Space {
+pub fn Space.new(block_count: Size, reserve: Size) -> Space {
   Space {
     blocks: List.filled(block_count, Block {}),
     free_blocks: block_count,
+    reserve,
     free_below: block_count,
   }
 }
@@ -83,12 +86,12 @@ fn Space.take_hole(edit self, min_lines: Int) -> Cursor? {
   }
 
   @holes_from[min_lines] = @blocks.size
-  if @free_blocks == 0 { return none }
+  if @free_blocks <= @reserve { return none }
   @take_free_block(all_lines)
 }
 
 // Takes the highest free block for small objects.
-fn Space.take_free_block(edit self, used: u64) -> Cursor {
+pub fn Space.take_free_block(edit self, used: u64) -> Cursor {
   require @free_blocks > 0
 
   index = @blocks[..@free_below].find_last_where(block => block.kind == :free)
@@ -117,9 +120,11 @@ fn Space.allocate_large(edit self, words: Int) -> Int? {
   start
 }
 
-// Returns the first line of the lowest run of unused lines in large and free blocks.
+// Returns the first line of the lowest run of unused lines in large and free blocks, that leaves
+// the reserve alone.
 fn Space.find_large_run(self, from_block: Int, line_count: Int) -> Int? {
-  var run_start = 0, run_end = 0
+  spare = @free_blocks - @reserve
+  var run_start = 0, run_end = 0, free_in_run = 0
   for index in from_block..@blocks.size {
     block = @blocks[index]
     if block.kind == :small { continue }
@@ -127,7 +132,12 @@ fn Space.find_large_run(self, from_block: Int, line_count: Int) -> Int? {
     var passed = block.used
     while lines.first_hole(passed) is some(hole) {
       first = index * block_lines + hole.first
-      if first != run_end { run_start = first }
+      if first != run_end { (run_start, free_in_run) = (first, 0) }
+      if block.kind == :free {
+        free_in_run += 1
+        if free_in_run > spare { break }
+      }
+
       run_end = first + hole.count
       if run_end - run_start >= line_count { return run_start }
       passed |= hole.mask()
@@ -148,8 +158,15 @@ inline fn for_each_piece(start: Int, words: Int, visit: fn(Int, Int)) {
 }
 
 // Forgets what's in use, so that a trace can say. Nothing may be allocated until `sweep`.
-pub fn Space.clear_marks(edit self) {
+pub fn Space.begin_collection(edit self, evacuate: [Int]) {
+  require every index in evacuate { @blocks[index].kind == :small }
+
   for edit block in @blocks { block = Block { kind: block.kind } }
+  for index in evacuate { @blocks[index].kind = :evacuating }
+}
+
+pub inline fn Space.is_evacuating(self, offset: Int) -> Bool {
+  @blocks[offset / block_words].kind == :evacuating
 }
 
 // Marks the lines of a live range that's all in one block.
@@ -167,11 +184,12 @@ pub fn Space.mark_large(edit self, start: Int, words: Int) {
 // other blocks need no work, since they're just the lines that weren't marked.
 pub fn Space.sweep(edit self) {
   for edit block in @blocks {
+    if block.kind == :evacuating { block.kind = :small }
     if block.used == 0 { block.kind = :free }
   }
 
   free_blocks = @blocks.count(block => block.kind == :free)
-  self = Space { free_blocks, free_below: @blocks.size, blocks: @blocks.take() }
+  self = Space { free_blocks, reserve: @reserve, free_below: @blocks.size, blocks: @blocks.take() }
 }
 
 pub fn Space.live_words(self) -> Int { @blocks.sum(block => Int(block.live_words)) }

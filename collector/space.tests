@@ -1,6 +1,6 @@
 // A space of one small block, in which these lines are used.
 fn with_used(used: u64) -> Space {
-  Space { blocks: [Block { kind: :small, used }], free_blocks: 0, free_below: 0 }
+  Space { blocks: [Block { kind: :small, used }], free_blocks: 0, reserve: 0, free_below: 0 }
 }
 
 test "allocation bumps through a hole, and then goes on to the next" {
@@ -17,7 +17,7 @@ test "a longer object passes over a short hole, and leaves it for the short ones
 }
 
 test "large objects are packed by lines, in blocks that have no small ones" {
-  var space = Space.new(4)
+  var space = Space.new(4, 0)
   expect space.allocate(1) == 3 * block_words
   expect space.allocate(513) == 0 and space.allocate(3000) == 544 and space.allocate(2592) == 3552
   expect space.blocks.map(block => block.kind) == [:large, :large, :large, :small]
@@ -25,18 +25,27 @@ test "large objects are packed by lines, in blocks that have no small ones" {
 }
 
 test "a large object goes back to a gap that a larger one passed over" {
-  var space = Space.new(4)
+  var space = Space.new(4, 0)
   expect space.allocate(4 * block_words) == 0
-  space.clear_marks()
+  space.begin_collection([])
   space.mark_large(1024, 1024)
   space.sweep()
   expect space.allocate(3 * block_words) == block_words and space.allocate(1024) == 0
 }
 
+test "allocation leaves the reserve free" {
+  var space = Space.new(5, 2)
+  words = each(1, 500, 513, 2049, 3 * block_words)
+  while space.allocate(words) is not none {}
+  expect space.free_blocks == 2
+  space = Space.new(5, 2)
+  expect space.allocate(3 * block_words + 1) is none
+}
+
 type Words = Int where 1 <= it <= 2 * block_words
 
 test "no word is handed out twice, or from a used line" (used: u64, sizes: List<Words>) {
-  var space = Space.new(3)
+  var space = Space.new(3, 0)
   _ = space.take_free_block(used)
   var is_taken = List.filled_by(3 * block_words, word => {
     word >= 2 * block_words and ((used >> (word % block_words / line_words)) & 1) == 1

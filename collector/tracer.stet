@@ -1,8 +1,10 @@
-// Finds everything that's reachable from the roots, and marks the lines that it touches.
+// Finds everything that's reachable from the roots, and marks the lines that it touches. An object
+// in an evacuating block is copied out when it's first reached, if there's room, and otherwise it's
+// marked where it is. So the heap is whole at the end, wherever the room ran out.
 
 import hint
 import ./objects { Mark, Shape, null }
-import ./space { Space }
+import ./space { Cursor, Space }
 
 // How many references wait between being prefetched and being followed. Tracing is mostly cache
 // misses, and this lets them overlap.
@@ -12,15 +14,28 @@ const prefetch_depth = 16
 // for an object, even one with millions of references.
 data Slots { from: u32, to: u32 }
 
-pub data Counts { live: Int = 0 }
+pub data Counts { live: Int = 0, evacuated: Int = 0, stranded: Int = 0 }
 
-type Tracer { mark: Mark, pending: List<Slots> = [], counts: Counts = Counts {} }
+type Tracer {
+  mark: Mark,
+  keep_free: Int,
+  destination: Cursor = Cursor {},
+  pending: List<Slots> = [],
+  counts: Counts = Counts {},
+}
 
-// Gives every reachable object `mark`, which no object has yet.
-pub fn trace(edit words: [u32], edit space: Space, roots: [u32], mark: Mark) -> Counts {
-  var tracer = Tracer { mark }
-  for root in roots {
-    if root != null { tracer.visit(edit words, edit space, root) }
+// Gives every reachable object `mark`, which no object has yet, and updates the roots and
+// references of those that move. It leaves at least `keep_free` of the free blocks.
+pub fn trace(
+  edit words: [u32],
+  edit space: Space,
+  edit roots: [u32],
+  mark: Mark,
+  keep_free: Int,
+) -> Counts {
+  var tracer = Tracer { mark, keep_free }
+  for edit root in roots {
+    if root != null { root = tracer.visit(edit words, edit space, root) }
   }
 
   tracer.drain(edit words, edit space)
@@ -40,7 +55,9 @@ fn Tracer.drain(edit self, edit words: [u32], edit space: Space) {
     if left == entered { return }
     slot = queue[left % prefetch_depth]
     left += 1
-    @visit(edit words, edit space, words[slot])
+    target = words[slot]
+    moved_to = @visit(edit words, edit space, target)
+    if moved_to != target { words[slot] = moved_to }
   }
 }
 
@@ -52,16 +69,50 @@ inline fn Tracer.next_slot(edit self) -> u32? {
   slot
 }
 
-inline fn Tracer.visit(edit self, edit words: [u32], edit space: Space, at: u32) {
+// Returns where the object is from now on.
+inline fn Tracer.visit(edit self, edit words: [u32], edit space: Space, at: u32) -> u32 {
   header = words[at]
-  if objects.mark_of(header) == @mark { return }
+  if objects.is_forwarded(header) { return objects.forwarded_to(header) }
+  if objects.mark_of(header) == @mark { return at }
+
   @counts.live += 1
-  if objects.is_large(header) { return @visit_large(edit words, edit space, at) }
+  if objects.is_large(header) {
+    @visit_large(edit words, edit space, at)
+    return at
+  }
 
   refs = objects.small_refs(header)
-  words[at] = objects.with_other_mark(header)
-  space.mark(at, 1 + refs + objects.small_data(header))
-  @push_slots(at, refs)
+  size = 1 + refs + objects.small_data(header)
+  home = if space.is_evacuating(at) { @evacuate(edit words, edit space, at, size) } else { Int(at) }
+  words[home] = objects.with_other_mark(header)
+  space.mark(home, size)
+  @push_slots(home, refs)
+  u32(home)
+}
+
+// Returns the offset of the copy, or `at` if there's no room for one.
+inline fn Tracer.evacuate(
+  edit self,
+  edit words: [u32],
+  edit space: Space,
+  at: Int,
+  size: Int,
+) -> Int {
+  loop {
+    if @destination.bump(size) is some(to) {
+      words.copy_items(at, to, size)
+      words[at] = objects.forwarding_header(to)
+      @counts.evacuated += 1
+      return to
+    }
+
+    if space.free_blocks <= @keep_free {
+      @counts.stranded += 1
+      return at
+    }
+
+    @destination = space.take_free_block(0)
+  }
 }
 
 fn Tracer.visit_large(edit self, edit words: [u32], edit space: Space, at: u32) {

@@ -39,5 +39,7 @@ fn report(city: City, elapsed: Duration) {
     "allocations   {allocations.with_commas()} in {elapsed.float_seconds().to_fixed(2)} s"
   )
   Console.print("collections   {stats.collections.with_commas()}")
+  Console.print("evacuated     {stats.evacuated.with_commas()}")
+  Console.print("stranded      {stats.stranded.with_commas()}")
   Console.print("alive         {stats.live_objects.with_commas()} in {stats.live_bytes >> 20} MiB")
 }

@@ -1,0 +1,46 @@
+// Decides which blocks a collection evacuates. A bad choice costs time or room, but never an
+// object.
+
+import ./lines { block_words }
+import ./objects { max_small_words }
+import ./space { Block, Space }
+
+// Evacuation only goes on to a new block when an object doesn't fit, so it puts at least this much
+// in each. A block with more in it may gain nothing by being evacuated.
+const packed_words = block_words - max_small_words
+
+pub data Plan {
+  blocks: List<Int>,
+  keep_free: Int,  // Evacuation stops rather than leave fewer free blocks than this.
+}
+
+// How many of a heap's blocks are kept free to evacuate into.
+pub fn reserve(block_count: Size) -> Size { max(block_count / 32, 2) }
+
+// The plan for an ordinary collection. It goes by what the last one found, and the blocks' holes
+// have been filled since, so it may well run out of room.
+pub fn guess(space: Space) -> Plan {
+  keep_free = last_resort(space)
+  Plan { blocks: sparsest(space.blocks, space.free_blocks - keep_free), keep_free }
+}
+
+// The part of the reserve that a guess mustn't use up.
+fn last_resort(space: Space) -> Int { max(space.reserve / 4, 1) }
+
+// Returns the emptiest small blocks, as many as are sure to fit in `room` free ones if their counts
+// are right. A block that was taken since the last collection has no count, and is left alone.
+fn sparsest(blocks: [Block], room: Int) -> List<Int> {
+  var sparse = List<Int>()
+  for index, block in blocks {
+    if block.kind == :small and 0 < block.live_words <= packed_words { sparse.push(index) }
+  }
+
+  sparse.sort_by_int(index => Int(blocks[index].live_words))
+  var words = 0
+  for count, index in sparse {
+    words += blocks[index].live_words
+    if words > room * packed_words { return sparse[..count] }
+  }
+
+  sparse
+}
