@@ -174,8 +174,21 @@ fn Heap.collect_by(edit self, plan: Plan) {
 
 // Collects, and then returns the start of the room for an object, if there is any.
 fn Heap.make_room(edit self, shape: Shape) -> Int? {
+  words = shape.words()
   @collect()
-  @space.allocate(shape.words())
+  while policy.is_fragmented(@space, words) and @compact() {}
+  loop {
+    if @space.allocate(words) is some(start) { return start }
+    if not @compact() { return @space.allocate(words) }
+  }
+}
+
+// Packs sparse blocks together, straight after a collection. Returns whether that freed any.
+fn Heap.compact(edit self) -> Bool {
+  plan = policy.compaction(@space)
+  free_before = @space.free_blocks
+  if not plan.blocks.is_empty() { @collect_by(plan) }
+  @space.free_blocks > free_before
 }
 
 inline fn Heap.expire_all_but(edit self, at: Int) -> Ref {

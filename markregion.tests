@@ -1,3 +1,4 @@
+import random
 import sim
 import tasks
 
@@ -187,4 +188,38 @@ test "an evacuation that runs out of room at any point leaves the heap whole" {
 
     heap.churn(200 * kib)
   }
+}
+
+test "a heap with a survivor in every line makes room again" {
+  var heap = Heap.new(256 * kib), links: u32 = 1
+  head = heap.add_root(heap.allocate(0, [none], [0]))
+  while heap.stats.collections == 0 {
+    heap.push_link(head, [links])
+    links += 1
+    _ = heap.allocate_blank(0, 0, 28)
+  }
+
+  // One collection and a few compactions have made room for all of this.
+  collections = heap.stats.collections
+  heap.churn(100 * kib)
+  expect heap.stats.collections == collections and collections <= 4
+  expect heap.chain(head) == List.filled_by(links, index => links - 1 - u32(index))
+}
+
+test "a small object is only refused once the blocks are over three quarters full" (seed: u32) {
+  set_time_limit(120s)
+  var heap = Heap.new(80 * kib), rng = random.new(seed), roots = List<Root>()
+  (max_kept, max_garbage) = (each(3, 60, 511), each(3, 511))
+  loop {
+    is_kept = rng.chance(0.3)
+    size = rng.between(0, if is_kept { max_kept } else { max_garbage })
+    object = heap.allocate_blank(0, 0, size) catch _ { break }
+    if is_kept { roots.push(heap.add_root(object)) }
+    if not roots.is_empty() and rng.chance(0.1) {
+      heap.remove_root(roots.swap_remove(rng.below(roots.size)))
+    }
+  }
+
+  // Two of the heap's ten blocks are its reserve.
+  expect 4 * roots.sum(root => 1 + heap.data(heap.root(root)).size) > (80 - 16) * kib * 3 / 4
 }

@@ -24,7 +24,21 @@ pub fn guess(space: Space) -> Plan {
   Plan { blocks: sparsest(space.blocks, space.free_blocks - keep_free), keep_free }
 }
 
-// The part of the reserve that a guess mustn't use up.
+// The plan for a collection that directly follows another, when the counts are exact. It can't run
+// out of room, and it frees at least as many blocks as it takes. If it frees no more than that, the
+// last block that it fills is left with a hole that any small object fits in.
+pub fn compaction(space: Space) -> Plan {
+  Plan { blocks: sparsest(space.blocks, space.free_blocks), keep_free: 0 }
+}
+
+// Whether a collection has left most of the unused room where objects of this size can't get at it.
+// The next one would then come too soon, and so would each one after that.
+pub fn is_fragmented(space: Space, words: Int) -> Bool {
+  2 * space.room_for(words) < space.unused_words()
+}
+
+// The part of the reserve that a guess mustn't use up. With no free block and a survivor in every
+// line, a heap that's mostly garbage could never be compacted.
 fn last_resort(space: Space) -> Int { max(space.reserve / 4, 1) }
 
 // Returns the emptiest small blocks, as many as are sure to fit in `room` free ones if their counts

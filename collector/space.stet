@@ -193,3 +193,30 @@ pub fn Space.sweep(edit self) {
 }
 
 pub fn Space.live_words(self) -> Int { @blocks.sum(block => Int(block.live_words)) }
+
+// After a collection, the room that there would be if the small objects were packed together.
+pub fn Space.unused_words(self) -> Int {
+  var unused = (@free_blocks - @reserve) * block_words
+  for block in @blocks {
+    if block.kind == :small { unused += block_words - block.live_words }
+  }
+
+  unused
+}
+
+// The part of that room that objects of this size can use as it is.
+pub fn Space.room_for(self, words: Int) -> Int {
+  var room = (@free_blocks - @reserve) * block_words
+  if words > max_small_words { return room }
+  for block in @blocks {
+    if block.kind != :small { continue }
+
+    var passed = block.used
+    while lines.find_hole(passed, words.ceil_div(line_words)) is some(hole) {
+      room += hole.count * line_words
+      passed |= hole.mask()
+    }
+  }
+
+  room
+}
