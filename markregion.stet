@@ -177,9 +177,20 @@ fn Heap.make_room(edit self, shape: Shape) -> Int? {
   words = shape.words()
   @collect()
   while policy.is_fragmented(@space, words) and @compact() {}
+  if not shape.is_large() {
+    return @allocate_or_retry(words, (edit heap) => heap.compact())
+  }
+
+  if policy.is_scattered(@space) { _ = @lift() }
+  @allocate_or_retry(words, (edit heap) => heap.compact())
+    else @allocate_or_retry(words, (edit heap) => heap.lift())
+}
+
+// Tries a remedy until there's room, or until it returns false to say that more of it won't help.
+fn Heap.allocate_or_retry(edit self, words: Int, remedy: fn(edit Heap) -> Bool) -> Int? {
   loop {
     if @space.allocate(words) is some(start) { return start }
-    if not @compact() { return @space.allocate(words) }
+    if not remedy(edit self) { return @space.allocate(words) }
   }
 }
 
@@ -189,6 +200,14 @@ fn Heap.compact(edit self) -> Bool {
   free_before = @space.free_blocks
   if not plan.blocks.is_empty() { @collect_by(plan) }
   @space.free_blocks > free_before
+}
+
+// Moves small objects out of the way of large ones. Returns whether the lowest of them rose.
+fn Heap.lift(edit self) -> Bool {
+  plan = policy.lift(@space)
+  lowest_before = @space.lowest_small_block()
+  if not plan.blocks.is_empty() { @collect_by(plan) }
+  @space.lowest_small_block() > lowest_before
 }
 
 inline fn Heap.expire_all_but(edit self, at: Int) -> Ref {

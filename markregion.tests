@@ -223,3 +223,28 @@ test "a small object is only refused once the blocks are over three quarters ful
   // Two of the heap's ten blocks are its reserve.
   expect 4 * roots.sum(root => 1 + heap.data(heap.root(root)).size) > (80 - 16) * kib * 3 / 4
 }
+
+// Fills a heap of 64 blocks with a chain that has every other block to itself.
+fn striped_heap() -> (Heap, Root) {
+  var heap = Heap.new(512 * kib)
+  head = heap.add_root(heap.allocate(0, [none], [u32(0); 30]))
+  for line in 1..62 * 64 {
+    if line / 64 % 2 == 0 { heap.push_link(head, [u32(line); 30]) } else { heap.churn(128) }
+  }
+
+  (heap, head)
+}
+
+test "full blocks are moved out of the way of a large object" {
+  var (heap, head) = striped_heap()
+  chain = heap.chain(head)
+  _ = heap.allocate_blank(0, 0, each(2, 10, 30) * 2048)
+  expect heap.chain(head) == chain
+}
+
+test "scattered free blocks don't make every large object cost a collection" {
+  var (heap, head) = striped_heap()
+  chain = heap.chain(head)
+  for _ in 0..100 { _ = heap.allocate_blank(0, 0, 2 * 2048) }
+  expect heap.stats.collections <= 10 and heap.chain(head) == chain
+}

@@ -31,6 +31,28 @@ pub fn compaction(space: Space) -> Plan {
   Plan { blocks: sparsest(space.blocks, space.free_blocks), keep_free: 0 }
 }
 
+// The plan that joins free blocks up for large objects. It moves the lowest small blocks, however
+// full, to the highest free ones.
+pub fn lift(space: Space) -> Plan {
+  keep_free = last_resort(space)
+  var blocks = List<Int>(), free_below = space.blocks.size
+  for index, block in space.blocks {
+    if block.kind != :small { continue }
+
+    free_below = space.blocks[..free_below].find_last_where(other => other.kind == :free) else break
+    if free_below < index or blocks.size >= space.free_blocks - keep_free { break }
+    blocks.push(index)
+  }
+
+  Plan { blocks, keep_free }
+}
+
+// Whether most of the free blocks are mixed in with small ones.
+pub fn is_scattered(space: Space) -> Bool {
+  lowest = space.lowest_small_block()
+  2 * space.blocks[lowest..].count(block => block.kind == :free) > space.free_blocks
+}
+
 // Whether a collection has left most of the unused room where objects of this size can't get at it.
 // The next one would then come too soon, and so would each one after that.
 pub fn is_fragmented(space: Space, words: Int) -> Bool {

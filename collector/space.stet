@@ -220,3 +220,8 @@ pub fn Space.room_for(self, words: Int) -> Int {
 
   room
 }
+
+// Returns the number of blocks if none is small.
+pub fn Space.lowest_small_block(self) -> Int {
+  @blocks.find_where(block => block.kind == :small) else @blocks.size
+}
