@@ -206,13 +206,22 @@ test "a heap with a survivor in every line makes room again" {
   expect heap.chain(head) == List.filled_by(links, index => links - 1 - u32(index))
 }
 
-test "a small object is only refused once the blocks are over three quarters full" (seed: u32) {
+table Sizes | max_data: Size {
+  tiny      | 3
+  medium    | 60
+  any_small | 511
+}
+
+test "a small object is only refused once the blocks are over three quarters full" (
+  seed: u32,
+  kept: Sizes,
+  garbage: Sizes,
+) {
   set_time_limit(120s)
   var heap = Heap.new(80 * kib), rng = random.new(seed), roots = List<Root>()
-  (max_kept, max_garbage) = (each(3, 60, 511), each(3, 511))
   loop {
     is_kept = rng.chance(0.3)
-    size = rng.between(0, if is_kept { max_kept } else { max_garbage })
+    size = rng.between(0, if is_kept { kept.max_data } else { garbage.max_data })
     object = heap.allocate_blank(0, 0, size) catch _ { break }
     if is_kept { roots.push(heap.add_root(object)) }
     if not roots.is_empty() and rng.chance(0.1) {
