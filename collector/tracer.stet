@@ -8,7 +8,7 @@ import ./space { Cursor, Space }
 
 // How many references wait between being prefetched and being followed. Tracing is mostly cache
 // misses, and this lets them overlap.
-const prefetch_depth = 16
+const prefetch_depth = 32
 
 // The references of one object that are still to be followed. A range keeps the stack to one entry
 // for an object, even one with millions of references.

@@ -8,7 +8,7 @@ import ./traffic { City }
 data Options {
   vehicles: Vehicles = 1_250_000,  // how many are on the road at once
   ticks: Size = 50,                // how many junctions each one passes
-  heap_mib: HeapMib = 256,         // the size of the heap
+  heap_mib: HeapMib = 224,         // the size of the heap
   seed: Int = 1,
 }
 

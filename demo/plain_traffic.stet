@@ -19,12 +19,12 @@ pub fn run(vehicle_count: Size, ticks: Size, seed: Int) -> Totals {
   map = Streets.new(vehicle_count)
   for place in 0..vehicle_count {
     if place % 20 != 0 {
-      fleet.push(new_car(map, edit rng, edit totals))
+      fleet.push(new_car(map, place, edit rng, edit totals))
       continue
     }
 
     route = if place % 4000 == 0 {
-      new_route(map, 600, edit rng, edit totals)
+      new_route(map, place, 600, edit rng, edit totals)
     } else {
       fleet[place - 20].route
     }
@@ -35,7 +35,7 @@ pub fn run(vehicle_count: Size, ticks: Size, seed: Int) -> Totals {
 
   for _ in 0..ticks {
     var last_arrival = List<Int?>.filled(map.junction_count(), none)
-    for edit vehicle in fleet {
+    for place, edit vehicle in fleet {
       if vehicle.overtaking.take() is some(other) {
         vehicle.lane = 1 - vehicle.lane
         totals.record(u32.wrap(other))
@@ -43,7 +43,7 @@ pub fn run(vehicle_count: Size, ticks: Size, seed: Int) -> Totals {
       }
 
       if not vehicle.is_bus and vehicle.position + 1 == vehicle.route.size {
-        vehicle = new_car(map, edit rng, edit totals)
+        vehicle = new_car(map, place, edit rng, edit totals)
         continue
       }
 
@@ -58,21 +58,22 @@ pub fn run(vehicle_count: Size, ticks: Size, seed: Int) -> Totals {
   totals
 }
 
-fn new_car(map: Streets, edit rng: random.Rng, edit totals: Totals) -> Vehicle {
+fn new_car(map: Streets, home: Size, edit rng: random.Rng, edit totals: Totals) -> Vehicle {
   length = streets.journey_length(edit rng)
-  route = new_route(map, length, edit rng, edit totals)
+  route = new_route(map, home, length, edit rng, edit totals)
   totals.vehicles += 1
   Vehicle { id: totals.vehicles - 1, is_bus: false, route, position: 0 }
 }
 
 fn new_route(
   map: Streets,
+  home: Size,
   length: Size,
   edit rng: random.Rng,
   edit totals: Totals,
 ) -> Frozen<List<u32>> {
   var route = List.filled(length, u32(0))
-  map.plan(edit rng, edit route)
+  map.plan(home, edit rng, edit route)
   totals.routes += 1
   Frozen.of(route)
 }

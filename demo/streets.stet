@@ -4,14 +4,16 @@ import random
 
 pub type Streets { side: Int } where side >= 1
 
-// Makes a city with about one junction for each vehicle.
+// Makes a city with a home junction for each place in the fleet.
 pub fn Streets.new(vehicles: Size) -> Streets { Streets { side: vehicles.isqrt() + 1 } }
 
 pub fn Streets.junction_count(self) -> Int { @side * @side }
 
-// Fills a route with a walk from a random junction, in which each step is east or south.
-pub fn Streets.plan(self, edit rng: random.Rng, edit route: [u32]) {
-  var x = rng.below(@side), y = rng.below(@side)
+// Fills a route with a walk from the junction `home`, in which each step is east or south.
+pub fn Streets.plan(self, home: Size, edit rng: random.Rng, edit route: [u32]) {
+  require home < @junction_count()
+
+  var x = home % @side, y = home / @side
   for edit junction in route {
     junction = u32(y * @side + x)
     if rng.below(2) == 0 { x = @next(x) } else { y = @next(y) }

@@ -105,12 +105,12 @@ fn City.finish_lane_change(edit self, vehicle: Ref) {
 
 fn City.add_car(edit self, place: Int) {
   length = streets.journey_length(edit @rng)
-  @add_vehicle(place, car_tag, @new_route(length), 0)
+  @add_vehicle(place, car_tag, @new_route(place, length), 0)
 }
 
 fn City.add_bus(edit self, place: Int) {
   line = if place % (vehicles_per_bus * buses_per_line) == 0 {
-    @new_route(line_length)
+    @new_route(place, line_length)
   } else {
     @follow(@vehicle(place - vehicles_per_bus), route_ref)
   }
@@ -124,9 +124,9 @@ fn City.add_vehicle(edit self, place: Int, tag: u8, route: Ref, position: u32) {
   @totals.vehicles += 1
 }
 
-fn City.new_route(edit self, length: Size) -> Ref {
+fn City.new_route(edit self, home: Size, length: Size) -> Ref {
   route = @heap.allocate_blank(route_tag, 0, length)
-  @streets.plan(edit @rng, edit @heap.data(route))
+  @streets.plan(home, edit @rng, edit @heap.data(route))
   @totals.routes += 1
   route
 }
