@@ -5,7 +5,6 @@
 
 pub module
 
-import hint
 import ./collector/lines { block_words, word_bytes }
 import ./collector/objects { Mark, Shape, null }
 import ./collector/policy { Plan }
@@ -76,7 +75,6 @@ pub inline fn Heap.allocate(edit self, tag: u8, refs: [Ref?], data: [u32]) -> Re
 
 fn Heap.collect_and_allocate(edit self, tag: u8, refs: [Ref?], data: [u32]) -> Ref
     fails OutOfMemory {
-  hint.no_inline()
   shape = Shape { refs: refs.size, data: data.size }
   root_count = @roots.size
   for target in refs { @roots.push(@encode(target)) }
@@ -111,6 +109,7 @@ pub inline fn Heap.ref_count(self, object: Ref) -> Int {
   objects.ref_count(@words, @offset(object))
 }
 
+// Follows one of an object's references. An index that it doesn't have panics.
 pub inline fn Heap.ref(self, object: Ref, index: Int) -> Ref? {
   @decode(@words[@slot(object, index)])
 }
@@ -136,6 +135,7 @@ pub inline fn Heap.offset(self, object: Ref) -> Int {
 // Whether a Ref may still be used.
 pub inline fn Heap.is_current(self, object: Ref) -> Bool { object.epoch == @epoch }
 
+// Registers a root, which keeps the object and all that it leads to.
 pub fn Heap.add_root(edit self, object: Ref) -> Root {
   root = Root { index: @vacant_roots.pop() else @roots.size }
   if root.index == @roots.size { @roots.push(null) }
@@ -143,6 +143,7 @@ pub fn Heap.add_root(edit self, object: Ref) -> Root {
   root
 }
 
+// Returns a fresh Ref to a root's object.
 pub inline fn Heap.root(self, root: Root) -> Ref {
   @decode(@roots[root.index]) else panic("this Root is from another heap")
 }
@@ -210,6 +211,7 @@ fn Heap.lift(edit self) -> Bool {
   @space.lowest_small_block() > lowest_before
 }
 
+// Ends an allocation: every earlier Ref expires, and the new object gets one.
 inline fn Heap.expire_all_but(edit self, at: Int) -> Ref {
   @epoch += 1
   Ref { at: u32(at), epoch: @epoch }

@@ -4,7 +4,6 @@
 // A block holds either small objects or large ones. Small blocks are taken from the top of the heap
 // and large ones from the bottom, which keeps the free blocks together.
 
-import hint
 import ./lines { all_lines, block_lines, block_words, line_words }
 import ./objects { max_small_words }
 
@@ -62,7 +61,6 @@ pub inline fn Space.allocate(edit self, words: Int) -> Int? {
 }
 
 fn Space.allocate_elsewhere(edit self, words: Int) -> Int? {
-  hint.no_inline()
   if words <= line_words {
     @cursor = try @take_hole(1)
     return @cursor.bump(words)
@@ -105,7 +103,6 @@ pub fn Space.take_free_block(edit self, used: u64) -> Cursor {
 
 // A large object takes a run of whole lines, which may cross blocks.
 fn Space.allocate_large(edit self, words: Int) -> Int? {
-  hint.no_inline()
   line_count = words.ceil_div(line_words)
   first_line = try (@find_large_run(@large_from, line_count) else @find_large_run(0, line_count))
   start = first_line * line_words

@@ -2,7 +2,6 @@
 // in an evacuating block is copied out when it's first reached, if there's room, and otherwise it's
 // marked where it is. So the heap is whole at the end, wherever the room ran out.
 
-import hint
 import ./objects { Mark, Shape, null }
 import ./space { Cursor, Space }
 
@@ -116,7 +115,6 @@ inline fn Tracer.evacuate(
 }
 
 fn Tracer.visit_large(edit self, edit words: [u32], edit space: Space, at: u32) {
-  hint.no_inline()
   shape = Shape { refs: objects.ref_count(words, at), data: objects.data_count(words, at) }
   words[at] = objects.with_other_mark(words[at])
   space.mark_large(at - objects.large_prefix_words, shape.words())
