@@ -178,9 +178,10 @@ fn Heap.make_room(edit self, shape: Shape) -> Int? {
   words = shape.words()
   @collect()
   while policy.is_fragmented(@space, words) and @compact() {}
-  if not shape.is_large() {
-    return @allocate_or_retry(words, (edit heap) => heap.compact())
-  }
+
+  // A heap with unused room but no hole for a small object counts as fragmented, so all that can be
+  // done for one has been.
+  if not shape.is_large() { return @space.allocate(words) }
 
   if policy.is_scattered(@space) { _ = @lift() }
   @allocate_or_retry(words, (edit heap) => heap.compact())
