@@ -257,3 +257,48 @@ test "scattered free blocks don't make every large object cost a collection" {
   for _ in 0..100 { _ = heap.allocate_blank(0, 0, 2 * 2048) }
   expect heap.stats.collections <= 10 and heap.chain(head) == chain
 }
+
+test "a large object that ends with its block takes nothing of the next" {
+  var heap = Heap.new(32 * kib)
+  first = heap.add_root(heap.allocate(0, [], [u32(1); 2045]))
+  heap.collect()
+  _ = heap.allocate(0, [], [u32(2); 2045])
+  expect heap.data(heap.root(first)).all(word => word == 1)
+}
+
+// Fills a heap of 64 blocks with a chain that has a quarter of every line.
+fn speckled_heap() -> (Heap, Root) {
+  var heap = Heap.new(512 * kib)
+  head = heap.add_root(heap.allocate(0, [none], [u32(0); 30]))
+  for line in 1..62 * 64 {
+    heap.push_link(head, [u32(line); 6])
+    _ = heap.allocate_blank(0, 0, 23)
+  }
+
+  (heap, head)
+}
+
+test "compaction wins back most of the room, and not just enough for one object" {
+  var (heap, _) = speckled_heap()
+  heap.churn(128)
+  collections = heap.stats.collections
+  heap.churn(180 * kib)
+  expect heap.stats.collections == collections
+}
+
+test "a large object can have nearly all the room that was between small ones" {
+  var (heap, head) = speckled_heap()
+  chain = heap.chain(head)
+  _ = heap.allocate_blank(0, 0, 44 * 2048)
+  expect heap.chain(head) == chain
+}
+
+test "one full block doesn't stand in the way of a large object" {
+  var heap = Heap.new(512 * kib)
+  heap.churn(160 * kib)
+  head = heap.add_root(heap.allocate(0, [none], [u32(0); 30]))
+  for line in 1..64 { heap.push_link(head, [u32(line); 30]) }
+  chain = heap.chain(head)
+  _ = heap.allocate_blank(0, 0, 60 * 2048)
+  expect heap.chain(head) == chain
+}
