@@ -262,15 +262,16 @@ test "a large object that ends with its block takes nothing of the next" {
   var heap = Heap.new(32 * kib)
   first = heap.add_root(heap.allocate(0, [], [u32(1); 2045]))
   heap.collect()
+  expect heap.space.blocks.map(block => block.used) == [lines.all_lines, 0, 0, 0]
   _ = heap.allocate(0, [], [u32(2); 2045])
   expect heap.data(heap.root(first)).all(word => word == 1)
 }
 
-// Fills a heap of 64 blocks with a chain that has a quarter of every line.
-fn speckled_heap() -> (Heap, Root) {
+// Fills some of a heap's 64 blocks with a chain that has a quarter of every line.
+fn speckled_heap(blocks: Int) -> (Heap, Root) {
   var heap = Heap.new(512 * kib)
   head = heap.add_root(heap.allocate(0, [none], [u32(0); 30]))
-  for line in 1..62 * 64 {
+  for line in 1..blocks * 64 {
     heap.push_link(head, [u32(line); 6])
     _ = heap.allocate_blank(0, 0, 23)
   }
@@ -279,7 +280,7 @@ fn speckled_heap() -> (Heap, Root) {
 }
 
 test "compaction wins back most of the room, and not just enough for one object" {
-  var (heap, _) = speckled_heap()
+  var (heap, _) = speckled_heap(62)
   heap.churn(128)
   collections = heap.stats.collections
   heap.churn(180 * kib)
@@ -287,9 +288,10 @@ test "compaction wins back most of the room, and not just enough for one object"
 }
 
 test "a large object can have nearly all the room that was between small ones" {
-  var (heap, head) = speckled_heap()
+  (blocks, wanted) = each((62, 44), (20, 55))
+  var (heap, head) = speckled_heap(blocks)
   chain = heap.chain(head)
-  _ = heap.allocate_blank(0, 0, 44 * 2048)
+  _ = heap.allocate_blank(0, 0, wanted * 2048)
   expect heap.chain(head) == chain
 }
 
