@@ -41,5 +41,7 @@ fn report(city: City, elapsed: Duration) {
   Console.print("collections   {stats.collections.with_commas()}")
   Console.print("evacuated     {stats.evacuated.with_commas()}")
   Console.print("stranded      {stats.stranded.with_commas()}")
-  Console.print("alive         {stats.live_objects.with_commas()} in {stats.live_bytes >> 20} MiB")
+  if stats.collections == 0 { return }
+
+  Console.print("last alive    {stats.live_objects.with_commas()} in {stats.live_bytes >> 20} MiB")
 }
