@@ -1,12 +1,18 @@
 # Notes
 
 ## Open questions
-None.
+- SPEC.md keeps large objects separately, and also asks for a heap of about twice the live data. The two can conflict. Large objects never move and never share a block with small ones, so if many scattered ones survive, the gaps between them are lost to anything that doesn't fit there or is small. Should those gaps be lent to small objects as a last resort? For now they aren't, and the allocation is refused.
 
 ## Rules that must always hold
 1. Whatever I can reach from a root keeps its tag, its data and its references, however often the heap is collected.
 2. When an object moves, all my references to it lead to the same single copy.
 3. No two of my live objects overlap.
 4. Running out of room, even midway through an evacuation, loses nothing, and I can go on using the heap.
-5. The room of what I can't reach comes back, so a heap of about twice my live data is enough.
+5. The room of what I can't reach comes back, so a heap of about twice my live data is enough (but see the open question).
 6. A reference that I kept too long stops my program. It never reads or damages another object.
+
+## Other rules
+- An allocation that's refused has still collected, so Refs expire then too.
+- One allocation may run several collections, and `stats.collections` counts each. `collect()` runs exactly one.
+- The two spare blocks are 16 KiB, so a heap of under about 64 KiB needs to be more than twice its live data.
+- A root always has an object. A Root that's dropped without `remove_root` keeps it for as long as the heap.
