@@ -9,9 +9,15 @@ import ./collector/lines { block_words, word_bytes }
 import ./collector/objects { Mark, Shape, null }
 import ./collector/policy { Plan }
 import ./collector/space { Space }
-import ./collector/tracer
+import ./collector/tracer { RootEntry }
 
 const block_bytes = block_words * word_bytes
+
+// The array has unused words at each end, as many as the counts in a header can reach. So once an
+// object's offset has been checked, nothing inside the object needs another check against the
+// array.
+const front_margin: Int = 1024
+const back_margin: Int = 8192
 
 // A heap's size in bytes, from 32 KiB to 8 GiB, which is as far as an offset reaches.
 pub type Capacity = Int where 4 * block_bytes <= it <= objects.max_heap_words * word_bytes
@@ -21,7 +27,12 @@ pub type Capacity = Int where 4 * block_bytes <= it <= objects.max_heap_words * 
 // so that the mistake shows up in the first test and not once in a million allocations.
 //
 // Nothing ties a Ref to one heap, so use it only with the heap that it came from.
-pub type Ref { at: u32, epoch: u64 }
+pub type Ref {
+  at: u32,
+  known_refs: u32,  // It has at least this many references. Only a wide object can have more.
+  header: u32,  // A copy, so that it isn't read and checked again after each write to the array.
+  epoch: u64,
+} where Int(known_refs) <= Int(at) + front_margin
 
 // Keeps an object alive, and follows it when it moves, until it's given to `remove_root`. Dropping
 // a Root without that keeps its object for as long as the heap.
@@ -47,7 +58,7 @@ OutOfMemory is Shown {
 pub type Heap {
   words: List<u32>,
   space: Space,
-  roots: List<u32> = [],  // A vacant one is null.
+  roots: List<RootEntry> = [],
   vacant_roots: List<Size> = [],
   pub readonly stats: Stats = Stats {},
   mark: Mark = 0,  // Every object has this mark, except during a collection.
@@ -58,7 +69,7 @@ pub type Heap {
 pub fn Heap.new(bytes: Capacity) -> Heap {
   block_count = bytes / block_bytes
   Heap {
-    words: List.filled(block_count * block_words, u32(0)),
+    words: List.filled(front_margin + block_count * block_words + back_margin, u32(0)),
     space: Space.new(block_count, policy.reserve(block_count)),
   }
 }
@@ -69,68 +80,103 @@ pub fn Heap.new(bytes: Capacity) -> Heap {
 pub inline fn Heap.allocate(edit self, tag: u8, refs: [Ref?], data: [u32]) -> Ref
     fails OutOfMemory {
   shape = Shape { refs: refs.size, data: data.size }
-  start = @space.allocate(shape.words()) else return @collect_and_allocate(tag, refs, data)
-  @initialize(start, tag, refs, data)
-}
+  if @bump(shape) is some(start) {
+    at = start + refs.size
+    for index, target in refs {
+      @words[front_margin + at - 1 - index] = encode(target, @epoch)
+    }
 
-fn Heap.collect_and_allocate(edit self, tag: u8, refs: [Ref?], data: [u32]) -> Ref
-    fails OutOfMemory {
-  shape = Shape { refs: refs.size, data: data.size }
-  root_count = @roots.size
-  for target in refs { @roots.push(@encode(target)) }
-  room = @make_room(shape)
-  survivors = @roots.split_off(root_count).map(word => @decode(word))
-  @initialize(room else fail no_room_for(shape), tag, survivors, data)
-}
+    @words[front_margin + at] = objects.header_for(tag, shape, @mark)
+    for index, word in data { @words[front_margin + at + 1 + index] = word }
+    return @expire_all_but(at, tag, shape)
+  }
 
-inline fn Heap.initialize(edit self, start: Int, tag: u8, refs: [Ref?], data: [u32]) -> Ref {
-  shape = Shape { refs: refs.size, data: data.size }
-  at = objects.write_header(edit @words, start, tag, shape, @mark)
-  for index, target in refs { @words[at + 1 + index] = @encode(target) }
-  for index, word in data { @words[at + 1 + refs.size + index] = word }
-  @expire_all_but(at)
+  // The items are passed on one by one, so that a caller's short lists can stay in registers.
+  for target in refs { @hold(encode(target, @epoch)) }
+  object = @expire_all_but(@allocate_elsewhere(tag, shape, refs.size), tag, shape)
+  edit object_data = @data(object)
+  for index, word in data { object_data[index] = word }
+  object
 }
 
 // Makes an object whose references are none and whose data is zeros.
-pub fn Heap.allocate_blank(edit self, tag: u8, ref_count: Size, data_count: Size) -> Ref
+pub inline fn Heap.allocate_blank(edit self, tag: u8, ref_count: Size, data_count: Size) -> Ref
     fails OutOfMemory {
   shape = Shape { refs: ref_count, data: data_count }
-  start = @space.allocate(shape.words()) else @make_room(shape) else fail no_room_for(shape)
-  at = objects.write_header(edit @words, start, tag, shape, @mark)
-  data_start = at + 1 + ref_count
-  @words[at + 1..data_start].fill(null)
-  @words[data_start..data_start + data_count].fill(0)
-  @expire_all_but(at)
+  if @bump(shape) is some(start) {
+    at = start + ref_count
+    @words[front_margin + start..front_margin + at].fill(null)
+    @words[front_margin + at] = objects.header_for(tag, shape, @mark)
+    @words[front_margin + at + 1..front_margin + at + 1 + data_count].fill(0)
+    return @expire_all_but(at, tag, shape)
+  }
+
+  object = @expire_all_but(@allocate_elsewhere(tag, shape, 0), tag, shape)
+  @data(object).fill(0)
+  object
 }
 
-pub inline fn Heap.tag(self, object: Ref) -> u8 { objects.tag_of(@words[@offset(object)]) }
+// Returns the start of room for a small object, if it fits in the hole that's being filled.
+inline fn Heap.bump(edit self, shape: Shape) -> Int? {
+  if shape.is_large() { return none }
+  start = try @space.bump(shape.words())
+  if not is_inside(@words, start) { panic("a hole is outside the array") }
+  Int(start)
+}
+
+fn Heap.hold(edit self, at: u32) { @roots.push(RootEntry { at }) }
+
+// Makes an object that doesn't fit at the cursor, apart from its data, and returns its offset. The
+// last `held` roots are removed, and become its first references.
+fn Heap.allocate_elsewhere(edit self, tag: u8, shape: Shape, held: Size) -> objects.Offset
+    fails OutOfMemory {
+  root_count = @roots.size - held
+  start = @space.allocate(shape.words()) else @make_room(shape) else {
+    @roots.truncate(root_count)
+    fail OutOfMemory { ref_count: shape.refs, data_count: shape.data }
+  }
+
+  edit words = @words[front_margin..]
+  at = objects.write_header(edit words, start, tag, shape, @mark)
+  words[start..at - held].fill(null)
+  for index, target in @roots[root_count..] { words[at - 1 - index] = target.at }
+  @roots.truncate(root_count)
+  at
+}
+
+pub inline fn Heap.tag(self, object: Ref) -> u8 {
+  check_current(object, @epoch)
+  objects.tag_of(object.header)
+}
 
 pub inline fn Heap.ref_count(self, object: Ref) -> Int {
-  objects.ref_count(@words, @offset(object))
+  @check(object)
+  objects.ref_count(@words, front_margin + object.at, object.header)
 }
 
 // Follows one of an object's references. An index that it doesn't have panics.
 pub inline fn Heap.ref(self, object: Ref, index: Int) -> Ref? {
-  @decode(@words[@slot(object, index)])
+  at = @words[@slot(object, index)]
+  if not is_inside(@words, at) { return none }
+
+  header = @words[front_margin + at]
+  Ref { at, known_refs: u32(objects.refs_field(header)), header, epoch: @epoch }
 }
 
 pub inline fn Heap.set_ref(edit self, object: Ref, index: Int, target: Ref?) {
-  @words[@slot(object, index)] = @encode(target)
+  slot = @slot(object, index)
+  @words[slot] = encode(target, @epoch)
 }
 
 // Returns the object's data itself and not a copy, so `heap.data(car)[0] += 1` changes it.
 pub inline fn Heap.data(self, object: Ref) -> edit [u32] {
-  at = @offset(object)
-  start = at + 1 + objects.ref_count(@words, at)
-  @words[start..start + objects.data_count(@words, at)]
+  @check(object)
+  objects.data_of(edit @words, front_margin + object.at, object.header)
 }
 
 // Returns where an object is in the array, in words. Two Refs lead to the same object exactly when
 // their offsets are equal. An offset may change whenever Refs expire.
-pub inline fn Heap.offset(self, object: Ref) -> Int {
-  if not @is_current(object) { panic("this Ref has expired: keep the object in a root") }
-  Int(object.at)
-}
+pub inline fn Heap.offset(self, object: Ref) -> Int { object.at - @ref_count(object) }
 
 // Whether a Ref may still be used.
 pub inline fn Heap.is_current(self, object: Ref) -> Bool { object.epoch == @epoch }
@@ -138,22 +184,29 @@ pub inline fn Heap.is_current(self, object: Ref) -> Bool { object.epoch == @epoc
 // Registers a root, which keeps the object and all that it leads to.
 pub fn Heap.add_root(edit self, object: Ref) -> Root {
   root = Root { index: @vacant_roots.pop() else @roots.size }
-  if root.index == @roots.size { @roots.push(null) }
+  if root.index == @roots.size { @roots.push(RootEntry {}) }
   @set_root(root, object)
   root
 }
 
 // Returns a fresh Ref to a root's object.
 pub inline fn Heap.root(self, root: Root) -> Ref {
-  @decode(@roots[root.index]) else panic("this Root is from another heap")
+  entry = @roots[root.index]
+  if not is_inside(@words, entry.at) { panic("this Root is from another heap") }
+  Ref {
+    at: entry.at,
+    known_refs: entry.refs,
+    header: @words[front_margin + entry.at],
+    epoch: @epoch,
+  }
 }
 
 pub inline fn Heap.set_root(edit self, root: Root, object: Ref) {
-  @roots[root.index] = @encode(object)
+  @roots[root.index] = RootEntry { at: object.at, refs: u32(@ref_count(object)) }
 }
 
 pub fn Heap.remove_root(edit self, take root: Root) {
-  @roots[root.index] = null
+  @roots[root.index] = RootEntry {}
   @vacant_roots.push(root.index)
 }
 
@@ -164,7 +217,8 @@ fn Heap.collect_by(edit self, plan: Plan) {
   @epoch += 1
   @mark = objects.other_mark(@mark)
   @space.begin_collection(plan.blocks)
-  counts = tracer.trace(edit @words, edit @space, edit @roots, @mark, plan.keep_free)
+  counts =
+    tracer.trace(edit @words[front_margin..], edit @space, edit @roots, @mark, plan.keep_free)
   @space.sweep()
   @stats.collections += 1
   @stats.live_objects = counts.live
@@ -213,24 +267,44 @@ fn Heap.lift(edit self) -> Bool {
 }
 
 // Ends an allocation: every earlier Ref expires, and the new object gets one.
-inline fn Heap.expire_all_but(edit self, at: Int) -> Ref {
+inline fn Heap.expire_all_but(edit self, at: Int, tag: u8, shape: Shape) -> Ref {
   @epoch += 1
-  Ref { at: u32(at), epoch: @epoch }
+  header = objects.header_for(tag, shape, @mark)
+  Ref { at: u32(at), known_refs: u32(objects.refs_field(header)), header, epoch: @epoch }
 }
 
+// Returns where one of an object's references is in `words`.
 inline fn Heap.slot(self, object: Ref, index: Int) -> Int {
-  if not 0 <= index < @ref_count(object) { panic("the object has no reference at this index") }
-  @offset(object) + 1 + index
+  @check(object)
+
+  // As a u64, a negative index is too large, so it needs no test of its own.
+  unsigned = u64.wrap(index)
+  if unsigned < object.known_refs { return front_margin + object.at - 1 - Int(unsigned) }
+
+  if not 0 <= index < objects.shape_of(@words, front_margin + object.at).refs {
+    panic("the object has no reference at this index")
+  }
+
+  front_margin + object.at - 1 - index
 }
 
-inline fn Heap.encode(self, target: Ref?) -> u32 {
-  if target is some(object) { u32(@offset(object)) } else { null }
+// Both tests repeat ones that were made with the Ref, so the compiler can usually drop them.
+inline fn Heap.check(self, object: Ref) {
+  check_current(object, @epoch)
+  if not is_inside(@words, object.at) { panic("this Ref is from another heap") }
 }
 
-inline fn Heap.decode(self, word: u32) -> Ref? {
-  if word == null { none } else { Ref { at: word, epoch: @epoch } }
+// Whether an offset is between the margins. Null isn't, so following a reference takes one test.
+inline fn is_inside(words: [u32], at: u32) -> Bool {
+  Int(at) < words.size - (front_margin + back_margin)
 }
 
-fn no_room_for(shape: Shape) -> OutOfMemory {
-  OutOfMemory { ref_count: shape.refs, data_count: shape.data }
+inline fn encode(target: Ref?, epoch: u64) -> u32 {
+  object = target else return null
+  check_current(object, epoch)
+  object.at
+}
+
+inline fn check_current(object: Ref, epoch: u64) {
+  if object.epoch != epoch { panic("this Ref has expired: keep the object in a root") }
 }

@@ -23,6 +23,29 @@ test "a blank object can be filled in" {
   expect heap.data(car) == [5, 0] and heap.ref(car, 0) is none and heap.ref(car, 1) == car
 }
 
+test "an object of any shape has all its references and data, through a root or a reference" {
+  (ref_count, data_count) = (each(1, 511, 512, 2000), each(0, 510, 8190, 8191))
+  var heap = Heap.new(128 * kib)
+  object = heap.add_root(heap.allocate_blank(7, ref_count, data_count))
+  heap.set_ref(heap.root(object), ref_count - 1, heap.root(object))
+  heap.data(heap.root(object)).fill(5)
+  found = heap.ref(heap.root(object), ref_count - 1) else panic("it refers to itself")
+  expect heap.ref_count(found) == ref_count and heap.data(found) == List.filled(data_count, u32(5))
+  expect every index in 0..ref_count { (heap.ref(found, index) is none) == (index < ref_count - 1) }
+  expect heap.tag(found) == 7 and heap.offset(found) == heap.offset(heap.root(object))
+}
+
+test "an index outside a wide object panics" {
+  sim.allow_panics(1)
+  (index, is_from_root) = (each(-1, 600, 1 << 32, Int.min_value()), each(false, true))
+  expect tasks.isolated(() => {
+    var heap = Heap.new(64 * kib)
+    fresh = heap.allocate_blank(0, 600, 9)
+    root = heap.add_root(fresh)
+    _ = heap.ref(if is_from_root { heap.root(root) } else { fresh }, index)
+  }) fails tasks.StopReport { .. }
+}
+
 type Misuse = read_data | read_ref | store_into | store | allocate_with | index_below | index_above
 
 test "an expired Ref, or an index outside the object, panics" {

@@ -19,12 +19,12 @@ pub data Block {
 }
 
 // What's left of a hole that's being filled.
-pub data Cursor { at: Int = 0, end: Int = 0 }
+pub data Cursor { at: u32 = 0, end: u32 = 0 }
 
-pub inline fn Cursor.bump(edit self, words: Int) -> Int? {
+pub inline fn Cursor.bump(edit self, words: Size) -> u32? {
   start = @at
-  if words > @end - start { return none }
-  @at = start + words
+  if Int(start) + words > @end { return none }
+  @at = u32(Int(start) + words)
   start
 }
 
@@ -54,13 +54,16 @@ pub fn Space.new(block_count: Size, reserve: Size) -> Space {
   }
 }
 
+// Returns the start of room for a small object, if it fits in the hole that's being filled.
+pub inline fn Space.bump(edit self, words: Size) -> u32? { @cursor.bump(words) }
+
 // Returns the start of some unused room, or none if it's time to collect.
 pub inline fn Space.allocate(edit self, words: Int) -> Int? {
   if words > max_small_words { return @allocate_large(words) }
-  @cursor.bump(words) else @allocate_elsewhere(words)
+  Int(try (@cursor.bump(words) else @allocate_elsewhere(words)))
 }
 
-fn Space.allocate_elsewhere(edit self, words: Int) -> Int? {
+fn Space.allocate_elsewhere(edit self, words: Int) -> u32? {
   if words <= line_words {
     @cursor = try @take_hole(1)
     return @cursor.bump(words)
@@ -79,7 +82,7 @@ fn Space.take_hole(edit self, min_lines: Int) -> Cursor? {
       block.used |= hole.mask()
       @holes_from[min_lines] = index
       start = index * block_words + hole.first * line_words
-      return Cursor { at: start, end: start + hole.count * line_words }
+      return Cursor { at: u32(start), end: u32(start + hole.count * line_words) }
     }
   }
 
@@ -98,7 +101,7 @@ pub fn Space.take_free_block(edit self, used: u64) -> Cursor {
   @blocks[index] = Block { kind: :small, used }
   @free_below = index
   @free_blocks -= 1
-  Cursor { at: index * block_words, end: (index + 1) * block_words }
+  Cursor { at: u32(index * block_words), end: u32((index + 1) * block_words) }
 }
 
 // A large object takes a run of whole lines, which may cross blocks.

@@ -2,7 +2,7 @@
 // in an evacuating block is copied out when it's first reached, if there's room, and otherwise it's
 // marked where it is. So the heap is whole at the end, wherever the room ran out.
 
-import ./objects { Mark, Shape, null }
+import ./objects { Mark, null }
 import ./space { Cursor, Space }
 
 // How many references wait between being prefetched and being followed. Tracing is mostly cache
@@ -12,6 +12,10 @@ const prefetch_depth = 32
 // The references of one object that are still to be followed. A range keeps the stack to one entry
 // for an object, even one with millions of references.
 data Slots { from: u32, to: u32 }
+
+// A root's object, which is null if the root is vacant. Having its count of references here makes a
+// rooted table as quick to index as a small object.
+pub data RootEntry { at: u32 = null, refs: u32 = 0 } where refs <= at
 
 pub data Counts { live: Int = 0, evacuated: Int = 0, stranded: Int = 0 }
 
@@ -28,13 +32,13 @@ type Tracer {
 pub fn trace(
   edit words: [u32],
   edit space: Space,
-  edit roots: [u32],
+  edit roots: [RootEntry],
   mark: Mark,
   keep_free: Int,
 ) -> Counts {
   var tracer = Tracer { mark, keep_free }
   for edit root in roots {
-    if root != null { root = tracer.visit(edit words, edit space, root) }
+    if root.at != null { root.at = tracer.visit(edit words, edit space, root.at) }
   }
 
   tracer.drain(edit words, edit space)
@@ -62,8 +66,8 @@ fn Tracer.drain(edit self, edit words: [u32], edit space: Space) {
 
 inline fn Tracer.next_slot(edit self) -> u32? {
   edit slots = try @pending.last()
-  slot = slots.from
-  slots.from += 1
+  slots.to -= 1
+  slot = slots.to
   if slots.from == slots.to { @pending.pop() }
   slot
 }
@@ -80,11 +84,16 @@ inline fn Tracer.visit(edit self, edit words: [u32], edit space: Space, at: u32)
     return at
   }
 
-  refs = objects.small_refs(header)
-  size = 1 + refs + objects.small_data(header)
-  home = if space.is_evacuating(at) { @evacuate(edit words, edit space, at, size) } else { Int(at) }
+  refs = objects.refs_field(header)
+  size = 1 + refs + objects.data_field(header)
+  home = if space.is_evacuating(at) {
+    @evacuate(edit words, edit space, at, refs, size)
+  } else {
+    Int(at)
+  }
+
   words[home] = objects.with_other_mark(header)
-  space.mark(home, size)
+  space.mark(home - refs, size)
   @push_slots(home, refs)
   u32(home)
 }
@@ -95,14 +104,15 @@ inline fn Tracer.evacuate(
   edit words: [u32],
   edit space: Space,
   at: Int,
+  refs: Int,
   size: Int,
 ) -> Int {
   loop {
     if @destination.bump(size) is some(to) {
-      words.copy_items(at, to, size)
-      words[at] = objects.forwarding_header(to)
+      words.copy_items(at - refs, to, size)
+      words[at] = objects.forwarding_header(to + refs)
       @counts.evacuated += 1
-      return to
+      return to + refs
     }
 
     if space.free_blocks <= @keep_free {
@@ -115,14 +125,12 @@ inline fn Tracer.evacuate(
 }
 
 fn Tracer.visit_large(edit self, edit words: [u32], edit space: Space, at: u32) {
-  shape = Shape { refs: objects.ref_count(words, at), data: objects.data_count(words, at) }
+  shape = objects.shape_of(words, at)
   words[at] = objects.with_other_mark(words[at])
-  space.mark_large(at - objects.large_prefix_words, shape.words())
+  space.mark_large(at - shape.refs, shape.words())
   @push_slots(at, shape.refs)
 }
 
 inline fn Tracer.push_slots(edit self, at: Int, count: Int) {
-  if count > 0 {
-    @pending.push(Slots { from: u32(at + 1), to: u32(at + 1 + count) })
-  }
+  if count > 0 { @pending.push(Slots { from: u32(at - count), to: u32(at) }) }
 }
