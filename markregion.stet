@@ -68,11 +68,19 @@ pub type Heap {
 // Makes an empty heap. Its size is rounded down to whole blocks of 8 KiB, and never changes.
 pub fn Heap.new(bytes: Capacity) -> Heap {
   block_count = bytes / block_bytes
-  Heap {
-    words: List.filled(front_margin + block_count * block_words + back_margin, u32(0)),
-    space: Space.new(block_count, policy.reserve(block_count)),
-  }
+  space = Space.new(block_count, policy.reserve(block_count), policy.first_boundary(block_count))
+
+  // The array is reserved now and filled as it's needed. The runtime gives huge pages to such a
+  // list, but not to one that starts as zeros.
+  var heap = Heap { words: [], space }
+  heap.words.reserve_exact(array_size(block_count))
+  heap.grow_to(0)
+  heap
 }
+
+fn array_size(blocks: Int) -> Int { front_margin + blocks * block_words + back_margin }
+
+fn Heap.grow_to(edit self, blocks: Int) { @words.grow_to(array_size(blocks), 0) }
 
 // Makes an object with these references and this data, and collects first if there's no room. The
 // objects in `refs` are kept through that, so they need no roots. The tag is yours to give a
@@ -136,6 +144,7 @@ fn Heap.allocate_elsewhere(edit self, tag: u8, shape: Shape, held: Size) -> obje
     fail OutOfMemory { ref_count: shape.refs, data_count: shape.data }
   }
 
+  @grow_to(@space.extent)
   edit words = @words[front_margin..]
   at = objects.write_header(edit words, start, tag, shape, @mark)
   words[start..at - held].fill(null)
@@ -216,6 +225,10 @@ pub fn Heap.collect(edit self) { @collect_by(policy.guess(@space)) }
 fn Heap.collect_by(edit self, plan: Plan) {
   @epoch += 1
   @mark = objects.other_mark(@mark)
+  if not plan.blocks.is_empty() {
+    @grow_to(@space.extent_after(min(policy.most_needed(plan.blocks.size), @space.free_blocks)))
+  }
+
   @space.begin_collection(plan.blocks)
   counts =
     tracer.trace(edit @words[front_margin..], edit @space, edit @roots, @mark, plan.keep_free)
@@ -230,6 +243,8 @@ fn Heap.collect_by(edit self, plan: Plan) {
 // Collects, and then returns the start of the room for an object, if there is any.
 fn Heap.make_room(edit self, shape: Shape) -> Int? {
   words = shape.words()
+  if shape.is_large() and @allocate_by_raising_boundary(words) is some(start) { return start }
+
   @collect()
   while policy.is_fragmented(@space, words) and @compact() {}
 
@@ -240,6 +255,21 @@ fn Heap.make_room(edit self, shape: Shape) -> Int? {
   if policy.is_scattered(@space) { _ = @lift() }
   @allocate_or_retry(words, (edit heap) => heap.compact())
     else @allocate_or_retry(words, (edit heap) => heap.lift())
+}
+
+// Makes room for a large object at the expense of the small blocks, until the boundary is at the
+// top.
+fn Heap.allocate_by_raising_boundary(edit self, words: Int) -> Int? {
+  // An object that can never fit mustn't make the heap use more memory.
+  if words > @space.blocks.size * block_words { return none }
+
+  while @space.boundary < @space.blocks.size {
+    @space.raise_boundary(policy.next_boundary(@space, words))
+    _ = @lift()
+    if @space.allocate(words) is some(start) { return start }
+  }
+
+  none
 }
 
 // Tries a remedy until there's room, or until it returns false to say that more of it won't help.

@@ -327,3 +327,30 @@ test "one full block doesn't stand in the way of a large object" {
   _ = heap.allocate_blank(0, 0, 60 * 2048)
   expect heap.chain(head) == chain
 }
+
+test "a roomy heap only fills as much of its array as it uses" {
+  var heap = Heap.new(1 << 30)
+  head = heap.add_root(heap.allocate(0, [none], [0]))
+  for number in 1..1000 { heap.push_link(head, [u32(number); 30]) }
+  expect heap.allocate_blank(0, 0, 1 << 40) fails OutOfMemory { .. }
+  _ = heap.allocate_blank(0, 0, 1 << 20)
+  expect heap.words.size * word_bytes < 16 << 20
+  expect heap.chain(head) == List.filled_by(1000, index => u32(999 - index))
+}
+
+test "large objects stay together at the bottom, however they're mixed with small ones" {
+  var heap = Heap.new(32 << 20), tables = List<Root>()
+  head = heap.add_root(heap.allocate(0, [none], [0]))
+  for number in 1..=100 {
+    tables.push(heap.add_root(heap.allocate(0, [], List.filled(25_000, u32(number)))))
+    heap.push_link(head, [u32(number); 500])
+  }
+
+  expect every index in 0..100 {
+    heap.data(heap.root(tables[index])) == List.filled(25_000, u32(index + 1))
+  }
+
+  _ = heap.allocate_blank(0, 0, (20 << 20) / word_bytes)
+  expect heap.chain(head) == List.filled_by(101, index => u32(100 - index))
+  expect heap.stats.collections <= 10
+}

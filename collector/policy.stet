@@ -17,6 +17,21 @@ pub data Plan {
 // How many of a heap's blocks are kept free to evacuate into.
 pub fn reserve(block_count: Size) -> Size { max(block_count / 32, 2) }
 
+// Where the boundary starts. A heap of up to a few MiB has nothing to gain by leaving its top
+// unused.
+pub fn first_boundary(block_count: Size) -> Size { settle_boundary(256, block_count) }
+
+// Where the boundary goes when a large object doesn't fit below it. It rises by half as much again,
+// so that the small objects seldom have to be moved out of the way.
+pub fn next_boundary(space: Space, words: Int) -> Int {
+  settle_boundary((space.boundary + words.ceil_div(block_words)) * 3 / 2, space.blocks.size)
+}
+
+// Once large objects want over a quarter of the heap, they may have any of it.
+fn settle_boundary(wanted: Size, block_count: Size) -> Size {
+  if wanted > block_count / 4 { block_count } else { wanted }
+}
+
 // The plan for an ordinary collection. It goes by what the last one found, and the blocks' holes
 // have been filled since, so it may well run out of room.
 pub fn guess(space: Space) -> Plan {
@@ -32,14 +47,19 @@ pub fn compaction(space: Space) -> Plan {
 }
 
 // The plan that joins free blocks up for large objects. It moves the lowest small blocks, however
-// full, to the highest free ones.
+// full, to free ones that are higher.
 pub fn lift(space: Space) -> Plan {
   keep_free = last_resort(space)
-  var blocks = List<Int>(), free_below = space.blocks.size
-  for index, block in space.blocks {
+  free_above = space.blocks[space.boundary..].count(block => block.kind == :free)
+  var blocks = List<Int>(), free_below = space.boundary
+  for index, block in space.blocks[..space.boundary] {
     if block.kind != :small { continue }
 
-    free_below = space.blocks[..free_below].find_last_where(other => other.kind == :free) else break
+    if blocks.size >= free_above {
+      free_below =
+        space.blocks[..free_below].find_last_where(other => other.kind == :free) else break
+    }
+
     if free_below < index or blocks.size >= space.free_blocks - keep_free { break }
     blocks.push(index)
   }
@@ -80,3 +100,6 @@ fn sparsest(blocks: [Block], room: Int) -> List<Int> {
 
   sparse
 }
+
+// The most free blocks that evacuating this many blocks can take.
+pub fn most_needed(blocks: Size) -> Size { (blocks * block_words).ceil_div(packed_words) }

@@ -1,8 +1,9 @@
 // Keeps track of which lines of the heap are in use, and hands out the rest. It deals only in
 // offsets, and never touches the objects.
 //
-// A block holds either small objects or large ones. Small blocks are taken from the top of the heap
-// and large ones from the bottom, which keeps the free blocks together.
+// A block holds either small objects or large ones. Large ones are taken from the bottom of the
+// heap up to a boundary. Small ones are taken from the boundary up, and when those run out, from
+// the boundary down. That keeps the free blocks together, and the top of a roomy heap untouched.
 
 import ./lines { all_lines, block_lines, block_words, line_words }
 import ./objects { max_small_words }
@@ -32,25 +33,32 @@ pub type Space {
   pub readonly blocks: List<Block>,
   pub readonly free_blocks: Int,
   pub readonly reserve: Int,  // Allocation leaves this many free blocks for evacuation.
+  pub readonly boundary: Int,
+  pub readonly extent: Int = 0,  // No block from here up has ever been used.
   cursor: Cursor = Cursor {},
 
   // An object of more than a line that doesn't fit at `cursor` goes here, so that it doesn't make
   // the cursor skip holes that smaller objects could fill.
   overflow: Cursor = Cursor {},
 
-  // Where the searches go on from. No block from `free_below` up is free, and no small block below
-  // `holes_from[n]` has a hole of n lines.
+  // Where the searches go on from. No block from `free_below` up to `free_from` is free, and no
+  // small block below `holes_from[n]` has a hole of n lines.
   free_below: Int,
+  free_from: Int,
   holes_from: [Int; max_small_lines + 1] = [0; max_small_lines + 1],
   large_from: Int = 0,
 }
 
-pub fn Space.new(block_count: Size, reserve: Size) -> Space {
+pub fn Space.new(block_count: Size, reserve: Size, boundary: Size) -> Space {
+  require boundary <= block_count
+
   Space {
     blocks: List.filled(block_count, Block {}),
     free_blocks: block_count,
     reserve,
-    free_below: block_count,
+    boundary,
+    free_below: boundary,
+    free_from: boundary,
   }
 }
 
@@ -76,7 +84,7 @@ fn Space.allocate_elsewhere(edit self, words: Int) -> u32? {
 
 // Takes the first hole that's long enough, or else a free block.
 fn Space.take_hole(edit self, min_lines: Int) -> Cursor? {
-  for index in @holes_from[min_lines]..@blocks.size {
+  for index in @holes_from[min_lines]..@extent {
     edit block = @blocks[index]
     if block.kind == :small and lines.find_hole(block.used, min_lines) is some(hole) {
       block.used |= hole.mask()
@@ -91,17 +99,40 @@ fn Space.take_hole(edit self, min_lines: Int) -> Cursor? {
   @take_free_block(all_lines)
 }
 
-// Takes the highest free block for small objects.
+// Takes a free block for small objects.
 pub fn Space.take_free_block(edit self, used: u64) -> Cursor {
   require @free_blocks > 0
 
-  index = @blocks[..@free_below].find_last_where(block => block.kind == :free)
-    else panic("a free block was counted, but isn't there")
+  while @free_from < @blocks.size and @blocks[@free_from].kind != :free { @free_from += 1 }
+  var index = @free_from
+  if index == @blocks.size {
+    index = @blocks[..@free_below].find_last_where(block => block.kind == :free)
+      else panic("a free block was counted, but isn't there")
+
+    @free_below = index
+  }
 
   @blocks[index] = Block { kind: :small, used }
-  @free_below = index
   @free_blocks -= 1
+  @extent = max(@extent, index + 1)
   Cursor { at: u32(index * block_words), end: u32((index + 1) * block_words) }
+}
+
+// How far the extent can get by this many calls of `take_free_block`.
+pub fn Space.extent_after(self, calls: Int) -> Int {
+  var left = calls, end = @free_from
+  while left > 0 and end < @blocks.size {
+    if @blocks[end].kind == :free { left -= 1 }
+    end += 1
+  }
+
+  max(@extent, end)
+}
+
+pub fn Space.raise_boundary(edit self, to: Int) {
+  require @boundary <= to <= @blocks.size
+
+  (@boundary, @free_below, @free_from) = (to, to, to)
 }
 
 // A large object takes a run of whole lines, which may cross blocks.
@@ -113,6 +144,7 @@ fn Space.allocate_large(edit self, words: Int) -> Int? {
     @large_from = piece / block_words
     edit block = @blocks[@large_from]
     if block.kind == :free { @free_blocks -= 1 }
+    @extent = max(@extent, @large_from + 1)
     block.kind = :large
     block.used |= lines.touched(piece % block_words, piece_words)
   })
@@ -125,7 +157,7 @@ fn Space.allocate_large(edit self, words: Int) -> Int? {
 fn Space.find_large_run(self, from_block: Int, line_count: Int) -> Int? {
   spare = @free_blocks - @reserve
   var run_start = 0, run_end = 0, free_in_run = 0
-  for index in from_block..@blocks.size {
+  for index in from_block..@boundary {
     block = @blocks[index]
     if block.kind == :small { continue }
 
@@ -189,7 +221,15 @@ pub fn Space.sweep(edit self) {
   }
 
   free_blocks = @blocks.count(block => block.kind == :free)
-  self = Space { free_blocks, reserve: @reserve, free_below: @blocks.size, blocks: @blocks.take() }
+  self = Space {
+    blocks: @blocks.take(),
+    free_blocks,
+    reserve: @reserve,
+    boundary: @boundary,
+    extent: @extent,
+    free_below: @boundary,
+    free_from: @boundary,
+  }
 }
 
 pub fn Space.live_words(self) -> Int { @blocks.sum(block => Int(block.live_words)) }

@@ -1,6 +1,8 @@
 // A space of one small block, in which these lines are used.
 fn with_used(used: u64) -> Space {
-  Space { blocks: [Block { kind: :small, used }], free_blocks: 0, reserve: 0, free_below: 0 }
+  var space = Space.new(1, 0, 1)
+  _ = space.take_free_block(used)
+  space
 }
 
 test "allocation bumps through a hole, and then goes on to the next" {
@@ -17,7 +19,7 @@ test "a longer object passes over a short hole, and leaves it for the short ones
 }
 
 test "large objects are packed by lines, in blocks that have no small ones" {
-  var space = Space.new(4, 0)
+  var space = Space.new(4, 0, 4)
   expect space.allocate(1) == 3 * block_words
   expect space.allocate(513) == 0 and space.allocate(3000) == 544 and space.allocate(2592) == 3552
   expect space.blocks.map(block => block.kind) == [:large, :large, :large, :small]
@@ -25,7 +27,7 @@ test "large objects are packed by lines, in blocks that have no small ones" {
 }
 
 test "a large object goes back to a gap that a larger one passed over" {
-  var space = Space.new(4, 0)
+  var space = Space.new(4, 0, 4)
   expect space.allocate(4 * block_words) == 0
   space.begin_collection([])
   space.mark_large(1024, 1024)
@@ -34,18 +36,26 @@ test "a large object goes back to a gap that a larger one passed over" {
 }
 
 test "allocation leaves the reserve free" {
-  var space = Space.new(5, 2)
+  var space = Space.new(5, 2, 5)
   words = each(1, 500, 513, 2049, 3 * block_words)
   while space.allocate(words) is not none {}
   expect space.free_blocks == 2
-  space = Space.new(5, 2)
+  space = Space.new(5, 2, 5)
   expect space.allocate(3 * block_words + 1) is none
+}
+
+test "small blocks go up from the boundary and then down, and large ones stay below it" {
+  var space = Space.new(5, 0, 3)
+  expect space.allocate(3 * block_words + 1) is none and space.allocate(513) == 0
+  expect space.extent == 1 and space.extent_after(1) == 4 and space.extent_after(3) == 5
+  taken = List.filled_by(4, _ => space.take_free_block(0).at / block_words)
+  expect taken == [3, 4, 2, 1] and space.extent == 5
 }
 
 type Words = Int where 1 <= it <= 2 * block_words
 
 test "no word is handed out twice, or from a used line" (used: u64, sizes: List<Words>) {
-  var space = Space.new(3, 0)
+  var space = Space.new(3, 0, 3)
   _ = space.take_free_block(used)
   var is_taken = List.filled_by(3 * block_words, word => {
     word >= 2 * block_words and ((used >> (word % block_words / line_words)) & 1) == 1
