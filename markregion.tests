@@ -285,7 +285,8 @@ test "a large object that ends with its block takes nothing of the next" {
   var heap = Heap.new(32 * kib)
   first = heap.add_root(heap.allocate(0, [], [u32(1); 2045]))
   heap.collect()
-  expect heap.space.blocks.map(block => block.used) == [lines.all_lines, 0, 0, 0]
+  expect heap.space.blocks.map(block => block.kind) == [:large, :free, :free, :free]
+  expect heap.space.used == List.filled_by(32, group => if group < 8 { lines.all_lines } else { 0 })
   _ = heap.allocate(0, [], [u32(2); 2045])
   expect heap.data(heap.root(first)).all(word => word == 1)
 }

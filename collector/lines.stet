@@ -1,66 +1,84 @@
-// The sizes of lines and blocks, and sets of a block's lines.
+// The sizes of lines and blocks, and the map of which lines are in use.
 //
-// A block has 64 lines, so a set of them is one u64, where bit n stands for line n. Marking an
-// object's lines is then one `|`, and finding a hole is two counts of trailing zeros.
+// Lines are short, since objects that die in no particular order leave a survivor in most long
+// ones. The map has a u64 for each group of 64 lines, where bit n stands for the group's line n.
 
 pub const word_bytes = 4
-pub const line_words = 32
-pub const block_lines = 64
-pub const block_words = line_words * block_lines
+pub const line_words = 4
+pub const block_words = 2048
+pub const block_lines = block_words / line_words
+
+const group_lines = 64
+const group_words = group_lines * line_words
+pub const block_groups = block_lines / group_lines
 
 pub const all_lines: u64 = u64.max_value()
 
-// A run of one or more lines in a block.
-pub data Run { first: Int, count: Int }
-  where 0 <= first < block_lines and 1 <= count <= block_lines - first
+// The lines from `first` up to `end`.
+pub data Run { first: Size, end: Size }
 
-pub inline fn Run.mask(self) -> u64 {
-  claim every line in 0..64 { has(result, line) == (@first <= line < @first + @count) }
+// Returns the lines of a group that a range touches, given where it starts in that group. It may go
+// on into the next.
+inline fn touched(start: Int, words: Size) -> u64 {
+  require 0 <= start < group_words, words >= 1
 
-  (all_lines >> (block_lines - @count)) <<% @first
-}
-
-// Returns the lines that an object touches, given where it starts in its block.
-pub inline fn touched(start: Int, words: Int) -> u64 {
-  require 0 <= start < block_words, 1 <= words <= block_words - start
-
-  claim every line in 0..64 {
+  tested claim every line in 0..64 {
     has(result, line) == (line * line_words < start + words and start < (line + 1) * line_words)
   }
 
   first = start / line_words
-  last = (start + words - 1) / line_words
-  (all_lines <<% first) & (all_lines >> (block_lines - 1 - last))
+  last = min((start + words - 1) / line_words, group_lines - 1)
+  (all_lines <<% first) & (all_lines >> (group_lines - 1 - last))
 }
 
-// Returns the lowest hole, which is a run of unused lines that can't be made longer.
-pub inline fn first_hole(used: u64) -> Run? {
-  claim (result is none) == (used == all_lines)
-  claim if result is some(hole) {
-    every line in 0..64 {
-      if line <= hole.first + hole.count {
-        has(used, line) == (line < hole.first or line == hole.first + hole.count)
-      }
-    }
+// Marks the lines that a range of words touches.
+pub inline fn mark(edit used: [u64], start: Size, words: Size) {
+  require words >= 1
+
+  used[start / group_words] |= touched(start % group_words, words)
+  if start % group_words + words > group_words {
+    mark_later_groups(edit used, start, start + words)
+  }
+}
+
+fn mark_later_groups(edit used: [u64], start: Size, end: Int) {
+  for group in start / group_words + 1..end.ceil_div(group_words) {
+    used[group] |= touched(0, end - group * group_words)
+  }
+}
+
+// Returns the first line from `from` on that's used, or that isn't, or else the number of lines.
+inline fn next_line(used: [u64], from: Size, is_used: Bool) -> Size {
+  flip = if is_used { 0 } else { all_lines }
+  var wanted = all_lines <<% (from % group_lines)
+  for group in from / group_lines..used.size {
+    found = (used[group] ^ flip) & wanted
+    if found != 0 { return group * group_lines + found.trailing_zeros() }
+    wanted = all_lines
   }
 
-  if used == all_lines { return none }
-  first = (~used).trailing_zeros()
-  Run { first, count: min((used >> first).trailing_zeros(), block_lines - first) }
+  used.size * group_lines
 }
 
-// Returns the lowest hole that has at least `min_lines` lines.
-pub fn find_hole(used: u64, min_lines: Int) -> Run? {
-  claim if result is some(hole) { hole.count >= min_lines and (hole.mask() & used) == 0 }
+// Returns the first hole from the line `from` on that has at least `min_lines` lines. A hole is a
+// run of unused lines that ends at a used one, or at the end of the map.
+pub inline fn find_hole(used: [u64], from: Size, min_lines: Int) -> Run? {
+  tested claim if result is some(hole) {
+    hole.end - hole.first >= min_lines
+      and every line in hole.first..hole.end { not is_marked(used, line) }
+  }
 
-  var passed = used
+  var end = from
   loop {
-    invariant (used & ~passed) == 0
-
-    hole = try first_hole(passed)
-    if hole.count >= min_lines { return hole }
-    passed |= hole.mask()
+    first = next_line(used, end, false)
+    if first == used.size * group_lines { return none }
+    end = next_line(used, first, true)
+    if end - first >= min_lines { return Run { first, end } }
   }
 }
 
 spec fn has(lines: u64, line: Int) -> Bool { 0 <= line < 64 and ((lines >> line) & 1) == 1 }
+
+spec fn is_marked(used: [u64], line: Size) -> Bool {
+  line / 64 < used.size and has(used[line / 64], line % 64)
+}

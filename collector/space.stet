@@ -5,17 +5,20 @@
 // heap up to a boundary. Small ones are taken from the boundary up, and when those run out, from
 // the boundary down. That keeps the free blocks together, and the top of a roomy heap untouched.
 
-import ./lines { all_lines, block_lines, block_words, line_words }
+import ./lines { Run, all_lines, block_groups, block_lines, block_words, line_words }
 import ./objects { max_small_words }
 
-const max_small_lines = max_small_words / line_words
+// An object of more words than this is long.
+const max_short_words = 64
+
+// An object's class is the power of two that its size rounds up to.
+const max_class = 9
 
 // A small block is `evacuating` during a collection that moves its objects out.
 pub type Kind = free | small | large | evacuating
 
 pub data Block {
   kind: Kind = :free,
-  used: u64 = 0,        // The lines that the last collection marked, or that were handed out since.
   live_words: u16 = 0,  // What the last collection found here.
 }
 
@@ -31,21 +34,26 @@ pub inline fn Cursor.bump(edit self, words: Size) -> u32? {
 
 pub type Space {
   pub readonly blocks: List<Block>,
+  // The lines that the last collection marked, or that were handed out since.
+  pub readonly used: List<u64>,
   pub readonly free_blocks: Int,
   pub readonly reserve: Int,  // Allocation leaves this many free blocks for evacuation.
   pub readonly boundary: Int,
   pub readonly extent: Int = 0,  // No block from here up has ever been used.
   cursor: Cursor = Cursor {},
 
-  // An object of more than a line that doesn't fit at `cursor` goes here, so that it doesn't make
+  // A long object that doesn't fit at `cursor` goes here, so that it doesn't make
   // the cursor skip holes that smaller objects could fill.
   overflow: Cursor = Cursor {},
 
-  // Where the searches go on from. No block from `free_below` up to `free_from` is free, and no
-  // small block below `holes_from[n]` has a hole of n lines.
+  // Where the searches go on from. No block from `free_below` up to `free_from` is free.
   free_below: Int,
   free_from: Int,
-  holes_from: [Int; max_small_lines + 1] = [0; max_small_lines + 1],
+
+  // Short objects share one pass over the holes, which keeps them in the order that they were made
+  // in. The holes that it skips are found later, by a pass for each class. These are lines.
+  shared_from: Size = 0,
+  class_from: [Size; max_class + 1] = [0; max_class + 1],
   large_from: Int = 0,
 }
 
@@ -54,6 +62,7 @@ pub fn Space.new(block_count: Size, reserve: Size, boundary: Size) -> Space {
 
   Space {
     blocks: List.filled(block_count, Block {}),
+    used: List.filled(block_count * block_groups, u64(0)),
     free_blocks: block_count,
     reserve,
     boundary,
@@ -72,31 +81,54 @@ pub inline fn Space.allocate(edit self, words: Int) -> Int? {
 }
 
 fn Space.allocate_elsewhere(edit self, words: Int) -> u32? {
-  if words <= line_words {
-    @cursor = try @take_hole(1)
+  if words <= max_short_words {
+    @cursor = try (@take_next_hole(words) else @take_room(words))
     return @cursor.bump(words)
   }
 
   if @overflow.bump(words) is some(start) { return start }
-  @overflow = try @take_hole(words.ceil_div(line_words))
+  @overflow = try @take_room(words)
   @overflow.bump(words)
 }
 
-// Takes the first hole that's long enough, or else a free block.
-fn Space.take_hole(edit self, min_lines: Int) -> Cursor? {
-  for index in @holes_from[min_lines]..@extent {
-    edit block = @blocks[index]
-    if block.kind == :small and lines.find_hole(block.used, min_lines) is some(hole) {
-      block.used |= hole.mask()
-      @holes_from[min_lines] = index
-      start = index * block_words + hole.first * line_words
-      return Cursor { at: u32(start), end: u32(start + hole.count * line_words) }
-    }
+fn Space.take_next_hole(edit self, words: Int) -> Cursor? {
+  hole = @take_hole(@shared_from, words)
+  @shared_from = @line_after(hole)
+  hole
+}
+
+// Takes a hole by the pass for the object's class, or else a free block.
+fn Space.take_room(edit self, words: Int) -> Cursor? {
+  class = u32(words - 1).bit_width()
+  hole = @take_hole(@class_from[class], words)
+  @class_from[class] = @line_after(hole)
+  if hole is not none or @free_blocks <= @reserve { return hole }
+  @take_free_block(all_lines)
+}
+
+// Takes the first hole from this line on that's long enough.
+inline fn Space.take_hole(edit self, from: Size, words: Int) -> Cursor? {
+  for index in from / block_lines..@extent {
+    if @blocks[index].kind != :small { continue }
+
+    hole =
+      @find_hole(index, max(from, index * block_lines), words.ceil_div(line_words)) else continue
+    (start, end) = (hole.first * line_words, hole.end * line_words)
+    lines.mark(edit @used, start, end - start)
+    return Cursor { at: u32(start), end: u32(end) }
   }
 
-  @holes_from[min_lines] = @blocks.size
-  if @free_blocks <= @reserve { return none }
-  @take_free_block(all_lines)
+  none
+}
+
+// Where a pass goes on from. One that found nothing is over.
+inline fn Space.line_after(self, hole: Cursor?) -> Size {
+  if hole is some(found) { found.end / line_words } else { @blocks.size * block_lines }
+}
+
+// Returns the first hole in a block, from one of its lines on, that has at least `min_lines` lines.
+inline fn Space.find_hole(self, block: Size, from: Size, min_lines: Int) -> Run? {
+  lines.find_hole(@used[..(block + 1) * block_groups], from, min_lines)
 }
 
 // Takes a free block for small objects.
@@ -112,7 +144,8 @@ pub fn Space.take_free_block(edit self, used: u64) -> Cursor {
     @free_below = index
   }
 
-  @blocks[index] = Block { kind: :small, used }
+  @blocks[index] = Block { kind: :small }
+  @used.chunk(index, block_groups).fill(used)
   @free_blocks -= 1
   @extent = max(@extent, index + 1)
   Cursor { at: u32(index * block_words), end: u32((index + 1) * block_words) }
@@ -140,15 +173,15 @@ fn Space.allocate_large(edit self, words: Int) -> Int? {
   line_count = words.ceil_div(line_words)
   first_line = try (@find_large_run(@large_from, line_count) else @find_large_run(0, line_count))
   start = first_line * line_words
-  for_each_piece(start, words, (piece, piece_words) => {
+  for_each_piece(start, words, (piece, _) => {
     @large_from = piece / block_words
     edit block = @blocks[@large_from]
     if block.kind == :free { @free_blocks -= 1 }
     @extent = max(@extent, @large_from + 1)
     block.kind = :large
-    block.used |= lines.touched(piece % block_words, piece_words)
   })
 
+  lines.mark(edit @used, start, words)
   start
 }
 
@@ -161,18 +194,17 @@ fn Space.find_large_run(self, from_block: Int, line_count: Int) -> Int? {
     block = @blocks[index]
     if block.kind == :small { continue }
 
-    var passed = block.used
-    while lines.first_hole(passed) is some(hole) {
-      first = index * block_lines + hole.first
-      if first != run_end { (run_start, free_in_run) = (first, 0) }
+    var from = index * block_lines
+    while @find_hole(index, from, 1) is some(hole) {
+      if hole.first != run_end { (run_start, free_in_run) = (hole.first, 0) }
       if block.kind == :free {
         free_in_run += 1
         if free_in_run > spare { break }
       }
 
-      run_end = first + hole.count
+      run_end = hole.end
       if run_end - run_start >= line_count { return run_start }
-      passed |= hole.mask()
+      from = hole.end
     }
   }
 
@@ -193,7 +225,8 @@ inline fn for_each_piece(start: Int, words: Int, visit: fn(Int, Int)) {
 pub fn Space.begin_collection(edit self, evacuate: [Int]) {
   require every index in evacuate { @blocks[index].kind == :small }
 
-  for edit block in @blocks { block = Block { kind: block.kind } }
+  for edit block in @blocks[..@extent] { block.live_words = 0 }
+  @used[..@extent * block_groups].fill(0)
   for index in evacuate { @blocks[index].kind = :evacuating }
 }
 
@@ -203,9 +236,8 @@ pub inline fn Space.is_evacuating(self, offset: Int) -> Bool {
 
 // Marks the lines of a live range that's all in one block.
 pub inline fn Space.mark(edit self, start: Int, words: Int) {
-  edit block = @blocks[start / block_words]
-  block.used |= lines.touched(start % block_words, words)
-  block.live_words += u16(words)
+  lines.mark(edit @used, start, words)
+  @blocks[start / block_words].live_words += u16(words)
 }
 
 pub fn Space.mark_large(edit self, start: Int, words: Int) {
@@ -217,12 +249,13 @@ pub fn Space.mark_large(edit self, start: Int, words: Int) {
 pub fn Space.sweep(edit self) {
   for edit block in @blocks {
     if block.kind == :evacuating { block.kind = :small }
-    if block.used == 0 { block.kind = :free }
+    if block.live_words == 0 { block.kind = :free }
   }
 
   free_blocks = @blocks.count(block => block.kind == :free)
   self = Space {
     blocks: @blocks.take(),
+    used: @used.take(),
     free_blocks,
     reserve: @reserve,
     boundary: @boundary,
@@ -248,13 +281,13 @@ pub fn Space.unused_words(self) -> Int {
 pub fn Space.room_for(self, words: Int) -> Int {
   var room = (@free_blocks - @reserve) * block_words
   if words > max_small_words { return room }
-  for block in @blocks {
+  for index, block in @blocks {
     if block.kind != :small { continue }
 
-    var passed = block.used
-    while lines.find_hole(passed, words.ceil_div(line_words)) is some(hole) {
-      room += hole.count * line_words
-      passed |= hole.mask()
+    var from = index * block_lines
+    while @find_hole(index, from, words.ceil_div(line_words)) is some(hole) {
+      room += (hole.end - hole.first) * line_words
+      from = hole.end
     }
   }
 

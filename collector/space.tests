@@ -1,27 +1,37 @@
-// A space of one small block, in which these lines are used.
-fn with_used(used: u64) -> Space {
+// A space of one small block, in which only these ranges of words are unused.
+fn with_holes(holes: [(Int, Int)]) -> Space {
   var space = Space.new(1, 0, 1)
-  _ = space.take_free_block(used)
+  _ = space.take_free_block(0)
+  for word in 0..block_words {
+    if not holes.any(((start, end)) => start <= word < end) { space.mark(word, 1) }
+  }
+
   space
 }
 
 test "allocation bumps through a hole, and then goes on to the next" {
-  var space = with_used(~u64(0b10_0010))
+  var space = with_holes([(32, 64), (160, 192)])
   expect space.allocate(20) == 32 and space.allocate(12) == 52
   expect space.allocate(1) == 160
   expect space.allocate(32) is none
 }
 
 test "a longer object passes over a short hole, and leaves it for the short ones" {
-  var space = with_used(~u64(0b1101))
-  expect space.allocate(40) == 64
+  var space = with_holes([(0, 32), (200, 300)])
+  expect space.allocate(80) == 200
   expect space.allocate(30) == 0
+}
+
+test "a hole that a short object skips is still used in the end" {
+  var space = with_holes([(0, 8), (200, 260)])
+  expect space.allocate(60) == 200 and space.allocate(60) is none
+  expect space.allocate(8) == 0
 }
 
 test "large objects are packed by lines, in blocks that have no small ones" {
   var space = Space.new(4, 0, 4)
   expect space.allocate(1) == 3 * block_words
-  expect space.allocate(513) == 0 and space.allocate(3000) == 544 and space.allocate(2592) == 3552
+  expect space.allocate(513) == 0 and space.allocate(2999) == 516 and space.allocate(2628) == 3516
   expect space.blocks.map(block => block.kind) == [:large, :large, :large, :small]
   expect space.allocate(513) is none
 }
@@ -58,7 +68,7 @@ test "no word is handed out twice, or from a used line" (used: u64, sizes: List<
   var space = Space.new(3, 0, 3)
   _ = space.take_free_block(used)
   var is_taken = List.filled_by(3 * block_words, word => {
-    word >= 2 * block_words and ((used >> (word % block_words / line_words)) & 1) == 1
+    word >= 2 * block_words and ((used >> (word / line_words % 64)) & 1) == 1
   })
 
   for words in sizes {
