@@ -355,3 +355,9 @@ test "large objects stay together at the bottom, however they're mixed with smal
   expect heap.chain(head) == List.filled_by(101, index => u32(100 - index))
   expect heap.stats.collections <= 10
 }
+
+test "an object is directly followed by the one that was made just before it" {
+  var heap = Heap.new(64 * kib)
+  car = heap.allocate(2, [heap.allocate(1, [], [10, 20, 30])], [7])
+  expect heap.ref(car, 0) is some(route) and heap.offset(route) == heap.offset(car) + 3
+}

@@ -25,7 +25,17 @@ pub data Block {
 // What's left of a hole that's being filled.
 pub data Cursor { at: u32 = 0, end: u32 = 0 }
 
-pub inline fn Cursor.bump(edit self, words: Size) -> u32? {
+// New objects fill a hole from its end. An object is usually made after those that it refers to, so
+// it's then followed directly by the header of the last of them, often in the same cache line.
+pub inline fn Cursor.bump_down(edit self, words: Size) -> u32? {
+  start = Int(@end) - words
+  if start < @at { return none }
+  @end = u32(start)
+  @end
+}
+
+// Evacuation meets objects in the opposite order, so it fills a block from its start.
+pub inline fn Cursor.bump_up(edit self, words: Size) -> u32? {
   start = @at
   if Int(start) + words > @end { return none }
   @at = u32(Int(start) + words)
@@ -71,27 +81,36 @@ pub fn Space.new(block_count: Size, reserve: Size, boundary: Size) -> Space {
   }
 }
 
-// Returns the start of room for a small object, if it fits in the hole that's being filled.
-pub inline fn Space.bump(edit self, words: Size) -> u32? { @cursor.bump(words) }
+// Returns the start of room for a small object, if it fits in the hole that's being filled, or it's
+// short and fits in a later one.
+pub inline fn Space.bump(edit self, words: Size) -> u32? {
+  @cursor.bump_down(words) else @bump_in_next_hole(words)
+}
+
+fn Space.bump_in_next_hole(edit self, words: Size) -> u32? {
+  if words > max_short_words { return none }
+  @cursor = try @take_next_hole(words)
+  @cursor.bump_down(words)
+}
 
 // Returns the start of some unused room, or none if it's time to collect.
-pub inline fn Space.allocate(edit self, words: Int) -> Int? {
+pub fn Space.allocate(edit self, words: Int) -> Int? {
   if words > max_small_words { return @allocate_large(words) }
-  Int(try (@cursor.bump(words) else @allocate_elsewhere(words)))
+  Int(try (@bump(words) else @allocate_elsewhere(words)))
 }
 
-fn Space.allocate_elsewhere(edit self, words: Int) -> u32? {
+fn Space.allocate_elsewhere(edit self, words: Size) -> u32? {
   if words <= max_short_words {
-    @cursor = try (@take_next_hole(words) else @take_room(words))
-    return @cursor.bump(words)
+    @cursor = try @take_room(words)
+    return @cursor.bump_down(words)
   }
 
-  if @overflow.bump(words) is some(start) { return start }
+  if @overflow.bump_down(words) is some(start) { return start }
   @overflow = try @take_room(words)
-  @overflow.bump(words)
+  @overflow.bump_down(words)
 }
 
-fn Space.take_next_hole(edit self, words: Int) -> Cursor? {
+inline fn Space.take_next_hole(edit self, words: Int) -> Cursor? {
   hole = @take_hole(@shared_from, words)
   @shared_from = @line_after(hole)
   hole

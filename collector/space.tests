@@ -11,15 +11,15 @@ fn with_holes(holes: [(Int, Int)]) -> Space {
 
 test "allocation bumps through a hole, and then goes on to the next" {
   var space = with_holes([(32, 64), (160, 192)])
-  expect space.allocate(20) == 32 and space.allocate(12) == 52
-  expect space.allocate(1) == 160
+  expect space.allocate(20) == 44 and space.allocate(12) == 32
+  expect space.allocate(1) == 191
   expect space.allocate(32) is none
 }
 
 test "a longer object passes over a short hole, and leaves it for the short ones" {
   var space = with_holes([(0, 32), (200, 300)])
-  expect space.allocate(80) == 200
-  expect space.allocate(30) == 0
+  expect space.allocate(80) == 220
+  expect space.allocate(30) == 2
 }
 
 test "a hole that a short object skips is still used in the end" {
@@ -30,7 +30,7 @@ test "a hole that a short object skips is still used in the end" {
 
 test "large objects are packed by lines, in blocks that have no small ones" {
   var space = Space.new(4, 0, 4)
-  expect space.allocate(1) == 3 * block_words
+  expect space.allocate(1) == 4 * block_words - 1
   expect space.allocate(513) == 0 and space.allocate(2999) == 516 and space.allocate(2628) == 3516
   expect space.blocks.map(block => block.kind) == [:large, :large, :large, :small]
   expect space.allocate(513) is none

@@ -108,7 +108,7 @@ inline fn Tracer.evacuate(
   size: Int,
 ) -> Int {
   loop {
-    if @destination.bump(size) is some(to) {
+    if @destination.bump_up(size) is some(to) {
       words.copy_items(at - refs, to, size)
       words[at] = objects.forwarding_header(to + refs)
       @counts.evacuated += 1
