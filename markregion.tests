@@ -361,3 +361,21 @@ test "an object is directly followed by the one that was made just before it" {
   car = heap.allocate(2, [heap.allocate(1, [], [10, 20, 30])], [7])
   expect heap.ref(car, 0) is some(route) and heap.offset(route) == heap.offset(car) + 3
 }
+
+test "an object and its neighbor are still together after they've been evacuated" {
+  var heap = Heap.new(256 * kib)
+  fleet = heap.add_root(heap.allocate_blank(0, 100, 0))
+  for place in 0..100 {
+    car = heap.allocate(2, [heap.allocate(1, [], [10, 20, 30])], [7])
+    heap.set_ref(heap.root(fleet), place, car)
+  }
+
+  heap.collect()
+  heap.collect()
+  expect heap.stats.evacuated == 201
+  expect every place in 0..100 {
+    heap.ref(heap.root(fleet), place) is some(car)
+      and heap.ref(car, 0) is some(route)
+      and heap.offset(route) == heap.offset(car) + 3
+  }
+}

@@ -41,6 +41,8 @@ pub inline fn mark(edit used: [u64], start: Size, words: Size) {
   }
 }
 
+pub inline fn prefetch(used: [u64], at: Size) { used.prefetch(at / group_words) }
+
 fn mark_later_groups(edit used: [u64], start: Size, end: Int) {
   for group in start / group_words + 1..end.ceil_div(group_words) {
     used[group] |= touched(0, end - group * group_words)

@@ -249,12 +249,14 @@ pub fn Space.begin_collection(edit self, evacuate: [Int]) {
   for index in evacuate { @blocks[index].kind = :evacuating }
 }
 
-pub inline fn Space.is_evacuating(self, offset: Int) -> Bool {
+pub inline fn Space.is_evacuating(self, offset: Size) -> Bool {
   @blocks[offset / block_words].kind == :evacuating
 }
 
+pub inline fn Space.prefetch_marks(self, at: Size) { lines.prefetch(@used, at) }
+
 // Marks the lines of a live range that's all in one block.
-pub inline fn Space.mark(edit self, start: Int, words: Int) {
+pub inline fn Space.mark(edit self, start: Size, words: Size) {
   lines.mark(edit @used, start, words)
   @blocks[start / block_words].live_words += u16(words)
 }

@@ -9,9 +9,15 @@ import ./space { Cursor, Space }
 // misses, and this lets them overlap.
 const prefetch_depth = 32
 
+// A reference to within this many words of the last object is followed at once. Its target is in
+// the cache already, and if the two are evacuated they stay together.
+const near_words = 16
+
 // The references of one object that are still to be followed. A range keeps the stack to one entry
 // for an object, even one with millions of references.
-data Slots { from: u32, to: u32 }
+data Slots { from: u32 = 0, to: u32 = 0 }
+
+inline fn Slots.is_empty(self) -> Bool { @from >= @to }
 
 // A root's object, which is null if the root is vacant. Having its count of references here makes a
 // rooted table as quick to index as a small object.
@@ -37,8 +43,14 @@ pub fn trace(
   keep_free: Int,
 ) -> Counts {
   var tracer = Tracer { mark, keep_free }
-  for edit root in roots {
-    if root.at != null { root.at = tracer.visit(edit words, edit space, root.at) }
+  for index in 0..roots.size {
+    if roots.get(index + prefetch_depth) is some(later) { prefetch(words, space, later.at) }
+    edit root = roots[index]
+    if root.at == null { continue }
+
+    (home, slots) = tracer.visit(edit words, edit space, root.at)
+    root.at = home
+    if not slots.is_empty() { tracer.pending.push(slots) }
   }
 
   tracer.drain(edit words, edit space)
@@ -47,72 +59,88 @@ pub fn trace(
 
 fn Tracer.drain(edit self, edit words: [u32], edit space: Space) {
   var queue = [u32(0); prefetch_depth], entered: u64 = 0, left: u64 = 0
+  var slots = Slots {}, last = 0
   loop {
-    while entered - left < prefetch_depth and @next_slot() is some(slot) {
+    if slots.is_empty() and @pending.pop() is some(next) { slots = next }
+
+    var slot: u32 = 0, is_near = false
+    if not slots.is_empty() {
+      slots.to -= 1
+      slot = slots.to
       if words[slot] == null { continue }
-      words.prefetch(words[slot])
-      queue[entered % prefetch_depth] = slot
-      entered += 1
+
+      is_near = u64.wrap(words[slot] - last + near_words) <= 2 * near_words
+      if not is_near {
+        prefetch(words, space, words[slot])
+        queue[entered % prefetch_depth] = slot
+        entered += 1
+        if entered - left < prefetch_depth { continue }
+      }
     }
 
-    if left == entered { return }
-    slot = queue[left % prefetch_depth]
-    left += 1
+    if not is_near {
+      if left == entered { return }
+      slot = queue[left % prefetch_depth]
+      left += 1
+    }
+
     target = words[slot]
-    moved_to = @visit(edit words, edit space, target)
-    if moved_to != target { words[slot] = moved_to }
+    last = target
+    (home, found) = @visit(edit words, edit space, target)
+    if home != target { words[slot] = home }
+    if found.is_empty() { continue }
+
+    if not slots.is_empty() { @pending.push(slots) }
+    slots = found
   }
 }
 
-inline fn Tracer.next_slot(edit self) -> u32? {
-  edit slots = try @pending.last()
-  slots.to -= 1
-  slot = slots.to
-  if slots.from == slots.to { @pending.pop() }
-  slot
+// Fetches an object's first references and the header after it, which may each be in another cache
+// line.
+inline fn prefetch(words: [u32], space: Space, at: Size) {
+  words.prefetch(at - 2)
+  words.prefetch(at + 6)
+  space.prefetch_marks(at)
 }
 
-// Returns where the object is from now on.
-inline fn Tracer.visit(edit self, edit words: [u32], edit space: Space, at: u32) -> u32 {
+// Returns where the object is from now on, and its references if they haven't been followed yet.
+inline fn Tracer.visit(edit self, edit words: [u32], edit space: Space, at: u32) -> (u32, Slots) {
   header = words[at]
-  if objects.is_forwarded(header) { return objects.forwarded_to(header) }
-  if objects.mark_of(header) == @mark { return at }
+  if objects.is_forwarded(header) { return (objects.forwarded_to(header), Slots {}) }
+  if objects.mark_of(header) == @mark { return (at, Slots {}) }
 
   @counts.live += 1
-  if objects.is_large(header) {
-    @visit_large(edit words, edit space, at)
-    return at
-  }
+  if objects.is_large(header) { return (at, visit_large(edit words, edit space, at)) }
 
   refs = objects.refs_field(header)
   size = 1 + refs + objects.data_field(header)
   home = if space.is_evacuating(at) {
     @evacuate(edit words, edit space, at, refs, size)
   } else {
-    Int(at)
+    at
   }
 
   words[home] = objects.with_other_mark(header)
-  space.mark(home - refs, size)
-  @push_slots(home, refs)
-  u32(home)
+  start = u32(home - refs)
+  space.mark(start, size)
+  (home, Slots { from: start, to: home })
 }
 
 // Returns the offset of the copy, or `at` if there's no room for one.
-inline fn Tracer.evacuate(
+fn Tracer.evacuate(
   edit self,
   edit words: [u32],
   edit space: Space,
-  at: Int,
+  at: u32,
   refs: Int,
   size: Int,
-) -> Int {
+) -> u32 {
   loop {
     if @destination.bump_up(size) is some(to) {
       words.copy_items(at - refs, to, size)
       words[at] = objects.forwarding_header(to + refs)
       @counts.evacuated += 1
-      return to + refs
+      return u32(to + refs)
     }
 
     if space.free_blocks <= @keep_free {
@@ -124,13 +152,9 @@ inline fn Tracer.evacuate(
   }
 }
 
-fn Tracer.visit_large(edit self, edit words: [u32], edit space: Space, at: u32) {
+fn visit_large(edit words: [u32], edit space: Space, at: u32) -> Slots {
   shape = objects.shape_of(words, at)
   words[at] = objects.with_other_mark(words[at])
   space.mark_large(at - shape.refs, shape.words())
-  @push_slots(at, shape.refs)
-}
-
-inline fn Tracer.push_slots(edit self, at: Int, count: Int) {
-  if count > 0 { @pending.push(Slots { from: u32(at - count), to: u32(at) }) }
+  Slots { from: u32(at - shape.refs), to: at }
 }
