@@ -79,6 +79,30 @@ pub inline fn find_hole(used: [u64], from: Size, min_lines: Int) -> Run? {
   }
 }
 
+// Marks and returns the hole that `find_hole` would find, but only if it's in the same group as the
+// line `from` and ends before that does. That's the usual case, and it takes no loop.
+pub inline fn take_nearby_hole(edit used: [u64], from: Size, min_lines: Int) -> Run? {
+  require 1 <= min_lines <= 16
+
+  group = from / group_lines
+  unused = ~(try used.get(group)) & (all_lines <<% (from % group_lines))
+
+  // Each step doubles the length of the run that a bit stands for, until it's long enough.
+  var starts = unused
+  for step in 0..4 {
+    starts &= starts >> (min(2 << step, min_lines) - min(1 << step, min_lines))
+  }
+
+  // Adding a hole's first bit carries through the hole, to the used line after it.
+  first = starts & (0 -% starts)
+  end = (unused +% first) & ~unused
+  if end == 0 { return none }
+
+  used[group] |= end - first
+  base = group * group_lines
+  Run { first: base + first.trailing_zeros(), end: base + end.trailing_zeros() }
+}
+
 spec fn has(lines: u64, line: Int) -> Bool { 0 <= line < 64 and ((lines >> line) & 1) == 1 }
 
 spec fn is_marked(used: [u64], line: Size) -> Bool {

@@ -46,3 +46,24 @@ test "marking adds just the lines that a range touches" (
       == ((before[line / 64] >> (line % 64)) & 1) | u64(Int(is_touched))
   }
 }
+
+type Lines = Int where 1 <= it <= 16
+
+test "a nearby hole is the one that a full search finds" (
+  before: [u64; 2],
+  from: u8,
+  min_lines: Lines,
+) {
+  // Random lines seldom leave a long hole.
+  start = [before[0] & each(all_lines, 0x8000_0100_0080_0001), before[1]]
+  var used = copy start, expected = copy start
+  found = find_hole(start, from, min_lines)
+  if found is some(hole) and hole.end / 64 == from / 64 {
+    mark(edit expected, hole.first * line_words, (hole.end - hole.first) * line_words)
+    expect take_nearby_hole(edit used, from, min_lines) == hole
+  } else {
+    expect take_nearby_hole(edit used, from, min_lines) is none
+  }
+
+  expect used == expected
+}

@@ -88,8 +88,18 @@ pub inline fn Space.bump(edit self, words: Size) -> u32? {
 }
 
 fn Space.bump_in_next_hole(edit self, words: Size) -> u32? {
-  if words > max_short_words { return none }
-  @cursor = try @take_next_hole(words)
+  if not 1 <= words <= max_short_words { return none }
+
+  // The pass only stops partway through a block if that's a small one.
+  if @shared_from % block_lines != 0
+      and lines.take_nearby_hole(edit @used, @shared_from, words.ceil_div(line_words))
+        is some(hole) {
+    @shared_from = hole.end
+    @cursor = Cursor { at: u32(hole.first * line_words), end: u32(hole.end * line_words) }
+  } else {
+    @cursor = try @take_next_hole(words)
+  }
+
   @cursor.bump_down(words)
 }
 
@@ -110,7 +120,7 @@ fn Space.allocate_elsewhere(edit self, words: Size) -> u32? {
   @overflow.bump_down(words)
 }
 
-inline fn Space.take_next_hole(edit self, words: Int) -> Cursor? {
+fn Space.take_next_hole(edit self, words: Int) -> Cursor? {
   hole = @take_hole(@shared_from, words)
   @shared_from = @line_after(hole)
   hole
