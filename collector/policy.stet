@@ -33,17 +33,19 @@ fn settle_boundary(wanted: Size, block_count: Size) -> Size {
 }
 
 // The plan for an ordinary collection. It goes by what the last one found, and the blocks' holes
-// have been filled since, so it may well run out of room.
+// have been filled since. It allows for half of what filled them to be alive, since a block with
+// even one stranded object isn't freed, but it may still run out of room.
 pub fn guess(space: Space) -> Plan {
   keep_free = last_resort(space)
-  Plan { blocks: sparsest(space.blocks, space.free_blocks - keep_free), keep_free }
+  room = space.free_blocks - keep_free
+  Plan { blocks: sparsest(space.blocks, room, live => (live + block_words) / 2), keep_free }
 }
 
 // The plan for a collection that directly follows another, when the counts are exact. It can't run
 // out of room, and it frees at least as many blocks as it takes. If it frees no more than that, the
 // last block that it fills is left with a hole that any small object fits in.
 pub fn compaction(space: Space) -> Plan {
-  Plan { blocks: sparsest(space.blocks, space.free_blocks), keep_free: 0 }
+  Plan { blocks: sparsest(space.blocks, space.free_blocks, live => live), keep_free: 0 }
 }
 
 // The plan that joins free blocks up for large objects. It moves the lowest small blocks, however
@@ -83,9 +85,10 @@ pub fn is_fragmented(space: Space, words: Int) -> Bool {
 // line, a heap that's mostly garbage could never be compacted.
 fn last_resort(space: Space) -> Int { max(space.reserve / 4, 1) }
 
-// Returns the emptiest small blocks, as many as are sure to fit in `room` free ones if their counts
-// are right. A block that was taken since the last collection has no count, and is left alone.
-fn sparsest(blocks: [Block], room: Int) -> List<Int> {
+// Returns the emptiest small blocks, as many as are sure to fit in `room` free ones if each holds
+// the words that are expected from its count. A block that was taken since the last collection has
+// no count, and is left alone.
+fn sparsest(blocks: [Block], room: Int, expected_words: fn(Int) -> Int) -> List<Int> {
   var sparse = List<Int>()
   for index, block in blocks {
     if block.kind == :small and 0 < block.live_words <= packed_words { sparse.push(index) }
@@ -94,7 +97,7 @@ fn sparsest(blocks: [Block], room: Int) -> List<Int> {
   sparse.sort_by_int(index => Int(blocks[index].live_words))
   var words = 0
   for count, index in sparse {
-    words += blocks[index].live_words
+    words += expected_words(blocks[index].live_words)
     if words > room * packed_words { return sparse[..count] }
   }
 

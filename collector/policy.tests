@@ -9,7 +9,8 @@ test "the emptiest blocks are chosen first, while they fit" {
     Block { kind: :large, live_words: 9 },
     small(700),
   ]
-  expect sparsest(blocks, 0) == []
-  expect sparsest(blocks, 1) == [2, 5]
-  expect sparsest(blocks, 9) == [2, 5, 0]
+  expect sparsest(blocks, 0, live => live) == []
+  expect sparsest(blocks, 1, live => live) == [2, 5]
+  expect sparsest(blocks, 9, live => live) == [2, 5, 0]
+  expect sparsest(blocks, 1, live => live + 500) == [2]
 }

@@ -14,6 +14,9 @@ const max_short_words = 64
 // An object's class is the power of two that its size rounds up to.
 const max_class = 9
 
+// About how many blocks `room_for` looks at.
+const sampled_blocks = 512
+
 // A small block is `evacuating` during a collection that moves its objects out.
 pub type Kind = free | small | large | evacuating
 
@@ -308,16 +311,20 @@ pub fn Space.unused_words(self) -> Int {
   unused
 }
 
-// The part of that room that objects of this size can use as it is.
+// About how much of that room objects of this size can use as it is. A large heap has too many
+// holes to count, so it's judged by a sample of its blocks. A hole that's counted is always there.
 pub fn Space.room_for(self, words: Int) -> Int {
   var room = (@free_blocks - @reserve) * block_words
   if words > max_small_words { return room }
-  for index, block in @blocks {
-    if block.kind != :small { continue }
+
+  // The step is odd, so that it doesn't fall in with a pattern such as every other block.
+  step = (@extent / sampled_blocks) | 1
+  for index in 0..@extent by step {
+    if @blocks[index].kind != :small { continue }
 
     var from = index * block_lines
     while @find_hole(index, from, words.ceil_div(line_words)) is some(hole) {
-      room += (hole.end - hole.first) * line_words
+      room += (hole.end - hole.first) * line_words * step
       from = hole.end
     }
   }
