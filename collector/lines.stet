@@ -49,34 +49,59 @@ fn mark_later_groups(edit used: [u64], start: Size, end: Int) {
   }
 }
 
-// Returns the first line from `from` on that's used, or that isn't, or else the number of lines.
-inline fn next_line(used: [u64], from: Size, is_used: Bool) -> Size {
-  flip = if is_used { 0 } else { all_lines }
-  var wanted = all_lines <<% (from % group_lines)
-  for group in from / group_lines..used.size {
-    found = (used[group] ^ flip) & wanted
-    if found != 0 { return group * group_lines + found.trailing_zeros() }
+// Returns the lines that begin a run of at least `count` of these lines, within the group.
+inline fn run_starts(lines: u64, count: Int, doublings: Int) -> u64 {
+  require 0 <= doublings <= 6, 1 <= count <= 1 << doublings
+
+  // Each step doubles the length of the run that a bit stands for, until it's long enough.
+  var starts = lines
+  for step in 0..doublings {
+    starts &= starts >> (min(2 << step, count) - min(1 << step, count))
+  }
+
+  starts
+}
+
+// Returns the hole that begins at an unused line.
+inline fn hole_at(used: [u64], first: Size) -> Run {
+  var wanted = all_lines <<% (first % group_lines)
+  for group in first / group_lines..used.size {
+    found = used[group] & wanted
+    if found != 0 {
+      return Run { first, end: group * group_lines + found.trailing_zeros() }
+    }
+
     wanted = all_lines
   }
 
-  used.size * group_lines
+  Run { first, end: used.size * group_lines }
 }
 
 // Returns the first hole from the line `from` on that has at least `min_lines` lines. A hole is a
 // run of unused lines that ends at a used one, or at the end of the map.
 pub inline fn find_hole(used: [u64], from: Size, min_lines: Int) -> Run? {
+  require min_lines >= 1
   tested claim if result is some(hole) {
     hole.end - hole.first >= min_lines
       and every line in hole.first..hole.end { not is_marked(used, line) }
   }
 
-  var end = from
-  loop {
-    first = next_line(used, end, false)
-    if first == used.size * group_lines { return none }
-    end = next_line(used, first, true)
-    if end - first >= min_lines { return Run { first, end } }
+  var wanted = all_lines <<% (from % group_lines)
+  var carried = 0  // How many unused lines lead up to the group.
+  for group in from / group_lines..used.size {
+    (base, unused) = (group * group_lines, ~used[group] & wanted)
+    if carried + (~unused).trailing_zeros() >= min_lines { return hole_at(used, base - carried) }
+
+    starts = run_starts(unused, min(min_lines, group_lines), 6)
+    if starts != 0 and min_lines <= group_lines {
+      return hole_at(used, base + starts.trailing_zeros())
+    }
+
+    carried = if unused == all_lines { carried + group_lines } else { (~unused).leading_zeros() }
+    wanted = all_lines
   }
+
+  none
 }
 
 // Marks and returns the hole that `find_hole` would find, but only if it's in the same group as the
@@ -86,12 +111,7 @@ pub inline fn take_nearby_hole(edit used: [u64], from: Size, min_lines: Int) -> 
 
   group = from / group_lines
   unused = ~(try used.get(group)) & (all_lines <<% (from % group_lines))
-
-  // Each step doubles the length of the run that a bit stands for, until it's long enough.
-  var starts = unused
-  for step in 0..4 {
-    starts &= starts >> (min(2 << step, min_lines) - min(1 << step, min_lines))
-  }
+  starts = run_starts(unused, min_lines, 4)
 
   // Adding a hole's first bit carries through the hole, to the used line after it.
   first = starts & (0 -% starts)
