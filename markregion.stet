@@ -311,7 +311,7 @@ inline fn Heap.slot(self, object: Ref, index: Int) -> Int {
   unsigned = u64.wrap(index)
   if unsigned < object.known_refs { return front_margin + object.at - 1 - Int(unsigned) }
 
-  if not 0 <= index < objects.shape_of(@words, front_margin + object.at).refs {
+  if not 0 <= index < objects.shape_of(@words, front_margin + object.at).refs <= object.at {
     panic("the object has no reference at this index")
   }
 

@@ -6,7 +6,7 @@
 // the boundary down. That keeps the free blocks together, and the top of a roomy heap untouched.
 
 import ./lines { Run, all_lines, block_groups, block_lines, block_words, line_words }
-import ./objects { max_small_words }
+import ./objects { max_heap_words, max_small_words }
 
 // An object of more words than this is long.
 const max_short_words = 64
@@ -26,7 +26,7 @@ pub data Block {
 }
 
 // What's left of a hole that's being filled.
-pub data Cursor { at: u32 = 0, end: u32 = 0 }
+pub data Cursor { at: u32 = 0, end: u32 = 0 } where end <= max_heap_words
 
 // New objects fill a hole from its end. An object is usually made after those that it refers to, so
 // it's then followed directly by the header of the last of them, often in the same cache line.
@@ -44,6 +44,9 @@ pub inline fn Cursor.bump_up(edit self, words: Size) -> u32? {
   @at = u32(Int(start) + words)
   start
 }
+
+// Where an object begins. Knowing its range saves a guard in each allocation.
+type Start = u32 where it <= max_heap_words
 
 pub type Space {
   pub readonly blocks: List<Block>,
@@ -90,7 +93,7 @@ pub inline fn Space.bump(edit self, words: Size) -> u32? {
   @cursor.bump_down(words) else @bump_in_next_hole(words)
 }
 
-fn Space.bump_in_next_hole(edit self, words: Size) -> u32? {
+fn Space.bump_in_next_hole(edit self, words: Size) -> Start? {
   if not 1 <= words <= max_short_words { return none }
 
   // The pass only stops partway through a block if that's a small one.
