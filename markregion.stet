@@ -226,7 +226,8 @@ fn Heap.collect_by(edit self, plan: Plan) {
   @epoch += 1
   @mark = objects.other_mark(@mark)
   if not plan.blocks.is_empty() {
-    @grow_to(@space.extent_after(min(policy.most_needed(plan.blocks.size), @space.free_blocks)))
+    most_taken = min(policy.most_needed(plan.blocks.size), @space.free_blocks - plan.keep_free)
+    @grow_to(@space.extent_after(most_taken))
   }
 
   @space.begin_collection(plan.blocks)

@@ -379,3 +379,16 @@ test "an object and its neighbor are still together after they've been evacuated
       and heap.offset(route) == heap.offset(car) + 3
   }
 }
+
+test "thousands of roots keep all that they lead to" {
+  var heap = Heap.new(256 * kib)
+  cars = List.filled_by(3000, number => {
+    heap.add_root(heap.allocate(2, [heap.allocate(1, [], [u32(number)])], []))
+  })
+
+  heap.churn(1000 * kib)
+  expect heap.stats.live_objects == 6000
+  expect every number in 0..3000 {
+    heap.ref(heap.root(cars[number]), 0) is some(route) and heap.data(route) == [u32(number)]
+  }
+}

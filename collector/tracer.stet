@@ -13,6 +13,9 @@ const prefetch_depth = 32
 // the cache already, and if the two are evacuated they stay together.
 const near_words = 16
 
+// Roots are traced in batches, so that millions of them don't need a stack of millions.
+const roots_at_once = 1024
+
 // The references of one object that are still to be followed. A range keeps the stack to one entry
 // for an object, even one with millions of references.
 data Slots { from: u32 = 0, to: u32 = 0 }
@@ -51,6 +54,7 @@ pub fn trace(
     (home, slots) = tracer.visit(edit words, edit space, root.at)
     root.at = home
     if not slots.is_empty() { tracer.pending.push(slots) }
+    if tracer.pending.size == roots_at_once { tracer.drain(edit words, edit space) }
   }
 
   tracer.drain(edit words, edit space)
