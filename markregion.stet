@@ -68,7 +68,12 @@ pub type Heap {
 // Makes an empty heap. Its size is rounded down to whole blocks of 8 KiB, and never changes.
 pub fn Heap.new(bytes: Capacity) -> Heap {
   block_count = bytes / block_bytes
-  space = Space.new(block_count, policy.reserve(block_count), policy.first_boundary(block_count))
+  Heap.with_boundary(block_count, policy.first_boundary(block_count))
+}
+
+// The tests use this to give a tiny heap a boundary that has to rise, as a large heap's does.
+internal fn Heap.with_boundary(block_count: Size, boundary: Size) -> Heap {
+  space = Space.new(block_count, policy.reserve(block_count), boundary)
 
   // The array is reserved now and filled as it's needed. The runtime gives huge pages to such a
   // list, but not to one that starts as zeros.

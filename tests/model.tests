@@ -1,7 +1,7 @@
 // Runs the same steps on a heap and on a plain graph that never frees or moves anything.
 
-import markregion { Heap, Ref, Root }
 import random
+import ../markregion { Heap, Ref, Root }
 
 // A number in a step picks one of the roots, or one of an object's references or data words.
 type Step =
@@ -172,7 +172,16 @@ fn random_step(edit rng: random.Rng, is_growing: Bool) -> Step {
 // Generated lists of steps are short, and seldom fill a heap.
 test "they agree through a long run that fills the heap and empties it again" (seed: u32) {
   set_time_limit(120s)
-  var pair = Pair { heap: Heap.new(each(40, 96) << 10) }, rng = random.new(seed)
+  fill_and_empty(Heap.new(each(40, 96) << 10), seed)
+}
+
+test "they agree while the boundary rises and the array grows" (seed: u32) {
+  set_time_limit(120s)
+  fill_and_empty(Heap.with_boundary(12, 1), seed)
+}
+
+fn fill_and_empty(take heap: Heap, seed: u32) {
+  var pair = Pair { heap }, rng = random.new(seed)
   while pair.refusals < 10 { pair.run(random_step(edit rng, true)) }
   while pair.roots.size > 5 { pair.run(random_step(edit rng, false)) }
   for _ in 0..300 { pair.run(random_step(edit rng, true)) }
