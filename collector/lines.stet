@@ -22,7 +22,7 @@ pub data Run { first: Size, end: Size }
 inline fn touched(start: Int, words: Size) -> u64 {
   require 0 <= start < group_words, words >= 1
 
-  tested claim every line in 0..64 {
+  claim every line in 0..64 {
     has(result, line) == (line * line_words < start + words and start < (line + 1) * line_words)
   }
 

@@ -54,11 +54,10 @@ pub inline fn Shape.words(self) -> Int {
 }
 
 pub inline fn header_for(tag: u8, shape: Shape, mark: Mark) -> u32 {
-  tested claim tag_of(result) == tag and mark_of(result) == mark and not is_forwarded(result)
-  tested claim is_wide(result) == shape.is_wide() and is_large(result) == shape.is_large()
-  tested claim refs_field(result) <= shape.refs
-  tested claim shape.is_wide()
-    or (refs_field(result) == shape.refs and data_field(result) == shape.data)
+  claim tag_of(result) == tag and mark_of(result) == mark and not is_forwarded(result)
+  claim is_wide(result) == shape.is_wide() and is_large(result) == shape.is_large()
+  claim refs_field(result) <= shape.refs
+  claim shape.is_wide() or (refs_field(result) == shape.refs and data_field(result) == shape.data)
 
   data = if shape.is_wide() { max_data_field } else { shape.data }
   mark | (u32(min(shape.refs, max_refs_field)) << 22) | (u32(tag) << 13) | u32(data)
@@ -71,9 +70,9 @@ pub inline fn forwarding_header(to: Offset) -> u32 {
 }
 
 pub inline fn with_other_mark(header: u32) -> u32 {
-  tested claim mark_of(result) != mark_of(header) and tag_of(result) == tag_of(header)
-  tested claim refs_field(result) == refs_field(header) and data_field(result) == data_field(header)
-  tested claim is_large(result) == is_large(header) and is_forwarded(result) == is_forwarded(header)
+  claim mark_of(result) != mark_of(header) and tag_of(result) == tag_of(header)
+  claim refs_field(result) == refs_field(header) and data_field(result) == data_field(header)
+  claim is_large(result) == is_large(header) and is_forwarded(result) == is_forwarded(header)
 
   header ^ mark_bit
 }
@@ -117,8 +116,8 @@ pub inline fn write_header(
   mark: Mark,
 ) -> Int {
   require start + shape.words() <= words.size
-  tested claim shape_of(words, result) == shape and tag_of(words[result]) == tag
-  tested claim result == start + shape.refs
+  claim shape_of(words, result) == shape and tag_of(words[result]) == tag
+  claim result == start + shape.refs
 
   at = start + shape.refs
   words[at] = header_for(tag, shape, mark)
