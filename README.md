@@ -40,31 +40,39 @@ fn main() {
 | `ref(object, i)`, `set_ref(object, i, target)` | Read and write a reference. |
 | `data(object)` | Returns the data words, which you can change in place. |
 | `tag(object)`, `ref_count(object)` | Return what the object was made with. |
-| `offset(object)` | Returns its place in the array. Compare these to tell whether two Refs are the same object. |
+| `offset(object)` | Returns where it starts in the array. Compare these to tell whether two Refs are the same object. |
 | `is_current(object)` | Says whether a Ref may still be used. |
 | `add_root(object)`, `root(r)`, `set_root(r, object)`, `remove_root(r)` | Register, read, change and release a root. |
 | `collect()` | Collects now. |
 | `stats` | Counts collections, live objects and bytes, and evacuations. |
 
-## The demo
+## The demo and the benchmark
     stet build demo/main.stet -o tmp/traffic
     tmp/traffic
     tmp/traffic --vehicles 100000 --ticks 200 --heap-mib 20
 
-By default it drives 1.25 million cars and buses through a city. That's 31 million allocations, with 2.8 million objects (112 MiB) alive in a heap of 224 MiB, and it takes about 6 seconds on one 2 GHz core, mostly in the simulation itself. A small object that dies at once costs about 5 ns. demo/traffic.stet is a good place to start from.
+By default the demo drives 1.25 million cars and buses through a city. That's 31 million allocations, with 2.8 million objects (112 MiB) alive in a heap of 224 MiB. It takes 5 to 10 seconds on one core of a shared server, mostly in the simulation itself. demo/traffic.stet is a good place to start from.
+
+    stet build bench/main.stet -o tmp/day
+    tmp/day
+
+The benchmark is a whole day in which the caller does little but use the heap: 200 million allocations, with 1.5 million vehicles and 2.9 million objects (223 MiB) alive in a heap of 445 MiB. It collects 29 times, at about 70 ms each, and peaks at 450 MiB. It picks its vehicles at random, so most of its time is its own cache misses, and that took from one to two minutes as the server got busier.
 
 ## How it works
-- **Blocks and lines.** A block is 8 KiB, and has 64 lines of 128 bytes. A small object has a 4-byte header, and a reference is a 4-byte offset. Allocation bumps through the holes between used lines, and then through free blocks.
-- **Tracing** stops the program, and marks exactly the lines that live objects touch. The table of blocks, the roots and the trace's stack (up to 8 bytes for a live object) are outside the array.
+- **Blocks and lines.** A block is 8 KiB, and has 512 lines of 16 bytes, so the room of one dead car can be used again. A small object has a 4-byte header, and a reference is a 4-byte offset. Allocation bumps through the holes between used lines, and then through free blocks.
+- **Neighbors.** Holes are filled from their ends, so an object usually sits right before the one that was made before it, and evacuation keeps the two together. Make a route and then its car, and one cache miss often serves both.
+- **Tracing** stops the program, and marks exactly the lines that live objects touch.
 - **Evacuation.** A thirty-second of the blocks, and at least two, are kept spare. A collection copies objects out of the blocks that the last one found emptiest, and when the spare room runs out it leaves the rest where they are. If the heap is still fragmented, further collections compact it. So an object of up to 2 KiB is only refused once every block of small objects is over three quarters full.
 - **Large objects,** of over 2 KiB, take runs of lines in blocks of their own, and never move. Small objects are moved out of their way. The gaps between them only serve large objects that fit there, so a program with many scattered ones may need a larger heap.
+- **Memory.** The array is reserved at once, in huge pages where the system has them, and filled as it's used. All of it is filled once large objects take about a sixth of it, or if the heap is under 8 MiB. Besides the heap's size there are 36 KiB of margins, the tables of lines and blocks (under 1% of the heap), 8 bytes for a root, and the trace's stack (up to 8 bytes for a live object).
 
 ## What's proved, and what's tested
 Proved, for every input:
-- The lines that are worked out for a range of a block are exactly those that it touches.
-- A hole that's found in a block is long enough, and has none of the block's used lines.
+- The mask that's worked out for a range, in the group of 64 lines where it starts, has exactly the lines that it touches there.
 - A header reads back with the tag and the counts that were written, and flipping its mark changes none of them. A forwarding header reads back with its offset, and can't be mistaken for an ordinary one.
 
 Checked on every call: that a Ref hasn't expired, and that an index is inside its object.
 
-The allocator, the tracer and evacuation are only tested. So is all that rests on them: that reachable objects keep their contents, that every reference leads to one copy, that no two overlap, that running out of room loses nothing, and how full the heap gets before it refuses. The tests compare the heap with a plain graph that never frees anything, stop an evacuation after each number of blocks, and compare the demo with the same traffic in ordinary values. test/full_size.stet does the last of those at full size.
+Marking a range that crosses groups is only tested, and so is finding a hole that's long enough and unused. Both are compared with versions that go line by line.
+
+The allocator, the tracer and evacuation are only tested. So is all that rests on them: that reachable objects keep their contents, that every reference leads to one copy, that no two overlap, that running out of room loses nothing, and how full the heap gets before it refuses. The tests compare the heap with a plain graph that never frees anything, stop an evacuation after each number of blocks, and compare the demo and the benchmark with the same traffic in ordinary values. test/full_size.stet does the last of those at full size, for the demo and a tenth of the day. slow/whole_day.stet does the whole day, and isn't part of the gate.

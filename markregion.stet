@@ -188,8 +188,8 @@ pub inline fn Heap.data(self, object: Ref) -> edit [u32] {
   objects.data_of(edit @words, front_margin + object.at, object.header)
 }
 
-// Returns where an object is in the array, in words. Two Refs lead to the same object exactly when
-// their offsets are equal. An offset may change whenever Refs expire.
+// Returns where an object starts in the array, in words. Two Refs lead to the same object exactly
+// when their offsets are equal. An offset may change whenever Refs expire.
 pub inline fn Heap.offset(self, object: Ref) -> Int { object.at - @ref_count(object) }
 
 // Whether a Ref may still be used.

@@ -50,16 +50,15 @@ type Start = u32 where it <= max_heap_words
 
 pub type Space {
   pub readonly blocks: List<Block>,
-  // The lines that the last collection marked, or that were handed out since.
-  pub readonly used: List<u64>,
+  pub readonly used: List<u64>,  // The lines that were marked, or have been handed out since.
   pub readonly free_blocks: Int,
   pub readonly reserve: Int,  // Allocation leaves this many free blocks for evacuation.
   pub readonly boundary: Int,
   pub readonly extent: Int = 0,  // No block from here up has ever been used.
   cursor: Cursor = Cursor {},
 
-  // A long object that doesn't fit at `cursor` goes here, so that it doesn't make
-  // the cursor skip holes that smaller objects could fill.
+  // A long object that doesn't fit at `cursor` goes here, so that it doesn't make the cursor skip
+  // holes that smaller objects could fill.
   overflow: Cursor = Cursor {},
 
   // Where the searches go on from. No block from `free_below` up to `free_from` is free.
