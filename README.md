@@ -64,7 +64,7 @@ The benchmark is a whole day in which the caller does little but use the heap: 2
 - **Tracing** stops the program, and marks exactly the lines that live objects touch.
 - **Evacuation.** A thirty-second of the blocks, and at least two, are kept spare. A collection copies objects out of the blocks that the last one found emptiest, and when the spare room runs out it leaves the rest where they are. If the heap is still fragmented, further collections compact it. So an object of up to 2 KiB is only refused once every block of small objects is over three quarters full.
 - **Large objects,** of over 2 KiB, take runs of lines in blocks of their own, and never move. Small objects are moved out of their way. The gaps between them only serve large objects that fit there, so a program with many scattered ones may need a larger heap.
-- **Memory.** The array is reserved at once, in huge pages where the system has them, and filled as it's used. All of it is filled once large objects take about a sixth of it, or if the heap is under 8 MiB. Besides the heap's size there are 36 KiB of margins, the tables of lines and blocks (under 1% of the heap), 8 bytes for a root, and the trace's stack (up to 8 bytes for a live object).
+- **Memory.** The array is reserved at once, in huge pages where the system has them, and filled as it's used. It may all be filled at once if large objects take over a tenth of it, or if the heap is small. Besides the heap's size there are 36 KiB of margins, the tables of lines and blocks (under 1% of the heap), 8 bytes for a root, and the trace's stack (up to 8 bytes for a live object).
 
 ## What's proved, and what's tested
 Proved, for every input:
