@@ -75,4 +75,4 @@ Checked on every call: that a Ref hasn't expired, and that an index is inside it
 
 Marking a range that crosses groups is only tested, and so is finding a hole that's long enough and unused. Both are compared with versions that go line by line.
 
-The allocator, the tracer and evacuation are only tested. So is all that rests on them: that reachable objects keep their contents, that every reference leads to one copy, that no two overlap, that running out of room loses nothing, and how full the heap gets before it refuses. The tests compare the heap with a plain graph that never frees anything, stop an evacuation after each number of blocks, and compare the demo and the benchmark with the same traffic in ordinary values. test/full_size.stet does the last of those at full size, for the demo and a tenth of the day. slow/whole_day.stet does the whole day, and isn't part of the gate.
+The allocator, the tracer and evacuation are only tested. So is all that rests on them: that reachable objects keep their contents, that every reference leads to one copy, that no two overlap, that running out of room loses nothing, and how full the heap gets before it refuses. The tests compare the heap with a plain graph that never frees anything, stop an evacuation after each number of blocks, and compare the demo and the benchmark with the same traffic in ordinary values. At full size, test/full_size.stet compares the demo, and test/morning.stet a tenth of the day. slow/whole_day.stet does the whole day, and isn't part of the gate.

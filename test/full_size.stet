@@ -3,8 +3,6 @@
 
 import markregion { Heap }
 import random
-import ../bench/day { Day }
-import ../bench/plain_day
 import ../demo/plain_traffic
 import ../demo/traffic { City }
 
@@ -29,17 +27,6 @@ fn run_traffic() {
   check(totals.vehicles + totals.routes + totals.lane_changes > 30_000_000, "it allocates enough")
   check_size(city.heap, heap_bytes)
   check(city.heap.stats.collections <= 30, "the heap doesn't thrash")
-}
-
-// The first tenth of the benchmark's day. slow/whole_day.stet runs all of it.
-fn run_day() {
-  (vehicles, allocations) = (1_500_000, 20_000_000)
-  heap_bytes = 2 * day.live_bytes(vehicles)
-  var city = Day.new(Heap.new(heap_bytes), vehicles)
-  city.run(allocations)
-  check(city.checksum == plain_day.run(vehicles, allocations), "it agrees with the plain version")
-  check_size(city.heap, heap_bytes)
-  check(city.heap.stats.collections <= 4, "the heap doesn't thrash")
 }
 
 // Objects that die in a random order leave a survivor in nearly every line.
@@ -78,7 +65,6 @@ fn run_long_chain() {
 
 fn main() {
   run_traffic()
-  run_day()
   run_random_deaths()
   run_long_chain()
 }
