@@ -1,0 +1,95 @@
+// A caller's mistake has to stop the program, and say what it was.
+
+import runtime
+import sim
+import tasks
+import ../markregion { Heap, Ref }
+
+// Returns the message of the panic that ends `run`.
+fn panic_of(run: fn()) -> Text? {
+  sim.allow_panics(1)
+  tasks.isolated(() => run()) catch _ { return runtime.last_stop()?.message }
+  none
+}
+
+// Every way to give a heap a Ref.
+type RefUse =
+  | tag
+  | ref_count
+  | offset
+  | read_data
+  | write_data
+  | read_ref
+  | store_into
+  | store
+  | allocate_small_with
+  | allocate_large_with
+  | add_root
+  | set_root
+
+// Uses `object` in one way. `other` is a current Ref, and both objects have a reference and data.
+fn use_ref(edit heap: Heap, use: RefUse, object: Ref, other: Ref) {
+  match use {
+    :tag => _ = heap.tag(object)
+    :ref_count => _ = heap.ref_count(object)
+    :offset => _ = heap.offset(object)
+    :read_data => _ = heap.data(object)[0]
+    :write_data => heap.data(object)[0] = 99
+    :read_ref => _ = heap.ref(object, 0)
+    :store_into => heap.set_ref(object, 0, other)
+    :store => heap.set_ref(other, 0, object)
+    :allocate_small_with => _ = heap.allocate(0, [other, object], []) catch _ { return }
+    :allocate_large_with => _ = heap.allocate(0, [other, object], [u32(0); 600]) catch _ { return }
+    :add_root => _ = heap.add_root(object)
+    :set_root => heap.set_root(heap.add_root(other), object)
+  }
+}
+
+fn new_car(edit heap: Heap) -> Ref {
+  heap.allocate(1, [none], [7]) catch _ { panic("the heap is nearly empty") }
+}
+
+// Every call that makes Refs expire.
+type Expiry = small | small_blank | large | large_blank | refused | refused_blank | collection
+
+fn expire(edit heap: Heap, expiry: Expiry) {
+  is_refused = {
+    match expiry {
+      :small => _ = heap.allocate(0, [], [])
+      :small_blank => _ = heap.allocate_blank(0, 0, 0)
+      :large => _ = heap.allocate(0, [], [u32(0); 600])
+      :large_blank => _ = heap.allocate_blank(0, 0, 600)
+      :refused => _ = heap.allocate(0, [], List.filled(20_000, u32(0)))
+      :refused_blank => _ = heap.allocate_blank(0, 0, 20_000)
+      :collection => heap.collect()
+    }
+
+    false
+  } catch _ {
+    true
+  }
+
+  expect is_refused == (expiry is :refused | :refused_blank)
+}
+
+test "a Ref that has expired panics, whatever made it expire and however it's used" {
+  (expiry, use) = (each(Expiry.all), each(RefUse.all))
+  message = panic_of(() => {
+    var heap = Heap.new(64 << 10)
+    kept = new_car(edit heap)
+    root = heap.add_root(kept)
+    expire(edit heap, expiry)
+    expect not heap.is_current(kept)
+    use_ref(edit heap, use, kept, heap.root(root))
+  })
+
+  expect message == "this Ref has expired: keep the object in a root"
+}
+
+test "a Ref is still current after any call but an allocation or a collection" {
+  use = each(RefUse.all)
+  var heap = Heap.new(64 << 10)
+  car = new_car(edit heap)
+  use_ref(edit heap, use, car, car)
+  expect heap.is_current(car) == (use is not :allocate_small_with | :allocate_large_with)
+}
