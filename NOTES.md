@@ -9,7 +9,7 @@
 3. No two of my live objects overlap.
 4. Running out of room, even midway through an evacuation, loses nothing, and I can go on using the heap.
 5. The room of what I can't reach comes back, so a heap of about twice my live data is enough (but see the open question).
-6. A reference that I kept too long stops my program. It never reads or damages another object.
+6. A reference that I kept too long, or a reference or a root that's from another heap, stops my program. It never reads or damages another object.
 
 ## Other rules
 - An allocation that's refused has still collected, so Refs expire then too.

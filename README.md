@@ -1,7 +1,7 @@
 # markregion
 A garbage-collected heap inside one large array, for programs such as a traffic simulation, where a lane change is forgotten in moments, a route lasts a journey and a bus runs all day. Objects may share each other and form cycles, and each lives for as long as a root leads to it.
 
-Add it with `stet add PATH/TO/THIS/FOLDER city/markregion`.
+Add it with `stet add PATH/TO/THIS/FOLDER city/markregion`, and write `may use Random` below its entry in your package.stet. Each heap draws one random number, by which it knows its own Refs and Roots.
 
 ```stet
 import city/markregion { Heap }
@@ -30,7 +30,7 @@ fn main() {
 }
 ```
 
-**A `Ref` lasts until the next allocation or collection,** since either may move or free its object. Using it later always panics, even if nothing moved. Keep what you need in a `Root`, or in an object that a root leads to. Use a Ref or a Root only with the heap that it came from, which isn't checked.
+**A `Ref` lasts until the next allocation or collection,** since either may move or free its object. Using it later always panics, even if nothing moved. Keep what you need in a `Root`, or in an object that a root leads to. Giving a Ref or a Root to another heap panics too, and a heap can't be copied.
 
 | Call | What it does |
 |-|-|

@@ -26,7 +26,7 @@ pub type Capacity = Int where 4 * block_bytes <= it <= objects.max_heap_words * 
 // may move or free the object, so using the Ref after one panics. It does so even if nothing moved,
 // so that the mistake shows up in the first test and not once in a million allocations.
 //
-// Nothing ties a Ref to one heap, so use it only with the heap that it came from.
+// Giving it to another heap panics too.
 pub type Ref {
   at: u32,
   known_refs: u32,  // It has at least this many references. Only a wide object can have more.
@@ -35,8 +35,10 @@ pub type Ref {
 } where Int(known_refs) <= Int(at) + front_margin
 
 // Keeps an object alive, and follows it when it moves, until it's given to `remove_root`. Dropping
-// a Root without that keeps its object for as long as the heap.
-pub unique type Root { index: Size }
+// a Root without that keeps its object for as long as the heap. Giving it to another heap panics.
+pub unique type Root {
+  number: u64,  // Its heap's id plus its index, so one test checks both.
+}
 
 pub data Stats {
   collections: Int = 0,
@@ -55,18 +57,23 @@ OutOfMemory is Shown {
   }
 }
 
-pub type Heap {
+// A heap can't be copied, since the copy would take the original's Refs and Roots for its own.
+pub unique type Heap {
   words: List<u32>,
   space: Space,
   roots: List<RootEntry> = [],
   vacant_roots: List<Size> = [],
   pub readonly stats: Stats = Stats {},
   mark: Mark = 0,  // Every object has this mark, except during a collection.
-  epoch: u64 = 0,  // Counts the calls that may have moved objects.
+
+  // A random number, which epochs and roots count up from. So another heap's are nowhere near, and
+  // telling them apart takes no test of its own.
+  id: u64,
+  epoch: u64,  // Rises at each call that may have moved objects.
 }
 
 // Makes an empty heap. Its size is rounded down to whole blocks of 8 KiB, and never changes.
-pub fn Heap.new(bytes: Capacity) -> Heap {
+pub fn Heap.new(bytes: Capacity) -> Heap uses Random {
   block_count = bytes / block_bytes
   Heap.with_boundary(block_count, policy.first_boundary(block_count))
 }
@@ -74,10 +81,11 @@ pub fn Heap.new(bytes: Capacity) -> Heap {
 // The tests use this to give a tiny heap a boundary that has to rise, as a large heap's does.
 internal fn Heap.with_boundary(block_count: Size, boundary: Size) -> Heap {
   space = Space.new(block_count, policy.reserve(block_count), boundary)
+  id = u64(Random.below(Int.max_value()))
 
   // The array is reserved now and filled as it's needed. The runtime gives huge pages to such a
   // list, but not to one that starts as zeros.
-  var heap = Heap { words: [], space }
+  var heap = Heap { words: [], space, id, epoch: id }
   heap.words.reserve_exact(array_size(block_count))
   heap.grow_to(0)
   heap
@@ -197,16 +205,17 @@ pub inline fn Heap.is_current(self, object: Ref) -> Bool { object.epoch == @epoc
 
 // Registers a root, which keeps the object and all that it leads to.
 pub fn Heap.add_root(edit self, object: Ref) -> Root {
-  root = Root { index: @vacant_roots.pop() else @roots.size }
-  if root.index == @roots.size { @roots.push(RootEntry {}) }
+  index = @vacant_roots.pop() else @roots.size
+  if index == @roots.size { @roots.push(RootEntry {}) }
+  root = Root { number: @id + u64(index) }
   @set_root(root, object)
   root
 }
 
 // Returns a fresh Ref to a root's object.
 pub inline fn Heap.root(self, root: Root) -> Ref {
-  entry = @roots[root.index]
-  if not is_inside(@words, entry.at) { panic("this Root is from another heap") }
+  entry = @roots[@index_of(root)]
+  if not is_inside(@words, entry.at) { panic("an object is outside the array") }
   Ref {
     at: entry.at,
     known_refs: entry.refs,
@@ -216,12 +225,19 @@ pub inline fn Heap.root(self, root: Root) -> Ref {
 }
 
 pub inline fn Heap.set_root(edit self, root: Root, object: Ref) {
-  @roots[root.index] = RootEntry { at: object.at, refs: u32(@ref_count(object)) }
+  @roots[@index_of(root)] = RootEntry { at: object.at, refs: u32(@ref_count(object)) }
 }
 
 pub fn Heap.remove_root(edit self, take root: Root) {
-  @roots[root.index] = RootEntry {}
-  @vacant_roots.push(root.index)
+  index = @index_of(root)
+  @roots[index] = RootEntry {}
+  @vacant_roots.push(index)
+}
+
+inline fn Heap.index_of(self, root: Root) -> Size {
+  index = root.number -% @id
+  if index >= @roots.size { panic("this Root is from another heap") }
+  Size(index)
 }
 
 // Frees whatever no root leads to. Allocation does this by itself when it has to.
@@ -327,7 +343,7 @@ inline fn Heap.slot(self, object: Ref, index: Int) -> Int {
 // Both tests repeat ones that were made with the Ref, so the compiler can usually drop them.
 inline fn Heap.check(self, object: Ref) {
   check_current(object, @epoch)
-  if not is_inside(@words, object.at) { panic("this Ref is from another heap") }
+  if not is_inside(@words, object.at) { panic("an object is outside the array") }
 }
 
 // Whether an offset is between the margins. Null isn't, so following a reference takes one test.
@@ -342,5 +358,5 @@ inline fn encode(target: Ref?, epoch: u64) -> u32 {
 }
 
 inline fn check_current(object: Ref, epoch: u64) {
-  if object.epoch != epoch { panic("this Ref has expired: keep the object in a root") }
+  if object.epoch != epoch { panic("this Ref has expired, or is from another heap") }
 }

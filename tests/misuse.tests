@@ -83,7 +83,7 @@ test "a Ref that has expired panics, whatever made it expire and however it's us
     use_ref(edit heap, use, kept, heap.root(root))
   })
 
-  expect message == "this Ref has expired: keep the object in a root"
+  expect message == "this Ref has expired, or is from another heap"
 }
 
 test "a Ref is still current after any call but an allocation or a collection" {
@@ -92,4 +92,35 @@ test "a Ref is still current after any call but an allocation or a collection" {
   car = new_car(edit heap)
   use_ref(edit heap, use, car, car)
   expect heap.is_current(car) == (use is not :allocate_small_with | :allocate_large_with)
+}
+
+// The two heaps have had the same calls, so their objects and roots are in the same places.
+test "a Ref from another heap panics, however it's used" {
+  use = each(RefUse.all)
+  message = panic_of(() => {
+    var north = Heap.new(64 << 10), south = Heap.new(64 << 10)
+    (bus, tram) = (new_car(edit north), new_car(edit south))
+    expect not south.is_current(bus)
+    use_ref(edit south, use, bus, tram)
+  })
+
+  expect message == "this Ref has expired, or is from another heap"
+}
+
+type RootUse = root | set_root | remove_root
+
+test "a Root from another heap panics, however it's used" {
+  use = each(RootUse.all)
+  message = panic_of(() => {
+    var north = Heap.new(64 << 10), south = Heap.new(64 << 10)
+    bus = north.add_root(new_car(edit north))
+    tram = south.add_root(new_car(edit south))
+    match use {
+      :root => _ = south.root(bus)
+      :set_root => south.set_root(bus, south.root(tram))
+      :remove_root => south.remove_root(bus)
+    }
+  })
+
+  expect message == "this Root is from another heap"
 }
