@@ -179,7 +179,10 @@ pub inline fn Heap.ref_count(self, object: Ref) -> Int {
 // Follows one of an object's references. An index that it doesn't have panics.
 pub inline fn Heap.ref(self, object: Ref, index: Int) -> Ref? {
   at = @words[@slot(object, index)]
-  if not is_inside(@words, at) { return none }
+  if not is_inside(@words, at) {
+    if at != null { panic("an object is outside the array") }
+    return none
+  }
 
   header = @words[front_margin + at]
   Ref { at, known_refs: u32(objects.refs_field(header)), header, epoch: @epoch }
@@ -346,7 +349,7 @@ inline fn Heap.check(self, object: Ref) {
   if not is_inside(@words, object.at) { panic("an object is outside the array") }
 }
 
-// Whether an offset is between the margins. Null isn't, so following a reference takes one test.
+// Whether an offset is between the margins. Null isn't, so reaching an object takes one test.
 inline fn is_inside(words: [u32], at: u32) -> Bool {
   Int(at) < words.size - (front_margin + back_margin)
 }

@@ -67,6 +67,23 @@ test "an expired Ref, or an index outside the object, panics" {
   }) fails tasks.StopReport { .. }
 }
 
+test "a reference beyond the filled part of the array panics, and isn't taken for none" {
+  sim.allow_panics(1)
+  is_beyond = each(false, true)
+  has_stopped = tasks.isolated(() => {
+    var heap = Heap.new(1 << 30)
+    car = heap.allocate(0, [none], [])
+    end = heap.space.extent * block_words
+    heap.words[heap.slot(car, 0)] = u32(if is_beyond { end } else { end - 1 })
+    expect heap.ref(car, 0) is not none
+    false
+  }) catch _ {
+    true
+  }
+
+  expect has_stopped == is_beyond
+}
+
 // Allocates about this many bytes that nothing refers to.
 fn Heap.churn(edit self, bytes: Int) {
   for _ in 0..bytes / 128 { _ = @allocate(0, [], [u32(0xdead_beef); 31]) }
