@@ -15,6 +15,9 @@ type Step =
   | remove_root(u8)
   | garbage(u8)
   | collect
+  | evacuate(u8, Room)  // A mask that picks the blocks, and how many free ones they may go to.
+
+type Room = Int where 0 <= it <= 2
 
 table ObjectSize | data_words: Size {
   empty          | 0
@@ -34,6 +37,7 @@ type Pair {
   nodes: List<Node> = [],
   root_nodes: List<Int> = [],  // The node that each of `roots` should lead to.
   refusals: Int = 0,
+  cut_short: Int = 0,  // How many evacuations moved some objects, and had no room for others.
 }
 
 fn Pair.run(edit self, step: Step) {
@@ -91,6 +95,13 @@ fn Pair.apply(edit self, step: Step) {
     :collect => {
       @heap.collect()
       expect @compare() == @heap.stats.live_objects
+    }
+    :evacuate(mask, room) => {
+      before = @heap.stats
+      markregion.evacuate(edit @heap, room, block => ((mask >> (block % 8)) & 1) == 1)
+      after = @heap.stats
+      expect @compare() == after.live_objects
+      if after.evacuated > before.evacuated and after.stranded > before.stranded { @cut_short += 1 }
     }
   }
 }
@@ -185,5 +196,20 @@ fn fill_and_empty(take heap: Heap, seed: u32) {
   while pair.refusals < 10 { pair.run(random_step(edit rng, true)) }
   while pair.roots.size > 5 { pair.run(random_step(edit rng, false)) }
   for _ in 0..300 { pair.run(random_step(edit rng, true)) }
+  pair.run(:collect)
+}
+
+test "they agree after evacuations that run out of room midway" (seed: u32) {
+  set_time_limit(120s)
+  var pair = Pair { heap: Heap.with_boundary(12, each(1, 12)) }, rng = random.new(seed)
+
+  // The run goes on until it has been there several times, and fails if it never gets there.
+  for _ in 0..100 {
+    for _ in 0..100 { pair.run(random_step(edit rng, pair.roots.size < 250)) }
+    pair.run(:evacuate(random_byte(edit rng) | random_byte(edit rng), rng.below(3)))
+    if pair.cut_short == 3 { break }
+  }
+
+  expect pair.cut_short == 3
   pair.run(:collect)
 }

@@ -1,0 +1,11 @@
+// Lets the tests in tests/ reach what the policy seldom does by itself.
+
+// Collects, and evacuates the small blocks that `is_chosen` picks into at most `room` free ones.
+internal fn evacuate(edit heap: Heap, room: Size, is_chosen: fn(Int) -> Bool) {
+  var blocks = List<Int>()
+  for index, block in heap.space.blocks {
+    if block.kind == :small and is_chosen(index) { blocks.push(index) }
+  }
+
+  heap.collect_by(Plan { blocks, keep_free: max(heap.space.free_blocks - room, 0) })
+}
