@@ -7,6 +7,7 @@ import ../markregion { Heap, Ref, Root }
 type Step =
   | allocate(ObjectSize, u8, List<u8>)  // The size, the tag, and the roots that it refers to.
   | allocate_blank(ObjectSize, u8)
+  | allocate_table(ObjectSize, TableSize, u8?)  // It refers to the roots from this one on, if any.
   | link(u8, u8, u8)
   | unlink(u8, u8)
   | write(u8, u8, u32)
@@ -27,6 +28,15 @@ table ObjectSize | data_words: Size {
   several_lines  | 170
   nearly_large   | 510  // It's large if it has two references.
   over_a_block   | 2100
+  nearly_wide    | 8190
+  wide           | 8191
+}
+
+table TableSize | ref_count: Size {
+  short         | 2
+  nearly_wide   | 511
+  wide          | 512
+  over_a_block  | 2100
 }
 
 data Node { tag: u8, refs: List<Int?>, data: List<u32> }
@@ -63,6 +73,17 @@ fn Pair.apply(edit self, step: Step) {
       node = Node { tag: 9, refs, data: List.filled(size.data_words, u32(0)) }
       @add_node(@heap.allocate_blank(9, ref_count, size.data_words), node)
     }
+    :allocate_table(size, table, first) => {
+      (ref_count, data_count) = (table.ref_count, size.data_words)
+      refs = List<Int?>.filled(ref_count, none)
+      var node = Node { tag: 8, refs, data: List.filled(data_count, u32(0)) }
+      from = first else return @add_node(@heap.allocate_blank(8, ref_count, data_count), node)
+
+      picks = List.filled_by(ref_count, index => u8.wrap(index + from))
+      node.refs = picks.map(pick => some(@node(pick)))
+      node.data = List.filled_by(data_count, index => u32(@nodes.size * 1000 + index))
+      @add_node(@heap.allocate(8, picks.map(pick => some(@object(pick))), node.data), node)
+    }
     :link(from, pick, to) => if @slot(from, pick) is some(slot) {
       @heap.set_ref(@object(from), slot, @object(to))
       @nodes[@node(from)].refs[slot] = @node(to)
@@ -74,8 +95,8 @@ fn Pair.apply(edit self, step: Step) {
     :write(to, pick, word) => {
       count = @nodes[@node(to)].data.size
       if count == 0 { return }
-      @heap.data(@object(to))[Int(pick) % count] = word
-      @nodes[@node(to)].data[Int(pick) % count] = word
+      @heap.data(@object(to))[near_an_end(pick, count)] = word
+      @nodes[@node(to)].data[near_an_end(pick, count)] = word
     }
     :root_target(from, pick) => {
       slot = @slot(from, pick) else return
@@ -112,7 +133,12 @@ fn Pair.node(self, pick: u8) -> Int { @root_nodes[@index(pick)] }
 
 fn Pair.slot(self, root: u8, pick: u8) -> Int? {
   count = @nodes[@node(root)].refs.size
-  if count == 0 { none } else { Int(pick) % count }
+  if count == 0 { none } else { near_an_end(pick, count) }
+}
+
+// Half of the picks count from the end, so that they reach the last items of a wide object too.
+fn near_an_end(pick: u8, count: Int) -> Int {
+  if pick < 128 { Int(pick) % count } else { count - 1 - Int(pick - 128) % count }
 }
 
 fn Pair.add_node(edit self, object: Ref, take node: Node) {
@@ -154,7 +180,10 @@ fn Pair.compare(self) -> Int {
 }
 
 test "the heap agrees with a plain graph" (steps: List<Step>) {
-  var pair = Pair { heap: Heap.new(32 << 10) }
+  set_time_limit(120s)
+
+  // Only the larger heap has room for an object of over 8,190 data words.
+  var pair = Pair { heap: Heap.new(each(32, 128) << 10) }
   for step in steps { pair.run(step) }
   pair.run(:collect)
 }
@@ -211,5 +240,38 @@ test "they agree after evacuations that run out of room midway" (seed: u32) {
   }
 
   expect pair.cut_short == 3
+  pair.run(:collect)
+}
+
+// Whether a rooted object has a reference to a small one, beyond those that a header can count.
+fn Pair.has_wide_link(self) -> Bool {
+  @root_nodes.any(id => {
+    refs = @nodes[id].refs
+    refs[min(511, refs.size)..].any(ref => ref is some(target) and @nodes[target].data.size < 500)
+  })
+}
+
+test "they agree while the objects that wide ones refer to are moved" (seed: u8) {
+  set_time_limit(120s)
+  var pair = Pair { heap: Heap.with_boundary(32, each(1, 32)) }, rng = random.new(seed)
+  var moves_under_wide = 0
+  for round in 0..6 {
+    for _ in 0..40 { pair.run(random_step(edit rng, true)) }
+    size = [ObjectSize.wide, :tiny, :nearly_wide][round % 3]
+    table = TableSize.all[(round + seed) % TableSize.all.size]
+    pair.run(
+      :allocate_table(size, table, if rng.chance(0.3) { none } else { random_byte(edit rng) })
+    )
+
+    // The new object has the last root.
+    last = u8(pair.roots.size - 1)
+    pair.run(:link(last, 128, random_byte(edit rng)))
+    pair.run(:write(last, 128, 0xffff_ffff))
+    evacuated = pair.heap.stats.evacuated
+    pair.run(:evacuate(255, 1))
+    if pair.heap.stats.evacuated > evacuated and pair.has_wide_link() { moves_under_wide += 1 }
+  }
+
+  expect moves_under_wide > 0 and pair.refusals == 0
   pair.run(:collect)
 }
