@@ -23,7 +23,7 @@ inline fn touched(start: Int, words: Size) -> u64 {
   require 0 <= start < group_words, words >= 1
 
   claim every line in 0..64 {
-    has(result, line) == (line * line_words < start + words and start < (line + 1) * line_words)
+    has(result, line) == touches(start, words, line)
   }
 
   first = start / line_words
@@ -34,6 +34,9 @@ inline fn touched(start: Int, words: Size) -> u64 {
 // Marks the lines that a range of words touches.
 pub inline fn mark(edit used: [u64], start: Size, words: Size) {
   require words >= 1
+  claim every line in 0..line_count(used) {
+    is_marked(used, line) == (is_marked(old used, line) or touches(start, words, line))
+  }
 
   used[start / group_words] |= touched(start % group_words, words)
   if start % group_words + words > group_words {
@@ -44,7 +47,17 @@ pub inline fn mark(edit used: [u64], start: Size, words: Size) {
 pub inline fn prefetch(used: [u64], at: Size) { used.prefetch(at / group_words) }
 
 fn mark_later_groups(edit used: [u64], start: Size, end: Int) {
+  spec from = (start / group_words + 1) * group_lines
+  claim every line in 0..line_count(used) {
+    is_marked(used, line) == (is_marked(old used, line) or (from <= line and line * line_words < end))
+  }
+
   for group in start / group_words + 1..end.ceil_div(group_words) {
+    invariant every line in 0..line_count(used) {
+      is_marked(used, line)
+        == (is_marked(old used, line) or (from <= line < group * group_lines and line * line_words < end))
+    }
+
     used[group] |= touched(0, end - group * group_words)
   }
 }
@@ -125,6 +138,13 @@ pub inline fn take_nearby_hole(edit used: [u64], from: Size, min_lines: Int) -> 
 
 spec fn has(lines: u64, line: Int) -> Bool { 0 <= line < 64 and ((lines >> line) & 1) == 1 }
 
-spec fn is_marked(used: [u64], line: Size) -> Bool {
-  line / 64 < used.size and has(used[line / 64], line % 64)
+pub spec fn line_count(used: [u64]) -> Int { used.size * group_lines }
+
+pub spec fn is_marked(used: [u64], line: Int) -> Bool {
+  0 <= line < line_count(used) and has(used[line / 64], line % 64)
+}
+
+// Whether a range of words has any in this line.
+pub spec fn touches(start: Int, words: Int, line: Int) -> Bool {
+  line * line_words < start + words and start < (line + 1) * line_words
 }
