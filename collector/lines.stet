@@ -3,6 +3,8 @@
 // Lines are short, since objects that die in no particular order leave a survivor in most long
 // ones. The map has a u64 for each group of 64 lines, where bit n stands for the group's line n.
 
+part proofs/lines
+
 pub const word_bytes = 4
 pub const line_words = 4
 pub const block_words = 2048
@@ -22,9 +24,7 @@ pub data Run { first: Size, end: Size }
 inline fn touched(start: Int, words: Size) -> u64 {
   require 0 <= start < group_words, words >= 1
 
-  claim every line in 0..64 {
-    has(result, line) == touches(start, words, line)
-  }
+  claim every line in 0..64 { has(result, line) == touches(start, words, line) }
 
   first = start / line_words
   last = min((start + words - 1) / line_words, group_lines - 1)
@@ -49,13 +49,15 @@ pub inline fn prefetch(used: [u64], at: Size) { used.prefetch(at / group_words) 
 fn mark_later_groups(edit used: [u64], start: Size, end: Int) {
   spec from = (start / group_words + 1) * group_lines
   claim every line in 0..line_count(used) {
-    is_marked(used, line) == (is_marked(old used, line) or (from <= line and line * line_words < end))
+    is_marked(used, line)
+      == (is_marked(old used, line) or (from <= line and line * line_words < end))
   }
 
   for group in start / group_words + 1..end.ceil_div(group_words) {
     invariant every line in 0..line_count(used) {
       is_marked(used, line)
-        == (is_marked(old used, line) or (from <= line < group * group_lines and line * line_words < end))
+        == (is_marked(old used, line)
+          or (from <= line < group * group_lines and line * line_words < end))
     }
 
     used[group] |= touched(0, end - group * group_words)
@@ -65,10 +67,15 @@ fn mark_later_groups(edit used: [u64], start: Size, end: Int) {
 // Returns the lines that begin a run of at least `count` of these lines, within the group.
 inline fn run_starts(lines: u64, count: Int, doublings: Int) -> u64 {
   require 0 <= doublings <= 6, 1 <= count <= 1 << doublings
+  claim every line in 0..64 { has(result, line) == has_all(lines, line, line + count) }
 
   // Each step doubles the length of the run that a bit stands for, until it's long enough.
   var starts = lines
   for step in 0..doublings {
+    invariant every line in 0..64 {
+      has(starts, line) == has_all(lines, line, line + min(1 << step, count))
+    }
+
     starts &= starts >> (min(2 << step, count) - min(1 << step, count))
   }
 
@@ -77,8 +84,14 @@ inline fn run_starts(lines: u64, count: Int, doublings: Int) -> u64 {
 
 // Returns the hole that begins at an unused line.
 inline fn hole_at(used: [u64], first: Size) -> Run {
+  claim result.first == first
+  claim if first <= line_count(used) { is_hole(used, result) }
+
   var wanted = all_lines <<% (first % group_lines)
   for group in first / group_lines..used.size {
+    invariant every line in 0..64 { has(wanted, line) == (group * 64 + line >= first) }
+    invariant every line in first..group * 64 { not is_marked(used, line) }
+
     found = used[group] & wanted
     if found != 0 {
       return Run { first, end: group * group_lines + found.trailing_zeros() }
@@ -94,20 +107,41 @@ inline fn hole_at(used: [u64], first: Size) -> Run {
 // run of unused lines that ends at a used one, or at the end of the map.
 pub inline fn find_hole(used: [u64], from: Size, min_lines: Int) -> Run? {
   require min_lines >= 1
-  tested claim if result is some(hole) {
-    hole.end - hole.first >= min_lines
-      and every line in hole.first..hole.end { not is_marked(used, line) }
-  }
+  claim if result is some(hole) { is_first_hole(used, from, min_lines, hole) }
+  claim if result is none { has_no_hole(used, from, line_count(used), min_lines) }
 
   var wanted = all_lines <<% (from % group_lines)
   var carried = 0  // How many unused lines lead up to the group.
   for group in from / group_lines..used.size {
+    invariant every line in 0..64 { has(wanted, line) == (group * 64 + line >= from) }
+    invariant 0 <= carried < min_lines
+    invariant every line in group * 64 - carried..group * 64 { not is_marked(used, line) }
+    invariant carried == 0 or from <= group * 64 - carried
+    invariant has_no_hole(used, from, group * 64 - carried, min_lines)
+
     (base, unused) = (group * group_lines, ~used[group] & wanted)
-    if carried + (~unused).trailing_zeros() >= min_lines { return hole_at(used, base - carried) }
+    prove shows_unused(unused, used, base, from)
+    proof ends_of(unused)
+    spec leading = (~unused).trailing_zeros()
+    prove every line in base - carried..base + leading { not is_marked(used, line) }
+    if carried + (~unused).trailing_zeros() >= min_lines {
+      prove from <= base - carried by { prove carried > 0 or has(unused, 0) }
+      return hole_at(used, base - carried)
+    }
+
+    prove if leading < 64 { has_no_hole(used, from, base, min_lines) } by {
+      prove carried == 0 or is_marked(used, base + leading)
+    }
 
     starts = run_starts(unused, min(min_lines, group_lines), 6)
+    proof lowest_of(starts)
     if starts != 0 and min_lines <= group_lines {
+      proof first_run(unused, used, base, from, min_lines, starts.trailing_zeros())
       return hole_at(used, base + starts.trailing_zeros())
+    }
+
+    proof if unused != all_lines {
+      no_run(unused, used, base, from, min_lines, (~unused).leading_zeros())
     }
 
     carried = if unused == all_lines { carried + group_lines } else { (~unused).leading_zeros() }
@@ -121,6 +155,21 @@ pub inline fn find_hole(used: [u64], from: Size, min_lines: Int) -> Run? {
 // line `from` and ends before that does. That's the usual case, and it takes no loop.
 pub inline fn take_nearby_hole(edit used: [u64], from: Size, min_lines: Int) -> Run? {
   require 1 <= min_lines <= 16
+  claim if result is some(hole) {
+    is_first_hole(old used, from, min_lines, hole) and hole.end / 64 == from / 64
+  }
+
+  // It only gives up if no such hole ends in the group.
+  claim if result is none {
+    every end in from + min_lines..(from / 64 + 1) * 64 {
+      not (is_marked(used, end) and is_unused(used, end - min_lines, end))
+    }
+  }
+
+  claim every line in 0..line_count(used) {
+    is_marked(used, line)
+      == (is_marked(old used, line) or (result is some(hole) and hole.first <= line < hole.end))
+  }
 
   group = from / group_lines
   unused = ~(try used.get(group)) & (all_lines <<% (from % group_lines))
@@ -129,10 +178,21 @@ pub inline fn take_nearby_hole(edit used: [u64], from: Size, min_lines: Int) -> 
   // Adding a hole's first bit carries through the hole, to the used line after it.
   first = starts & (0 -% starts)
   end = (unused +% first) & ~unused
+  base = group * group_lines
+  spec (low, high) = (first.trailing_zeros(), end.trailing_zeros())
+  prove shows_unused(unused, used, base, from)
+  proof {
+    lowest_of(starts)
+    carry_through(unused, starts)
+    if low < 64 { first_run(unused, used, base, from, min_lines, low) }
+    if low < 64 { run_in_group(unused, used, base, from, low, high) }
+    if end == 0 { no_run_ends(unused, used, base, from, min_lines, low) }
+  }
+
   if end == 0 { return none }
 
+  prove low + min_lines <= high and is_marked(used, base + high)
   used[group] |= end - first
-  base = group * group_lines
   Run { first: base + first.trailing_zeros(), end: base + end.trailing_zeros() }
 }
 
@@ -147,4 +207,29 @@ pub spec fn is_marked(used: [u64], line: Int) -> Bool {
 // Whether a range of words has any in this line.
 pub spec fn touches(start: Int, words: Int, line: Int) -> Bool {
   line * line_words < start + words and start < (line + 1) * line_words
+}
+
+spec fn has_all(lines: u64, first: Int, end: Int) -> Bool {
+  every line in first..end { has(lines, line) }
+}
+
+pub spec fn is_unused(used: [u64], first: Int, end: Int) -> Bool {
+  0 <= first <= end <= line_count(used) and every line in first..end { not is_marked(used, line) }
+}
+
+pub spec fn is_hole(used: [u64], run: Run) -> Bool {
+  is_unused(used, run.first, run.end) and (run.end == line_count(used) or is_marked(used, run.end))
+}
+
+// Whether none of the lines from `from` up to `end` begins a run of `count` unused ones.
+pub spec fn has_no_hole(used: [u64], from: Int, end: Int, count: Int) -> Bool {
+  every first in from..end { not is_unused(used, first, first + count) }
+}
+
+// Whether this is a hole of at least `min_lines` lines, and there's no earlier one from `from` on.
+pub spec fn is_first_hole(used: [u64], from: Int, min_lines: Int, hole: Run) -> Bool {
+  is_hole(used, hole)
+    and from <= hole.first
+    and hole.end - hole.first >= min_lines
+    and has_no_hole(used, from, hole.first, min_lines)
 }
