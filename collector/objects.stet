@@ -58,6 +58,7 @@ pub inline fn header_for(tag: u8, shape: Shape, mark: Mark) -> u32 {
   claim is_wide(result) == shape.is_wide() and is_large(result) == shape.is_large()
   claim refs_field(result) <= shape.refs
   claim shape.is_wide() or (refs_field(result) == shape.refs and data_field(result) == shape.data)
+  claim describes(result, tag, shape, mark)
 
   data = if shape.is_wide() { max_data_field } else { shape.data }
   mark | (u32(min(shape.refs, max_refs_field)) << 22) | (u32(tag) << 13) | u32(data)
@@ -117,7 +118,16 @@ pub inline fn write_header(
 ) -> Int {
   require start + shape.words() <= words.size
   claim shape_of(words, result) == shape and tag_of(words[result]) == tag
-  claim result == start + shape.refs
+  claim result == start + shape.refs and has_header(words, result, tag, shape, mark)
+
+  // The data comes after the header and its counts, and is inside the object's room.
+  spec data_start = start + shape.refs + shape.header_words()
+  claim data_start + shape.data <= start + shape.words()
+    and data_of(words, result, words[result]) == words[data_start..data_start + shape.data]
+
+  claim every word in 0..words.size {
+    result <= word < data_start or words[word] == (old words)[word]
+  }
 
   at = start + shape.refs
   words[at] = header_for(tag, shape, mark)
@@ -126,4 +136,26 @@ pub inline fn write_header(
   }
 
   at
+}
+
+// The header, and the counts after it if there are any.
+pub spec fn Shape.header_words(self) -> Int {
+  if @is_wide() { 1 + count_words } else { 1 }
+}
+
+pub spec fn describes(header: u32, tag: u8, shape: Shape, mark: u32) -> Bool {
+  not is_forwarded(header)
+    and tag_of(header) == tag
+    and mark_of(header) == mark
+    and is_wide(header) == shape.is_wide()
+    and is_large(header) == shape.is_large()
+    and refs_field(header) <= shape.refs
+    and (shape.is_wide() or (refs_field(header) == shape.refs and data_field(header) == shape.data))
+}
+
+pub spec fn has_header(words: [u32], at: Int, tag: u8, shape: Shape, mark: u32) -> Bool {
+  0 <= at
+    and at + shape.header_words() <= words.size
+    and describes(words[at], tag, shape, mark)
+    and (not shape.is_wide() or (words[at + 1] == shape.refs and words[at + 2] == shape.data))
 }
