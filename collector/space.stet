@@ -31,6 +31,10 @@ pub data Cursor { at: u32 = 0, end: u32 = 0 } where end <= max_heap_words
 // New objects fill a hole from its end. An object is usually made after those that it refers to, so
 // it's then followed directly by the header of the last of them, often in the same cache line.
 pub inline fn Cursor.bump_down(edit self, words: Size) -> u32? {
+  claim (result is none) == (old @end - old @at < words)
+  claim @at == old @at and @end == if result is none { old @end } else { old @end - words }
+  claim if result is some(start) { start == @end }
+
   start = Int(@end) - words
   if start < @at { return none }
   @end = u32(start)
@@ -71,6 +75,14 @@ pub type Space {
   class_from: [Size; max_class + 1] = [0; max_class + 1],
   large_from: Int = 0,
 }
+  claim @used.size == @blocks.size * block_groups
+  claim 0 <= @extent <= @blocks.size
+  claim every index in @extent..@blocks.size { @blocks[index].kind == :free }
+
+  // No search can find what's left in a cursor, and the two have no word in common.
+  claim is_set_aside(@blocks, @used, @cursor) and is_set_aside(@blocks, @used, @overflow)
+  claim every word in Int(@cursor.at)..Int(@cursor.end) { not @overflow.has(word) }
+  claim @shared_from % block_lines == 0 or is_in_use(@blocks, @shared_from * line_words)
 
 pub fn Space.new(block_count: Size, reserve: Size, boundary: Size) -> Space {
   require boundary <= block_count
@@ -89,10 +101,16 @@ pub fn Space.new(block_count: Size, reserve: Size, boundary: Size) -> Space {
 // Returns the start of room for a small object, if it fits in the hole that's being filled, or it's
 // short and fits in a later one.
 pub inline fn Space.bump(edit self, words: Size) -> u32? {
+  claim keeps_taken(old self, self)
+  claim if result is some(start) { hands_out(old self, self, start, words) }
+
   @cursor.bump_down(words) else @bump_in_next_hole(words)
 }
 
 fn Space.bump_in_next_hole(edit self, words: Size) -> Start? {
+  claim keeps_taken(old self, self)
+  claim if result is some(start) { hands_out(old self, self, start, words) }
+
   if not 1 <= words <= max_short_words { return none }
 
   // The pass only stops partway through a block if that's a small one.
@@ -110,11 +128,17 @@ fn Space.bump_in_next_hole(edit self, words: Size) -> Start? {
 
 // Returns the start of some unused room, or none if it's time to collect.
 pub fn Space.allocate(edit self, words: Int) -> Int? {
+  claim keeps_taken(old self, self)
+  claim if result is some(start) { hands_out(old self, self, start, words) }
+
   if words > max_small_words { return @allocate_large(words) }
   Int(try (@bump(words) else @allocate_elsewhere(words)))
 }
 
 fn Space.allocate_elsewhere(edit self, words: Size) -> u32? {
+  claim keeps_taken(old self, self)
+  claim if result is some(start) { hands_out(old self, self, start, words) }
+
   if words <= max_short_words {
     @cursor = try @take_room(words)
     return @cursor.bump_down(words)
@@ -126,6 +150,9 @@ fn Space.allocate_elsewhere(edit self, words: Size) -> u32? {
 }
 
 fn Space.take_next_hole(edit self, words: Int) -> Cursor? {
+  claim keeps_taken(old self, self)
+  claim if result is some(hole) { hands_out_hole(old self, self, hole) }
+
   hole = @take_hole(@shared_from, words)
   @shared_from = @line_after(hole)
   hole
@@ -133,6 +160,9 @@ fn Space.take_next_hole(edit self, words: Int) -> Cursor? {
 
 // Takes a hole by the pass for the object's class, or else a free block.
 fn Space.take_room(edit self, words: Int) -> Cursor? {
+  claim keeps_taken(old self, self)
+  claim if result is some(hole) { hands_out_hole(old self, self, hole) }
+
   class = u32(words - 1).bit_width()
   hole = @take_hole(@class_from[class], words)
   @class_from[class] = @line_after(hole)
@@ -142,6 +172,9 @@ fn Space.take_room(edit self, words: Int) -> Cursor? {
 
 // Takes the first hole from this line on that's long enough.
 inline fn Space.take_hole(edit self, from: Size, words: Int) -> Cursor? {
+  claim keeps_taken(old self, self)
+  claim if result is some(hole) { hands_out_hole(old self, self, hole) and hole.at < hole.end }
+
   for index in from / block_lines..@extent {
     if @blocks[index].kind != :small { continue }
 
@@ -162,12 +195,20 @@ inline fn Space.line_after(self, hole: Cursor?) -> Size {
 
 // Returns the first hole in a block, from one of its lines on, that has at least `min_lines` lines.
 inline fn Space.find_hole(self, block: Size, from: Size, min_lines: Int) -> Run? {
+  claim if result is some(hole) {
+    from <= hole.first < hole.end <= (block + 1) * block_lines
+      and lines.is_unused(@used, hole.first, hole.end)
+  }
+
   lines.find_hole(@used[..(block + 1) * block_groups], from, min_lines)
 }
 
 // Takes a free block for small objects.
 pub fn Space.take_free_block(edit self, used: u64) -> Cursor {
   require @free_blocks > 0
+  claim result.at % block_words == 0 and result.end == result.at + block_words
+  claim keeps_taken(old self, self)
+  claim if used == all_lines { hands_out_hole(old self, self, result) }
 
   while @free_from < @blocks.size and @blocks[@free_from].kind != :free { @free_from += 1 }
   var index = @free_from
@@ -204,10 +245,22 @@ pub fn Space.raise_boundary(edit self, to: Int) {
 
 // A large object takes a run of whole lines, which may cross blocks.
 fn Space.allocate_large(edit self, words: Int) -> Int? {
+  proved require words > max_small_words
+  claim keeps_taken(old self, self)
+  claim if result is some(start) { hands_out(old self, self, start, words) }
+
   line_count = words.ceil_div(line_words)
   first_line = try (@find_large_run(@large_from, line_count) else @find_large_run(0, line_count))
   start = first_line * line_words
   for_each_piece(start, words, (piece, _) => {
+    invariant @blocks.size == old @blocks.size and 0 <= @extent <= @blocks.size
+    invariant every index in @extent..@blocks.size { @blocks[index].kind == :free }
+    invariant every index in 0..@blocks.size {
+      (old @blocks)[index].kind == :free or @blocks[index].kind != :free
+    }
+
+    invariant every word in start..piece { is_in_use(@blocks, word) }
+
     @large_from = piece / block_words
     edit block = @blocks[@large_from]
     if block.kind == :free { @free_blocks -= 1 }
@@ -222,14 +275,24 @@ fn Space.allocate_large(edit self, words: Int) -> Int? {
 // Returns the first line of the lowest run of unused lines in large and free blocks, that leaves
 // the reserve alone.
 fn Space.find_large_run(self, from_block: Int, line_count: Int) -> Int? {
+  claim if result is some(first) {
+    first >= 0 and every line in first..first + line_count { not lines.is_marked(@used, line) }
+  }
+
   spare = @free_blocks - @reserve
   var run_start = 0, run_end = 0, free_in_run = 0
   for index in from_block..@boundary {
+    invariant 0 <= run_start and run_end <= max(index, 0) * block_lines
+    invariant every line in run_start..run_end { not lines.is_marked(@used, line) }
+
     block = @blocks[index]
     if block.kind == :small { continue }
 
     var from = index * block_lines
     while @find_hole(index, from, 1) is some(hole) {
+      invariant 0 <= run_start and run_end <= from <= (index + 1) * block_lines
+      invariant every line in run_start..run_end { not lines.is_marked(@used, line) }
+
       if hole.first != run_end { (run_start, free_in_run) = (hole.first, 0) }
       if block.kind == :free {
         free_in_run += 1
@@ -259,6 +322,7 @@ inline fn for_each_piece(start: Int, words: Int, visit: fn(Int, Int)) {
 pub fn Space.begin_collection(edit self, evacuate: [Int]) {
   require every index in evacuate { @blocks[index].kind == :small }
 
+  (@cursor, @overflow) = (Cursor {}, Cursor {})
   for edit block in @blocks[..@extent] { block.live_words = 0 }
   @used[..@extent * block_groups].fill(0)
   for index in evacuate { @blocks[index].kind = :evacuating }
@@ -337,4 +401,49 @@ pub fn Space.room_for(self, words: Int) -> Int {
 // Returns the number of blocks if none is small.
 pub fn Space.lowest_small_block(self) -> Int {
   @blocks.find_where(block => block.kind == :small) else @blocks.size
+}
+
+pub spec fn Cursor.has(self, word: Int) -> Bool { @at <= word < @end }
+
+// Whether a word is in a block that isn't free.
+pub spec fn is_in_use(blocks: [Block], word: Int) -> Bool {
+  0 <= word < blocks.size * block_words and blocks[word / block_words].kind != :free
+}
+
+pub spec fn is_in_one_block(start: Int, words: Int) -> Bool {
+  start % block_words + words <= block_words
+}
+
+spec fn is_set_aside(blocks: [Block], used: [u64], cursor: Cursor) -> Bool {
+  is_in_one_block(cursor.at, Int(cursor.end) - cursor.at)
+    and every word in Int(cursor.at)..Int(cursor.end) {
+      is_in_use(blocks, word) and lines.is_marked(used, word / line_words)
+    }
+}
+
+// Whether a word is out of the allocator's reach until the next collection.
+pub spec fn Space.is_taken(self, word: Int) -> Bool {
+  is_in_use(@blocks, word)
+    and lines.is_marked(@used, word / line_words)
+    and not @cursor.has(word)
+    and not @overflow.has(word)
+}
+
+pub spec fn keeps_taken(before: Space, after: Space) -> Bool {
+  every word in 0..before.blocks.size * block_words {
+    if before.is_taken(word) { after.is_taken(word) }
+  }
+}
+
+// Whether none of these words was taken before, and all of them are after. Room for a small object
+// is in one block.
+pub spec fn hands_out(before: Space, after: Space, start: Int, words: Int) -> Bool {
+  (words > max_small_words or is_in_one_block(start, words))
+    and every word in start..start + words { not before.is_taken(word) and after.is_taken(word) }
+}
+
+spec fn hands_out_hole(before: Space, after: Space, hole: Cursor) -> Bool {
+  is_in_one_block(hole.at, Int(hole.end) - hole.at) and every word in Int(hole.at)..Int(hole.end) {
+    not before.is_taken(word) and after.is_taken(word)
+  }
 }
