@@ -43,6 +43,10 @@ pub inline fn Cursor.bump_down(edit self, words: Size) -> u32? {
 
 // Evacuation meets objects in the opposite order, so it fills a block from its start.
 pub inline fn Cursor.bump_up(edit self, words: Size) -> u32? {
+  claim (result is none) == (old @end - old @at < words)
+  claim @end == old @end and @at == if result is none { old @at } else { old @at + words }
+  claim if result is some(start) { start == old @at }
+
   start = @at
   if Int(start) + words > @end { return none }
   @at = u32(Int(start) + words)
@@ -207,7 +211,11 @@ inline fn Space.find_hole(self, block: Size, from: Size, min_lines: Int) -> Run?
 pub fn Space.take_free_block(edit self, used: u64) -> Cursor {
   require @free_blocks > 0
   claim result.at % block_words == 0 and result.end == result.at + block_words
-  claim keeps_taken(old self, self)
+  claim keeps_taken(old self, self) and keeps_marks(old self, self)
+  claim every word in Int(result.at)..Int(result.end) {
+    not is_in_use(old @blocks, word) and is_in_use(@blocks, word)
+  }
+
   claim if used == all_lines { hands_out_hole(old self, self, result) }
 
   while @free_from < @blocks.size and @blocks[@free_from].kind != :free { @free_from += 1 }
@@ -321,6 +329,9 @@ inline fn for_each_piece(start: Int, words: Int, visit: fn(Int, Int)) {
 // Forgets what's in use, so that a trace can say. Nothing may be allocated until `sweep`.
 pub fn Space.begin_collection(edit self, evacuate: [Int]) {
   require every index in evacuate { @blocks[index].kind == :small }
+  claim every word in 0..@blocks.size * block_words {
+    if is_in_use(old @blocks, word) { is_in_use(@blocks, word) }
+  }
 
   (@cursor, @overflow) = (Cursor {}, Cursor {})
   for edit block in @blocks[..@extent] { block.live_words = 0 }
@@ -336,17 +347,38 @@ pub inline fn Space.prefetch_marks(self, at: Size) { lines.prefetch(@used, at) }
 
 // Marks the lines of a live range that's all in one block.
 pub inline fn Space.mark(edit self, start: Size, words: Size) {
+  claim keeps_marks(old self, self)
+  claim if is_in_one_block(start, words) and is_in_use(old @blocks, start) {
+    every word in start..start + words { @is_kept(word) }
+  }
+
   lines.mark(edit @used, start, words)
   @blocks[start / block_words].live_words += u16(words)
 }
 
 pub fn Space.mark_large(edit self, start: Int, words: Int) {
-  for_each_piece(start, words, (piece, piece_words) => @mark(piece, piece_words))
+  claim keeps_marks(old self, self)
+  claim every word in start..start + words {
+    if is_in_use(old @blocks, word) { @is_kept(word) }
+  }
+
+  for_each_piece(start, words, (piece, piece_words) => {
+    invariant keeps_marks(old self, self)
+    invariant every word in start..piece {
+      if is_in_use(old @blocks, word) { @is_kept(word) }
+    }
+
+    @mark(piece, piece_words)
+  })
 }
 
 // Frees the blocks in which nothing was marked, and starts the searches afresh. The holes in the
 // other blocks need no work, since they're just the lines that weren't marked.
 pub fn Space.sweep(edit self) {
+  claim every word in 0..@blocks.size * block_words {
+    if (old self).is_kept(word) { @is_taken(word) }
+  }
+
   for edit block in @blocks {
     if block.kind == :evacuating { block.kind = :small }
     if block.live_words == 0 { block.kind = :free }
@@ -445,5 +477,20 @@ pub spec fn hands_out(before: Space, after: Space, start: Int, words: Int) -> Bo
 spec fn hands_out_hole(before: Space, after: Space, hole: Cursor) -> Bool {
   is_in_one_block(hole.at, Int(hole.end) - hole.at) and every word in Int(hole.at)..Int(hole.end) {
     not before.is_taken(word) and after.is_taken(word)
+  }
+}
+
+// During a collection, whether a word has been marked, so that `sweep` will leave it taken.
+pub spec fn Space.is_kept(self, word: Int) -> Bool {
+  is_in_use(@blocks, word)
+    and lines.is_marked(@used, word / line_words)
+    and @blocks[word / block_words].live_words > 0
+}
+
+// Whether no block has been freed, and no mark lost.
+pub spec fn keeps_marks(before: Space, after: Space) -> Bool {
+  after.blocks.size == before.blocks.size and every word in 0..before.blocks.size * block_words {
+    (not is_in_use(before.blocks, word) or is_in_use(after.blocks, word))
+      and (not before.is_kept(word) or after.is_kept(word))
   }
 }
