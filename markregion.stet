@@ -5,6 +5,7 @@
 
 pub module
 
+import ./collector/graph { Object }
 import ./collector/lines { block_words, word_bytes }
 import ./collector/objects { Mark, Shape, null }
 import ./collector/policy { Plan }
@@ -63,6 +64,7 @@ pub unique type Heap {
   space: Space,
   roots: List<RootEntry> = [],
   vacant_roots: List<Size> = [],
+  objects: ProofOnly<List<Object>> = proof_only([]),
   pub readonly stats: Stats = Stats {},
   mark: Mark = 0,  // Every object has this mark, except during a collection.
 
@@ -255,8 +257,14 @@ fn Heap.collect_by(edit self, plan: Plan) {
   }
 
   @space.begin_collection(plan.blocks)
-  counts =
-    tracer.trace(edit @words[front_margin..], edit @space, edit @roots, @mark, plan.keep_free)
+  counts = tracer.trace(
+    edit @words[front_margin..],
+    edit @space,
+    edit @roots,
+    edit @objects,
+    @mark,
+    plan.keep_free,
+  )
   @space.sweep()
   @stats.collections += 1
   @stats.live_objects = counts.live

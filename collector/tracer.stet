@@ -2,6 +2,10 @@
 // in an evacuating block is copied out when it's first reached, if there's room, and otherwise it's
 // marked where it is. So the heap is whole at the end, wherever the room ran out.
 
+part proofs/tracer
+
+import ./graph { Object }
+import ./lines
 import ./objects { Mark, null }
 import ./space { Cursor, Space }
 
@@ -34,19 +38,53 @@ type Tracer {
   destination: Cursor = Cursor {},
   pending: List<Slots> = [],
   counts: Counts = Counts {},
+  progress: ProofOnly<Progress>,
 }
 
 // Gives every reachable object `mark`, which no object has yet, and updates the roots and
-// references of those that move. It leaves at least `keep_free` of the free blocks.
+// references of those that move. It leaves at least `keep_free` of the free blocks. `all` is the
+// proofs' list of objects.
 pub fn trace(
   edit words: [u32],
   edit space: Space,
   edit roots: [RootEntry],
+  edit all: ProofOnly<List<Object>>,
   mark: Mark,
   keep_free: Int,
 ) -> Counts {
-  var tracer = Tracer { mark, keep_free }
+  spec is_sound = graph.is_whole(old words, old all, objects.other_mark(mark))
+    and are_in_use(old space, old all)
+    and are_references(old all, old roots)
+
+  // These hold for any `keep_free` and any evacuating blocks, so wherever the room runs out.
+  claim if is_sound { graph.is_whole(words, all, mark) and are_kept(space, all) }
+  claim if is_sound {
+    all.size == (old all).size and graph.survives(old words, old all, words, all)
+  }
+
+  claim if is_sound { roots_follow(old all, old roots, all, roots) }
+  claim every index in 0..roots.size { roots[index].refs == (old roots)[index].refs }
+
+  var tracer = Tracer { mark, keep_free, progress: proof_only(Progress.at_start(words, all)) }
+  proof if is_sound { start_is_sound(words, space, all, mark) }
   for index in 0..roots.size {
+    invariant tracer.mark == mark
+    invariant if is_sound {
+      tracer.is_sound(words, space) and tracer.has_all_pending(words)
+    }
+
+    invariant if is_sound {
+      tracer.progress.was == old words and tracer.progress.before == old all
+    }
+
+    invariant every later in 0..roots.size { roots[later].refs == (old roots)[later].refs }
+    invariant every later in index..roots.size { roots[later].at == (old roots)[later].at }
+    invariant if is_sound {
+      every done in 0..index {
+        graph.follows(old all, (old roots)[done].at, tracer.progress.after, roots[done].at)
+      }
+    }
+
     if roots.get(index + prefetch_depth) is some(later) { prefetch(words, space, later.at) }
     edit root = roots[index]
     if root.at == null { continue }
@@ -58,13 +96,47 @@ pub fn trace(
   }
 
   tracer.drain(edit words, edit space)
+  proof if is_sound {
+    end_is_whole(tracer.progress, words, mark)
+    unfold tracer.progress.has_room(space, tracer.destination)
+    unfold tracer.progress.agrees_with(words, mark)
+  }
+
+  all = proof_only(tracer.progress.after)
   tracer.counts
 }
 
+// Follows references until none is left.
 fn Tracer.drain(edit self, edit words: [u32], edit space: Space) {
+  spec is_sound =
+    (old self).is_sound(old words, old space) and (old self).has_all_pending(old words)
+  claim @mark == old @mark and (@pending.is_empty() or not is_sound)
+  claim if is_sound {
+    @is_sound(words, space) and @progress.extends(old @progress) and @has_all_pending(words)
+  }
+
   var queue = [u32(0); prefetch_depth], entered: u64 = 0, left: u64 = 0
   var slots = Slots {}, last = 0
   loop {
+    invariant @mark == old @mark and left <= entered < left + prefetch_depth
+    invariant if is_sound { @is_sound(words, space) and @progress.extends(old @progress) }
+    invariant if is_sound { @progress.are_slots(@pending) and @progress.has_slots(slots) }
+    invariant if is_sound {
+      every turn in Int(left)..Int(entered) {
+        @progress.is_to_follow(words, queue[turn % prefetch_depth])
+      }
+    }
+
+    // No reference that's still to be followed has been forgotten.
+    invariant if is_sound {
+      every slot in 0..words.size {
+        not @progress.is_open(words, slot)
+          or slots.has(slot)
+          or is_pending(@pending, slot)
+          or is_queued(queue, left, entered, slot)
+      }
+    }
+
     if slots.is_empty() and @pending.pop() is some(next) { slots = next }
 
     var slot: u32 = 0, is_near = false
@@ -88,15 +160,51 @@ fn Tracer.drain(edit self, edit words: [u32], edit space: Space) {
       left += 1
     }
 
-    target = words[slot]
-    last = target
-    (home, found) = @visit(edit words, edit space, target)
-    if home != target { words[slot] = home }
+    last = words[slot]
+    found = @follow(edit words, edit space, slot)
     if found.is_empty() { continue }
 
     if not slots.is_empty() { @pending.push(slots) }
     slots = found
   }
+}
+
+// Visits what a reference leads to, brings the reference up to date, and returns those that it
+// found.
+inline fn Tracer.follow(edit self, edit words: [u32], edit space: Space, slot: u32) -> Slots {
+  spec earlier = old @progress
+  spec is_sound =
+    (old self).is_sound(old words, old space) and earlier.is_to_follow(old words, slot)
+  claim @mark == old @mark and @pending == old @pending
+  claim if is_sound {
+    @is_sound(words, space) and @progress.extends(earlier) and @progress.has_slots(result)
+  }
+
+  claim if is_sound {
+    every word in 0..words.size {
+      (not earlier.is_slot(word) or @progress.is_slot(word))
+        and (not earlier.is_to_follow(old words, word) or @progress.is_to_follow(words, word))
+        and (not @progress.is_open(words, word)
+          or result.has(word)
+          or (word != slot and earlier.is_open(old words, word)))
+    }
+  }
+
+  claim if is_sound {
+    every word: Int { not earlier.is_slot(word) or @progress.is_slot(word) }
+  }
+
+  target = words[slot]
+  proof if is_sound { slot_tells(earlier, words, @mark, slot) }
+  (home, found) = @visit(edit words, edit space, target)
+  spec visited = words
+  if home != target { words[slot] = home }
+  proof if is_sound {
+    same_id(earlier, old words, @progress, visited, @mark, target)
+    update_agrees(@progress, visited, words, @mark, slot)
+  }
+
+  found
 }
 
 // Fetches an object's first references and the header after it, which may each be in another cache
@@ -109,25 +217,65 @@ inline fn prefetch(words: [u32], space: Space, at: Size) {
 
 // Returns where the object is from now on, and its references if they haven't been followed yet.
 inline fn Tracer.visit(edit self, edit words: [u32], edit space: Space, at: u32) -> (u32, Slots) {
+  spec earlier = old @progress
+  spec id = earlier.id_at(at)
+  spec is_sound = (old self).is_sound(old words, old space) and id >= 0
+  claim @mark == old @mark and @pending == old @pending
+  claim if is_sound { @is_sound(words, space) and @progress.extends(earlier) }
+  claim if is_sound {
+    id < @progress.after.size and @progress.after[id].at == result.0
+  }
+
+  claim if is_sound { only_opens(earlier, old words, @progress, words, result.1) }
+
+  proof if is_sound { header_tells(earlier, words, @mark, at) }
   header = words[at]
   if objects.is_forwarded(header) { return (objects.forwarded_to(header), Slots {}) }
   if objects.mark_of(header) == @mark { return (at, Slots {}) }
 
   @counts.live += 1
-  if objects.is_large(header) { return (at, visit_large(edit words, edit space, at)) }
+  prove if is_sound { not earlier.after[id].is_alive() }
+  proof if is_sound { can_stay(earlier, space, @destination, id) }
+  if objects.is_large(header) {
+    found = visit_large(edit words, edit space, at)
+    proof if is_sound {
+      prove is_moved(old words, earlier.before[id], words, at)
+      visit_agrees(earlier, old words, words, @mark, id, at)
+      visit_opens(earlier, old words, words, @mark, id, at, found)
+      visit_has_room(earlier, old space, space, @destination, id, at)
+    }
+
+    @progress = proof_only(earlier.visited(id, at))
+    return (at, found)
+  }
 
   refs = objects.refs_field(header)
   size = 1 + refs + objects.data_field(header)
+  prove if is_sound {
+    refs == earlier.before[id].shape.refs and size == earlier.before[id].shape.words()
+  }
+
   home = if space.is_evacuating(at) {
     @evacuate(edit words, edit space, at, refs, size)
   } else {
     at
   }
 
+  spec unmarked = space
+  prove if is_sound { earlier.has_room_at(unmarked, @destination, id, home) }
   words[home] = objects.with_other_mark(header)
   start = u32(home - refs)
   space.mark(start, size)
-  (home, Slots { from: start, to: home })
+  found = Slots { from: start, to: home }
+  proof if is_sound {
+    prove is_moved(old words, earlier.before[id], words, home)
+    visit_agrees(earlier, old words, words, @mark, id, home)
+    visit_opens(earlier, old words, words, @mark, id, home, found)
+    visit_has_room(earlier, unmarked, space, @destination, id, home)
+  }
+
+  @progress = proof_only(earlier.visited(id, home))
+  (home, found)
 }
 
 // Returns the offset of the copy, or `at` if there's no room for one.
@@ -139,20 +287,55 @@ fn Tracer.evacuate(
   refs: Int,
   size: Int,
 ) -> u32 {
+  spec progress = old @progress
+  spec id = progress.id_at(at)
+  spec is_sound = progress.is_placed()
+    and progress.has_room(old space, old @destination)
+    and (old words).size == progress.was.size
+    and 0 <= id < progress.before.size
+    and not progress.after[id].is_alive()
+    and progress.before[id].at == at
+    and progress.before[id].shape.refs == refs
+    and progress.before[id].shape.words() == size
+  claim @mark == old @mark and @pending == old @pending and @progress == progress
+  claim if is_sound { progress.has_room_at(space, @destination, id, result) }
+  claim if is_sound {
+    words == old words and result == at
+      or result != at and is_forwarded_copy(old words, progress.before[id], words, result)
+  }
+
   loop {
+    invariant words == old words
+      and @mark == old @mark
+      and @pending == old @pending
+      and @progress == progress
+    invariant if is_sound { progress.has_room(space, @destination) }
+
+    spec hole = @destination
+    spec earlier = space
     if @destination.bump_up(size) is some(to) {
       words.copy_items(at - refs, to, size)
+      proof if is_sound {
+        can_go(progress, space, hole, @destination, id)
+        unfold progress.has_room(space, hole)
+        prove graph.is_clear_of(progress.before[id], hole.at, hole.end)
+      }
+
       words[at] = objects.forwarding_header(to + refs)
       @counts.evacuated += 1
       return u32(to + refs)
     }
 
     if space.free_blocks <= @keep_free {
+      proof if is_sound { can_stay(progress, space, @destination, id) }
       @counts.stranded += 1
       return at
     }
 
     @destination = space.take_free_block(0)
+    proof if is_sound {
+      free_block_is_room(progress, earlier, hole, space, @destination)
+    }
   }
 }
 
@@ -161,4 +344,32 @@ fn visit_large(edit words: [u32], edit space: Space, at: u32) -> Slots {
   words[at] = objects.with_other_mark(words[at])
   space.mark_large(at - shape.refs, shape.words())
   Slots { from: u32(at - shape.refs), to: at }
+}
+
+pub spec fn are_references(all: [Object], roots: [RootEntry]) -> Bool {
+  every index in 0..roots.size { graph.is_reference(all, roots[index].at) }
+}
+
+// Whether each root leads to the same object as before.
+pub spec fn roots_follow(
+  before: [Object],
+  was: [RootEntry],
+  after: [Object],
+  roots: [RootEntry],
+) -> Bool {
+  roots.size == was.size and every index in 0..roots.size {
+    graph.follows(before, was[index].at, after, roots[index].at)
+  }
+}
+
+pub spec fn are_in_use(room: Space, all: [Object]) -> Bool {
+  every id in 0..all.size {
+    not all[id].is_alive() or is_in_use(room, all[id].start(), all[id].end())
+  }
+}
+
+pub spec fn are_kept(room: Space, all: [Object]) -> Bool {
+  every id in 0..all.size {
+    not all[id].is_alive() or is_kept(room, all[id].start(), all[id].end())
+  }
 }
