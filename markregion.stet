@@ -5,6 +5,8 @@
 
 pub module
 
+part rules
+
 import ./collector/graph { Object }
 import ./collector/lines { block_words, word_bytes }
 import ./collector/objects { Mark, Shape, null }
@@ -64,7 +66,7 @@ pub unique type Heap {
   space: Space,
   roots: List<RootEntry> = [],
   vacant_roots: List<Size> = [],
-  objects: ProofOnly<List<Object>> = proof_only([]),
+  objects: ProofOnly<List<Object>> = proof_only([]),  // See collector/graph.stet.
   pub readonly stats: Stats = Stats {},
   mark: Mark = 0,  // Every object has this mark, except during a collection.
 
@@ -76,12 +78,16 @@ pub unique type Heap {
 
 // Makes an empty heap. Its size is rounded down to whole blocks of 8 KiB, and never changes.
 pub fn Heap.new(bytes: Capacity) -> Heap uses Random {
+  claim result.is_sound() and result.objects.is_empty()
+
   block_count = bytes / block_bytes
   Heap.with_boundary(block_count, policy.first_boundary(block_count))
 }
 
 // The tests use this to give a tiny heap a boundary that has to rise, as a large heap's does.
 internal fn Heap.with_boundary(block_count: Size, boundary: Size) -> Heap {
+  claim result.is_sound() and result.objects.is_empty()
+
   space = Space.new(block_count, policy.reserve(block_count), boundary)
   id = u64(Random.below(Int.max_value()))
 
@@ -95,7 +101,13 @@ internal fn Heap.with_boundary(block_count: Size, boundary: Size) -> Heap {
 
 fn array_size(blocks: Int) -> Int { front_margin + blocks * block_words + back_margin }
 
-fn Heap.grow_to(edit self, blocks: Int) { @words.grow_to(array_size(blocks), 0) }
+fn Heap.grow_to(edit self, blocks: Int) {
+  claim @is_intact(old self)
+  claim @words.size >= array_size(blocks)
+
+  @words.grow_to(array_size(blocks), 0)
+  proof untouched_is_intact(old self, self)
+}
 
 // Makes an object with these references and this data, and collects first if there's no room. The
 // objects in `refs` are kept through that, so they need no roots. The tag is yours to give a
@@ -154,7 +166,7 @@ fn Heap.hold(edit self, at: u32) { @roots.push(RootEntry { at }) }
 fn Heap.allocate_elsewhere(edit self, tag: u8, shape: Shape, held: Size) -> objects.Offset
     fails OutOfMemory {
   root_count = @roots.size - held
-  start = @space.allocate(shape.words()) else @make_room(shape) else {
+  start = @take_room(shape.words()) else @make_room(shape) else {
     @roots.truncate(root_count)
     fail OutOfMemory { ref_count: shape.refs, data_count: shape.data }
   }
@@ -246,16 +258,27 @@ inline fn Heap.index_of(self, root: Root) -> Size {
 }
 
 // Frees whatever no root leads to. Allocation does this by itself when it has to.
-pub fn Heap.collect(edit self) { @collect_by(policy.guess(@space)) }
+pub fn Heap.collect(edit self) {
+  claim @is_intact(old self)
+  claim @epoch > old @epoch
+
+  @collect_by(policy.guess(@space))
+}
 
 fn Heap.collect_by(edit self, plan: Plan) {
-  @epoch += 1
-  @mark = objects.other_mark(@mark)
+  // This holds for any plan, so no slip in the policy can lose an object.
+  claim @is_intact(old self)
+  claim @epoch > old @epoch
+
   if not plan.blocks.is_empty() {
     most_taken = min(policy.most_needed(plan.blocks.size), @space.free_blocks - plan.keep_free)
     @grow_to(@space.extent_after(most_taken))
   }
 
+  spec grown = self
+  proof if plan.blocks.is_empty() { untouched_is_intact(old self, grown) }
+  @epoch += 1
+  @mark = objects.other_mark(@mark)
   @space.begin_collection(plan.blocks)
   counts = tracer.trace(
     edit @words[front_margin..],
@@ -271,19 +294,40 @@ fn Heap.collect_by(edit self, plan: Plan) {
   @stats.live_bytes = @space.live_words() * word_bytes
   @stats.evacuated += counts.evacuated
   @stats.stranded += counts.stranded
+  prove @is_intact(grown) by { unfold @is_intact(grown) }
+}
+
+// Returns the start of some unused room, or none if it's time to collect.
+inline fn Heap.take_room(edit self, words: Int) -> Int? {
+  claim @is_intact(old self)
+  claim if result is some(start) and (old self).is_sound() { @has_room(start, words) }
+
+  found = @space.allocate(words)
+  proof untouched_is_intact(old self, self)
+  proof if found is some(start) and (old self).is_sound() {
+    handed_out_is_room(old @space, self, start, words)
+  }
+
+  found
 }
 
 // Collects, and then returns the start of the room for an object, if there is any.
 fn Heap.make_room(edit self, shape: Shape) -> Int? {
+  claim @is_intact(old self)
+  claim if result is some(start) and (old self).is_sound() { @has_room(start, shape.words()) }
+  claim @epoch >= old @epoch and (result is not none or @epoch > old @epoch)
+
   words = shape.words()
   if shape.is_large() and @allocate_by_raising_boundary(words) is some(start) { return start }
 
   @collect()
-  while policy.is_fragmented(@space, words) and @compact() {}
+  while policy.is_fragmented(@space, words) and @compact() {
+    invariant @is_intact(old self) and @epoch > old @epoch
+  }
 
   // A heap with unused room but no hole for a small object counts as fragmented, so all that can be
   // done for one has been.
-  if not shape.is_large() { return @space.allocate(words) }
+  if not shape.is_large() { return @take_room(words) }
 
   if policy.is_scattered(@space) { _ = @lift() }
   @allocate_or_retry(words, (edit heap) => heap.compact())
@@ -293,13 +337,23 @@ fn Heap.make_room(edit self, shape: Shape) -> Int? {
 // Makes room for a large object at the expense of the small blocks, until the boundary is at the
 // top.
 fn Heap.allocate_by_raising_boundary(edit self, words: Int) -> Int? {
+  claim @is_intact(old self)
+  claim if result is some(start) and (old self).is_sound() { @has_room(start, words) }
+  claim @epoch >= old @epoch
+
+  proof untouched_is_intact(self, self)
+
   // An object that can never fit mustn't make the heap use more memory.
   if words > @space.blocks.size * block_words { return none }
 
   while @space.boundary < @space.blocks.size {
+    invariant @is_intact(old self) and @epoch >= old @epoch
+
+    spec earlier = self
     @space.raise_boundary(policy.next_boundary(@space, words))
+    proof untouched_is_intact(earlier, self)
     _ = @lift()
-    if @space.allocate(words) is some(start) { return start }
+    if @take_room(words) is some(start) { return start }
   }
 
   none
@@ -307,14 +361,25 @@ fn Heap.allocate_by_raising_boundary(edit self, words: Int) -> Int? {
 
 // Tries a remedy until there's room, or until it returns false to say that more of it won't help.
 fn Heap.allocate_or_retry(edit self, words: Int, remedy: fn(edit Heap) -> Bool) -> Int? {
+  claim @is_intact(old self)
+  claim if result is some(start) and (old self).is_sound() { @has_room(start, words) }
+  claim @epoch >= old @epoch
+
+  proof untouched_is_intact(self, self)
   loop {
-    if @space.allocate(words) is some(start) { return start }
-    if not remedy(edit self) { return @space.allocate(words) }
+    invariant @is_intact(old self) and @epoch >= old @epoch
+
+    if @take_room(words) is some(start) { return start }
+    if not remedy(edit self) { return @take_room(words) }
   }
 }
 
 // Packs sparse blocks together, straight after a collection. Returns whether that freed any.
 fn Heap.compact(edit self) -> Bool {
+  claim @is_intact(old self)
+  claim @epoch >= old @epoch
+
+  proof untouched_is_intact(self, self)
   plan = policy.compaction(@space)
   free_before = @space.free_blocks
   if not plan.blocks.is_empty() { @collect_by(plan) }
@@ -323,6 +388,10 @@ fn Heap.compact(edit self) -> Bool {
 
 // Moves small objects out of the way of large ones. Returns whether the lowest of them rose.
 fn Heap.lift(edit self) -> Bool {
+  claim @is_intact(old self)
+  claim @epoch >= old @epoch
+
+  proof untouched_is_intact(self, self)
   plan = policy.lift(@space)
   lowest_before = @space.lowest_small_block()
   if not plan.blocks.is_empty() { @collect_by(plan) }

@@ -120,3 +120,76 @@ pub proof fn id_is_unique(all: [Object]) {
     if all[id].is_alive() { id_at(all, all[id].at) == id }
   }
 }
+
+// Whether no live object has any of the words from `start` up to `end`.
+pub spec fn is_clear(all: [Object], start: Int, end: Int) -> Bool {
+  every id in 0..all.size { is_clear_of(all[id], start, end) }
+}
+
+// Whether `words` is `was`, apart from a range and anything that's been added at the end.
+pub spec fn differs_only_in(was: [u32], words: [u32], start: Int, end: Int) -> Bool {
+  was.size <= words.size
+    and every word in 0..was.size { start <= word < end or words[word] == was[word] }
+}
+
+// Writing where no object is changes none of them.
+pub proof fn writing_elsewhere(
+  was: [u32],
+  words: [u32],
+  all: [Object],
+  mark: u32,
+  start: Int,
+  end: Int,
+) {
+  require is_whole(was, all, mark),
+    is_clear(all, start, end),
+    differs_only_in(was, words, start, end)
+  claim is_whole(words, all, mark) and survives(was, all, words, all)
+}
+
+pub proof fn adding(words: [u32], all: [Object], mark: u32, object: Object) {
+  require is_whole(words, all, mark),
+    is_clear(all, object.start(), object.end()),
+    is_stored(words, object, mark)
+  require every slot in object.start()..object.at { is_reference(all, words[slot]) }
+
+  spec after = all + [object]
+  claim is_whole(words, after, mark) and survives(words, all, words, after)
+  claim every word: u32 {
+    not is_reference(all, word)
+      or (follows(all, word, after, word) and id_at(after, word) == id_at(all, word))
+  }
+
+  prove none_overlap(after)
+  id_is_unique(after)
+}
+
+pub proof fn follows_twice(
+  first: [Object],
+  was: u32,
+  second: [Object],
+  then: u32,
+  third: [Object],
+  now: u32,
+) {
+  require none_overlap(second), follows(first, was, second, then), follows(second, then, third, now)
+  claim follows(first, was, third, now)
+
+  id_is_unique(second)
+}
+
+pub proof fn survives_twice(
+  was: [u32],
+  first: [Object],
+  then: [u32],
+  second: [Object],
+  words: [u32],
+  third: [Object],
+) {
+  require none_overlap(second),
+    survives(was, first, then, second),
+    survives(then, second, words, third)
+  claim survives(was, first, words, third)
+
+  id_is_unique(second)
+}

@@ -329,7 +329,7 @@ inline fn for_each_piece(start: Int, words: Int, visit: fn(Int, Int)) {
 // Forgets what's in use, so that a trace can say. Nothing may be allocated until `sweep`.
 pub fn Space.begin_collection(edit self, evacuate: [Int]) {
   require every index in evacuate { @blocks[index].kind == :small }
-  claim every word in 0..@blocks.size * block_words {
+  claim every word in 0..old @blocks.size * block_words {
     if is_in_use(old @blocks, word) { is_in_use(@blocks, word) }
   }
 
@@ -375,7 +375,7 @@ pub fn Space.mark_large(edit self, start: Int, words: Int) {
 // Frees the blocks in which nothing was marked, and starts the searches afresh. The holes in the
 // other blocks need no work, since they're just the lines that weren't marked.
 pub fn Space.sweep(edit self) {
-  claim every word in 0..@blocks.size * block_words {
+  claim every word in 0..old @blocks.size * block_words {
     if (old self).is_kept(word) { @is_taken(word) }
   }
 
