@@ -15,6 +15,7 @@ import ./collector/space { Space }
 import ./collector/tracer { RootEntry }
 
 const block_bytes = block_words * word_bytes
+const max_blocks = objects.max_heap_words / block_words
 
 // The array has unused words at each end, as many as the counts in a header can reach. So once an
 // object's offset has been checked, nothing inside the object needs another check against the
@@ -23,7 +24,7 @@ const front_margin: Int = 1024
 const back_margin: Int = 8192
 
 // A heap's size in bytes, from 32 KiB to 8 GiB, which is as far as an offset reaches.
-pub type Capacity = Int where 4 * block_bytes <= it <= objects.max_heap_words * word_bytes
+pub type Capacity = Int where 4 * block_bytes <= it <= max_blocks * block_bytes
 
 // Refers to an object until the heap's next `allocate`, `allocate_blank` or `collect`. Any of those
 // may move or free the object, so using the Ref after one panics. It does so even if nothing moved,
@@ -102,8 +103,9 @@ internal fn Heap.with_boundary(block_count: Size, boundary: Size) -> Heap {
 fn array_size(blocks: Int) -> Int { front_margin + blocks * block_words + back_margin }
 
 fn Heap.grow_to(edit self, blocks: Int) {
+  require blocks <= max_blocks
   claim @is_intact(old self)
-  claim @words.size >= array_size(blocks)
+  claim @words.size == max(old @words.size, array_size(blocks))
 
   @words.grow_to(array_size(blocks), 0)
   proof untouched_is_intact(old self, self)
@@ -181,17 +183,32 @@ fn Heap.allocate_elsewhere(edit self, tag: u8, shape: Shape, held: Size) -> obje
 }
 
 pub inline fn Heap.tag(self, object: Ref) -> u8 {
+  claim @is_current(object)
+  claim if @accepts(object) { result == objects.tag_of(@array()[object.at]) }
+
   check_current(object, @epoch)
   objects.tag_of(object.header)
 }
 
 pub inline fn Heap.ref_count(self, object: Ref) -> Int {
+  claim @is_current(object)
+  claim if @accepts(object) { result == @object(object).shape.refs }
+
   @check(object)
   objects.ref_count(@words, front_margin + object.at, object.header)
 }
 
 // Follows one of an object's references. An index that it doesn't have panics.
 pub inline fn Heap.ref(self, object: Ref, index: Int) -> Ref? {
+  claim @is_current(object)
+  claim if @accepts(object) {
+    0 <= index < @object(object).shape.refs and word_for(result) == @array()[object.at - 1 - index]
+  }
+
+  claim if @accepts(object) and result is some(target) {
+    @is_current(target) and @has_issued(target)
+  }
+
   at = @words[@slot(object, index)]
   if not is_inside(@words, at) {
     if at != null { panic("an object is outside the array") }
@@ -203,6 +220,18 @@ pub inline fn Heap.ref(self, object: Ref, index: Int) -> Ref? {
 }
 
 pub inline fn Heap.set_ref(edit self, object: Ref, index: Int, target: Ref?) {
+  spec is_sound = (old self).accepts(object) and (old self).has_issued_any(target)
+  spec word = object.at - 1 - index
+  claim @is_current(object) and not (target is some(other) and not @is_current(other))
+  claim if is_sound { @is_sound() and @keeps_refs(old self) }
+
+  // It changes that one reference, and nothing else.
+  claim if is_sound {
+    0 <= index < @object(object).shape.refs
+      and @array()[word] == word_for(target)
+      and @differs_only_in(old self, word, word + 1)
+  }
+
   slot = @slot(object, index)
   @words[slot] = encode(target, @epoch)
 }
@@ -215,7 +244,12 @@ pub inline fn Heap.data(self, object: Ref) -> edit [u32] {
 
 // Returns where an object starts in the array, in words. Two Refs lead to the same object exactly
 // when their offsets are equal. An offset may change whenever Refs expire.
-pub inline fn Heap.offset(self, object: Ref) -> Int { object.at - @ref_count(object) }
+pub inline fn Heap.offset(self, object: Ref) -> Int {
+  claim @is_current(object)
+  claim if @accepts(object) { result == @object(object).start() }
+
+  object.at - @ref_count(object)
+}
 
 // Whether a Ref may still be used.
 pub inline fn Heap.is_current(self, object: Ref) -> Bool { object.epoch == @epoch }
@@ -407,6 +441,10 @@ inline fn Heap.expire_all_but(edit self, at: Int, tag: u8, shape: Shape) -> Ref 
 
 // Returns where one of an object's references is in `words`.
 inline fn Heap.slot(self, object: Ref, index: Int) -> Int {
+  claim @is_current(object)
+  claim result == front_margin + object.at - 1 - index
+  claim if @accepts(object) { 0 <= index < @object(object).shape.refs }
+
   @check(object)
 
   // As a u64, a negative index is too large, so it needs no test of its own.

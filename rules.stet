@@ -1,4 +1,4 @@
-// The terms in which a heap's claims are stated. None of this is built.
+// The terms in which a heap's claims are stated. No program runs any of this.
 
 part of markregion
 
@@ -8,7 +8,7 @@ spec fn Heap.array(self) -> [u32] { @words[min(front_margin, @words.size)..] }
 // Whether the live objects are all in the array, apart from each other and out of the allocator's
 // reach, and every reference and root leads to one of them.
 spec fn Heap.is_sound(self) -> Bool {
-  @words.size >= front_margin
+  array_size(0) <= @words.size <= array_size(max_blocks)
     and graph.is_whole(@array(), @objects, @mark)
     and graph.are_taken(@space, @objects)
     and are_roots(@objects, @roots)
@@ -43,6 +43,52 @@ spec fn Heap.is_intact(self, earlier: Heap) -> Bool {
 
   not earlier.is_sound()
     or (@is_sound() and @keeps(earlier) and @objects.size == earlier.objects.size)
+}
+
+// Whether a Ref is one that the heap could have returned: it has expired, or it leads to a live
+// object. Each call claims this of the Refs that it returns, and keeps it true of all the others.
+spec fn Heap.has_issued(self, object: Ref) -> Bool {
+  id = graph.id_at(@objects, object.at)
+  object.epoch < @epoch
+    or (object.epoch == @epoch
+      and id >= 0
+      and object.known_refs <= @objects[id].shape.refs
+      and object.at < @array().size
+      and object.header == @array()[object.at])
+}
+
+spec fn Heap.has_issued_any(self, target: Ref?) -> Bool {
+  if target is some(object) { @has_issued(object) } else { true }
+}
+
+spec fn Heap.accepts(self, object: Ref) -> Bool { @is_sound() and @has_issued(object) }
+
+spec fn Heap.keeps_refs(self, earlier: Heap) -> Bool {
+  every object: Ref { not earlier.has_issued(object) or @has_issued(object) }
+}
+
+// The object that a current Ref leads to.
+spec fn Heap.object(self, object: Ref) -> Object {
+  id = graph.id_at(@objects, object.at)
+  if id >= 0 { @objects[id] } else { Object { at: -1, shape: Shape { refs: 0, data: 0 } } }
+}
+
+spec fn Heap.data_of(self, object: Ref) -> [u32] {
+  require @accepts(object), @is_current(object)
+
+  @array()[@object(object).data_start()..@object(object).data_end()]
+}
+
+// What a reference to this target holds.
+spec fn word_for(target: Ref?) -> u32 {
+  if target is some(object) { object.at } else { null }
+}
+
+// Whether nothing has changed but the array's words from `start` up to `end`.
+spec fn Heap.differs_only_in(self, earlier: Heap, start: Int, end: Int) -> Bool {
+  identical(self, Heap { ..earlier, words: @words })
+    and @words.size == earlier.words.size
+    and graph.differs_only_in(earlier.array(), @array(), start, end)
 }
 
 // Whether these words are set aside for a new object.
@@ -83,6 +129,7 @@ proof fn intact_twice(first: Heap, second: Heap, third: Heap) {
 proof fn untouched_is_intact(earlier: Heap, heap: Heap) {
   require heap.objects == earlier.objects, heap.mark == earlier.mark
   require heap.roots == earlier.roots, heap.vacant_roots == earlier.vacant_roots
+  require heap.words.size <= max(earlier.words.size, array_size(max_blocks))
   require graph.differs_only_in(earlier.words, heap.words, 0, 0),
     space.keeps_taken(earlier.space, heap.space)
   claim heap.is_intact(earlier)
@@ -103,4 +150,28 @@ proof fn handed_out_is_room(earlier: Space, heap: Heap, start: Int, words: Int) 
     word = max(start, heap.objects[id].start())
     prove not (heap.objects[id].is_alive() and heap.objects[id].has(word) and word < start + words)
   }
+}
+
+// `data` lends its words and so can't have claims. They go on these two callers.
+internal fn read_data(heap: Heap, object: Ref) -> [u32] {
+  claim heap.is_current(object)
+  claim if heap.accepts(object) { result == heap.data_of(object) }
+
+  heap.data(object)
+}
+
+internal fn write_data(edit heap: Heap, object: Ref, index: Int, value: u32) {
+  spec is_sound = (old heap).accepts(object)
+  spec word = (old heap).object(object).data_start() + index
+  claim heap.is_current(object)
+  claim if is_sound { heap.is_sound() and heap.keeps_refs(old heap) }
+
+  // It changes that one word of the object's data, and nothing else.
+  claim if is_sound {
+    0 <= index < heap.object(object).shape.data
+      and heap.array()[word] == value
+      and heap.differs_only_in(old heap, word, word + 1)
+  }
+
+  heap.data(object)[index] = value
 }

@@ -16,6 +16,8 @@ pub spec fn Object.start(self) -> Int { @at - @shape.refs }
 pub spec fn Object.end(self) -> Int { @start() + @shape.words() }
 pub spec fn Object.has(self, word: Int) -> Bool { @start() <= word < @end() }
 pub spec fn Object.has_slot(self, word: Int) -> Bool { @is_alive() and @start() <= word < @at }
+pub spec fn Object.data_start(self) -> Int { @at + @shape.header_words() }
+pub spec fn Object.data_end(self) -> Int { @data_start() + @shape.data }
 
 // Returns the id of the live object that has this offset, or -1.
 pub spec fn id_at(all: [Object], at: Int) -> Int {
