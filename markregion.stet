@@ -76,6 +76,8 @@ pub unique type Heap {
   id: u64,
   epoch: u64,  // Rises at each call that may have moved objects.
 }
+  // A Ref that has expired never becomes current again.
+  claim every pub method except [data] { @epoch >= old @epoch and @id == old @id }
 
 // Makes an empty heap. Its size is rounded down to whole blocks of 8 KiB, and never changes.
 pub fn Heap.new(bytes: Capacity) -> Heap uses Random {
@@ -256,15 +258,27 @@ pub inline fn Heap.is_current(self, object: Ref) -> Bool { object.epoch == @epoc
 
 // Registers a root, which keeps the object and all that it leads to.
 pub fn Heap.add_root(edit self, object: Ref) -> Root {
+  claim @is_current(object)
+
+  // It never takes the place of a root that's in use.
+  claim if (old self).accepts(object) {
+    @is_sound()
+      and not (old self).has_root(result)
+      and @differs_only_at(old self, result, object.at)
+  }
+
+  entry = @entry_for(object)
   index = @vacant_roots.pop() else @roots.size
-  if index == @roots.size { @roots.push(RootEntry {}) }
-  root = Root { number: @id + u64(index) }
-  @set_root(root, object)
-  root
+  if index == @roots.size { @roots.push(entry) } else { @roots[index] = entry }
+  Root { number: @id + u64(index) }
 }
 
 // Returns a fresh Ref to a root's object.
 pub inline fn Heap.root(self, root: Root) -> Ref {
+  claim if @is_sound() and @has_root(root) {
+    result.at == @roots[@index_for(root)].at and @is_current(result) and @has_issued(result)
+  }
+
   entry = @roots[@index_of(root)]
   if not is_inside(@words, entry.at) { panic("an object is outside the array") }
   Ref {
@@ -276,13 +290,26 @@ pub inline fn Heap.root(self, root: Root) -> Ref {
 }
 
 pub inline fn Heap.set_root(edit self, root: Root, object: Ref) {
-  @roots[@index_of(root)] = RootEntry { at: object.at, refs: u32(@ref_count(object)) }
+  claim @is_current(object)
+  claim if (old self).accepts(object) and (old self).has_root(root) {
+    @is_sound() and @differs_only_at(old self, root, object.at)
+  }
+
+  @roots[@index_of(root)] = @entry_for(object)
 }
 
 pub fn Heap.remove_root(edit self, take root: Root) {
+  claim if (old self).is_sound() and (old self).has_root(root) {
+    @is_sound() and @differs_only_at(old self, root, null)
+  }
+
   index = @index_of(root)
   @roots[index] = RootEntry {}
   @vacant_roots.push(index)
+}
+
+inline fn Heap.entry_for(self, object: Ref) -> RootEntry {
+  RootEntry { at: object.at, refs: u32(@ref_count(object)) }
 }
 
 inline fn Heap.index_of(self, root: Root) -> Size {

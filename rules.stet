@@ -84,6 +84,24 @@ spec fn word_for(target: Ref?) -> u32 {
   if target is some(object) { object.at } else { null }
 }
 
+// Whether a Root is this heap's, and hasn't been removed.
+spec fn Heap.has_root(self, root: Root) -> Bool {
+  0 <= @index_for(root) < @roots.size and @roots[@index_for(root)].at != null
+}
+
+spec fn Heap.index_for(self, root: Root) -> Int { root.number - @id }
+
+// Whether nothing has changed but this root, which now has this offset.
+spec fn Heap.differs_only_at(self, earlier: Heap, root: Root, at: u32) -> Bool {
+  identical(self, Heap { ..earlier, roots: @roots, vacant_roots: @vacant_roots })
+    and 0 <= @index_for(root) < @roots.size
+    and @roots[@index_for(root)].at == at
+    and @roots.size == max(earlier.roots.size, @index_for(root) + 1)
+    and every index in 0..earlier.roots.size {
+      index == @index_for(root) or @roots[index] == earlier.roots[index]
+    }
+}
+
 // Whether nothing has changed but the array's words from `start` up to `end`.
 spec fn Heap.differs_only_in(self, earlier: Heap, start: Int, end: Int) -> Bool {
   identical(self, Heap { ..earlier, words: @words })
