@@ -118,49 +118,148 @@ fn Heap.grow_to(edit self, blocks: Int) {
 // meaning to.
 pub inline fn Heap.allocate(edit self, tag: u8, refs: [Ref?], data: [u32]) -> Ref
     fails OutOfMemory {
+  spec is_sound = (old self).is_sound()
+    and every target in refs { (old self).has_issued_any(target) }
+  claim @epoch > old @epoch and every target in refs { is_current_or_none(target, old @epoch) }
+
+  // Nothing is lost, even if there's no room.
+  claim if is_sound { @is_sound() and @keeps(old self) }
+  claim if is_sound and succeeds {
+    @has_made(old self, result, tag, Shape { refs: refs.size, data: data.size })
+      and @data_of(result) == data
+      and every index in 0..refs.size {
+        graph.follows(
+          old @objects,
+          word_for(refs[index]),
+          @objects,
+          @array()[result.at - 1 - index],
+        )
+      }
+  }
+
   shape = Shape { refs: refs.size, data: data.size }
   if @bump(shape) is some(start) {
+    spec bumped = self
     at = start + refs.size
     for index, target in refs {
+      invariant @differs_only_in(bumped, at - index, at)
+      invariant every done in 0..index { is_current_or_none(refs[done], @epoch) }
+      invariant if is_sound {
+        every slot in at - index..at { @array()[slot] == word_for(refs[at - 1 - slot]) }
+      }
+
       @words[front_margin + at - 1 - index] = encode(target, @epoch)
     }
 
     @words[front_margin + at] = objects.header_for(tag, shape, @mark)
-    for index, word in data { @words[front_margin + at + 1 + index] = word }
+    spec headed = self
+    for index, word in data {
+      invariant @differs_only_in(headed, at + 1, at + 1 + index)
+      invariant at + 1 + index <= @array().size
+        and @array()[at + 1..at + 1 + index] == data[..index]
+
+      @words[front_margin + at + 1 + index] = word
+    }
+
+    @record(at, shape)
+    proof if is_sound {
+      unfold bumped.is_intact(old self)
+      filling_room(bumped, self, at, tag, shape)
+      keeps_twice(old self, bumped, self)
+    }
+
     return @expire_all_but(at, tag, shape)
   }
 
   // The items are passed on one by one, so that a caller's short lists can stay in registers.
-  for target in refs { @hold(encode(target, @epoch)) }
+  spec missed = self
+  for index, target in refs {
+    invariant identical(self, Heap { ..missed, roots: @roots })
+    invariant @roots.size == missed.roots.size + index
+      and @roots[..missed.roots.size] == missed.roots
+    invariant every done in 0..index {
+      is_current_or_none(refs[done], @epoch)
+        and @roots[missed.roots.size + done] == RootEntry { at: word_for(refs[done]) }
+    }
+
+    @hold(encode(target, @epoch))
+  }
+
+  prove if is_sound { @is_sound() }
+  proof unfold missed.is_intact(old self)
   object = @expire_all_but(@allocate_elsewhere(tag, shape, refs.size), tag, shape)
+  spec made = self
   edit object_data = @data(object)
-  for index, word in data { object_data[index] = word }
+  for index, word in data {
+    invariant object_data[..index] == data[..index]
+
+    object_data[index] = word
+  }
+
+  proof if is_sound { filling_data(old self, made, self, object.at, tag, shape) }
   object
 }
 
 // Makes an object whose references are none and whose data is zeros.
 pub inline fn Heap.allocate_blank(edit self, tag: u8, ref_count: Size, data_count: Size) -> Ref
     fails OutOfMemory {
+  spec is_sound = (old self).is_sound()
+  claim @epoch > old @epoch
+
+  // Nothing is lost, even if there's no room.
+  claim if is_sound { @is_sound() and @keeps(old self) }
+  claim if is_sound and succeeds {
+    @has_made(old self, result, tag, Shape { refs: ref_count, data: data_count })
+      and (every word in @data_of(result) { word == 0 })
+      and every index in 0..ref_count { @array()[result.at - 1 - index] == null }
+  }
+
   shape = Shape { refs: ref_count, data: data_count }
   if @bump(shape) is some(start) {
+    spec bumped = self
     at = start + ref_count
     @words[front_margin + start..front_margin + at].fill(null)
     @words[front_margin + at] = objects.header_for(tag, shape, @mark)
     @words[front_margin + at + 1..front_margin + at + 1 + data_count].fill(0)
+    @record(at, shape)
+    proof if is_sound {
+      unfold bumped.is_intact(old self)
+      filling_room(bumped, self, at, tag, shape)
+      keeps_twice(old self, bumped, self)
+    }
+
     return @expire_all_but(at, tag, shape)
   }
 
   object = @expire_all_but(@allocate_elsewhere(tag, shape, 0), tag, shape)
+  spec made = self
   @data(object).fill(0)
+  proof if is_sound { filling_data(old self, made, self, object.at, tag, shape) }
   object
 }
 
 // Returns the start of room for a small object, if it fits in the hole that's being filled.
 inline fn Heap.bump(edit self, shape: Shape) -> Int? {
+  claim @is_intact(old self)
+  claim if result is some(start) {
+    not shape.is_large() and 0 <= start < @words.size - array_size(0)
+  }
+
+  claim if result is some(start) and (old self).is_sound() { @has_room(start, shape.words()) }
+
+  proof untouched_is_intact(self, self)
   if shape.is_large() { return none }
-  start = try @space.bump(shape.words())
+  found = @space.bump(shape.words())
+  proof untouched_is_intact(old self, self)
+  start = try found
+  proof if (old self).is_sound() { handed_out_is_room(old @space, self, start, shape.words()) }
   if not is_inside(@words, start) { panic("a hole is outside the array") }
   Int(start)
+}
+
+// Tells the proofs of a new object.
+inline fn Heap.record(edit self, at: Int, shape: Shape) {
+  @objects = proof_only(@objects + [Object { at, shape }])
 }
 
 fn Heap.hold(edit self, at: u32) { @roots.push(RootEntry { at }) }
@@ -169,17 +268,57 @@ fn Heap.hold(edit self, at: u32) { @roots.push(RootEntry { at }) }
 // last `held` roots are removed, and become its first references.
 fn Heap.allocate_elsewhere(edit self, tag: u8, shape: Shape, held: Size) -> objects.Offset
     fails OutOfMemory {
+  spec kept = old @roots.size - held
+  spec is_sound = (old self).is_sound()
+    and 0 <= kept
+    and held <= shape.refs
+    and every index in old @vacant_roots { index < kept }
+  claim @epoch >= old @epoch and (succeeds or @epoch > old @epoch)
+  claim if is_sound {
+    @is_sound()
+      and graph.survives((old self).array(), old @objects, @array(), @objects)
+      and tracer.roots_follow(old @objects, (old @roots)[..kept], @objects, @roots)
+  }
+
+  claim if is_sound and succeeds {
+    @is_new(old self, result, tag, shape) and every index in 0..shape.refs {
+      was = if index < held { (old @roots)[kept + index].at } else { null }
+      graph.follows(old @objects, was, @objects, @array()[result - 1 - index])
+    }
+  }
+
   root_count = @roots.size - held
   start = @take_room(shape.words()) else @make_room(shape) else {
+    prove @is_intact(old self)
+    proof unfold @is_intact(old self)
     @roots.truncate(root_count)
     fail OutOfMemory { ref_count: shape.refs, data_count: shape.data }
   }
 
   @grow_to(@space.extent)
+  spec grown = self
+  prove grown.is_intact(old self)
   edit words = @words[front_margin..]
   at = objects.write_header(edit words, start, tag, shape, @mark)
   words[start..at - held].fill(null)
-  for index, target in @roots[root_count..] { words[at - 1 - index] = target.at }
+  spec blank = words
+  for index, target in @roots[root_count..] {
+    invariant graph.differs_only_in(blank, words, at - index, at) and words.size == blank.size
+    invariant every slot in at - index..at {
+      slot >= 0 and words[slot] == @roots[root_count + at - 1 - slot].at
+    }
+
+    words[at - 1 - index] = target.at
+  }
+
+  @record(at, shape)
+  proof if is_sound and at < objects.max_heap_words {
+    unfold grown.is_intact(old self)
+    filling_room(grown, self, at, tag, shape)
+    keeps_twice(old self, grown, self)
+    graph.id_is_unique(grown.objects)
+  }
+
   @roots.truncate(root_count)
   at
 }
@@ -224,7 +363,7 @@ pub inline fn Heap.ref(self, object: Ref, index: Int) -> Ref? {
 pub inline fn Heap.set_ref(edit self, object: Ref, index: Int, target: Ref?) {
   spec is_sound = (old self).accepts(object) and (old self).has_issued_any(target)
   spec word = object.at - 1 - index
-  claim @is_current(object) and not (target is some(other) and not @is_current(other))
+  claim @is_current(object) and is_current_or_none(target, @epoch)
   claim if is_sound { @is_sound() and @keeps_refs(old self) }
 
   // It changes that one reference, and nothing else.

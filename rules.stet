@@ -79,6 +79,10 @@ spec fn Heap.data_of(self, object: Ref) -> [u32] {
   @array()[@object(object).data_start()..@object(object).data_end()]
 }
 
+spec fn is_current_or_none(target: Ref?, epoch: u64) -> Bool {
+  if target is some(object) { object.epoch == epoch } else { true }
+}
+
 // What a reference to this target holds.
 spec fn word_for(target: Ref?) -> u32 {
   if target is some(object) { object.at } else { null }
@@ -109,6 +113,19 @@ spec fn Heap.differs_only_in(self, earlier: Heap, start: Int, end: Int) -> Bool 
     and graph.differs_only_in(earlier.array(), @array(), start, end)
 }
 
+// Whether a Ref leads to an object with this tag and shape, which the earlier heap didn't have.
+spec fn Heap.has_made(self, earlier: Heap, object: Ref, tag: u8, shape: Shape) -> Bool {
+  @is_current(object) and @has_issued(object) and @is_new(earlier, object.at, tag, shape)
+}
+
+spec fn Heap.is_new(self, earlier: Heap, at: Int, tag: u8, shape: Shape) -> Bool {
+  @objects.size == earlier.objects.size + 1
+    and graph.id_at(@objects, at) == earlier.objects.size
+    and @objects[earlier.objects.size] == Object { at, shape }
+    and graph.fits(Object { at, shape }, @array().size)
+    and @array()[at] == objects.header_for(tag, shape, @mark)
+}
+
 // Whether these words are set aside for a new object.
 spec fn Heap.has_room(self, start: Int, words: Int) -> Bool {
   graph.is_clear(@objects, start, start + words)
@@ -131,16 +148,23 @@ proof fn intact_twice(first: Heap, second: Heap, third: Heap) {
   unfold third.is_intact(second)
   unfold third.is_intact(first)
   if first.is_sound() and second.is_intact(first) and third.is_intact(second) {
-    graph.survives_twice(
-      first.array(),
-      first.objects,
-      second.array(),
-      second.objects,
-      third.array(),
-      third.objects,
-    )
-    graph.id_is_unique(second.objects)
+    keeps_twice(first, second, third)
   }
+}
+
+proof fn keeps_twice(first: Heap, second: Heap, third: Heap) {
+  require second.is_sound(), second.keeps(first), third.keeps(second)
+  claim third.keeps(first)
+
+  graph.survives_twice(
+    first.array(),
+    first.objects,
+    second.array(),
+    second.objects,
+    third.array(),
+    third.objects,
+  )
+  graph.id_is_unique(second.objects)
 }
 
 // A heap is intact if only its array has grown, or more of its space has been taken.
@@ -168,6 +192,58 @@ proof fn handed_out_is_room(earlier: Space, heap: Heap, start: Int, words: Int) 
     word = max(start, heap.objects[id].start())
     prove not (heap.objects[id].is_alive() and heap.objects[id].has(word) and word < start + words)
   }
+}
+
+// Writing an object in room that was set aside adds it, and changes no other.
+proof fn filling_room(earlier: Heap, heap: Heap, at: Int, tag: u8, shape: Shape) {
+  spec object = Object { at, shape }
+
+  require earlier.is_sound(), earlier.has_room(object.start(), shape.words())
+  require heap.objects == earlier.objects + [object], identical(heap.space, earlier.space)
+  require heap.mark == earlier.mark,
+    heap.roots == earlier.roots,
+    heap.vacant_roots == earlier.vacant_roots
+  require heap.words.size == earlier.words.size
+  require graph.differs_only_in(earlier.array(), heap.array(), object.start(), object.end())
+  require graph.is_stored(heap.array(), object, heap.mark),
+    heap.array()[at] == objects.header_for(tag, shape, heap.mark)
+  require every slot in object.start()..at {
+    graph.is_reference(earlier.objects, heap.array()[slot])
+  }
+
+  claim heap.is_sound() and heap.keeps(earlier) and heap.is_new(earlier, at, tag, shape)
+  claim every slot in object.start()..at {
+    graph.follows(earlier.objects, heap.array()[slot], heap.objects, heap.array()[slot])
+  }
+
+  graph.writing_elsewhere(
+    earlier.array(),
+    heap.array(),
+    earlier.objects,
+    heap.mark,
+    object.start(),
+    object.end(),
+  )
+  graph.adding(heap.array(), earlier.objects, heap.mark, object)
+  graph.survives_twice(
+    earlier.array(),
+    earlier.objects,
+    heap.array(),
+    earlier.objects,
+    heap.array(),
+    heap.objects,
+  )
+  graph.id_is_unique(heap.objects)
+}
+
+// Writing a new object's data changes no other object.
+proof fn filling_data(first: Heap, earlier: Heap, heap: Heap, at: Int, tag: u8, shape: Shape) {
+  spec object = Object { at, shape }
+
+  require earlier.is_sound(), earlier.keeps(first), earlier.is_new(first, at, tag, shape)
+  require heap.differs_only_in(earlier, object.data_start(), object.data_end())
+
+  claim heap.is_sound() and heap.keeps(first) and heap.is_new(first, at, tag, shape)
 }
 
 // `data` lends its words and so can't have claims. They go on these two callers.
