@@ -5,7 +5,7 @@
 
 pub module
 
-part rules
+part rules, promises
 
 import ./collector/graph { Object }
 import ./collector/lines { block_words, word_bytes }
