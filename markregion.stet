@@ -452,8 +452,9 @@ inline fn Heap.entry_for(self, object: Ref) -> RootEntry {
 }
 
 inline fn Heap.index_of(self, root: Root) -> Size {
+  // Comparing a u64 with an Int would take two more branches.
   index = root.number -% @id
-  if index >= @roots.size { panic("this Root is from another heap") }
+  if index >= u64.wrap(@roots.size) { panic("this Root is from another heap") }
   Size(index)
 }
 
