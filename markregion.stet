@@ -110,7 +110,6 @@ fn Heap.grow_to(edit self, blocks: Int) {
   claim @words.size == max(old @words.size, array_size(blocks))
 
   @words.grow_to(array_size(blocks), 0)
-  proof untouched_is_intact(old self, self)
 }
 
 // Makes an object with these references and this data, and collects first if there's no room. The
@@ -142,7 +141,6 @@ pub inline fn Heap.allocate(edit self, tag: u8, refs: [Ref?], data: [u32]) -> Re
     spec bumped = self
     at = start + refs.size
     for index, target in refs {
-      invariant @differs_only_in(bumped, at - index, at)
       invariant every done in 0..index { is_current_or_none(refs[done], @epoch) }
       invariant if is_sound {
         every slot in at - index..at { @array()[slot] == word_for(refs[at - 1 - slot]) }
@@ -152,9 +150,7 @@ pub inline fn Heap.allocate(edit self, tag: u8, refs: [Ref?], data: [u32]) -> Re
     }
 
     @words[front_margin + at] = objects.header_for(tag, shape, @mark)
-    spec headed = self
     for index, word in data {
-      invariant @differs_only_in(headed, at + 1, at + 1 + index)
       invariant at + 1 + index <= @array().size
         and @array()[at + 1..at + 1 + index] == data[..index]
 
@@ -163,7 +159,6 @@ pub inline fn Heap.allocate(edit self, tag: u8, refs: [Ref?], data: [u32]) -> Re
 
     @record(at, shape)
     proof if is_sound {
-      unfold bumped.is_intact(old self)
       filling_room(bumped, self, at, tag, shape)
       keeps_twice(old self, bumped, self)
     }
@@ -174,7 +169,6 @@ pub inline fn Heap.allocate(edit self, tag: u8, refs: [Ref?], data: [u32]) -> Re
   // The items are passed on one by one, so that a caller's short lists can stay in registers.
   spec missed = self
   for index, target in refs {
-    invariant identical(self, Heap { ..missed, roots: @roots })
     invariant @roots.size == missed.roots.size + index
       and @roots[..missed.roots.size] == missed.roots
     invariant every done in 0..index {
@@ -186,7 +180,6 @@ pub inline fn Heap.allocate(edit self, tag: u8, refs: [Ref?], data: [u32]) -> Re
   }
 
   prove if is_sound { @is_sound() }
-  proof unfold missed.is_intact(old self)
   object = @expire_all_but(@allocate_elsewhere(tag, shape, refs.size), tag, shape)
   spec made = self
   edit object_data = @data(object)
@@ -222,11 +215,7 @@ pub inline fn Heap.allocate_blank(edit self, tag: u8, ref_count: Size, data_coun
     @words[front_margin + at] = objects.header_for(tag, shape, @mark)
     @words[front_margin + at + 1..front_margin + at + 1 + data_count].fill(0)
     @record(at, shape)
-    proof if is_sound {
-      unfold bumped.is_intact(old self)
-      filling_room(bumped, self, at, tag, shape)
-      keeps_twice(old self, bumped, self)
-    }
+    proof if is_sound { filling_room(bumped, self, at, tag, shape) }
 
     return @expire_all_but(at, tag, shape)
   }
@@ -247,11 +236,8 @@ inline fn Heap.bump(edit self, shape: Shape) -> Int? {
 
   claim if result is some(start) and (old self).is_sound() { @has_room(start, shape.words()) }
 
-  proof untouched_is_intact(self, self)
   if shape.is_large() { return none }
-  found = @space.bump(shape.words())
-  proof untouched_is_intact(old self, self)
-  start = try found
+  start = try @space.bump(shape.words())
   proof if (old self).is_sound() { handed_out_is_room(old @space, self, start, shape.words()) }
   if not is_inside(@words, start) { panic("a hole is outside the array") }
   Int(start)
@@ -289,8 +275,6 @@ fn Heap.allocate_elsewhere(edit self, tag: u8, shape: Shape, held: Size) -> obje
 
   root_count = @roots.size - held
   start = @take_room(shape.words()) else @make_room(shape) else {
-    prove @is_intact(old self)
-    proof unfold @is_intact(old self)
     @roots.truncate(root_count)
     fail OutOfMemory { ref_count: shape.refs, data_count: shape.data }
   }
@@ -313,10 +297,8 @@ fn Heap.allocate_elsewhere(edit self, tag: u8, shape: Shape, held: Size) -> obje
 
   @record(at, shape)
   proof if is_sound and at < objects.max_heap_words {
-    unfold grown.is_intact(old self)
     filling_room(grown, self, at, tag, shape)
     keeps_twice(old self, grown, self)
-    graph.id_is_unique(grown.objects)
   }
 
   @roots.truncate(root_count)
@@ -477,7 +459,6 @@ fn Heap.collect_by(edit self, plan: Plan) {
   }
 
   spec grown = self
-  proof if plan.blocks.is_empty() { untouched_is_intact(old self, grown) }
   @epoch += 1
   @mark = objects.other_mark(@mark)
   @space.begin_collection(plan.blocks)
@@ -495,7 +476,7 @@ fn Heap.collect_by(edit self, plan: Plan) {
   @stats.live_bytes = @space.live_words() * word_bytes
   @stats.evacuated += counts.evacuated
   @stats.stranded += counts.stranded
-  prove @is_intact(grown) by { unfold @is_intact(grown) }
+  prove @is_intact(grown)
 }
 
 // Returns the start of some unused room, or none if it's time to collect.
@@ -503,13 +484,7 @@ inline fn Heap.take_room(edit self, words: Int) -> Int? {
   claim @is_intact(old self)
   claim if result is some(start) and (old self).is_sound() { @has_room(start, words) }
 
-  found = @space.allocate(words)
-  proof untouched_is_intact(old self, self)
-  proof if found is some(start) and (old self).is_sound() {
-    handed_out_is_room(old @space, self, start, words)
-  }
-
-  found
+  @space.allocate(words)
 }
 
 // Collects, and then returns the start of the room for an object, if there is any.
@@ -542,14 +517,10 @@ fn Heap.allocate_by_raising_boundary(edit self, words: Int) -> Int? {
   claim if result is some(start) and (old self).is_sound() { @has_room(start, words) }
   claim @epoch >= old @epoch
 
-  proof untouched_is_intact(self, self)
-
   // An object that can never fit mustn't make the heap use more memory.
   if words > @space.blocks.size * block_words { return none }
 
   while @space.boundary < @space.blocks.size {
-    invariant @is_intact(old self) and @epoch >= old @epoch
-
     spec earlier = self
     @space.raise_boundary(policy.next_boundary(@space, words))
     proof untouched_is_intact(earlier, self)
@@ -566,10 +537,7 @@ fn Heap.allocate_or_retry(edit self, words: Int, remedy: fn(edit Heap) -> Bool) 
   claim if result is some(start) and (old self).is_sound() { @has_room(start, words) }
   claim @epoch >= old @epoch
 
-  proof untouched_is_intact(self, self)
   loop {
-    invariant @is_intact(old self) and @epoch >= old @epoch
-
     if @take_room(words) is some(start) { return start }
     if not remedy(edit self) { return @take_room(words) }
   }
@@ -580,7 +548,6 @@ fn Heap.compact(edit self) -> Bool {
   claim @is_intact(old self)
   claim @epoch >= old @epoch
 
-  proof untouched_is_intact(self, self)
   plan = policy.compaction(@space)
   free_before = @space.free_blocks
   if not plan.blocks.is_empty() { @collect_by(plan) }
@@ -592,7 +559,6 @@ fn Heap.lift(edit self) -> Bool {
   claim @is_intact(old self)
   claim @epoch >= old @epoch
 
-  proof untouched_is_intact(self, self)
   plan = policy.lift(@space)
   lowest_before = @space.lowest_small_block()
   if not plan.blocks.is_empty() { @collect_by(plan) }

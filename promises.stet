@@ -67,7 +67,6 @@ internal proof fn nothing_is_split_or_merged(
       == earlier.reach(earlier.roots[other_root].at, other_path))
 
   path_follows(earlier, heap, root, path)
-  path_follows(earlier, heap, other_root, other_path)
   graph.id_is_unique(heap.objects)
 }
 
@@ -99,7 +98,6 @@ internal fn bus_keeps_its_route(bytes: Capacity, stops: [u32], garbage: Size) ->
   spec allocated = heap
   heap.collect()
   proof {
-    unfold heap.is_intact(allocated)
     keeps_twice(earlier, allocated, heap)
     nothing_reachable_is_lost(earlier, heap, heap.index_for(bus), [0])
   }

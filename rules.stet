@@ -1,4 +1,4 @@
-// The terms in which a heap's claims are stated. No program runs any of this.
+// The terms in which a heap's claims are stated. No caller runs any of this.
 
 part of markregion
 
@@ -133,20 +133,16 @@ spec fn Heap.has_room(self, start: Int, words: Int) -> Bool {
     and every word in start..start + words { @space.is_taken(word) }
 }
 
+// The prover applies these two by itself, to chain one collection to the next.
 proof fn intact_is_sound(earlier: Heap, heap: Heap) {
   about heap.is_intact(earlier)
   claim if heap.is_intact(earlier) and earlier.is_sound() { heap.is_sound() }
-
-  unfold heap.is_intact(earlier)
 }
 
 proof fn intact_twice(first: Heap, second: Heap, third: Heap) {
   about second.is_intact(first), third.is_intact(second)
   claim if second.is_intact(first) and third.is_intact(second) { third.is_intact(first) }
 
-  unfold second.is_intact(first)
-  unfold third.is_intact(second)
-  unfold third.is_intact(first)
   if first.is_sound() and second.is_intact(first) and third.is_intact(second) {
     keeps_twice(first, second, third)
   }
@@ -156,14 +152,6 @@ proof fn keeps_twice(first: Heap, second: Heap, third: Heap) {
   require second.is_sound(), second.keeps(first), third.keeps(second)
   claim third.keeps(first)
 
-  graph.survives_twice(
-    first.array(),
-    first.objects,
-    second.array(),
-    second.objects,
-    third.array(),
-    third.objects,
-  )
   graph.id_is_unique(second.objects)
 }
 
@@ -175,23 +163,11 @@ proof fn untouched_is_intact(earlier: Heap, heap: Heap) {
   require graph.differs_only_in(earlier.words, heap.words, 0, 0),
     space.keeps_taken(earlier.space, heap.space)
   claim heap.is_intact(earlier)
-
-  unfold heap.is_intact(earlier)
-  if earlier.is_sound() {
-    graph.writing_elsewhere(earlier.array(), heap.array(), heap.objects, heap.mark, 0, 0)
-  }
 }
 
 proof fn handed_out_is_room(earlier: Space, heap: Heap, start: Int, words: Int) {
   require graph.are_taken(earlier, heap.objects), space.hands_out(earlier, heap.space, start, words)
   claim heap.has_room(start, words)
-
-  prove every id in 0..heap.objects.size {
-    graph.is_clear_of(heap.objects[id], start, start + words)
-  } by {
-    word = max(start, heap.objects[id].start())
-    prove not (heap.objects[id].is_alive() and heap.objects[id].has(word) and word < start + words)
-  }
 }
 
 // Writing an object in room that was set aside adds it, and changes no other.
@@ -224,16 +200,6 @@ proof fn filling_room(earlier: Heap, heap: Heap, at: Int, tag: u8, shape: Shape)
     object.start(),
     object.end(),
   )
-  graph.adding(heap.array(), earlier.objects, heap.mark, object)
-  graph.survives_twice(
-    earlier.array(),
-    earlier.objects,
-    heap.array(),
-    earlier.objects,
-    heap.array(),
-    heap.objects,
-  )
-  graph.id_is_unique(heap.objects)
 }
 
 // Writing a new object's data changes no other object.

@@ -161,9 +161,6 @@ pub proof fn adding(words: [u32], all: [Object], mark: u32, object: Object) {
     not is_reference(all, word)
       or (follows(all, word, after, word) and id_at(after, word) == id_at(all, word))
   }
-
-  prove none_overlap(after)
-  id_is_unique(after)
 }
 
 pub proof fn follows_twice(
@@ -176,8 +173,6 @@ pub proof fn follows_twice(
 ) {
   require none_overlap(second), follows(first, was, second, then), follows(second, then, third, now)
   claim follows(first, was, third, now)
-
-  id_is_unique(second)
 }
 
 pub proof fn survives_twice(
@@ -192,6 +187,4 @@ pub proof fn survives_twice(
     survives(was, first, then, second),
     survives(then, second, words, third)
   claim survives(was, first, words, third)
-
-  id_is_unique(second)
 }

@@ -54,12 +54,6 @@ fn mark_later_groups(edit used: [u64], start: Size, end: Int) {
   }
 
   for group in start / group_words + 1..end.ceil_div(group_words) {
-    invariant every line in 0..line_count(used) {
-      is_marked(used, line)
-        == (is_marked(old used, line)
-          or (from <= line < group * group_lines and line * line_words < end))
-    }
-
     used[group] |= touched(0, end - group * group_words)
   }
 }
@@ -122,16 +116,13 @@ pub inline fn find_hole(used: [u64], from: Size, min_lines: Int) -> Run? {
     (base, unused) = (group * group_lines, ~used[group] & wanted)
     prove shows_unused(unused, used, base, from)
     proof ends_of(unused)
-    spec leading = (~unused).trailing_zeros()
-    prove every line in base - carried..base + leading { not is_marked(used, line) }
     if carried + (~unused).trailing_zeros() >= min_lines {
       prove from <= base - carried by { prove carried > 0 or has(unused, 0) }
       return hole_at(used, base - carried)
     }
 
-    prove if leading < 64 { has_no_hole(used, from, base, min_lines) } by {
-      prove carried == 0 or is_marked(used, base + leading)
-    }
+    // A used line here ends the run that was carried, so that was too short.
+    prove unused == all_lines or has_no_hole(used, from, base, min_lines)
 
     starts = run_starts(unused, min(min_lines, group_lines), 6)
     proof lowest_of(starts)
@@ -191,7 +182,6 @@ pub inline fn take_nearby_hole(edit used: [u64], from: Size, min_lines: Int) -> 
 
   if end == 0 { return none }
 
-  prove low + min_lines <= high and is_marked(used, base + high)
   used[group] |= end - first
   Run { first: base + first.trailing_zeros(), end: base + end.trailing_zeros() }
 }

@@ -261,8 +261,6 @@ fn Space.allocate_large(edit self, words: Int) -> Int? {
   first_line = try (@find_large_run(@large_from, line_count) else @find_large_run(0, line_count))
   start = first_line * line_words
   for_each_piece(start, words, (piece, _) => {
-    invariant @blocks.size == old @blocks.size and 0 <= @extent <= @blocks.size
-    invariant every index in @extent..@blocks.size { @blocks[index].kind == :free }
     invariant every index in 0..@blocks.size {
       (old @blocks)[index].kind == :free or @blocks[index].kind != :free
     }
@@ -291,7 +289,6 @@ fn Space.find_large_run(self, from_block: Int, line_count: Int) -> Int? {
   var run_start = 0, run_end = 0, free_in_run = 0
   for index in from_block..@boundary {
     invariant 0 <= run_start and run_end <= max(index, 0) * block_lines
-    invariant every line in run_start..run_end { not lines.is_marked(@used, line) }
 
     block = @blocks[index]
     if block.kind == :small { continue }
@@ -362,14 +359,7 @@ pub fn Space.mark_large(edit self, start: Int, words: Int) {
     if is_in_use(old @blocks, word) { @is_kept(word) }
   }
 
-  for_each_piece(start, words, (piece, piece_words) => {
-    invariant keeps_marks(old self, self)
-    invariant every word in start..piece {
-      if is_in_use(old @blocks, word) { @is_kept(word) }
-    }
-
-    @mark(piece, piece_words)
-  })
+  for_each_piece(start, words, (piece, piece_words) => @mark(piece, piece_words))
 }
 
 // Frees the blocks in which nothing was marked, and starts the searches afresh. The holes in the

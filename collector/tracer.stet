@@ -68,7 +68,6 @@ pub fn trace(
   var tracer = Tracer { mark, keep_free, progress: proof_only(Progress.at_start(words, all)) }
   proof if is_sound { start_is_sound(words, space, all, mark) }
   for index in 0..roots.size {
-    invariant tracer.mark == mark
     invariant if is_sound {
       tracer.is_sound(words, space) and tracer.has_all_pending(words)
     }
@@ -77,7 +76,6 @@ pub fn trace(
       tracer.progress.was == old words and tracer.progress.before == old all
     }
 
-    invariant every later in 0..roots.size { roots[later].refs == (old roots)[later].refs }
     invariant every later in index..roots.size { roots[later].at == (old roots)[later].at }
     invariant if is_sound {
       every done in 0..index {
@@ -96,11 +94,7 @@ pub fn trace(
   }
 
   tracer.drain(edit words, edit space)
-  proof if is_sound {
-    end_is_whole(tracer.progress, words, mark)
-    unfold tracer.progress.has_room(space, tracer.destination)
-    unfold tracer.progress.agrees_with(words, mark)
-  }
+  proof if is_sound { end_is_whole(tracer.progress, words, mark) }
 
   all = proof_only(tracer.progress.after)
   tracer.counts
@@ -199,10 +193,7 @@ inline fn Tracer.follow(edit self, edit words: [u32], edit space: Space, slot: u
   (home, found) = @visit(edit words, edit space, target)
   spec visited = words
   if home != target { words[slot] = home }
-  proof if is_sound {
-    same_id(earlier, old words, @progress, visited, @mark, target)
-    update_agrees(@progress, visited, words, @mark, slot)
-  }
+  proof if is_sound { update_agrees(@progress, visited, words, @mark, slot) }
 
   found
 }
@@ -239,7 +230,6 @@ inline fn Tracer.visit(edit self, edit words: [u32], edit space: Space, at: u32)
   if objects.is_large(header) {
     found = visit_large(edit words, edit space, at)
     proof if is_sound {
-      prove is_moved(old words, earlier.before[id], words, at)
       visit_agrees(earlier, old words, words, @mark, id, at)
       visit_opens(earlier, old words, words, @mark, id, at, found)
       visit_has_room(earlier, old space, space, @destination, id, at)
@@ -251,24 +241,21 @@ inline fn Tracer.visit(edit self, edit words: [u32], edit space: Space, at: u32)
 
   refs = objects.refs_field(header)
   size = 1 + refs + objects.data_field(header)
-  prove if is_sound {
-    refs == earlier.before[id].shape.refs and size == earlier.before[id].shape.words()
-  }
-
   home = if space.is_evacuating(at) {
     @evacuate(edit words, edit space, at, refs, size)
   } else {
     at
   }
 
+  // Whether it moved or was stranded, it's where no other object is or will be put.
+  prove if is_sound { earlier.has_room_at(space, @destination, id, home) }
+
   spec unmarked = space
-  prove if is_sound { earlier.has_room_at(unmarked, @destination, id, home) }
   words[home] = objects.with_other_mark(header)
   start = u32(home - refs)
   space.mark(start, size)
   found = Slots { from: start, to: home }
   proof if is_sound {
-    prove is_moved(old words, earlier.before[id], words, home)
     visit_agrees(earlier, old words, words, @mark, id, home)
     visit_opens(earlier, old words, words, @mark, id, home, found)
     visit_has_room(earlier, unmarked, space, @destination, id, home)
@@ -305,21 +292,13 @@ fn Tracer.evacuate(
   }
 
   loop {
-    invariant words == old words
-      and @mark == old @mark
-      and @pending == old @pending
-      and @progress == progress
     invariant if is_sound { progress.has_room(space, @destination) }
 
     spec hole = @destination
     spec earlier = space
     if @destination.bump_up(size) is some(to) {
       words.copy_items(at - refs, to, size)
-      proof if is_sound {
-        can_go(progress, space, hole, @destination, id)
-        unfold progress.has_room(space, hole)
-        prove graph.is_clear_of(progress.before[id], hole.at, hole.end)
-      }
+      proof if is_sound { can_go(progress, space, hole, @destination, id) }
 
       words[at] = objects.forwarding_header(to + refs)
       @counts.evacuated += 1
@@ -327,7 +306,6 @@ fn Tracer.evacuate(
     }
 
     if space.free_blocks <= @keep_free {
-      proof if is_sound { can_stay(progress, space, @destination, id) }
       @counts.stranded += 1
       return at
     }

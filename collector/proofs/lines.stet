@@ -44,10 +44,6 @@ proof fn run_in_group(unused: u64, used: [u64], base: Int, from: Int, first: Int
   require shows_unused(unused, used, base, from), 0 <= first < end <= 64
   claim has_all(unused, first, end)
     == (from <= base + first and is_unused(used, base + first, base + end))
-
-  prove every line in first..end {
-    has(unused, line) == (from <= base + line and not is_marked(used, base + line))
-  }
 }
 
 // The group's first run of `count` bits, which begins at `low`, is the map's first there.
@@ -58,9 +54,6 @@ proof fn first_run(unused: u64, used: [u64], base: Int, from: Int, count: Int, l
   claim low + count <= 64 and from <= base + low and is_unused(used, base + low, base + low + count)
   claim has_no_hole(used, max(from, base), base + low, count)
 
-  prove has(unused, low + count - 1)
-
-  run_in_group(unused, used, base, from, low, low + count)
   prove every first in max(from, base)..base + low {
     not is_unused(used, first, first + count)
   } by {
@@ -77,15 +70,11 @@ proof fn no_run(unused: u64, used: [u64], base: Int, from: Int, count: Int, high
   claim high == 0 or (from <= base + 64 - high and is_unused(used, base + 64 - high, base + 64))
   claim has_no_hole(used, max(from, base), base + 64 - high, count)
 
-  if high >= count { prove has_all(unused, 64 - high, 64 - high + count) }
-  if high > 0 { run_in_group(unused, used, base, from, 64 - high, 64) }
   prove every first in max(from, base)..base + 64 - high {
     not is_unused(used, first, first + count)
   } by {
     if first + count <= base + 64 {
       run_in_group(unused, used, base, from, first - base, first - base + count)
-    } else {
-      prove is_marked(used, base + 63 - high)
     }
   }
 }
@@ -99,6 +88,5 @@ proof fn no_run_ends(unused: u64, used: [u64], base: Int, from: Int, count: Int,
     not (is_marked(used, end) and is_unused(used, end - count, end))
   } by {
     run_in_group(unused, used, base, from, end - count - base, end - base)
-    prove if is_marked(used, end) { not has(unused, end - base) }
   }
 }

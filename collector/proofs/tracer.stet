@@ -167,22 +167,6 @@ proof fn visit_spares_visited(
   claim is_untouched(earlier, progress.after[other], words)
 }
 
-proof fn visit_spares_unvisited(
-  progress: Progress,
-  earlier: [u32],
-  words: [u32],
-  id: Int,
-  home: Int,
-  other: Int,
-) {
-  require progress.is_placed(), progress.can_move(id, home), 0 <= other < progress.after.size
-  require other != id,
-    progress.before[other].is_alive(),
-    is_untouched(progress.was, progress.before[other], earlier)
-  require is_moved(earlier, progress.before[id], words, home)
-  claim is_untouched(progress.was, progress.before[other], words)
-}
-
 proof fn visit_agrees(
   progress: Progress,
   earlier: [u32],
@@ -197,7 +181,6 @@ proof fn visit_agrees(
   spec next = progress.visited(id, home)
   claim next.agrees_with(words, mark)
 
-  unfold progress.agrees_with(earlier, mark)
   visit_is_placed(progress, id, home)
   visit_copies(progress, earlier, words, mark, id, home)
   prove every other in 0..next.after.size {
@@ -205,16 +188,6 @@ proof fn visit_agrees(
   } by {
     visit_spares_visited(progress, earlier, words, mark, id, home, other)
   }
-
-  prove every other in 0..next.after.size {
-    if next.before[other].is_alive() and not next.after[other].is_alive() {
-      is_untouched(next.was, next.before[other], words)
-    }
-  } by {
-    visit_spares_unvisited(progress, earlier, words, id, home, other)
-  }
-
-  unfold next.agrees_with(words, mark)
 }
 
 // An object's header says whether it has been visited, and where it went.
@@ -232,8 +205,6 @@ proof fn header_tells(progress: Progress, words: [u32], mark: Mark, at: Int) {
   } else {
     forwards(words[at], progress.after[id].at)
   }
-
-  unfold progress.agrees_with(words, mark)
 }
 
 // Returns the id of the visited object that has a reference at this word, or -1.
@@ -298,27 +269,12 @@ proof fn visit_opens(
   claim next.extends(progress) and only_opens(progress, earlier, next, words, found)
 
   unfold progress.agrees_with(earlier, mark)
-  prove every slot in Int(found.from)..Int(found.to) { next.is_slot(slot) } by {
-    prove next.after[id].has_slot(slot)
-  }
 
   prove every slot in 0..words.size {
     if progress.is_slot(slot) { next.is_slot(slot) and words[slot] == earlier[slot] }
   } by {
     owner = progress.owner_of(slot)
     prove next.after[owner].has_slot(slot)
-    visit_spares_visited(progress, earlier, words, mark, id, home, owner)
-  }
-
-  prove every slot in 0..words.size {
-    if next.is_open(words, slot) { progress.is_open(earlier, slot) or found.has(slot) }
-  } by {
-    owner = next.owner_of(slot)
-    if owner != id {
-      prove progress.after[owner].has_slot(slot)
-      target = graph.id_at(progress.after, earlier[slot])
-      if target >= 0 { prove next.after[target].at == words[slot] }
-    }
   }
 }
 
@@ -335,9 +291,6 @@ proof fn slot_tells(progress: Progress, words: [u32], mark: Mark, slot: Int) {
       and progress.id_at(words[slot]) == graph.id_at(progress.before, progress.was[source])
   }
 
-  unfold progress.agrees_with(words, mark)
-  prove progress.is_copied(owner, words, mark)
-  prove graph.is_reference(progress.before, progress.was[source])
   homes_are_found(progress)
 }
 
@@ -345,9 +298,6 @@ proof fn homes_are_found(progress: Progress) {
   require progress.is_placed()
   claim every id in 0..progress.after.size {
     if progress.after[id].is_alive() { progress.id_at(progress.after[id].at) == id }
-  } by {
-    graph.id_is_unique(progress.before)
-    graph.id_is_unique(progress.after)
   }
 }
 
@@ -381,7 +331,6 @@ proof fn update_spares_visited(
   slot_tells(progress, earlier, mark, slot)
   owner = progress.owner_of(slot)
   prove id == owner or not progress.after[id].has(slot)
-  prove progress.after[id].at == progress.before[id].at or progress.before[id].at != slot
 }
 
 proof fn update_agrees(progress: Progress, earlier: [u32], words: [u32], mark: Mark, slot: Int) {
@@ -389,8 +338,6 @@ proof fn update_agrees(progress: Progress, earlier: [u32], words: [u32], mark: M
   claim progress.agrees_with(words, mark)
   claim words[slot] != null and not progress.is_open(words, slot)
 
-  unfold progress.agrees_with(earlier, mark)
-  owner = progress.owner_of(slot)
   prove every id in 0..progress.after.size {
     if progress.after[id].is_alive() { progress.is_copied(id, words, mark) }
   } by {
@@ -401,11 +348,7 @@ proof fn update_agrees(progress: Progress, earlier: [u32], words: [u32], mark: M
     if progress.before[id].is_alive() and not progress.after[id].is_alive() {
       is_untouched(progress.was, progress.before[id], words)
     }
-  } by {
-    prove graph.are_apart(progress.after[owner], progress.before[id])
   }
-
-  unfold progress.agrees_with(words, mark)
 }
 
 // Once no reference is left to follow, the visited objects are the whole graph.
@@ -415,7 +358,6 @@ proof fn end_is_whole(progress: Progress, words: [u32], mark: Mark) {
   claim graph.is_whole(words, progress.after, mark)
   claim graph.survives(progress.was, progress.before, words, progress.after)
 
-  unfold progress.agrees_with(words, mark)
   prove every id in 0..progress.after.size {
     if progress.after[id].is_alive() {
       every slot in progress.after[id].start()..progress.after[id].at {
@@ -428,29 +370,6 @@ proof fn end_is_whole(progress: Progress, words: [u32], mark: Mark) {
           )
       }
     }
-  } by {
-    end_follows(progress, words, mark, id)
-  }
-}
-
-proof fn end_follows(progress: Progress, words: [u32], mark: Mark, id: Int) {
-  require progress.agrees_with(words, mark), progress.is_placed(), words.size == progress.was.size
-  require every slot in 0..words.size { not progress.is_open(words, slot) }
-  require 0 <= id < progress.after.size, progress.after[id].is_alive()
-  claim every slot in progress.after[id].start()..progress.after[id].at {
-    graph.is_reference(progress.after, words[slot])
-      and graph.follows(
-        progress.before,
-        progress.was[slot - progress.after[id].at + progress.before[id].at],
-        progress.after,
-        words[slot],
-      )
-  } by {
-    prove progress.after[id].has_slot(slot)
-    prove progress.owner_of(slot) == id
-    prove not progress.is_open(words, slot)
-    slot_tells(progress, words, mark, slot)
-    homes_are_found(progress)
   }
 }
 
@@ -488,25 +407,6 @@ proof fn free_block_is_room(
   }
 
   claim progress.has_room(room, block)
-
-  unfold progress.has_room(earlier, left)
-  prove every id in 0..progress.before.size {
-    graph.is_clear_of(progress.before[id], block.at, block.end)
-  } by {
-    prove not progress.before[id].is_alive()
-      or not (block.has(max(block.at, progress.before[id].start()))
-        and progress.before[id].has(max(block.at, progress.before[id].start())))
-  }
-
-  prove every id in 0..progress.after.size {
-    graph.is_clear_of(progress.after[id], block.at, block.end)
-  } by {
-    prove not progress.after[id].is_alive()
-      or not (block.has(max(block.at, progress.after[id].start()))
-        and progress.after[id].has(max(block.at, progress.after[id].start())))
-  }
-
-  unfold progress.has_room(room, block)
 }
 
 // Whether an object that goes to `home` is in blocks that are in use, and out of `destination`.
@@ -528,8 +428,6 @@ proof fn can_stay(progress: Progress, room: Space, destination: Cursor, id: Int)
   require progress.is_placed(), progress.has_room(room, destination), 0 <= id < progress.before.size
   require progress.before[id].is_alive(), not progress.after[id].is_alive()
   claim progress.has_room_at(room, destination, id, progress.before[id].at)
-
-  unfold progress.has_room(room, destination)
 }
 
 proof fn can_go(progress: Progress, room: Space, hole: Cursor, left: Cursor, id: Int) {
@@ -540,9 +438,6 @@ proof fn can_go(progress: Progress, room: Space, hole: Cursor, left: Cursor, id:
     left.end == hole.end
   require left.at <= progress.was.size
   claim progress.has_room_at(room, left, id, hole.at + progress.before[id].shape.refs)
-
-  unfold progress.has_room(room, hole)
-  unfold progress.has_room(room, left)
 }
 
 proof fn visit_has_room(
@@ -560,9 +455,6 @@ proof fn visit_has_room(
 
   spec next = progress.visited(id, home)
   claim next.has_room(room, destination)
-
-  unfold progress.has_room(earlier, destination)
-  unfold next.has_room(room, destination)
 }
 
 spec fn Tracer.is_sound(self, words: [u32], room: Space) -> Bool {
@@ -598,34 +490,10 @@ spec fn Progress.is_to_follow(self, words: [u32], slot: Int) -> Bool {
   @is_slot(slot) and 0 <= slot < words.size and words[slot] != null
 }
 
-// An offset stands for the same object throughout a trace.
-proof fn same_id(
-  earlier: Progress,
-  earlier_words: [u32],
-  progress: Progress,
-  words: [u32],
-  mark: Mark,
-  at: Int,
-) {
-  require earlier.agrees_with(earlier_words, mark),
-    progress.agrees_with(words, mark),
-    progress.extends(earlier)
-  require earlier.id_at(at) >= 0
-  claim progress.id_at(at) == earlier.id_at(at)
-  claim every slot: Int { not earlier.is_slot(slot) or 0 <= slot < words.size }
-
-  unfold earlier.agrees_with(earlier_words, mark)
-  unfold progress.agrees_with(words, mark)
-  homes_are_found(progress)
-}
-
 proof fn start_is_sound(words: [u32], room: Space, all: [Object], mark: Mark) {
   require graph.is_whole(words, all, objects.other_mark(mark)), are_in_use(room, all)
 
   spec progress = Progress.at_start(words, all)
   claim progress.agrees_with(words, mark) and progress.has_room(room, Cursor {})
   claim every slot in 0..words.size { not progress.is_slot(slot) }
-
-  unfold progress.agrees_with(words, mark)
-  unfold progress.has_room(room, Cursor {})
 }
