@@ -86,7 +86,7 @@ pub type Space {
   // No search can find what's left in a cursor, and the two have no word in common.
   claim is_set_aside(@blocks, @used, @cursor) and is_set_aside(@blocks, @used, @overflow)
   claim every word in Int(@cursor.at)..Int(@cursor.end) { not @overflow.has(word) }
-  claim @shared_from % block_lines == 0 or is_in_use(@blocks, @shared_from * line_words)
+  claim @shared_from % block_lines == 0 or is_of_kind(@blocks, @shared_from * line_words, :small)
 
 pub fn Space.new(block_count: Size, reserve: Size, boundary: Size) -> Space {
   require boundary <= block_count
@@ -105,6 +105,7 @@ pub fn Space.new(block_count: Size, reserve: Size, boundary: Size) -> Space {
 // Returns the start of room for a small object, if it fits in the hole that's being filled, or it's
 // short and fits in a later one.
 pub inline fn Space.bump(edit self, words: Size) -> u32? {
+  proved require words <= max_small_words
   claim keeps_taken(old self, self)
   claim if result is some(start) { hands_out(old self, self, start, words) }
 
@@ -140,6 +141,7 @@ pub fn Space.allocate(edit self, words: Int) -> Int? {
 }
 
 fn Space.allocate_elsewhere(edit self, words: Size) -> u32? {
+  proved require words <= max_small_words
   claim keeps_taken(old self, self)
   claim if result is some(start) { hands_out(old self, self, start, words) }
 
@@ -260,12 +262,14 @@ fn Space.allocate_large(edit self, words: Int) -> Int? {
   line_count = words.ceil_div(line_words)
   first_line = try (@find_large_run(@large_from, line_count) else @find_large_run(0, line_count))
   start = first_line * line_words
+  prove every word in start..start + words { @suits_large(word / line_words) }
   for_each_piece(start, words, (piece, _) => {
     invariant every index in 0..@blocks.size {
       (old @blocks)[index].kind == :free or @blocks[index].kind != :free
     }
 
-    invariant every word in start..piece { is_in_use(@blocks, word) }
+    invariant start <= piece and keeps_kinds(old @blocks, @blocks)
+    invariant every word in start..piece { is_of_kind(@blocks, word, :large) }
 
     @large_from = piece / block_words
     edit block = @blocks[@large_from]
@@ -282,21 +286,23 @@ fn Space.allocate_large(edit self, words: Int) -> Int? {
 // the reserve alone.
 fn Space.find_large_run(self, from_block: Int, line_count: Int) -> Int? {
   claim if result is some(first) {
-    first >= 0 and every line in first..first + line_count { not lines.is_marked(@used, line) }
+    first >= 0 and every line in first..first + line_count { @suits_large(line) }
   }
 
   spare = @free_blocks - @reserve
   var run_start = 0, run_end = 0, free_in_run = 0
   for index in from_block..@boundary {
     invariant 0 <= run_start and run_end <= max(index, 0) * block_lines
+    invariant every line in run_start..run_end { @suits_large(line) }
 
     block = @blocks[index]
     if block.kind == :small { continue }
 
     var from = index * block_lines
     while @find_hole(index, from, 1) is some(hole) {
-      invariant 0 <= run_start and run_end <= from <= (index + 1) * block_lines
-      invariant every line in run_start..run_end { not lines.is_marked(@used, line) }
+      invariant 0 <= run_start and run_end <= from
+      invariant index * block_lines <= from <= (index + 1) * block_lines
+      invariant every line in run_start..run_end { @suits_large(line) }
 
       if hole.first != run_end { (run_start, free_in_run) = (hole.first, 0) }
       if block.kind == :free {
@@ -330,7 +336,7 @@ pub fn Space.begin_collection(edit self, evacuate: [Int]) {
     if is_in_use(old @blocks, word) { is_in_use(@blocks, word) }
   }
 
-  (@cursor, @overflow) = (Cursor {}, Cursor {})
+  (@cursor, @overflow, @shared_from) = (Cursor {}, Cursor {}, 0)
   for edit block in @blocks[..@extent] { block.live_words = 0 }
   @used[..@extent * block_groups].fill(0)
   for index in evacuate { @blocks[index].kind = :evacuating }
@@ -432,6 +438,10 @@ pub spec fn is_in_use(blocks: [Block], word: Int) -> Bool {
   0 <= word < blocks.size * block_words and blocks[word / block_words].kind != :free
 }
 
+spec fn is_of_kind(blocks: [Block], word: Int, kind: Kind) -> Bool {
+  is_in_use(blocks, word) and blocks[word / block_words].kind == kind
+}
+
 pub spec fn is_in_one_block(start: Int, words: Int) -> Bool {
   start % block_words + words <= block_words
 }
@@ -439,7 +449,7 @@ pub spec fn is_in_one_block(start: Int, words: Int) -> Bool {
 spec fn is_set_aside(blocks: [Block], used: [u64], cursor: Cursor) -> Bool {
   is_in_one_block(cursor.at, Int(cursor.end) - cursor.at)
     and every word in Int(cursor.at)..Int(cursor.end) {
-      is_in_use(blocks, word) and lines.is_marked(used, word / line_words)
+      is_of_kind(blocks, word, :small) and lines.is_marked(used, word / line_words)
     }
 }
 
@@ -451,22 +461,37 @@ pub spec fn Space.is_taken(self, word: Int) -> Bool {
     and not @overflow.has(word)
 }
 
+spec fn Space.suits_large(self, line: Int) -> Bool {
+  not lines.is_marked(@used, line) and not is_of_kind(@blocks, line * line_words, :small)
+}
+
+// Whether no word has been given back, and each block that was in use is still of its kind.
 pub spec fn keeps_taken(before: Space, after: Space) -> Bool {
-  every word in 0..before.blocks.size * block_words {
-    if before.is_taken(word) { after.is_taken(word) }
+  (every word in 0..before.blocks.size * block_words {
+    not before.is_taken(word) or after.is_taken(word)
+  }) and keeps_kinds(before.blocks, after.blocks)
+}
+
+spec fn keeps_kinds(before: [Block], after: [Block]) -> Bool {
+  after.size == before.size and every index in 0..before.size {
+    before[index].kind is :free | :evacuating or after[index].kind == before[index].kind
   }
 }
 
-// Whether none of these words was taken before, and all of them are after. Room for a small object
-// is in one block.
+// Whether none of these words was taken before, and all of them are after. A small object's are in
+// one small block, and a large object's are in large ones.
 pub spec fn hands_out(before: Space, after: Space, start: Int, words: Int) -> Bool {
   (words > max_small_words or is_in_one_block(start, words))
-    and every word in start..start + words { not before.is_taken(word) and after.is_taken(word) }
+    and every word in start..start + words {
+      not before.is_taken(word)
+        and after.is_taken(word)
+        and is_of_kind(after.blocks, word, if words > max_small_words { :large } else { :small })
+    }
 }
 
 spec fn hands_out_hole(before: Space, after: Space, hole: Cursor) -> Bool {
   is_in_one_block(hole.at, Int(hole.end) - hole.at) and every word in Int(hole.at)..Int(hole.end) {
-    not before.is_taken(word) and after.is_taken(word)
+    not before.is_taken(word) and after.is_taken(word) and is_of_kind(after.blocks, word, :small)
   }
 }
 

@@ -36,6 +36,11 @@ test "large objects are packed by lines, in blocks that have no small ones" {
   expect space.allocate(513) is none
 }
 
+test "a large object doesn't take a hole in a small block, however long" {
+  var space = with_holes([(0, 2000)])
+  expect space.allocate(513) is none and space.allocate(512) == 2000 - 512
+}
+
 test "a large object goes back to a gap that a larger one passed over" {
   var space = Space.new(4, 0, 4)
   expect space.allocate(4 * block_words) == 0
