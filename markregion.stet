@@ -443,7 +443,7 @@ inline fn Heap.index_of(self, root: Root) -> Size {
 // Frees whatever no root leads to. Allocation does this by itself when it has to.
 pub fn Heap.collect(edit self) {
   claim @is_intact(old self)
-  claim @epoch > old @epoch
+  claim @epoch > old @epoch and @stats.collections == old @stats.collections + 1
 
   @collect_by(policy.guess(@space))
 }
@@ -451,7 +451,7 @@ pub fn Heap.collect(edit self) {
 fn Heap.collect_by(edit self, plan: Plan) {
   // This holds for any plan, so no slip in the policy can lose an object.
   claim @is_intact(old self)
-  claim @epoch > old @epoch
+  claim @epoch > old @epoch and @stats.collections == old @stats.collections + 1
 
   if not plan.blocks.is_empty() {
     most_taken = min(policy.most_needed(plan.blocks.size), @space.free_blocks - plan.keep_free)

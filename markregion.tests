@@ -230,6 +230,26 @@ test "an evacuation that runs out of room at any point leaves the heap whole" {
   }
 }
 
+test "the array grows far enough for an evacuation that takes more blocks than it empties" {
+  var heap = Heap.with_boundary(64, 1)
+  fleet = heap.add_root(heap.allocate_blank(0, 600, 0))
+
+  // One car and four routes fill a block exactly, but the routes are moved first.
+  for block in 0..8 {
+    for place in [32 + block, 4 * block, 4 * block + 1, 4 * block + 2, 4 * block + 3] {
+      object = heap.allocate(0, [], [u32(place); 499][..if place < 32 { 499 } else { 47 }])
+      heap.set_ref(heap.root(fleet), place, object)
+    }
+  }
+
+  expect heap.space.extent == 1 + 8
+  evacuate(edit heap, 64, _ => true)
+  expect heap.space.extent == 1 + 8 + 9 and heap.stats.evacuated == 40
+  expect every place in 0..40 {
+    heap.ref(heap.root(fleet), place) is some(object) and heap.data(object)[0] == place
+  }
+}
+
 test "a heap with a survivor in every line makes room again" {
   var heap = Heap.new(256 * kib), links: u32 = 1
   head = heap.add_root(heap.allocate(0, [none], [0]))
@@ -408,4 +428,32 @@ test "thousands of roots keep all that they lead to" {
   expect every number in 0..3000 {
     heap.ref(heap.root(cars[number]), 0) is some(route) and heap.data(route) == [u32(number)]
   }
+}
+
+test "a removed root's place is used again" {
+  var heap = Heap.new(64 * kib)
+  car = heap.allocate(0, [], [])
+  for _ in 0..100 { heap.remove_root(heap.add_root(car)) }
+  expect heap.roots.size == 1
+}
+
+test "a refused allocation doesn't keep the objects that it was given" {
+  var heap = Heap.new(64 * kib)
+  car = heap.allocate(0, [], [])
+  expect heap.allocate(0, [car], List.filled(64 * kib, u32(0))) fails OutOfMemory { .. }
+  heap.collect()
+  expect heap.stats.live_objects == 0
+}
+
+test "a refusal says what was asked for" {
+  expect "{OutOfMemory { ref_count: 2, data_count: 9 }}"
+    == "the heap has no room for an object of 2 references and 9 data words"
+}
+
+// Their claims only cover calls that return, so this shows that some do.
+test "the callers that the rules are proved on run to their ends" {
+  expect bus_keeps_its_route(64 * kib, [4, 8, 15], each(0, 600, 1 << 20))
+  var heap = Heap.new(64 * kib)
+  car = heap.allocate(2, [heap.allocate(1, [], [10, 20])], [7])
+  expect heap.ref(car, 0) is some(route) and write_is_private(edit heap, car, route, 0, 99)
 }

@@ -36,6 +36,8 @@ fn settle_boundary(wanted: Size, block_count: Size) -> Size {
 // have been filled since. It allows for half of what filled them to be alive, since a block with
 // even one stranded object isn't freed, but it may still run out of room.
 pub fn guess(space: Space) -> Plan {
+  claim result.keep_free >= 1  // See `last_resort`.
+
   keep_free = last_resort(space)
   room = space.free_blocks - keep_free
   Plan { blocks: sparsest(space.blocks, room, live => (live + block_words) / 2), keep_free }
@@ -51,6 +53,8 @@ pub fn compaction(space: Space) -> Plan {
 // The plan that joins free blocks up for large objects. It moves the lowest small blocks, however
 // full, to free ones that are higher.
 pub fn lift(space: Space) -> Plan {
+  claim result.keep_free >= 1
+
   keep_free = last_resort(space)
   free_above = space.blocks[space.boundary..].count(block => block.kind == :free)
   var blocks = List<Int>(), free_below = space.boundary
