@@ -67,12 +67,29 @@ The benchmark is a whole day in which the caller does little but use the heap: 2
 - **Memory.** The array is reserved at once, in huge pages where the system has them, and filled as it's used. It may all be filled at once if large objects take over a tenth of it, or if the heap is small. Besides the heap's size there are 36 KiB of margins, the tables of lines and blocks (under 1% of the heap), 8 bytes for a root, and the trace's stack (up to 8 bytes for a live object).
 
 ## What's proved, and what's tested
-Proved, for every input:
-- The mask that's worked out for a range, in the group of 64 lines where it starts, has exactly the lines that it touches there.
-- A header reads back with the tag and the counts that were written, and flipping its mark changes none of them. A forwarding header reads back with its offset, and can't be mistaken for an ordinary one.
+**Proved,** for every heap, every size of object and every choice of blocks to evacuate:
+- **Contents.** After a collection or an allocation, any path of references from a root leads to the same tag, count of references and data as before.
+- **One copy.** Two such paths lead to one object afterward exactly if they did before.
+- **No overlap.** No two live objects share a word, and the allocator never hands out a word of one. It puts small objects only in small blocks, and large ones only in large blocks.
+- **Running out of room.** All of that holds wherever an evacuation runs out of room, and when an allocation is refused. It goes on holding for the calls after that.
+- **The calls.** An allocation that succeeds makes a new object with the tag, references and data that were asked for. Reading gives what the object holds. Writing a reference, a data word or a root changes that and nothing else, and a new root never takes the place of one that's in use.
+- **Expiry.** Every allocation, even a refused one, and every collection makes all earlier Refs expire for good.
+- **Lines.** Marking a range adds just the lines that it touches, across groups too. A search of a map of lines finds the first hole that's long enough, whenever there is one. The shortcut for a nearby hole finds that same hole if it ends in the group, and marks just that.
+- **Headers.** A header reads back with the tag and the counts that were written, and the object's data lies inside its room. Flipping the mark changes none of those. A forwarding header reads back with its offset, and can't be mistaken for an ordinary one.
 
-Checked on every call: that a Ref hasn't expired, and that an index is inside its object.
+promises.stet states the first three as a caller sees them. The claims on each call are in markregion.stet, in terms that rules.stet and collector/graph.stet define.
 
-Marking a range that crosses groups is only tested, and so is finding a hole that's long enough and unused. Both are compared with versions that go line by line.
+**Where the proofs stop:**
+- They're about calls that return or fail with `OutOfMemory`. That a correct call never panics and always ends is only tested.
+- Each call is proved to keep the heap sound if its Refs and Roots came from that heap, and a new heap is proved to be sound. Other Refs and Roots are stopped by the checks below.
+- `data` lends its words, so it's proved through a caller that reads them all and one that writes a word.
+- A heap that refused every allocation, or never freed anything, would meet every claim on it.
 
-The allocator, the tracer and evacuation are only tested. So is all that rests on them: that reachable objects keep their contents, that every reference leads to one copy, that no two overlap, that running out of room loses nothing, and how full the heap gets before it refuses. The tests compare the heap with a plain graph that never frees anything, stop an evacuation after each number of blocks, and compare the demo and the benchmark with the same traffic in ordinary values. At full size, test/full_size.stet compares the demo, and test/morning.stet a tenth of the day. slow/whole_day.stet does the whole day, and isn't part of the gate.
+**Checked on every call,** with a panic:
+- That a Ref hasn't expired, and that an index is inside its object. It's proved that no call skips these.
+- That a Ref or a Root is from this heap. That rests on each heap's random number, so the chance that one check misses is about 1 in 2^63 for a Ref, and that times the number of roots for a Root.
+- That an object which a reference or a root leads to is in the part of the array that has been filled. That the array always grows far enough is only tested.
+
+**Only tested:** that the room of unreachable objects comes back, which blocks are searched for a hole and which are evacuated, how full the heap gets before it refuses, and the figures in `stats`.
+
+The tests compare the heap with a plain graph that never frees anything. Those runs include objects of over 511 references or 8,190 data words, and evacuations that run out of room midway, and they check that they get there. Other tests try each use of an expired Ref or another heap's, and compare the demo and the benchmark with the same traffic in ordinary values. At full size, test/full_size.stet compares the demo, and test/morning.stet a tenth of the day. slow/whole_day.stet does the whole day, and isn't part of the gate.
