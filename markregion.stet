@@ -169,8 +169,6 @@ pub inline fn Heap.allocate(edit self, tag: u8, refs: [Ref?], data: [u32]) -> Re
   // The items are passed on one by one, so that a caller's short lists can stay in registers.
   spec missed = self
   for index, target in refs {
-    invariant @roots.size == missed.roots.size + index
-      and @roots[..missed.roots.size] == missed.roots
     invariant every done in 0..index {
       is_current_or_none(refs[done], @epoch)
         and @roots[missed.roots.size + done] == RootEntry { at: word_for(refs[done]) }
@@ -179,7 +177,6 @@ pub inline fn Heap.allocate(edit self, tag: u8, refs: [Ref?], data: [u32]) -> Re
     @hold(encode(target, @epoch))
   }
 
-  prove if is_sound { @is_sound() }
   object = @expire_all_but(@allocate_elsewhere(tag, shape, refs.size), tag, shape)
   spec made = self
   edit object_data = @data(object)

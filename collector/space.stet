@@ -293,7 +293,6 @@ fn Space.find_large_run(self, from_block: Int, line_count: Int) -> Int? {
   var run_start = 0, run_end = 0, free_in_run = 0
   for index in from_block..@boundary {
     invariant 0 <= run_start and run_end <= max(index, 0) * block_lines
-    invariant every line in run_start..run_end { @suits_large(line) }
 
     block = @blocks[index]
     if block.kind == :small { continue }

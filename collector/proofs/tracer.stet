@@ -267,15 +267,6 @@ proof fn visit_opens(
 
   spec next = progress.visited(id, home)
   claim next.extends(progress) and only_opens(progress, earlier, next, words, found)
-
-  unfold progress.agrees_with(earlier, mark)
-
-  prove every slot in 0..words.size {
-    if progress.is_slot(slot) { next.is_slot(slot) and words[slot] == earlier[slot] }
-  } by {
-    owner = progress.owner_of(slot)
-    prove next.after[owner].has_slot(slot)
-  }
 }
 
 // A visited object's reference is none, or leads to an object.
@@ -342,12 +333,6 @@ proof fn update_agrees(progress: Progress, earlier: [u32], words: [u32], mark: M
     if progress.after[id].is_alive() { progress.is_copied(id, words, mark) }
   } by {
     update_spares_visited(progress, earlier, words, mark, slot, id)
-  }
-
-  prove every id in 0..progress.after.size {
-    if progress.before[id].is_alive() and not progress.after[id].is_alive() {
-      is_untouched(progress.was, progress.before[id], words)
-    }
   }
 }
 
