@@ -1,0 +1,54 @@
+// Rule 5: a heap of about twice the live data is enough, whatever it held earlier.
+
+import random
+import ../markregion { Heap, Root }
+
+const kib = 1024
+
+// A heap whose small objects all have one size.
+type Town { heap: Heap, bytes: Int, car_words: Size, cars: List<Root> = [] }
+
+fn Town.new(bytes: Int, car_words: Size) -> Town {
+  Town { heap: Heap.new(bytes), bytes, car_words }
+}
+
+// Adds cars until one is refused.
+fn Town.fill(edit self) {
+  loop {
+    car = @heap.allocate_blank(0, 0, @car_words - 1) catch _ { return }
+    @cars.push(@heap.add_root(car))
+  }
+}
+
+// Drops cars at random, until they take this much of the heap.
+fn Town.thin_out(edit self, edit rng: random.Rng, percent: Int) {
+  while 4 * @car_words * @cars.size > @bytes * percent / 100 {
+    @heap.remove_root(@cars.swap_remove(rng.below(@cars.size)))
+  }
+}
+
+// Makes a heapful of routes that nothing keeps, and returns how many collections that took.
+fn Town.plan_routes(edit self, data_words: Size) -> Int {
+  before = @heap.stats.collections
+  for _ in 0..@bytes / 4 / data_words { _ = @heap.allocate_blank(0, 0, data_words) }
+  @heap.stats.collections - before
+}
+
+test "a heap that's under half full after two rush hours has room for long routes" {
+  var town = Town.new(1024 * kib, 8), rng = random.new(1)
+  for percent in [10, 46] {
+    town.fill()
+    town.thin_out(edit rng, percent)
+  }
+
+  expect town.plan_routes(each(200, 600)) <= 20
+}
+
+test "a large object isn't refused just because one round of compaction frees no block" {
+  var town = Town.new(64 * kib, 411)
+  town.fill()
+
+  // Each block keeps three of its four.
+  for index in reverse 0..town.cars.size by 4 { town.heap.remove_root(town.cars.remove(index)) }
+  _ = town.heap.allocate_blank(0, 0, 600)
+}
