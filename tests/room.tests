@@ -52,3 +52,27 @@ test "a large object isn't refused just because one round of compaction frees no
   for index in reverse 0..town.cars.size by 4 { town.heap.remove_root(town.cars.remove(index)) }
   _ = town.heap.allocate_blank(0, 0, 600)
 }
+
+// Fills a heap of any size with cars of any size, and thins them out, a few times over.
+fn after_rush_hours(edit rng: random.Rng, percent: Int) -> Town {
+  blocks = rng.between(8, if rng.chance(0.2) { 24 } else { 300 })
+  shortest = 2 << rng.below(if rng.chance(0.5) { 3 } else { 8 })
+  var town = Town.new(blocks * 8 * kib, rng.between(shortest, 2 * shortest))
+  for _ in 0..rng.between(1, 2) {
+    town.fill()
+    town.thin_out(edit rng, rng.between(1, 25))
+  }
+
+  town.fill()
+  town.thin_out(edit rng, percent)
+  town
+}
+
+test "whatever a heap held earlier, it can be filled to half without many collections" (seed: u32) {
+  set_time_limit(120s)
+  var rng = random.new(seed)
+  percent = rng.between(40, 47)
+  var town = after_rush_hours(edit rng, percent)
+  left = town.bytes / 2 / 4 - town.car_words * town.cars.size
+  expect town.plan_routes(rng.between(100, min(left - 3, 1000))) <= 20
+}
