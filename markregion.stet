@@ -540,15 +540,16 @@ fn Heap.allocate_or_retry(edit self, words: Int, remedy: fn(edit Heap) -> Bool) 
   }
 }
 
-// Packs sparse blocks together, straight after a collection. Returns whether that freed any.
+// Packs sparse blocks together, straight after a collection. Returns whether fewer are left. It may
+// take several rounds of that to free a block.
 fn Heap.compact(edit self) -> Bool {
   claim @is_intact(old self)
   claim @epoch >= old @epoch
 
   plan = policy.compaction(@space)
-  free_before = @space.free_blocks
+  sparse_before = policy.sparse_count(@space)
   if not plan.blocks.is_empty() { @collect_by(plan) }
-  @space.free_blocks > free_before
+  policy.sparse_count(@space) < sparse_before
 }
 
 // Moves small objects out of the way of large ones. Returns whether the lowest of them rose.

@@ -9,13 +9,17 @@ import ./space { Block, Space }
 // in each. A block with more in it may gain nothing by being evacuated.
 const packed_words = block_words - max_small_words
 
+// The fewest free blocks that compaction can always make progress with. Any two sparse blocks fit
+// in two, and leave at most one sparse. With one, it could only move a block from place to place.
+const min_free = 2
+
 pub data Plan {
   blocks: List<Int>,
   keep_free: Int,  // Evacuation stops rather than leave fewer free blocks than this.
 }
 
 // How many of a heap's blocks are kept free to evacuate into.
-pub fn reserve(block_count: Size) -> Size { max(block_count / 32, 2) }
+pub fn reserve(block_count: Size) -> Size { max(block_count / 32, min_free) }
 
 // Where the boundary starts. A heap of up to a few MiB has nothing to gain by leaving its top
 // unused.
@@ -36,16 +40,21 @@ fn settle_boundary(wanted: Size, block_count: Size) -> Size {
 // have been filled since. It allows for half of what filled them to be alive, since a block with
 // even one stranded object isn't freed, but it may still run out of room.
 pub fn guess(space: Space) -> Plan {
-  claim result.keep_free >= 1  // See `last_resort`.
+  // See `last_resort`.
+  claim result.keep_free >= if result.blocks.size > 1 { min_free } else { min_free - 1 }
 
   keep_free = last_resort(space)
   room = space.free_blocks - keep_free
-  Plan { blocks: sparsest(space.blocks, room, live => (live + block_words) / 2), keep_free }
+  blocks = sparsest(space.blocks, max(room, 1), live => (live + block_words) / 2)
+  if room > 0 { return Plan { blocks, keep_free } }
+
+  // One block's objects always fit in another, so the block that this borrows is paid back.
+  Plan { blocks: blocks.first_items(1), keep_free: keep_free - 1 }
 }
 
 // The plan for a collection that directly follows another, when the counts are exact. It can't run
-// out of room, and it frees at least as many blocks as it takes. If it frees no more than that, the
-// last block that it fills is left with a hole that any small object fits in.
+// out of room, and it frees at least as many blocks as it takes. Only the last block that it fills
+// can be sparse, and that one is then left with a hole that any small object fits in.
 pub fn compaction(space: Space) -> Plan {
   Plan { blocks: sparsest(space.blocks, space.free_blocks, live => live), keep_free: 0 }
 }
@@ -53,7 +62,7 @@ pub fn compaction(space: Space) -> Plan {
 // The plan that joins free blocks up for large objects. It moves the lowest small blocks, however
 // full, to free ones that are higher.
 pub fn lift(space: Space) -> Plan {
-  claim result.keep_free >= 1
+  claim result.keep_free >= min_free
 
   keep_free = last_resort(space)
   free_above = space.blocks[space.boundary..].count(block => block.kind == :free)
@@ -85,17 +94,24 @@ pub fn is_fragmented(space: Space, words: Int) -> Bool {
   2 * space.room_for(words) < space.unused_words()
 }
 
-// The part of the reserve that a guess mustn't use up. With no free block and a survivor in every
-// line, a heap that's mostly garbage could never be compacted.
-fn last_resort(space: Space) -> Int { max(space.reserve / 4, 1) }
+// The part of the reserve that a plan which may run out of room has to leave. With less, and a
+// survivor in every line, a heap that's mostly garbage could never be compacted.
+fn last_resort(space: Space) -> Int { max(space.reserve / 4, min_free) }
+
+// Whether a block is worth evacuating. One that was taken since the last collection has no count,
+// and is left alone.
+fn is_sparse(block: Block) -> Bool {
+  block.kind == :small and 0 < block.live_words <= packed_words
+}
+
+pub fn sparse_count(space: Space) -> Int { space.blocks.count(is_sparse) }
 
 // Returns the emptiest small blocks, as many as are sure to fit in `room` free ones if each holds
-// the words that are expected from its count. A block that was taken since the last collection has
-// no count, and is left alone.
+// the words that are expected from its count.
 fn sparsest(blocks: [Block], room: Int, expected_words: fn(Int) -> Int) -> List<Int> {
   var sparse = List<Int>()
   for index, block in blocks {
-    if block.kind == :small and 0 < block.live_words <= packed_words { sparse.push(index) }
+    if is_sparse(block) { sparse.push(index) }
   }
 
   sparse.sort_by_int(index => Int(blocks[index].live_words))

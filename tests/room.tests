@@ -50,7 +50,7 @@ test "a large object isn't refused just because one round of compaction frees no
 
   // Each block keeps three of its four.
   for index in reverse 0..town.cars.size by 4 { town.heap.remove_root(town.cars.remove(index)) }
-  _ = town.heap.allocate_blank(0, 0, 600)
+  expect town.heap.allocate_blank(0, 0, 600) succeeds
 }
 
 // Fills a heap of any size with cars of any size, and thins them out, a few times over.
