@@ -76,3 +76,19 @@ test "whatever a heap held earlier, it can be filled to half without many collec
   left = town.bytes / 2 / 4 - town.car_words * town.cars.size
   expect town.plan_routes(rng.between(100, min(left - 3, 1000))) <= 20
 }
+
+test "cars are moved out of the only gap between bus lines that's wide enough for a table" {
+  var town = Town.new(1024 * kib, 8)
+
+  // The bus lines are spread over two thirds of the heap, and the cars take most of the rest.
+  for number in 1..=170 {
+    route = town.heap.allocate_blank(0, 0, 1000)
+    if number % 10 == 0 { _ = town.heap.add_root(route) }
+  }
+
+  for _ in 0..9000 {
+    town.cars.push(town.heap.add_root(town.heap.allocate_blank(0, 0, 7)))
+  }
+
+  expect town.heap.allocate_blank(0, 25_000, 0) succeeds
+}
