@@ -92,3 +92,40 @@ test "cars are moved out of the only gap between bus lines that's wide enough fo
 
   expect town.heap.allocate_blank(0, 25_000, 0) succeeds
 }
+
+// Returns the most words that lie between two of these large objects, or one and an end of the
+// heap.
+fn Town.widest_gap(self, large: [Root]) -> Int {
+  var widest = 0, end = 0
+  for object in large.map(root => @heap.root(root)).sorted_by(object => @heap.offset(object)) {
+    widest = max(widest, @heap.offset(object) - end)
+
+    // A large object has three words of header, and takes whole lines of four.
+    end = (@heap.offset(object) + 3 + @heap.data(object).size).round_up(4)
+  }
+
+  max(widest, @bytes / 4 - end)
+}
+
+test "a large object gets any gap that it fits in, if the heap is then half full" (seed: u32) {
+  set_time_limit(120s)
+  var rng = random.new(seed), bus_lines = List<Root>()
+  var town = Town.new(rng.between(32, 128) * 8 * kib, rng.between(8, 8 << rng.below(7)))
+  var left = town.bytes / 2 / 4
+
+  // A few of many routes are kept. Each counts as the two blocks that it may keep from the cars.
+  routes = rng.below(town.bytes / 4 / 1000)
+  for _ in 0..routes {
+    route = town.heap.allocate_blank(0, 0, rng.between(512, 1500))
+    if rng.below(routes) < 8 and left > town.bytes / 4 / 4 {
+      bus_lines.push(town.heap.add_root(route))
+      left -= 2 * 2048
+    }
+  }
+
+  town.fill()
+  gap = town.widest_gap(bus_lines)
+  words = min(if rng.chance(0.3) { gap } else { rng.between(gap / 2, gap) }, left)
+  town.thin_out(edit rng, 100 * 4 * (left - words) / town.bytes)
+  expect town.heap.allocate_blank(0, 0, words - 3) succeeds
+}
