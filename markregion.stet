@@ -505,6 +505,7 @@ fn Heap.make_room(edit self, shape: Shape) -> Int? {
   if policy.is_scattered(@space) { _ = @lift() }
   @allocate_or_retry(words, (edit heap) => heap.compact())
     else @allocate_or_retry(words, (edit heap) => heap.lift())
+    else @allocate_by_clearing(words)
 }
 
 // Makes room for a large object at the expense of the small blocks, until the boundary is at the
@@ -526,6 +527,16 @@ fn Heap.allocate_by_raising_boundary(edit self, words: Int) -> Int? {
   }
 
   none
+}
+
+// Makes room for a large object when each gap that's wide enough has small objects in it.
+fn Heap.allocate_by_clearing(edit self, words: Int) -> Int? {
+  claim @is_intact(old self)
+  claim if result is some(start) and (old self).is_sound() { @has_room(start, words) }
+  claim @epoch >= old @epoch
+
+  @collect_by(try policy.clearing(@space, words))
+  @take_room(words)
 }
 
 // Tries a remedy until there's room, or until it returns false to say that more of it won't help.

@@ -14,8 +14,8 @@ const packed_words = block_words - max_small_words
 const min_free = 2
 
 pub data Plan {
-  blocks: List<Int>,
-  keep_free: Int,  // Evacuation stops rather than leave fewer free blocks than this.
+  blocks: List<Int>,  // The blocks to empty. One that's free already stays free.
+  keep_free: Int,     // Evacuation stops rather than leave fewer free blocks than this.
 }
 
 // How many of a heap's blocks are kept free to evacuate into.
@@ -80,6 +80,21 @@ pub fn lift(space: Space) -> Plan {
   }
 
   Plan { blocks, keep_free }
+}
+
+// The plan that empties a gap between large objects, for one of this size. Unlike `lift`, it moves
+// small objects down too, into the gaps that are too narrow. There's none if it couldn't help.
+pub fn clearing(space: Space, words: Int) -> Plan? {
+  claim if result is some(plan) { plan.keep_free >= min_free }
+
+  start = try space.find_gap(words)
+  var blocks = List<Int>()
+  for index in start / block_words..(start + words).ceil_div(block_words) {
+    if space.blocks[index].kind != :large { blocks.push(index) }
+  }
+
+  if blocks.size > space.free_blocks - space.reserve { return none }
+  Plan { blocks, keep_free: last_resort(space) }
 }
 
 // Whether most of the free blocks are mixed in with small ones.

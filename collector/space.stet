@@ -17,7 +17,7 @@ const max_class = 9
 // About how many blocks `room_for` looks at.
 const sampled_blocks = 512
 
-// A small block is `evacuating` during a collection that moves its objects out.
+// A block is `evacuating` during a collection that moves its objects out, and puts none in it.
 pub type Kind = free | small | large | evacuating
 
 pub data Block {
@@ -318,6 +318,30 @@ fn Space.find_large_run(self, from_block: Int, line_count: Int) -> Int? {
   none
 }
 
+// Returns where the lowest run of this many words starts that has no large object in it, whatever
+// small ones it has.
+pub fn Space.find_gap(self, words: Int) -> Int? {
+  var first = 0
+  for index in 0..@boundary {
+    var from = index * block_lines
+    end = from + block_lines
+    if @blocks[index].kind != :large {
+      if (end - first) * line_words >= words { return first * line_words }
+      continue
+    }
+
+    while @find_hole(index, from, 1) is some(hole) {
+      if hole.first != from { first = hole.first }
+      if (hole.end - first) * line_words >= words { return first * line_words }
+      from = hole.end
+    }
+
+    if from != end { first = end }
+  }
+
+  none
+}
+
 // Cuts a range at the ends of blocks, and calls `visit` with the start and size of each piece.
 inline fn for_each_piece(start: Int, words: Int, visit: fn(Int, Int)) {
   var at = start
@@ -328,9 +352,14 @@ inline fn for_each_piece(start: Int, words: Int, visit: fn(Int, Int)) {
   }
 }
 
-// Forgets what's in use, so that a trace can say. Nothing may be allocated until `sweep`.
+// Forgets what's in use, so that a trace can say. Nothing may be allocated until `sweep`. To keep
+// evacuation out of a free block, list it with those to evacuate. It has to be below the boundary,
+// where `extent_after` doesn't count on it.
 pub fn Space.begin_collection(edit self, evacuate: [Int]) {
-  require every index in evacuate { @blocks[index].kind == :small }
+  require every index in evacuate {
+    @blocks[index].kind == :small or (@blocks[index].kind == :free and index < @boundary)
+  }
+
   claim every word in 0..old @blocks.size * block_words {
     if is_in_use(old @blocks, word) { is_in_use(@blocks, word) }
   }
@@ -338,7 +367,11 @@ pub fn Space.begin_collection(edit self, evacuate: [Int]) {
   (@cursor, @overflow, @shared_from) = (Cursor {}, Cursor {}, 0)
   for edit block in @blocks[..@extent] { block.live_words = 0 }
   @used[..@extent * block_groups].fill(0)
-  for index in evacuate { @blocks[index].kind = :evacuating }
+  for index in evacuate {
+    if @blocks[index].kind == :free { @free_blocks -= 1 }
+    @extent = max(@extent, index + 1)
+    @blocks[index].kind = :evacuating
+  }
 }
 
 pub inline fn Space.is_evacuating(self, offset: Size) -> Bool {

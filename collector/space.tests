@@ -50,6 +50,19 @@ test "a large object goes back to a gap that a larger one passed over" {
   expect space.allocate(3 * block_words) == block_words and space.allocate(1024) == 0
 }
 
+test "a gap runs through small blocks, and into the large ones at its ends" {
+  var space = Space.new(4, 0, 4)
+  _ = space.allocate(4 * block_words)
+  space.begin_collection([])
+  space.mark_large(600, 1000)
+  space.mark_large(3 * block_words + 400, block_words - 400)
+  space.sweep()
+  _ = space.allocate(1)
+  gap = 3 * block_words + 400 - 1600
+  expect space.find_gap(600) == 0 and space.find_gap(601) == 1600
+  expect space.find_gap(gap) == 1600 and space.find_gap(gap + 1) is none
+}
+
 test "allocation leaves the reserve free" {
   var space = Space.new(5, 2, 5)
   words = each(1, 500, 513, 2049, 3 * block_words)
