@@ -376,6 +376,13 @@ test "a roomy heap only fills as much of its array as it uses" {
   expect heap.chain(head) == List.filled_by(1000, index => u32(999 - index))
 }
 
+test "an object that only the spare blocks would make room for doesn't fill the array" {
+  var heap = Heap.new(64 << 20)
+  _ = heap.add_root(heap.allocate(0, [], [7]))
+  expect heap.allocate_blank(0, 0, (63 << 20) / word_bytes) fails OutOfMemory { .. }
+  expect heap.words.size * word_bytes < 4 << 20
+}
+
 test "large objects stay together at the bottom, however they're mixed with small ones" {
   var heap = Heap.new(32 << 20), tables = List<Root>()
   head = heap.add_root(heap.allocate(0, [none], [0]))
