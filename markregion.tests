@@ -383,6 +383,23 @@ test "an object that only the spare blocks would make room for doesn't fill the 
   expect heap.words.size * word_bytes < 4 << 20
 }
 
+test "a size that even an empty heap refuses takes no more of the array" {
+  (blocks, wanted, extra) = (each(8, 96), each(0..6), each(-1, 0, 1))
+  data_count = (blocks - wanted) * block_words - 3 + extra
+  var empty = Heap.with_boundary(blocks, 1), heap = Heap.with_boundary(blocks, 1)
+  _ = empty.allocate_blank(0, 0, data_count) catch _ {
+    _ = heap.add_root(heap.allocate(0, [], [7]))
+    filled = heap.words.size
+    expect heap.allocate_blank(0, 0, data_count) fails OutOfMemory { .. }
+
+    // The collection may evacuate the one small block.
+    expect heap.words.size <= filled + 2 * block_words
+    return
+  }
+
+  expect data_count + 3 <= (blocks - empty.space.reserve) * block_words
+}
+
 test "large objects stay together at the bottom, however they're mixed with small ones" {
   var heap = Heap.new(32 << 20), tables = List<Root>()
   head = heap.add_root(heap.allocate(0, [none], [0]))
