@@ -516,7 +516,7 @@ fn Heap.allocate_by_raising_boundary(edit self, words: Int) -> Int? {
   claim @epoch >= old @epoch
 
   // An object that can never fit mustn't make the heap use more memory.
-  if words > @space.blocks.size * block_words { return none }
+  if words > (@space.blocks.size - @space.reserve) * block_words { return none }
 
   while @space.boundary < @space.blocks.size {
     spec earlier = self
