@@ -3,7 +3,7 @@
 // Vehicles are picked at random. Each lane change is forgotten a short while later, and after every
 // eighteen of them a car ends its journey, and a new car with a new route takes its place.
 
-import markregion { Heap, Ref, Root }
+import markregion { Capacity, Heap, Ref, Root }
 import random
 
 const fleet_tag: u8 = 0
@@ -36,6 +36,9 @@ pub fn live_bytes(vehicles: Vehicles) -> Int {
   cars = vehicles - vehicles / vehicles_per_bus
   4 * (vehicles * 7 + cars * 33 + vehicles / vehicles_per_line * 2803)
 }
+
+// Whatever number of vehicles is allowed, there's a heap of twice their live data.
+claim every vehicles: Vehicles { Capacity.of(2 * live_bytes(vehicles)) is not none }
 
 pub type Day {
   pub readonly heap: Heap,
