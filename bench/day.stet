@@ -28,7 +28,8 @@ const vehicles_per_watched = 400
 pub const lane_changes_per_journey = 18
 pub const lane_changes_under_way = 256
 
-pub type Vehicles = Int where vehicles_per_line <= it < 1 << 31
+// Any more would need a heap of over 8 GiB.
+pub type Vehicles = Int where vehicles_per_line <= it <= 27_595_098
 
 // About how much is alive at any time: for each vehicle its place in the fleet and itself, a car's
 // route, and the bus lines.
