@@ -1,7 +1,9 @@
 # Notes
 
 ## Open questions
-- SPEC.md keeps large objects separately, and also asks for a heap of about twice the live data. The two can conflict. Large objects never move and never share a block with small ones, so if many scattered ones survive, the gaps between them are lost to anything that doesn't fit there or is small. Should those gaps be lent to small objects as a last resort? For now they aren't, and the allocation is refused.
+- SPEC.md keeps large objects separately, and also asks for a heap of about twice the live data. The two can conflict. Large objects never move and never share a block with small ones, so a heap that's far from half full can refuse an allocation in two ways:
+  - A large survivor keeps its whole block from small objects. Fill a heap with routes of 2 KiB and keep every fourth, and it refuses a car though it's a quarter full. Should the rest of such a block be lent to small objects as a last resort? For now it isn't.
+  - A new large object has to fit between the survivors. Ten routes of 4 KB, spread over an otherwise empty heap of 64 MiB, make it refuse a table of 10 MiB. Should large objects be moved as a last resort? That would cure both, but their offsets could then change. For now they aren't.
 
 ## Rules that must always hold
 1. Whatever I can reach from a root keeps its tag, its data and its references, however often the heap is collected.
@@ -15,5 +17,5 @@
 - An allocation that's refused has still collected, so Refs expire then too.
 - One allocation may run several collections, and `stats.collections` counts each. `collect()` runs exactly one.
 - Allocating a large object may collect even though the heap is mostly empty, to move small objects out of its way. That happens a few times in a heap's life.
-- The two spare blocks are 16 KiB, so a heap of under about 64 KiB needs to be more than twice its live data.
+- The two spare blocks are 16 KiB, so a heap of under about 64 KiB needs to be more than twice its live data. So does one of about that size that keeps large objects as well as small ones.
 - A root always has an object. A Root that's dropped without `remove_root` keeps it for as long as the heap.

@@ -63,14 +63,14 @@ The benchmark is a whole day in which the caller does little but use the heap: 2
 - **Neighbors.** Holes are filled from their ends, so an object usually sits right before the one that was made before it, and evacuation keeps the two together. Make a route and then its car, and one cache miss often serves both.
 - **Tracing** stops the program, and marks exactly the lines that live objects touch.
 - **Evacuation.** A thirty-second of the blocks, and at least two, are kept spare. A collection copies objects out of the blocks that the last one found emptiest, and when the spare room runs out it leaves the rest where they are. If the heap is still fragmented, further collections compact it. So an object of up to 2 KiB is only refused once every block of small objects is over three quarters full.
-- **Large objects,** of over 2 KiB, take runs of lines in blocks of their own, and never move. Small objects are moved out of their way. The gaps between them only serve large objects that fit there, so a program with many scattered ones may need a larger heap.
+- **Large objects,** of over 2 KiB, take runs of lines in blocks of their own, and never move. Small objects are moved out of their way, but other large ones aren't, and the rest of a large object's block is no use to small ones. So a program whose large objects survive here and there may need much more than twice its live data. Make the long-lived ones first, and they stay together.
 - **Memory.** The array is reserved at once, in huge pages where the system has them, and filled as it's used. It may all be filled at once if large objects take over a tenth of it, or if the heap is small. Besides the heap's size there are 36 KiB of margins, the tables of lines and blocks (under 1% of the heap), 8 bytes for a root, and the trace's stack (up to 8 bytes for a live object).
 
 ## What's proved, and what's tested
 **Proved,** for every heap, every size of object and every choice of blocks to evacuate:
 - **Contents.** After a collection or an allocation, any path of references from a root leads to the same tag, count of references and data as before.
 - **One copy.** Two such paths lead to one object afterward exactly if they did before.
-- **No overlap.** No two live objects share a word, and the allocator never hands out a word of one. It puts small objects only in small blocks, and large ones only in large blocks.
+- **No overlap.** No two live objects share a word, and the allocator never hands out a word of one. A new small object goes in a small block, and a new large one in large blocks.
 - **Running out of room.** All of that holds wherever an evacuation runs out of room, and when an allocation is refused. It goes on holding for the calls after that.
 - **The calls.** An allocation that succeeds makes a new object with the tag, references and data that were asked for. Reading gives what the object holds. Writing a reference, a data word or a root changes that and nothing else, and a new root never takes the place of one that's in use.
 - **Expiry.** Every allocation, even a refused one, and every collection makes all earlier Refs expire for good.
@@ -90,6 +90,6 @@ promises.stet states the first three as a caller sees them. The claims on each c
 - That a Ref or a Root is from this heap. That rests on each heap's random number, so the chance that one check misses is about 1 in 2^63 for a Ref, and that times the number of roots for a Root.
 - That an object which a reference or a root leads to is in the part of the array that has been filled. That the array always grows far enough is only tested.
 
-**Only tested:** that the room of unreachable objects comes back, which blocks are searched for a hole and which are evacuated, how full the heap gets before it refuses, and the figures in `stats`.
+**Only tested:** that the room of unreachable objects comes back, which blocks are searched for a hole and which are evacuated, that a collection leaves large objects where they are and apart from small ones, how full the heap gets before it refuses, how often it collects, and the figures in `stats`.
 
-The tests compare the heap with a plain graph that never frees anything. Those runs include objects of over 511 references or 8,190 data words, and evacuations that run out of room midway, and they check that they get there. Other tests try each use of an expired Ref or another heap's, and compare the demo and the benchmark with the same traffic in ordinary values. At full size, test/full_size.stet compares the demo, and test/morning.stet a tenth of the day. slow/whole_day.stet does the whole day, and isn't part of the gate.
+The tests compare the heap with a plain graph that never frees anything. Those runs include objects of over 511 references or 8,190 data words, and evacuations that run out of room midway, and they check that they get there. Others fill a heap and thin it out several times, and check that it can still be filled to half, and that a large object gets any gap that it fits in. Still others try each use of an expired Ref or another heap's, and compare the demo and the benchmark with the same traffic in ordinary values. At full size, test/full_size.stet compares the demo, and test/morning.stet a tenth of the day. slow/whole_day.stet does the whole day, and isn't part of the gate.
