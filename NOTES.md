@@ -17,5 +17,5 @@
 - An allocation that's refused has still collected, so Refs expire then too.
 - One allocation may run several collections, and `stats.collections` counts each. `collect()` runs exactly one.
 - Allocating a large object may collect even though the heap is mostly empty, to move small objects out of its way. That happens a few times in a heap's life.
-- The two spare blocks are 16 KiB, so a heap of under about 64 KiB needs to be more than twice its live data. So does one of about that size that keeps large objects as well as small ones.
+- The two spare blocks are 16 KiB, so a heap of under about 64 KiB needs to be more than twice its live data. One of about that size may too, if it keeps large objects as well as small ones.
 - A root always has an object. A Root that's dropped without `remove_root` keeps it for as long as the heap.
