@@ -200,7 +200,7 @@ inline fn Space.line_after(self, hole: Cursor?) -> Size {
 }
 
 // Returns the first hole in a block, from one of its lines on, that has at least `min_lines` lines.
-inline fn Space.find_hole(self, block: Size, from: Size, min_lines: Int) -> Run? {
+pub inline fn Space.find_hole(self, block: Size, from: Size, min_lines: Int) -> Run? {
   claim if result is some(hole) {
     from <= hole.first < hole.end <= (block + 1) * block_lines
       and lines.is_unused(@used, hole.first, hole.end)
@@ -372,6 +372,19 @@ pub fn Space.begin_collection(edit self, evacuate: [Int]) {
     @extent = max(@extent, index + 1)
     @blocks[index].kind = :evacuating
   }
+}
+
+// Starts afresh from a packed heap, which has large blocks at the bottom and small ones at the top.
+// No line is marked, so a collection has to follow.
+pub fn Space.lay_out(edit self, large_blocks: Int, first_small: Int) {
+  require 0 <= large_blocks <= first_small <= @blocks.size
+
+  @begin_collection([])
+  @extent = @blocks.size
+  @blocks[..large_blocks].fill(Block { kind: :large })
+  @blocks[large_blocks..first_small].fill(Block { kind: :free })
+  @blocks[first_small..].fill(Block { kind: :small })
+  @free_blocks = first_small - large_blocks
 }
 
 pub inline fn Space.is_evacuating(self, offset: Size) -> Bool {

@@ -1,0 +1,84 @@
+import ./objects { null }
+
+// A space just after a collection that found these ranges of words, in blocks of these kinds.
+fn collected(kinds: [space.Kind], live: [(Int, Int)]) -> Space {
+  var room = Space.new(kinds.size, 0, kinds.size)
+  _ = room.allocate(kinds.size * block_words)
+
+  // Each small block is freed on its own, so that it's the one that is taken next.
+  for small, kind in kinds {
+    if kind != :small { continue }
+
+    room.begin_collection([])
+    for index in 0..kinds.size {
+      if index != small { room.mark(index * block_words, 1) }
+    }
+
+    room.sweep()
+    _ = room.take_free_block(0)
+  }
+
+  room.begin_collection([])
+  for (start, size) in live { room.mark_large(start, size) }
+  room.sweep()
+  expect room.blocks.map(block => block.kind) == kinds
+  room
+}
+
+// An array in which each word holds its own offset.
+fn numbered(blocks: Int) -> List<u32> { List.filled_by(blocks * block_words, word => u32(word)) }
+
+test "large objects close up, even where one overlaps its old place" {
+  live = [(0, 600), (604, 5000), (8000, 513)]
+  var room = collected([:large, :large, :large, :large, :large], live), words = numbered(5)
+  moves = pack(edit words, edit room)
+  expect live.map(((start, _)) => moves.apply(u32(start))) == [0, 600, 5600]
+  expect words[600..5600] == numbered(5)[604..5604] and words[5600..6113] == numbered(5)[8000..8513]
+  expect not moves.has_brought(599) and moves.has_brought(600) and moves.apply(null) == null
+  expect room.blocks.map(block => block.kind) == [:large, :large, :large, :free, :free]
+}
+
+test "a large object passes small blocks, though no block is free" {
+  var room = collected([:small, :large, :large, :small], [(7, 2), (2052, 4092), (6200, 1)])
+  var words = numbered(4)
+  moves = pack(edit words, edit room)
+  expect moves.apply(2052) == 0 and words[..4092] == numbered(4)[2052..6144]
+  expect moves.apply(7) == 2 * block_words + 7 and words[2 * block_words + 7] == 7
+  expect moves.apply(6200) == 6200 and not moves.has_brought(6200)
+  expect room.blocks.map(block => block.kind) == [:large, :large, :small, :small]
+}
+
+// What comes next in the heap: a gap, and then a large object or a small block.
+data Stretch { gap: Words, size: Words, is_small: Bool }
+type Words = Int where 0 <= it <= 2 * block_words
+type Stretches = List<Stretch> where it.size <= 8
+
+test "each live word is where the moves say, and no gap is left" (stretches: Stretches) {
+  var kinds = List<space.Kind>(), live = List<(Int, Int)>(), end = 0, large_words = 0
+  for stretch in stretches {
+    start = (end + stretch.gap).round_up(if stretch.is_small { block_words } else { line_words })
+    size = if stretch.is_small { block_words } else { 513 + stretch.size }
+    end = start + size
+    live.push((start, size))
+    kinds.grow_to(start / block_words, :free)
+    kinds.grow_to(end.ceil_div(block_words), if stretch.is_small { :small } else { :large })
+    if not stretch.is_small { large_words += size.round_up(line_words) }
+  }
+
+  kinds.push(:free)
+  var room = collected(kinds, live), words = numbered(kinds.size)
+  moves = pack(edit words, edit room)
+  for (start, size) in live {
+    to = moves.apply(u32(start))
+    for word in u32(start)..u32(start + size) {
+      now = moves.apply(word)
+      expect now - to == word - start and words[now] == word
+      expect moves.has_brought(now) == (now != word)
+      expect room.blocks[now / block_words].kind == kinds[word / block_words]
+    }
+  }
+
+  (large, small) = (large_words.ceil_div(block_words), kinds.count(kind => kind == :small))
+  expect room.free_blocks == kinds.size - large - small
+  expect room.blocks[large..kinds.size - small].all(block => block.kind == :free)
+}
