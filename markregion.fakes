@@ -9,3 +9,9 @@ internal fn evacuate(edit heap: Heap, room: Size, is_chosen: fn(Int) -> Bool) {
 
   heap.collect_by(Plan { blocks, keep_free: max(heap.space.free_blocks - room, 0) })
 }
+
+// Collects, and then packs the heap whether it needs it or not.
+internal fn pack(edit heap: Heap) {
+  heap.collect()
+  heap.pack()
+}

@@ -10,6 +10,7 @@ part rules, promises
 import ./collector/graph { Object }
 import ./collector/lines { block_words, word_bytes }
 import ./collector/objects { Mark, Shape, null }
+import ./collector/packing { Moves }
 import ./collector/policy { Plan }
 import ./collector/space { Space }
 import ./collector/tracer { RootEntry }
@@ -455,7 +456,24 @@ fn Heap.collect_by(edit self, plan: Plan) {
     @grow_to(@space.extent_after(most_taken))
   }
 
-  spec grown = self
+  @trace(plan, Moves.nothing())
+}
+
+// Puts the large objects side by side and the free blocks together, straight after a collection.
+fn Heap.pack(edit self) {
+  claim @is_intact(old self)
+  claim @epoch > old @epoch
+
+  @grow_to(@space.blocks.size)
+  moves = packing.pack(edit @words[front_margin..], edit @space)
+  for edit root in @roots { root.at = moves.apply(root.at) }
+  @trace(Plan { blocks: [], keep_free: 0 }, moves)
+}
+
+// Runs a collection, in an array that has grown far enough for the plan.
+fn Heap.trace(edit self, plan: Plan, take moves: Moves) {
+  claim @epoch > old @epoch and @stats.collections == old @stats.collections + 1
+
   @epoch += 1
   @mark = objects.other_mark(@mark)
   @space.begin_collection(plan.blocks)
@@ -466,6 +484,7 @@ fn Heap.collect_by(edit self, plan: Plan) {
     edit @objects,
     @mark,
     plan.keep_free,
+    moves,
   )
   @space.sweep()
   @stats.collections += 1
@@ -473,7 +492,6 @@ fn Heap.collect_by(edit self, plan: Plan) {
   @stats.live_bytes = @space.live_words() * word_bytes
   @stats.evacuated += counts.evacuated
   @stats.stranded += counts.stranded
-  prove @is_intact(grown)
 }
 
 // Returns the start of some unused room, or none if it's time to collect.

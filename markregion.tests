@@ -201,6 +201,22 @@ test "after a move, every reference and root leads to the one copy" {
   expect heap.ref(heap.root(fleet), 599) == moved
 }
 
+test "packing counts each object that it moves, once" {
+  var heap = Heap.with_boundary(8, 4)
+  routes = List.filled_by(3, number => heap.add_root(heap.allocate(1, [], [u32(number); 997])))
+  car = heap.add_root(heap.allocate(2, [heap.root(routes[2]), heap.root(routes[2])], [7]))
+  heap.set_root(routes[1], heap.root(routes[0]))
+
+  // The first route stays, the last takes the place of the second, and the car goes to the top.
+  pack(edit heap)
+  expect routes.map(route => heap.offset(heap.root(route))) == [0, 0, 1000]
+  expect heap.offset(heap.root(car)) / block_words == 7 and heap.stats.evacuated == 2
+  expect heap.ref(heap.root(car), 1) == heap.root(routes[2])
+  expect heap.data(heap.root(routes[2])) == [u32(2); 997]
+  heap.pack()
+  expect heap.stats.evacuated == 2 and heap.stats.live_objects == 3
+}
+
 test "an evacuation that runs out of room at any point leaves the heap whole" {
   var heap = Heap.new(96 * kib)
   head = heap.add_root(heap.allocate(0, [none, none], [0]))

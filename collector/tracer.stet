@@ -1,12 +1,15 @@
 // Finds everything that's reachable from the roots, and marks the lines that it touches. An object
 // in an evacuating block is copied out when it's first reached, if there's room, and otherwise it's
 // marked where it is. So the heap is whole at the end, wherever the room ran out.
+//
+// After a packing, an object's references still have the old offsets until it's first reached.
 
 part proofs/tracer
 
 import ./graph { Object }
 import ./lines
 import ./objects { Mark, null }
+import ./packing { Moves }
 import ./space { Cursor, Space }
 
 // How many references wait between being prefetched and being followed. Tracing is mostly cache
@@ -35,6 +38,7 @@ pub data Counts { live: Int = 0, evacuated: Int = 0, stranded: Int = 0 }
 type Tracer {
   mark: Mark,
   keep_free: Int,
+  moves: Moves,
   destination: Cursor = Cursor {},
   pending: List<Slots> = [],
   counts: Counts = Counts {},
@@ -42,8 +46,8 @@ type Tracer {
 }
 
 // Gives every reachable object `mark`, which no object has yet, and updates the roots and
-// references of those that move. It leaves at least `keep_free` of the free blocks. `all` is the
-// proofs' list of objects.
+// references of those that move. It leaves at least `keep_free` of the free blocks. The roots have
+// caught up with `moves`, and the references haven't. `all` is the proofs' list of objects.
 pub fn trace(
   edit words: [u32],
   edit space: Space,
@@ -51,6 +55,7 @@ pub fn trace(
   edit all: ProofOnly<List<Object>>,
   mark: Mark,
   keep_free: Int,
+  take moves: Moves,
 ) -> Counts {
   spec is_sound = graph.is_whole(old words, old all, objects.other_mark(mark))
     and are_in_use(old space, old all)
@@ -65,7 +70,13 @@ pub fn trace(
   claim if is_sound { roots_follow(old all, old roots, all, roots) }
   claim every index in 0..roots.size { roots[index].refs == (old roots)[index].refs }
 
-  var tracer = Tracer { mark, keep_free, progress: proof_only(Progress.at_start(words, all)) }
+  var tracer = Tracer {
+    mark,
+    keep_free,
+    moves,
+    progress: proof_only(Progress.at_start(words, all)),
+  }
+
   proof if is_sound { start_is_sound(words, space, all, mark) }
   for index in 0..roots.size {
     invariant if is_sound {
@@ -227,6 +238,7 @@ inline fn Tracer.visit(edit self, edit words: [u32], edit space: Space, at: u32)
   @counts.live += 1
   prove if is_sound { not earlier.after[id].is_alive() }
   proof if is_sound { can_stay(earlier, space, @destination, id) }
+  if not @moves.is_empty() { @catch_up(edit words, at) }
   if objects.is_large(header) {
     found = visit_large(edit words, edit space, at)
     proof if is_sound {
@@ -263,6 +275,15 @@ inline fn Tracer.visit(edit self, edit words: [u32], edit space: Space, at: u32)
 
   @progress = proof_only(earlier.visited(id, home))
   (home, found)
+}
+
+// Brings an object's references up to date with a packing, and counts its own move.
+fn Tracer.catch_up(edit self, edit words: [u32], at: u32) {
+  for slot in at - objects.ref_count(words, at, words[at])..at {
+    words[slot] = @moves.apply(words[slot])
+  }
+
+  if @moves.has_brought(at) { @counts.evacuated += 1 }
 }
 
 // Returns the offset of the copy, or `at` if there's no room for one.

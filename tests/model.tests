@@ -17,6 +17,7 @@ type Step =
   | garbage(u8)
   | collect
   | evacuate(u8, Room)  // A mask that picks the blocks, and how many free ones they may go to.
+  | pack
 
 type Room = Int where 0 <= it <= 2
 
@@ -123,6 +124,10 @@ fn Pair.apply(edit self, step: Step) {
       after = @heap.stats
       expect @compare() == after.live_objects
       if after.evacuated > before.evacuated and after.stranded > before.stranded { @cut_short += 1 }
+    }
+    :pack => {
+      markregion.pack(edit @heap)
+      expect @compare() == @heap.stats.live_objects
     }
   }
 }
@@ -273,5 +278,36 @@ test "they agree while the objects that wide ones refer to are moved" (seed: u8)
   }
 
   expect moves_under_wide > 0 and pair.refusals == 0
+  pair.run(:collect)
+}
+
+// The offsets of the rooted objects that are large.
+fn Pair.large_offsets(self) -> List<Int> {
+  objects = @roots.map(root => @heap.root(root))
+  large = objects.filter(object => @heap.ref_count(object) + @heap.data(object).size >= 512)
+  large.map(object => @heap.offset(object))
+}
+
+test "they agree while large objects are packed, which no other collection moves" (seed: u8) {
+  set_time_limit(120s)
+  var pair = Pair { heap: Heap.with_boundary(32, each(4, 32)) }, rng = random.new(seed), moves = 0
+  for _ in 0..40 {
+    for _ in 0..3 {
+      size = ObjectSize.all[rng.below(ObjectSize.all.size)]
+      table = TableSize.all[rng.below(TableSize.all.size)]
+      pair.run(:allocate_table(size, table, if rng.chance(0.7) { none } else { u8(rng.below(9)) }))
+    }
+
+    for _ in 0..30 { pair.run(random_step(edit rng, pair.roots.size < 12)) }
+    offsets = pair.large_offsets()
+    pair.run(:collect)
+    pair.run(:evacuate(255, 2))
+    expect pair.large_offsets() == offsets
+    pair.run(:pack)
+    if pair.large_offsets() != offsets { moves += 1 }
+    if moves == 3 { break }
+  }
+
+  expect moves == 3
   pair.run(:collect)
 }
