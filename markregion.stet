@@ -364,7 +364,8 @@ pub inline fn Heap.data(self, object: Ref) -> edit [u32] {
 }
 
 // Returns where an object starts in the array, in words. Two Refs lead to the same object exactly
-// when their offsets are equal. An offset may change whenever Refs expire.
+// when their offsets are equal. An offset may change whenever Refs expire, but a large object's
+// doesn't in `collect`.
 pub inline fn Heap.offset(self, object: Ref) -> Int {
   claim @is_current(object)
   claim if @accepts(object) { result == @object(object).start() }
@@ -516,14 +517,15 @@ fn Heap.make_room(edit self, shape: Shape) -> Int? {
     invariant @is_intact(old self) and @epoch > old @epoch
   }
 
-  // A heap with unused room but no hole for a small object counts as fragmented, so all that can be
-  // done for one has been.
-  if not shape.is_large() { return @take_room(words) }
+  // A heap with unused room but no hole for a small object counts as fragmented, so evacuation has
+  // done all that it can for one.
+  if not shape.is_large() { return @take_room(words) else @allocate_by_packing(words) }
 
   if policy.is_scattered(@space) { _ = @lift() }
   @allocate_or_retry(words, (edit heap) => heap.compact())
     else @allocate_or_retry(words, (edit heap) => heap.lift())
     else @allocate_by_clearing(words)
+    else @allocate_by_packing(words)
 }
 
 // Makes room for a large object at the expense of the small blocks, until the boundary is at the
@@ -554,6 +556,21 @@ fn Heap.allocate_by_clearing(edit self, words: Int) -> Int? {
   claim @epoch >= old @epoch
 
   @collect_by(try policy.clearing(@space, words))
+  @take_room(words)
+}
+
+// The last resort, which moves large objects. It leaves them alone unless that's sure to make room.
+fn Heap.allocate_by_packing(edit self, words: Int) -> Int? {
+  claim @is_intact(old self)
+  claim if result is some(start) and (old self).is_sound() { @has_room(start, words) }
+  claim @epoch >= old @epoch
+
+  // Packing moves small blocks whole, and an earlier remedy may have left sparse ones.
+  while not policy.fits_once_packed(@space, words) {
+    if policy.sparse_count(@space) < 2 or not @compact() { return none }
+  }
+
+  @pack()
   @take_room(words)
 }
 

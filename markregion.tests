@@ -497,3 +497,23 @@ test "the callers that the rules are proved on run to their ends" {
   car = heap.allocate(2, [heap.allocate(1, [], [10, 20])], [7])
   expect heap.ref(car, 0) is some(route) and write_is_private(edit heap, car, route, 0, 99)
 }
+
+test "packing makes room for exactly the objects that it's tried for" {
+  (routes, extra) = (each(1..8), each(0, 1))
+  var heap = Heap.new(256 * kib), kept = List<Root>()
+  car = heap.add_root(heap.allocate(2, [], [7]))
+  for _ in 0..routes {
+    _ = heap.allocate_blank(0, 0, 7000)
+    kept.push(heap.add_root(heap.allocate_blank(1, 0, 510 + 2 * routes)))
+  }
+
+  // Of the 32 blocks, two are spare and the car has one.
+  room = 29 * block_words - routes * (513 + 2 * routes).round_up(lines.line_words)
+  offset = heap.offset(heap.root(kept[0]))
+  _ = heap.allocate_blank(0, 0, room - 3 + extra) catch _ {
+    expect extra == 1 and heap.offset(heap.root(kept[0])) == offset
+    return
+  }
+
+  expect extra == 0 and heap.data(heap.root(car)) == [7]
+}

@@ -1,5 +1,5 @@
-// Decides which blocks a collection evacuates. A bad choice costs time or room, but never an
-// object.
+// Decides which blocks a collection evacuates, and when the heap is packed. A bad choice costs time
+// or room, but never an object.
 
 import ./lines { block_words }
 import ./objects { max_small_words }
@@ -95,6 +95,13 @@ pub fn clearing(space: Space, words: Int) -> Plan? {
 
   if blocks.size > space.free_blocks - space.reserve { return none }
   Plan { blocks, keep_free: last_resort(space) }
+}
+
+// After a collection, whether packing would leave room for an object of this size.
+pub fn fits_once_packed(space: Space, words: Int) -> Bool {
+  small_blocks = space.blocks.count(block => block.kind == :small)
+  room = (space.blocks.size - space.reserve - small_blocks) * block_words - space.large_words()
+  room >= if words > max_small_words { words } else { block_words }
 }
 
 // Whether most of the free blocks are mixed in with small ones.

@@ -440,6 +440,18 @@ pub fn Space.sweep(edit self) {
 
 pub fn Space.live_words(self) -> Int { @blocks.sum(block => Int(block.live_words)) }
 
+// The room that large objects take, in whole lines.
+pub fn Space.large_words(self) -> Int {
+  var used_lines = 0
+  for index, block in @blocks {
+    if block.kind == :large {
+      used_lines += @used.chunk(index, block_groups).sum(group => group.count_ones())
+    }
+  }
+
+  used_lines * line_words
+}
+
 // After a collection, the room that there would be if the small objects were packed together.
 pub fn Space.unused_words(self) -> Int {
   var unused = (@free_blocks - @reserve) * block_words

@@ -132,3 +132,16 @@ test "a heap whose routes have moved can be filled until it refuses, and then us
   expect depot.heap.allocate_blank(0, 0, 31 * mib / 4) succeeds
   expect depot.has_its_routes()
 }
+
+test "routes stay where they are for an object that fits between them, or that never could" {
+  var depot = Depot.new(256 * kib, 50, 1000)
+  for _ in 0..50 { depot.add_route() }
+  depot.thin_out(9, 10)
+  offsets = depot.offsets()
+  for _ in 0..20 {
+    expect depot.heap.allocate_blank(0, 0, 8000) succeeds
+    expect depot.heap.allocate_blank(0, 0, 220 * kib / 4) fails markregion.OutOfMemory { .. }
+  }
+
+  expect depot.offsets() == offsets
+}
