@@ -238,9 +238,8 @@ inline fn Tracer.visit(edit self, edit words: [u32], edit space: Space, at: u32)
   @counts.live += 1
   prove if is_sound { not earlier.after[id].is_alive() }
   proof if is_sound { can_stay(earlier, space, @destination, id) }
-  if not @moves.is_empty() { @catch_up(edit words, at) }
-  if objects.is_large(header) {
-    found = visit_large(edit words, edit space, at)
+  if objects.is_large(header) or not @moves.is_empty() {
+    found = @visit_in_place(edit words, edit space, at)
     proof if is_sound {
       visit_agrees(earlier, old words, words, @mark, id, at)
       visit_opens(earlier, old words, words, @mark, id, at, found)
@@ -275,15 +274,6 @@ inline fn Tracer.visit(edit self, edit words: [u32], edit space: Space, at: u32)
 
   @progress = proof_only(earlier.visited(id, home))
   (home, found)
-}
-
-// Brings an object's references up to date with a packing, and counts its own move.
-fn Tracer.catch_up(edit self, edit words: [u32], at: u32) {
-  for slot in at - objects.ref_count(words, at, words[at])..at {
-    words[slot] = @moves.apply(words[slot])
-  }
-
-  if @moves.has_brought(at) { @counts.evacuated += 1 }
 }
 
 // Returns the offset of the copy, or `at` if there's no room for one.
@@ -338,8 +328,14 @@ fn Tracer.evacuate(
   }
 }
 
-fn visit_large(edit words: [u32], edit space: Space, at: u32) -> Slots {
+// Visits an object that this trace doesn't move: a large one, or any after a packing.
+fn Tracer.visit_in_place(edit self, edit words: [u32], edit space: Space, at: u32) -> Slots {
   shape = objects.shape_of(words, at)
+  if not @moves.is_empty() {
+    for slot in at - shape.refs..at { words[slot] = @moves.apply(words[slot]) }
+    if @moves.has_brought(at) { @counts.evacuated += 1 }
+  }
+
   words[at] = objects.with_other_mark(words[at])
   space.mark_large(at - shape.refs, shape.words())
   Slots { from: u32(at - shape.refs), to: at }
