@@ -78,6 +78,15 @@ test "a heap that keeps every fourth of a heapful of routes has room for lane ch
   expect depot.has_its_routes()
 }
 
+test "lane changes take a handful of collections, though routes survive in nearly every block" {
+  set_time_limit(120s)
+  var depot = Depot.new(64 * mib, 32_768, 520)
+  for _ in 0..30_800 { depot.add_route() }
+  depot.thin_out(0, 4)
+  expect depot.change_lanes(10_000_000) <= 20
+  expect depot.has_its_routes()
+}
+
 test "five routes leave room for a table of 100 KiB in a heap of 256 KiB" {
   var depot = Depot.new(256 * kib, 50, 1000)
   for _ in 0..50 { depot.add_route() }
