@@ -90,3 +90,31 @@ test "whatever a heap held earlier, any mix of sizes can fill it to half" (seed:
   expect city.heap.stats.live_bytes == 4 * city.live
   city.thin_out(edit rng, 0)
 }
+
+// Makes ten heapfuls of garbage, each object of which has from half of this many data words to all,
+// and returns how many collections that took.
+fn City.churn(edit self, seed: u32, most: Size) -> Int {
+  var rng = random.new(seed), left = 20 * @half
+  before = @heap.stats.collections
+  while left > 0 {
+    data_words = rng.between(most / 2, most)
+    _ = @heap.allocate_blank(0, 0, data_words)
+    left -= words_of(data_words)
+  }
+
+  @heap.stats.collections - before
+}
+
+test "a heap collects about as often as one that only ever made its survivors" (seed: u32) {
+  set_time_limit(120s)
+  var rng = random.new(seed), city = City.new(edit rng)
+  (route, garbage) = (sizes[rng.between(4, sizes.size - 1)], sizes[rng.between(2, sizes.size - 1)])
+  filled = city.half * rng.between(150, 200) / 100
+  while city.live < filled and city.add(rng.between(max(route / 2, 512), route)) {}
+  city.thin_out(edit rng, rng.below(city.half - words_of(garbage)))
+
+  var tidy = City { heap: Heap.new(8 * city.half), half: city.half }
+  for kept in city.kept { expect tidy.add(kept.data_words) }
+  expect city.churn(seed, garbage) <= 3 * tidy.churn(seed, garbage) + 10
+  city.thin_out(edit rng, 0)
+}
