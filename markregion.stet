@@ -11,7 +11,7 @@ import ./collector/graph { Object }
 import ./collector/lines { block_words, word_bytes }
 import ./collector/objects { Mark, Shape, null }
 import ./collector/packing { Moves }
-import ./collector/policy { Plan }
+import ./collector/policy { Plan, Waste }
 import ./collector/space { Space }
 import ./collector/tracer { RootEntry }
 
@@ -70,7 +70,8 @@ pub unique type Heap {
   vacant_roots: List<Size> = [],
   objects: ProofOnly<List<Object>> = proof_only([]),  // See collector/graph.stet.
   pub readonly stats: Stats = Stats {},
-  mark: Mark = 0,  // Every object has this mark, except during a collection.
+  mark: Mark = 0,           // Every object has this mark, except during a collection.
+  waste: Waste = Waste {},  // Since the heap was last packed.
 
   // A random number, which epochs and roots count up from. So another heap's are nowhere near, and
   // telling them apart takes no test of its own.
@@ -465,6 +466,7 @@ fn Heap.pack(edit self) {
   claim @is_intact(old self)
   claim @epoch > old @epoch
 
+  @waste = Waste {}
   @grow_to(@space.blocks.size)
   moves = packing.pack(edit @words[front_margin..], edit @space)
   for edit root in @roots { root.at = moves.apply(root.at) }
@@ -512,10 +514,14 @@ fn Heap.make_room(edit self, shape: Shape) -> Int? {
   words = shape.words()
   if shape.is_large() and @allocate_by_raising_boundary(words) is some(start) { return start }
 
+  out_of_reach = @space.out_of_reach(words)
   @collect()
   while policy.is_fragmented(@space, words) and @compact() {
     invariant @is_intact(old self) and @epoch > old @epoch
   }
+
+  @waste.add(@space, words, out_of_reach)
+  if @waste.calls_for_packing(@space) { @pack() }
 
   // A heap with unused room but no hole for a small object counts as fragmented, so evacuation has
   // done all that it can for one.

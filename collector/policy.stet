@@ -104,6 +104,28 @@ pub fn fits_once_packed(space: Space, words: Int) -> Bool {
   room >= if words > max_small_words { words } else { block_words }
 }
 
+// Tells a heap that goes on collecting early because of the gaps between its large objects from one
+// that does so now and then. It rises at each collection that comes three times too soon or more,
+// and falls at the others.
+pub data Waste { words: Int = 0 }
+
+// Counts a collection that an object of this size has just caused. `before` is the room that was
+// out of its reach then. What the collection has brought within reach won't cause another.
+pub fn Waste.add(edit self, space: Space, words: Int, before: Int) {
+  // An object that's too large to fit anyway says nothing about the gaps.
+  if not fits_once_packed(space, words) { return }
+
+  room = (space.blocks.size - space.reserve) * block_words - space.live_words()
+  wasted = min(before, space.out_of_reach(words))
+  @words = max(@words + wasted - 2 * (room - wasted), 0)
+}
+
+// It takes two heapfuls, and so at least three early collections. Packing may copy the whole heap,
+// and this also keeps a nearly full one from doing that often for the little that it would gain.
+pub fn Waste.calls_for_packing(self, space: Space) -> Bool {
+  @words > 2 * space.blocks.size * block_words
+}
+
 // Whether most of the free blocks are mixed in with small ones.
 pub fn is_scattered(space: Space) -> Bool {
   lowest = space.lowest_small_block()

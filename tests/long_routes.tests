@@ -154,3 +154,28 @@ test "routes stay where they are for an object that fits between them, or that n
 
   expect depot.offsets() == offsets
 }
+
+test "routes stay where they are while the heap collects at its usual pace" {
+  var depot = Depot.new(1024 * kib, 240, 520)
+  for _ in 0..240 { depot.add_route() }
+  depot.thin_out(0, 4)
+  offsets = depot.offsets()
+
+  // The routes keep half of the blocks from the lane changes.
+  expect depot.change_lanes(1_000_000) >= 30 and depot.offsets() == offsets
+}
+
+test "routes stay where they are for a table that makes the heap collect early now and then" {
+  var depot = Depot.new(1024 * kib, 180, 1000)
+  for _ in 0..180 { depot.add_route() }
+  depot.thin_out(9, 10)
+  offsets = depot.offsets()
+
+  // Only the top of the heap is wide enough for a table, so the second has to wait for the first.
+  for _ in 0..10 {
+    for _ in 0..2 { _ = depot.heap.allocate_blank(0, 0, 200 * kib / 4) }
+    for _ in 0..500 { _ = depot.heap.allocate_blank(0, 0, 1000) }
+  }
+
+  expect depot.heap.stats.collections >= 30 and depot.offsets() == offsets
+}
