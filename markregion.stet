@@ -458,7 +458,9 @@ fn Heap.collect_by(edit self, plan: Plan) {
     @grow_to(@space.extent_after(most_taken))
   }
 
+  spec grown = self
   @trace(plan, Moves.nothing())
+  prove @is_intact(grown)
 }
 
 // Puts the large objects side by side and the free blocks together, straight after a collection.
@@ -475,6 +477,14 @@ fn Heap.pack(edit self) {
 
 // Runs a collection, in an array that has grown far enough for the plan.
 fn Heap.trace(edit self, plan: Plan, take moves: Moves) {
+  spec was = graph.caught_up((old self).array(), old @objects, old moves)
+  claim if (old self).can_trace(was) {
+    @is_sound()
+      and @objects.size == (old @objects).size
+      and graph.survives(was, old @objects, @array(), @objects)
+      and tracer.roots_follow(old @objects, old @roots, @objects, @roots)
+  }
+
   claim @epoch > old @epoch and @stats.collections == old @stats.collections + 1
 
   @epoch += 1
@@ -520,7 +530,9 @@ fn Heap.make_room(edit self, shape: Shape) -> Int? {
     invariant @is_intact(old self) and @epoch > old @epoch
   }
 
+  spec collected = self
   @waste.add(@space, words, out_of_reach)
+  proof untouched_is_intact(collected, self)
   if @waste.calls_for_packing(@space) { @pack() }
 
   // A heap with unused room but no hole for a small object counts as fragmented, so evacuation has

@@ -15,6 +15,15 @@ spec fn Heap.is_sound(self) -> Bool {
     and are_vacant(@roots, @vacant_roots)
 }
 
+// What a trace needs, which is less: `words` stands for the array, and no line has to be marked.
+spec fn Heap.can_trace(self, words: [u32]) -> Bool {
+  array_size(0) <= @words.size <= array_size(max_blocks)
+    and graph.is_whole(words, @objects, @mark)
+    and tracer.are_in_use(@space, @objects)
+    and are_roots(@objects, @roots)
+    and are_vacant(@roots, @vacant_roots)
+}
+
 spec fn are_roots(all: [Object], roots: [RootEntry]) -> Bool {
   every index in 0..roots.size {
     id = graph.id_at(all, roots[index].at)

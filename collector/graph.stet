@@ -6,6 +6,7 @@
 // large. Its tag, its data and its references are always read from the real array.
 
 import ./objects { Shape, max_heap_words, null }
+import ./packing { Moves }
 import ./space { Space }
 
 // `at` is the offset of the header, or is negative once the object has been freed.
@@ -113,6 +114,38 @@ pub spec fn survives(was: [u32], before: [Object], words: [u32], after: [Object]
         }
     }
   }
+}
+
+// Whether an object in `words` is as it is in `ahead`, once its references have caught up with the
+// moves.
+pub spec fn is_behind(ahead: [u32], object: Object, words: [u32], moves: Moves) -> Bool {
+  fits(object, ahead.size)
+    and words.size == ahead.size
+    and every word in object.start()..object.end() {
+      ahead[word] == if word < object.at { moves.applied(words[word]) } else { words[word] }
+    }
+}
+
+// The array as it would be if every reference had caught up with the moves.
+pub spec fn caught_up(words: [u32], all: [Object], moves: Moves) -> [u32] {
+  opaque
+
+  claim result.size == words.size and (not moves.is_empty() or result == words)
+  claim if none_overlap(all) {
+    every id in 0..all.size {
+      if all[id].is_alive() and fits(all[id], words.size) {
+        is_behind(result, all[id], words, moves)
+      }
+    }
+  }
+
+  range_list(0, words.size).map(word => {
+    if is_slot(all, word) { moves.applied(words[word]) } else { words[word] }
+  })
+}
+
+spec fn is_slot(all: [Object], word: Int) -> Bool {
+  any id in 0..all.size { all[id].has_slot(word) }
 }
 
 // An object is found by its offset.

@@ -16,18 +16,26 @@ pub type Moves {
   first_small: Int = 0,   // The small blocks went here and above.
   shifts: List<Shift> = [],
 }
+  claim are_in_order(@shifts)
 
 // For a collection that doesn't follow a packing.
-pub fn Moves.nothing() -> Moves { Moves {} }
+pub fn Moves.nothing() -> Moves {
+  claim result.is_empty()
+
+  Moves {}
+}
 
 pub inline fn Moves.is_empty(self) -> Bool { @homes.is_empty() }
 
 // Returns where the live word that had this offset is now. Null stays null.
 pub fn Moves.apply(self, at: u32) -> u32 {
+  claim result == @applied(at)
+
   home = @homes.get(at / block_words) else return at
   if home >= @first_small { return home * block_words + at % block_words }
 
   count = @shifts.partition_point(shift => shift.from <= at)
+  proof last_shift_counts(@shifts, at, count)
   if count == 0 { at } else { at - @shifts[count - 1].by }
 }
 
@@ -89,4 +97,48 @@ fn swap_blocks(edit words: [u32], low: Int, high: Int) {
   for word in 0..block_words {
     words.swap(low * block_words + word, high * block_words + word)
   }
+}
+
+// Where the live word that had this offset is now.
+pub spec fn Moves.place_of(self, word: Int) -> Int {
+  if not 0 <= word < @homes.size * block_words { return word }
+  if @homes[word / block_words] >= @first_small {
+    swapped(@homes, word)
+  } else {
+    slid(@shifts, word)
+  }
+}
+
+// What a reference has to hold after the moves.
+pub spec fn Moves.applied(self, at: u32) -> u32 {
+  opaque
+
+  claim not @is_empty() or result == at
+  claim not 0 <= @place_of(at) <= u32.max_value() or result == @place_of(at)
+
+  u32.of(@place_of(at)) else at
+}
+
+spec fn swapped(homes: [u32], word: Int) -> Int {
+  if not 0 <= word < homes.size * block_words { return word }
+  homes[word / block_words] * block_words + word % block_words
+}
+
+spec fn slid(shifts: [Shift], word: Int) -> Int {
+  last = shifts.last() else return word
+  if last.from <= word { word - last.by } else { slid(shifts[..shifts.size - 1], word) }
+}
+
+spec fn are_in_order(shifts: [Shift]) -> Bool {
+  every later in 0..shifts.size {
+    every earlier in 0..later { shifts[earlier].from < shifts[later].from }
+  }
+}
+
+proof fn last_shift_counts(shifts: [Shift], word: Int, count: Int) {
+  require 0 <= count <= shifts.size
+  require every index in 0..shifts.size { (shifts[index].from <= word) == (index < count) }
+  claim slid(shifts, word) == if count == 0 { word } else { word - shifts[count - 1].by }
+
+  if count < shifts.size { last_shift_counts(shifts[..shifts.size - 1], word, count) }
 }

@@ -57,14 +57,15 @@ pub fn trace(
   keep_free: Int,
   take moves: Moves,
 ) -> Counts {
-  spec is_sound = graph.is_whole(old words, old all, objects.other_mark(mark))
+  spec was = graph.caught_up(old words, old all, old moves)
+  spec is_sound = graph.is_whole(was, old all, objects.other_mark(mark))
     and are_in_use(old space, old all)
     and are_references(old all, old roots)
 
   // These hold for any `keep_free` and any evacuating blocks, so wherever the room runs out.
   claim if is_sound { graph.is_whole(words, all, mark) and are_kept(space, all) }
   claim if is_sound {
-    all.size == (old all).size and graph.survives(old words, old all, words, all)
+    all.size == (old all).size and graph.survives(was, old all, words, all)
   }
 
   claim if is_sound { roots_follow(old all, old roots, all, roots) }
@@ -74,17 +75,17 @@ pub fn trace(
     mark,
     keep_free,
     moves,
-    progress: proof_only(Progress.at_start(words, all)),
+    progress: proof_only(Progress.at_start(words, all, moves)),
   }
 
-  proof if is_sound { start_is_sound(words, space, all, mark) }
+  proof if is_sound { start_is_sound(words, space, all, mark, tracer.moves) }
   for index in 0..roots.size {
     invariant if is_sound {
       tracer.is_sound(words, space) and tracer.has_all_pending(words)
     }
 
     invariant if is_sound {
-      tracer.progress.was == old words and tracer.progress.before == old all
+      tracer.progress.was == was and tracer.progress.before == old all
     }
 
     invariant every later in index..roots.size { roots[later].at == (old roots)[later].at }
@@ -329,15 +330,35 @@ fn Tracer.evacuate(
 }
 
 // Visits an object that this trace doesn't move: a large one, or any after a packing.
-fn Tracer.visit_in_place(edit self, edit words: [u32], edit space: Space, at: u32) -> Slots {
+fn Tracer.visit_in_place(edit self, edit words: [u32], edit room: Space, at: u32) -> Slots {
+  spec object = Object { at, shape: objects.shape_of(old words, at) }
+  claim identical(self, Tracer { ..old self, counts: @counts })
+  claim if graph.fits(object, words.size) { is_moved(old words, object, words, at, @moves) }
+  claim space.keeps_marks(old room, room) and result.from == object.start() and result.to == at
+  claim every word in object.start()..object.end() {
+    not space.is_in_use((old room).blocks, word) or room.is_kept(word)
+  }
+
   shape = objects.shape_of(words, at)
   if not @moves.is_empty() {
-    for slot in at - shape.refs..at { words[slot] = @moves.apply(words[slot]) }
+    for slot in at - shape.refs..at {
+      invariant every word in 0..words.size {
+        words[word]
+          == if at - shape.refs <= word < slot {
+            @moves.applied((old words)[word])
+          } else {
+            (old words)[word]
+          }
+      }
+
+      words[slot] = @moves.apply(words[slot])
+    }
+
     if @moves.has_brought(at) { @counts.evacuated += 1 }
   }
 
   words[at] = objects.with_other_mark(words[at])
-  space.mark_large(at - shape.refs, shape.words())
+  room.mark_large(at - shape.refs, shape.words())
   Slots { from: u32(at - shape.refs), to: at }
 }
 

@@ -2,13 +2,15 @@
 
 part of tracer
 
-// `was` and `before` are the array and the objects as the trace found them. An object is only
-// alive in `after` once it has been visited, and that says where it is from then on.
-spec data Progress { was: List<u32>, before: List<Object>, after: List<Object> }
+// `was` and `before` are the array and the objects as the trace found them, but with the references
+// caught up with `moves`. An object is only alive in `after` once it has been visited, and that
+// says where it is from then on.
+spec data Progress { was: List<u32>, moves: Moves, before: List<Object>, after: List<Object> }
 
-spec fn Progress.at_start(words: [u32], all: [Object]) -> Progress {
+spec fn Progress.at_start(words: [u32], all: [Object], moves: Moves) -> Progress {
   Progress {
-    was: words,
+    was: graph.caught_up(words, all, moves),
+    moves,
     before: all,
     after: all.map(object => Object { at: -1, shape: object.shape }),
   }
@@ -72,7 +74,7 @@ spec fn Progress.agrees_with(self, words: [u32], mark: Mark) -> Bool {
       if @after[id].is_alive() {
         @is_copied(id, words, mark)
       } else {
-        not @before[id].is_alive() or is_untouched(@was, @before[id], words)
+        not @before[id].is_alive() or graph.is_behind(@was, @before[id], words, @moves)
       }
     }
 }
@@ -89,8 +91,9 @@ spec fn Progress.is_clear(self, start: Int, end: Int) -> Bool {
     and every id in 0..@after.size { graph.is_clear_of(@after[id], start, end) }
 }
 
-// Whether `words` is `earlier` with this object marked, and copied to `home` if that's elsewhere.
-spec fn is_moved(earlier: [u32], from: Object, words: [u32], home: Int) -> Bool {
+// Whether `words` is `earlier` with this object marked and caught up with `moves`, and copied to
+// `home` if that's elsewhere.
+spec fn is_moved(earlier: [u32], from: Object, words: [u32], home: Int, moves: Moves) -> Bool {
   to = Object { at: home, shape: from.shape }
   words.size == earlier.size
     and graph.fits(from, words.size)
@@ -98,9 +101,10 @@ spec fn is_moved(earlier: [u32], from: Object, words: [u32], home: Int) -> Bool 
     and words[home] == objects.with_other_mark(earlier[from.at])
     and (home == from.at or forwards(words[from.at], home))
     and every word in 0..words.size {
+      source = if to.has(word) { earlier[word - home + from.at] } else { earlier[word] }
       word == home
         or word == from.at
-        or words[word] == if to.has(word) { earlier[word - home + from.at] } else { earlier[word] }
+        or words[word] == if to.has_slot(word) { moves.applied(source) } else { source }
     }
 }
 
@@ -146,8 +150,8 @@ proof fn visit_copies(
 ) {
   require progress.is_placed(), progress.can_move(id, home)
   require graph.is_stored(progress.was, progress.before[id], objects.other_mark(mark))
-  require is_untouched(progress.was, progress.before[id], earlier)
-  require is_moved(earlier, progress.before[id], words, home)
+  require graph.is_behind(progress.was, progress.before[id], earlier, progress.moves)
+  require is_moved(earlier, progress.before[id], words, home, progress.moves)
   claim progress.visited(id, home).is_copied(id, words, mark)
 }
 
@@ -162,7 +166,7 @@ proof fn visit_spares_visited(
 ) {
   require progress.is_placed(), progress.can_move(id, home), 0 <= other < progress.after.size
   require progress.after[other].is_alive(), progress.is_copied(other, earlier, mark)
-  require is_moved(earlier, progress.before[id], words, home)
+  require is_moved(earlier, progress.before[id], words, home, progress.moves)
   claim progress.visited(id, home).is_copied(other, words, mark)
   claim is_untouched(earlier, progress.after[other], words)
 }
@@ -176,7 +180,7 @@ proof fn visit_agrees(
   home: Int,
 ) {
   require progress.agrees_with(earlier, mark), progress.can_move(id, home)
-  require is_moved(earlier, progress.before[id], words, home)
+  require is_moved(earlier, progress.before[id], words, home, progress.moves)
 
   spec next = progress.visited(id, home)
   claim next.agrees_with(words, mark)
@@ -227,6 +231,7 @@ spec fn Progress.is_open(self, words: [u32], slot: Int) -> Bool {
 // Whether this is the same trace, and what had been visited has stayed where it was.
 spec fn Progress.extends(self, earlier: Progress) -> Bool {
   @was == earlier.was
+    and identical(@moves, earlier.moves)
     and @before == earlier.before
     and @after.size == earlier.after.size
     and every id in 0..@after.size {
@@ -262,7 +267,7 @@ proof fn visit_opens(
   found: Slots,
 ) {
   require progress.agrees_with(earlier, mark), progress.can_move(id, home)
-  require is_moved(earlier, progress.before[id], words, home)
+  require is_moved(earlier, progress.before[id], words, home, progress.moves)
   require found.from == home - progress.before[id].shape.refs, found.to == home
 
   spec next = progress.visited(id, home)
@@ -443,7 +448,9 @@ proof fn visit_has_room(
 }
 
 spec fn Tracer.is_sound(self, words: [u32], room: Space) -> Bool {
-  @progress.agrees_with(words, @mark) and @progress.has_room(room, @destination)
+  identical(@progress.moves, @moves)
+    and @progress.agrees_with(words, @mark)
+    and @progress.has_room(room, @destination)
 }
 
 // Whether each range has some references, and they're all of visited objects.
@@ -475,10 +482,11 @@ spec fn Progress.is_to_follow(self, words: [u32], slot: Int) -> Bool {
   @is_slot(slot) and 0 <= slot < words.size and words[slot] != null
 }
 
-proof fn start_is_sound(words: [u32], room: Space, all: [Object], mark: Mark) {
-  require graph.is_whole(words, all, objects.other_mark(mark)), are_in_use(room, all)
+proof fn start_is_sound(words: [u32], room: Space, all: [Object], mark: Mark, moves: Moves) {
+  require graph.is_whole(graph.caught_up(words, all, moves), all, objects.other_mark(mark)),
+    are_in_use(room, all)
 
-  spec progress = Progress.at_start(words, all)
+  spec progress = Progress.at_start(words, all, moves)
   claim progress.agrees_with(words, mark) and progress.has_room(room, Cursor {})
   claim every slot in 0..words.size { not progress.is_slot(slot) }
 }
