@@ -139,7 +139,9 @@ spec fn Heap.is_new(self, earlier: Heap, at: Int, tag: u8, shape: Shape) -> Bool
 spec fn Heap.has_room(self, start: Int, words: Int) -> Bool {
   graph.is_clear(@objects, start, start + words)
     and (words > objects.max_small_words or space.is_in_one_block(start, words))
-    and every word in start..start + words { @space.is_taken(word) }
+    and every word in start..start + words {
+      @space.is_taken_for(word, words > objects.max_small_words)
+    }
 }
 
 // The prover applies these two by itself, to chain one collection to the next.

@@ -74,11 +74,14 @@ pub spec fn is_whole(words: [u32], all: [Object], mark: u32) -> Bool {
   }
 }
 
-// Whether the allocator can't hand out any word of a live object.
+// Whether the allocator can't hand out any word of a live object, and large objects and small ones
+// are each in blocks of their own.
 pub spec fn are_taken(room: Space, all: [Object]) -> Bool {
   every id in 0..all.size {
     if all[id].is_alive() {
-      every word in all[id].start()..all[id].end() { room.is_taken(word) }
+      every word in all[id].start()..all[id].end() {
+        room.is_taken_for(word, all[id].shape.is_large())
+      }
     }
   }
 }

@@ -215,7 +215,7 @@ pub fn Space.take_free_block(edit self, used: u64) -> Cursor {
   claim result.at % block_words == 0 and result.end == result.at + block_words
   claim keeps_taken(old self, self) and keeps_marks(old self, self)
   claim every word in Int(result.at)..Int(result.end) {
-    not is_in_use(old @blocks, word) and is_in_use(@blocks, word)
+    not is_in_use(old @blocks, word) and is_of_kind(@blocks, word, :small)
   }
 
   claim if used == all_lines { hands_out_hole(old self, self, result) }
@@ -361,7 +361,7 @@ pub fn Space.begin_collection(edit self, evacuate: [Int]) {
   }
 
   claim every word in 0..old @blocks.size * block_words {
-    if is_in_use(old @blocks, word) { is_in_use(@blocks, word) }
+    if is_in_use(old @blocks, word) { is_for(@blocks, word, is_of_kind(old @blocks, word, :large)) }
   }
 
   (@cursor, @overflow, @shared_from) = (Cursor {}, Cursor {}, 0)
@@ -417,7 +417,7 @@ pub fn Space.mark_large(edit self, start: Int, words: Int) {
 // other blocks need no work, since they're just the lines that weren't marked.
 pub fn Space.sweep(edit self) {
   claim every word in 0..old @blocks.size * block_words {
-    if (old self).is_kept(word) { @is_taken(word) }
+    if (old self).is_kept(word) { @is_taken_for(word, is_of_kind(old @blocks, word, :large)) }
   }
 
   for edit block in @blocks {
@@ -517,8 +517,13 @@ pub spec fn is_in_use(blocks: [Block], word: Int) -> Bool {
   0 <= word < blocks.size * block_words and blocks[word / block_words].kind != :free
 }
 
-spec fn is_of_kind(blocks: [Block], word: Int, kind: Kind) -> Bool {
+pub spec fn is_of_kind(blocks: [Block], word: Int, kind: Kind) -> Bool {
   is_in_use(blocks, word) and blocks[word / block_words].kind == kind
+}
+
+// Whether a word is in a block for large objects, or else in one for small ones, evacuating or not.
+pub spec fn is_for(blocks: [Block], word: Int, is_large: Bool) -> Bool {
+  is_in_use(blocks, word) and is_of_kind(blocks, word, :large) == is_large
 }
 
 pub spec fn is_in_one_block(start: Int, words: Int) -> Bool {
@@ -538,6 +543,10 @@ pub spec fn Space.is_taken(self, word: Int) -> Bool {
     and lines.is_marked(@used, word / line_words)
     and not @cursor.has(word)
     and not @overflow.has(word)
+}
+
+pub spec fn Space.is_taken_for(self, word: Int, is_large: Bool) -> Bool {
+  @is_taken(word) and is_of_kind(@blocks, word, if is_large { :large } else { :small })
 }
 
 spec fn Space.suits_large(self, line: Int) -> Bool {
@@ -562,9 +571,7 @@ spec fn keeps_kinds(before: [Block], after: [Block]) -> Bool {
 pub spec fn hands_out(before: Space, after: Space, start: Int, words: Int) -> Bool {
   (words > max_small_words or is_in_one_block(start, words))
     and every word in start..start + words {
-      not before.is_taken(word)
-        and after.is_taken(word)
-        and is_of_kind(after.blocks, word, if words > max_small_words { :large } else { :small })
+      not before.is_taken(word) and after.is_taken_for(word, words > max_small_words)
     }
 }
 
@@ -581,10 +588,11 @@ pub spec fn Space.is_kept(self, word: Int) -> Bool {
     and @blocks[word / block_words].live_words > 0
 }
 
-// Whether no block has been freed, and no mark lost.
+// Whether each block that was in use is still of its kind, and no mark has been lost.
 pub spec fn keeps_marks(before: Space, after: Space) -> Bool {
   after.blocks.size == before.blocks.size and every word in 0..before.blocks.size * block_words {
-    (not is_in_use(before.blocks, word) or is_in_use(after.blocks, word))
+    (not is_in_use(before.blocks, word)
+        or is_of_kind(after.blocks, word, before.blocks[word / block_words].kind))
       and (not before.is_kept(word) or after.is_kept(word))
   }
 }

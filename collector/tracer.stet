@@ -63,7 +63,10 @@ pub fn trace(
     and are_references(old all, old roots)
 
   // These hold for any `keep_free` and any evacuating blocks, so wherever the room runs out.
-  claim if is_sound { graph.is_whole(words, all, mark) and are_kept(space, all) }
+  claim if is_sound {
+    graph.is_whole(words, all, mark) and are_kept(space, all) and are_in_use(space, all)
+  }
+
   claim if is_sound {
     all.size == (old all).size and graph.survives(was, old all, words, all)
   }
@@ -296,6 +299,7 @@ fn Tracer.evacuate(
     and progress.before[id].at == at
     and progress.before[id].shape.refs == refs
     and progress.before[id].shape.words() == size
+    and not progress.before[id].shape.is_large()
   claim @mark == old @mark and @pending == old @pending and @progress == progress
   claim if is_sound { progress.has_room_at(space, @destination, id, result) }
   claim if is_sound {
@@ -380,7 +384,7 @@ pub spec fn roots_follow(
 
 pub spec fn are_in_use(room: Space, all: [Object]) -> Bool {
   every id in 0..all.size {
-    not all[id].is_alive() or is_in_use(room, all[id].start(), all[id].end())
+    not all[id].is_alive() or is_for(room, all[id].start(), all[id].end(), all[id].shape.is_large())
   }
 }
 

@@ -368,14 +368,15 @@ spec fn Progress.has_room(self, room: Space, destination: Cursor) -> Bool {
   opaque
 
   are_in_use(room, @before)
+    and are_in_use(room, @after)
     and are_kept(room, @after)
     and @is_clear(destination.at, destination.end)
-    and is_in_use(room, destination.at, destination.end)
+    and is_for(room, destination.at, destination.end, false)
     and space.is_in_one_block(destination.at, Int(destination.end) - destination.at)
 }
 
-spec fn is_in_use(room: Space, start: Int, end: Int) -> Bool {
-  every word in start..end { space.is_in_use(room.blocks, word) }
+spec fn is_for(room: Space, start: Int, end: Int, is_large: Bool) -> Bool {
+  every word in start..end { space.is_for(room.blocks, word, is_large) }
 }
 
 spec fn is_kept(room: Space, start: Int, end: Int) -> Bool {
@@ -393,18 +394,23 @@ proof fn free_block_is_room(
   require progress.has_room(earlier, left), space.keeps_marks(earlier, room)
   require block.at % lines.block_words == 0, block.end == block.at + lines.block_words
   require every word in Int(block.at)..Int(block.end) {
-    not space.is_in_use(earlier.blocks, word) and space.is_in_use(room.blocks, word)
+    not space.is_in_use(earlier.blocks, word) and space.is_of_kind(room.blocks, word, :small)
   }
 
   claim progress.has_room(room, block)
 }
 
-// Whether an object that goes to `home` is in blocks that are in use, and out of `destination`.
+// Whether an object that goes to `home` is in blocks of its kind, and out of `destination`.
 spec fn Progress.has_room_at(self, room: Space, destination: Cursor, id: Int, home: Int) -> Bool {
   0 <= id < @before.size
     and @has_room(room, destination)
     and @can_move(id, home)
-    and is_in_use(room, @placed(id, home).start(), @placed(id, home).end())
+    and is_for(
+      room,
+      @placed(id, home).start(),
+      @placed(id, home).end(),
+      @before[id].shape.is_large(),
+    )
     and graph.is_clear_of(@placed(id, home), destination.at, destination.end)
 }
 
@@ -426,7 +432,7 @@ proof fn can_go(progress: Progress, room: Space, hole: Cursor, left: Cursor, id:
   require left.at == hole.at + progress.before[id].shape.words(),
     left.at <= left.end,
     left.end == hole.end
-  require left.at <= progress.was.size
+  require left.at <= progress.was.size, not progress.before[id].shape.is_large()
   claim progress.has_room_at(room, left, id, hole.at + progress.before[id].shape.refs)
 }
 
