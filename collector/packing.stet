@@ -4,6 +4,8 @@
 // It works in place and takes no spare room, so it can't run out of any. It goes by the map of
 // lines, and doesn't know where the references are. The trace that follows brings those up to date.
 
+part proofs/packing
+
 import ./lines { Run, block_lines, block_words, line_words }
 import ./space { Block, Space }
 
@@ -47,38 +49,32 @@ pub fn Moves.has_brought(self, at: u32) -> Bool {
 }
 
 // Packs a heap, straight after a collection. A trace has to follow, to mark the lines again.
-pub fn pack(edit words: [u32], edit space: Space) -> Moves {
-  (homes, first_small) = raise_small_blocks(edit words, space.blocks)
-  var shifts = List<Shift>(), end = 0
-  for index, block in space.blocks {
-    if block.kind != :large { continue }
+pub fn pack(edit words: [u32], edit room: Space) -> Moves {
+  require room.blocks.size * block_words <= words.size
+  claim result.carries(old words, old room, words, room)
 
-    var line = index * block_lines
-    last = line + block_lines
-    while line < last {
-      hole = space.find_hole(index, line, 1) else Run { first: last, end: last }
-      (start, size) = (line * line_words, (hole.first - line) * line_words)
-      words.copy_items(Int(homes[index]) * block_words + start % block_words, end, size)
-      if size > 0 and start - end != (shifts.last()?.by else 0) {
-        shifts.push(Shift { from: u32(start), by: u32(start - end) })
-      }
-
-      end += size
-      line = hole.end
-    }
-  }
-
-  space.lay_out(end.ceil_div(block_words), first_small)
-  Moves { homes, first_small, shifts }
+  (homes, first_small) = raise_small_blocks(edit words, room.blocks)
+  spec raised = words
+  (shifts, end) = slide_large_objects(edit words, room, homes)
+  room.lay_out(end.ceil_div(block_words), first_small)
+  moves = Moves { homes, first_small, shifts }
+  proof both_steps_carry(old words, old room, raised, words, room, moves, end)
+  moves
 }
 
-// Swaps whole blocks until the small ones are at the top. The others keep their order, so a large
-// object that crosses blocks stays in one piece. Returns where each block went, and where the small
-// ones begin.
+// Swaps whole blocks until the small ones are at the top, and the others are below them in their
+// old order. Returns where each block went, and where the small ones begin.
 fn raise_small_blocks(edit words: [u32], blocks: [Block]) -> (List<u32>, Int) {
+  proved require blocks.size * block_words <= words.size
+  claim are_raised(blocks, result.0, result.1, blocks.size)
+  claim is_swapped(old words, words, result.0)
+
   var homes = List.filled_by(blocks.size, index => u32(index))
   var origins = copy homes, first_small = 0
   for index, block in blocks {
+    invariant are_raised(blocks, homes, first_small, index) and are_inverses(homes, origins)
+    invariant is_swapped(old words, words, homes)
+
     if block.kind == :small { continue }
 
     if first_small < index {
@@ -94,10 +90,89 @@ fn raise_small_blocks(edit words: [u32], blocks: [Block]) -> (List<u32>, Int) {
 }
 
 fn swap_blocks(edit words: [u32], low: Int, high: Int) {
+  claim are_exchanged(old words, words, low, high, block_words)
+
   for word in 0..block_words {
+    invariant are_exchanged(old words, words, low, high, word)
+
     words.swap(low * block_words + word, high * block_words + word)
   }
 }
+
+// Copies each run of used lines in the large blocks down to the end of the one before. Returns how
+// far they went, and where the last one ends.
+fn slide_large_objects(edit words: [u32], room: Space, homes: [u32]) -> (List<Shift>, Int) {
+  // So no run is copied over one that's still to come.
+  proved require keeps_order(room.blocks, homes), room.blocks.size * block_words <= words.size
+  claim has_slid(old words, room, homes, words, result.0, room.blocks.size * block_words, result.1)
+
+  var shifts = List<Shift>(), end = 0
+  proof slide_starts(words, room, homes)
+  for index, block in room.blocks {
+    invariant has_slid(old words, room, homes, words, shifts, index * block_words, end)
+
+    if block.kind != :large {
+      proof slide_skips(
+        old words,
+        room,
+        homes,
+        words,
+        shifts,
+        index * block_words,
+        end,
+        (index + 1) * block_words,
+      )
+      continue
+    }
+
+    var line = index * block_lines
+    last = line + block_lines
+    while line < last {
+      invariant index * block_lines <= line <= last
+      invariant has_slid(old words, room, homes, words, shifts, line * line_words, end)
+
+      hole = room.find_hole(index, line, 1) else Run { first: last, end: last }
+      (start, size) = (line * line_words, (hole.first - line) * line_words)
+      if size > 0 {
+        spec (earlier, earlier_shifts) = (words, shifts)
+        words.copy_items(Int(homes[index]) * block_words + start % block_words, end, size)
+        if start - end != latest(shifts) {
+          shifts.push(Shift { from: u32(start), by: u32(start - end) })
+        }
+
+        proof slide_copies(
+          old words,
+          room,
+          homes,
+          earlier,
+          earlier_shifts,
+          words,
+          shifts,
+          start,
+          end,
+          size,
+        )
+        end += size
+      }
+
+      proof slide_skips(
+        old words,
+        room,
+        homes,
+        words,
+        shifts,
+        start + size,
+        end,
+        hole.end * line_words,
+      )
+      line = hole.end
+    }
+  }
+
+  (shifts, end)
+}
+
+fn latest(shifts: [Shift]) -> u32 { shifts.last()?.by else 0 }
 
 // Where the live word that had this offset is now.
 pub spec fn Moves.place_of(self, word: Int) -> Int {
@@ -119,26 +194,44 @@ pub spec fn Moves.applied(self, at: u32) -> u32 {
   u32.of(@place_of(at)) else at
 }
 
-spec fn swapped(homes: [u32], word: Int) -> Int {
-  if not 0 <= word < homes.size * block_words { return word }
-  homes[word / block_words] * block_words + word % block_words
+// Whether a word is one that packing has to keep.
+pub spec fn is_carried(room: Space, word: Int) -> Bool {
+  space.is_of_kind(room.blocks, word, :small) or is_large_word(room, word)
 }
 
-spec fn slid(shifts: [Shift], word: Int) -> Int {
-  last = shifts.last() else return word
-  if last.from <= word { word - last.by } else { slid(shifts[..shifts.size - 1], word) }
+spec fn is_large_word(room: Space, word: Int) -> Bool {
+  space.is_of_kind(room.blocks, word, :large) and lines.is_marked(room.used, word / line_words)
 }
 
-spec fn are_in_order(shifts: [Shift]) -> Bool {
-  every later in 0..shifts.size {
-    every earlier in 0..later { shifts[earlier].from < shifts[later].from }
-  }
+// Whether each of those words has gone to a place of its own, in a block of the same kind, and is
+// still next to its neighbors. A small block's words are still in one block.
+pub spec fn Moves.carries(self, was: [u32], before: Space, words: [u32], after: Space) -> Bool {
+  size = before.blocks.size * block_words
+  @homes.size == before.blocks.size
+    and words.size == was.size
+    and size <= was.size
+    and (every word in 0..size {
+      to = @place_of(word)
+      not is_carried(before, word)
+        or (0 <= to < size
+          and words[to] == was[word]
+          and space.is_of_kind(after.blocks, to, before.blocks[word / block_words].kind)
+          and (is_large_word(before, word) or to % block_words == word % block_words))
+    })
+    and (every word in 0..size {
+      not are_neighbors(before, word) or @place_of(word + 1) == @place_of(word) + 1
+    })
+    and every one in 0..size {
+      every other in 0..one {
+        not is_carried(before, one)
+          or not is_carried(before, other)
+          or @place_of(one) != @place_of(other)
+      }
+    }
 }
 
-proof fn last_shift_counts(shifts: [Shift], word: Int, count: Int) {
-  require 0 <= count <= shifts.size
-  require every index in 0..shifts.size { (shifts[index].from <= word) == (index < count) }
-  claim slid(shifts, word) == if count == 0 { word } else { word - shifts[count - 1].by }
-
-  if count < shifts.size { last_shift_counts(shifts[..shifts.size - 1], word, count) }
+// Whether this word and the next may be of one object.
+pub spec fn are_neighbors(room: Space, word: Int) -> Bool {
+  (is_large_word(room, word) and is_large_word(room, word + 1))
+    or (space.is_of_kind(room.blocks, word, :small) and space.is_in_one_block(word, 2))
 }

@@ -378,6 +378,9 @@ pub fn Space.begin_collection(edit self, evacuate: [Int]) {
 // No line is marked, so a collection has to follow.
 pub fn Space.lay_out(edit self, large_blocks: Int, first_small: Int) {
   require 0 <= large_blocks <= first_small <= @blocks.size
+  claim @blocks.size == old @blocks.size
+  claim every index in 0..large_blocks { @blocks[index].kind == :large }
+  claim every index in first_small..@blocks.size { @blocks[index].kind == :small }
 
   @begin_collection([])
   @extent = @blocks.size
