@@ -176,6 +176,61 @@ proof fn untouched_is_intact(earlier: Heap, heap: Heap) {
   claim heap.is_intact(earlier)
 }
 
+// Whether the first `count` roots have caught up with the moves, and nothing else has changed.
+spec fn roots_have_moved(was: [RootEntry], roots: [RootEntry], moves: Moves, count: Int) -> Bool {
+  roots.size == was.size and every index in 0..roots.size {
+    roots[index].refs == was[index].refs
+      and roots[index].at
+        == if index < count { moves.applied(was[index].at) } else { was[index].at }
+  }
+}
+
+// A packed heap is ready for its trace, and has lost nothing.
+proof fn packed_is_ready(earlier: Heap, heap: Heap, moves: Moves) {
+  require earlier.is_sound(), earlier.space.blocks.size <= max_blocks
+  require moves.carries(earlier.array(), earlier.space, heap.array(), heap.space)
+  require heap.objects == graph.moved(earlier.objects, moves), heap.words.size == earlier.words.size
+  require roots_have_moved(earlier.roots, heap.roots, moves, heap.roots.size)
+  require heap.mark == earlier.mark, heap.vacant_roots == earlier.vacant_roots
+
+  spec ahead = graph.caught_up(heap.array(), heap.objects, moves)
+  claim heap.can_trace(ahead) and heap.objects.size == earlier.objects.size
+  claim graph.survives(earlier.array(), earlier.objects, ahead, heap.objects)
+  claim tracer.roots_follow(earlier.objects, earlier.roots, heap.objects, heap.roots)
+
+  graph.packing_keeps(
+    earlier.array(),
+    earlier.space,
+    heap.array(),
+    heap.space,
+    moves,
+    earlier.objects,
+    earlier.mark,
+  )
+  graph.id_is_unique(heap.objects)
+}
+
+proof fn traced_is_intact(first: Heap, packed: Heap, ahead: [u32], heap: Heap) {
+  require graph.none_overlap(packed.objects),
+    heap.is_sound(),
+    heap.objects.size == first.objects.size
+  require graph.survives(first.array(), first.objects, ahead, packed.objects)
+  require graph.survives(ahead, packed.objects, heap.array(), heap.objects)
+  require tracer.roots_follow(first.objects, first.roots, packed.objects, packed.roots)
+  require tracer.roots_follow(packed.objects, packed.roots, heap.objects, heap.roots)
+  claim heap.is_intact(first)
+
+  graph.survives_twice(
+    first.array(),
+    first.objects,
+    ahead,
+    packed.objects,
+    heap.array(),
+    heap.objects,
+  )
+  graph.id_is_unique(packed.objects)
+}
+
 proof fn handed_out_is_room(earlier: Space, heap: Heap, start: Int, words: Int) {
   require graph.are_taken(earlier, heap.objects), space.hands_out(earlier, heap.space, start, words)
   claim heap.has_room(start, words)

@@ -5,9 +5,13 @@
 // that list, which stays the same when it moves. The list only says where each object is and how
 // large. Its tag, its data and its references are always read from the real array.
 
+part proofs/graph
+
+import ./lines
 import ./objects { Shape, max_heap_words, null }
 import ./packing { Moves }
 import ./space { Space }
+import ./tracer
 
 // `at` is the offset of the header, or is negative once the object has been freed.
 pub spec data Object { at: Int, shape: Shape }
