@@ -537,14 +537,14 @@ fn Heap.make_room(edit self, shape: Shape) -> Int? {
   words = shape.words()
   if shape.is_large() and @allocate_by_raising_boundary(words) is some(start) { return start }
 
-  out_of_reach = @space.out_of_reach(words)
+  missed = policy.room_once_packed(@space)
   @collect()
   while policy.is_fragmented(@space, words) and @compact() {
     invariant @is_intact(old self) and @epoch > old @epoch
   }
 
   spec collected = self
-  @waste.add(@space, words, out_of_reach)
+  @waste.add(@space, words, missed)
   proof untouched_is_intact(collected, self)
   if @waste.calls_for_packing(@space) { @pack() }
 

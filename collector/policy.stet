@@ -97,11 +97,15 @@ pub fn clearing(space: Space, words: Int) -> Plan? {
   Plan { blocks, keep_free: last_resort(space) }
 }
 
+// The unused room outside the small blocks and the reserve, which packing would put in one piece.
+pub fn room_once_packed(space: Space) -> Int {
+  small_blocks = space.blocks.count(block => block.kind == :small)
+  (space.blocks.size - space.reserve - small_blocks) * block_words - space.large_words()
+}
+
 // After a collection, whether packing would leave room for an object of this size.
 pub fn fits_once_packed(space: Space, words: Int) -> Bool {
-  small_blocks = space.blocks.count(block => block.kind == :small)
-  room = (space.blocks.size - space.reserve - small_blocks) * block_words - space.large_words()
-  room >= if words > max_small_words { words } else { block_words }
+  room_once_packed(space) >= if words > max_small_words { words } else { block_words }
 }
 
 // Tells a heap that goes on collecting early because of the gaps between its large objects from one
@@ -109,14 +113,14 @@ pub fn fits_once_packed(space: Space, words: Int) -> Bool {
 // and falls at the others.
 pub data Waste { words: Int = 0 }
 
-// Counts a collection that an object of this size has just caused. `before` is the room that was
-// out of its reach then. What the collection has brought within reach won't cause another.
-pub fn Waste.add(edit self, space: Space, words: Int, before: Int) {
+// Counts a collection that an object of this size has just caused, though packing would have given
+// it `missed` words of room. What the collection has brought within reach won't cause another.
+pub fn Waste.add(edit self, space: Space, words: Int, missed: Int) {
   // An object that's too large to fit anyway says nothing about the gaps.
   if not fits_once_packed(space, words) { return }
 
   room = (space.blocks.size - space.reserve) * block_words - space.live_words()
-  wasted = min(before, space.out_of_reach(words))
+  wasted = min(missed, space.out_of_reach(words))
   @words = max(@words + wasted - 2 * (room - wasted), 0)
 }
 

@@ -455,8 +455,8 @@ pub fn Space.large_words(self) -> Int {
   used_lines * line_words
 }
 
-// About how much of the unused room outside the small blocks is no use to objects of this size. A
-// small one can't use any of a large block, and large ones can't use what they'd leave of each gap.
+// How much of the unused room outside the small blocks is no use to objects of this size. A small
+// one can't use any of a large block, and large ones can't use what they'd leave of each gap.
 pub fn Space.out_of_reach(self, words: Int) -> Int {
   if words <= max_small_words {
     return @blocks.count(block => block.kind == :large) * block_words - @large_words()
@@ -474,7 +474,7 @@ pub fn Space.out_of_reach(self, words: Int) -> Int {
     }
   }
 
-  max(left_over + gap % words - @reserve * block_words, 0)
+  left_over + gap % words
 }
 
 // After a collection, the room that there would be if the small objects were packed together.

@@ -105,8 +105,7 @@ fn City.churn(edit self, seed: u32, most: Size) -> Int {
   @heap.stats.collections - before
 }
 
-test "a heap collects about as often as one that only ever made its survivors" (seed: u32) {
-  set_time_limit(120s)
+fn compare_with_tidy_heap(seed: u32) {
   var rng = random.new(seed), city = City.new(edit rng)
   (route, garbage) = (sizes[rng.between(4, sizes.size - 1)], sizes[rng.between(2, sizes.size - 1)])
   filled = city.half * rng.between(150, 200) / 100
@@ -117,4 +116,13 @@ test "a heap collects about as often as one that only ever made its survivors" (
   for kept in city.kept { expect tidy.add(kept.data_words) }
   expect city.churn(seed, garbage) <= 3 * tidy.churn(seed, garbage) + 10
   city.thin_out(edit rng, 0)
+}
+
+test "a heap collects about as often as one that only ever made its survivors" (seed: u32) {
+  set_time_limit(120s)
+  compare_with_tidy_heap(seed)
+}
+
+test "so does a small one whose widest gap has the spare blocks in it" {
+  compare_with_tidy_heap(1_318_506_148)
 }
