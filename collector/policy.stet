@@ -116,10 +116,13 @@ pub data Waste { words: Int = 0 }
 // Counts a collection that an object of this size has just caused, though packing would have given
 // it `missed` words of room. What the collection has brought within reach won't cause another.
 pub fn Waste.add(edit self, space: Space, words: Int, missed: Int) {
+  // Most heaps have no tally and miss little, so they needn't be searched for gaps.
+  room = (space.blocks.size - space.reserve) * block_words - space.live_words()
+  if @words == 0 and missed <= 2 * (room - missed) { return }
+
   // An object that's too large to fit anyway says nothing about the gaps.
   if not fits_once_packed(space, words) { return }
 
-  room = (space.blocks.size - space.reserve) * block_words - space.live_words()
   wasted = min(missed, space.out_of_reach(words))
   @words = max(@words + wasted - 2 * (room - wasted), 0)
 }
