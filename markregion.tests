@@ -517,3 +517,11 @@ test "packing makes room for exactly the objects that it's tried for" {
 
   expect extra == 0 and heap.data(heap.root(car)) == [7]
 }
+
+test "sparse blocks that an earlier remedy left are compacted before the heap is packed" {
+  var (heap, head) = speckled_heap(62)
+  chain = heap.chain(head)
+  heap.collect()
+  expect not policy.fits_once_packed(heap.space, 40 * block_words)
+  expect heap.allocate_by_packing(40 * block_words) is not none and heap.chain(head) == chain
+}

@@ -108,6 +108,27 @@ pub fn fits_once_packed(space: Space, words: Int) -> Bool {
   room_once_packed(space) >= if words > max_small_words { words } else { block_words }
 }
 
+// The arithmetic behind rule 5. Once compaction is done, a heap of 256 KiB or more has room for
+// whatever leaves it half full, even counting the part of a block that its size was rounded down
+// by.
+pub proof fn half_always_fits(space: Space, words: Int) {
+  spec small =
+    space.blocks.sum(block => if block.kind == :small { Int(block.live_words) } else { 0 })
+
+  require space.blocks.size >= 32, space.reserve == reserve(space.blocks.size)
+  require sparse_count(space) <= 1
+  require every block in space.blocks { block.kind != :small or block.live_words > 0 }
+
+  // A large object's lines are less than 1% longer than it is.
+  require 100 * space.large_words() <= 101 * (space.live_words() - small)
+  require words > 0, 2 * (space.live_words() + words) <= (space.blocks.size + 1) * block_words
+
+  claim fits_once_packed(space, words)
+
+  prove packed_words * space.blocks.count(block => block.kind == :small)
+    <= small + packed_words * sparse_count(space)
+}
+
 // Tells a heap that goes on collecting early because of the gaps between its large objects from one
 // that does so now and then. It rises at each collection that comes three times too soon or more,
 // and falls at the others.
