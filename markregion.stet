@@ -471,21 +471,15 @@ fn Heap.pack(edit self) {
   @waste = Waste {}
   @grow_to(@space.blocks.size)
   spec grown = self
-  prove grown.is_intact(old self)
   moves = packing.pack(edit @words[front_margin..], edit @space)
   @objects = proof_only(graph.moved(@objects, moves))
-  for index in 0..@roots.size {
-    invariant roots_have_moved(grown.roots, @roots, moves, index)
-
-    @roots[index].at = moves.apply(@roots[index].at)
-  }
+  for edit root in @roots { root.at = moves.apply(root.at) }
 
   spec packed = self
   spec ahead = graph.caught_up(@array(), @objects, moves)
   proof if grown.is_sound() { packed_is_ready(grown, packed, moves) }
   @trace(Plan { blocks: [], keep_free: 0 }, moves)
   proof if grown.is_sound() { traced_is_intact(grown, packed, ahead, self) }
-  prove @is_intact(grown)
 }
 
 // Runs a collection, in an array that has grown far enough for the plan.

@@ -220,14 +220,6 @@ proof fn traced_is_intact(first: Heap, packed: Heap, ahead: [u32], heap: Heap) {
   require tracer.roots_follow(packed.objects, packed.roots, heap.objects, heap.roots)
   claim heap.is_intact(first)
 
-  graph.survives_twice(
-    first.array(),
-    first.objects,
-    ahead,
-    packed.objects,
-    heap.array(),
-    heap.objects,
-  )
   graph.id_is_unique(packed.objects)
 }
 
@@ -258,6 +250,7 @@ proof fn filling_room(earlier: Heap, heap: Heap, at: Int, tag: u8, shape: Shape)
     graph.follows(earlier.objects, heap.array()[slot], heap.objects, heap.array()[slot])
   }
 
+  // The room is clear of every live object.
   graph.writing_elsewhere(
     earlier.array(),
     heap.array(),

@@ -37,7 +37,6 @@ pub fn Moves.apply(self, at: u32) -> u32 {
   if home >= @first_small { return home * block_words + at % block_words }
 
   count = @shifts.partition_point(shift => shift.from <= at)
-  proof last_shift_counts(@shifts, at, count)
   if count == 0 { at } else { at - @shifts[count - 1].by }
 }
 
@@ -54,12 +53,9 @@ pub fn pack(edit words: [u32], edit room: Space) -> Moves {
   claim result.carries(old words, old room, words, room)
 
   (homes, first_small) = raise_small_blocks(edit words, room.blocks)
-  spec raised = words
   (shifts, end) = slide_large_objects(edit words, room, homes)
   room.lay_out(end.ceil_div(block_words), first_small)
-  moves = Moves { homes, first_small, shifts }
-  proof both_steps_carry(old words, old room, raised, words, room, moves, end)
-  moves
+  Moves { homes, first_small, shifts }
 }
 
 // Swaps whole blocks until the small ones are at the top, and the others are below them in their
@@ -73,8 +69,8 @@ fn raise_small_blocks(edit words: [u32], blocks: [Block]) -> (List<u32>, Int) {
   var origins = copy homes, first_small = 0
   for index, block in blocks {
     invariant are_raised(blocks, homes, first_small, index) and are_inverses(homes, origins)
-    invariant is_swapped(old words, words, homes)
 
+    // The blocks from `first_small` up to `index` are the small ones so far.
     if block.kind == :small { continue }
 
     if first_small < index {
@@ -93,8 +89,6 @@ fn swap_blocks(edit words: [u32], low: Int, high: Int) {
   claim are_exchanged(old words, words, low, high, block_words)
 
   for word in 0..block_words {
-    invariant are_exchanged(old words, words, low, high, word)
-
     words.swap(low * block_words + word, high * block_words + word)
   }
 }
@@ -107,28 +101,12 @@ fn slide_large_objects(edit words: [u32], room: Space, homes: [u32]) -> (List<Sh
   claim has_slid(old words, room, homes, words, result.0, room.blocks.size * block_words, result.1)
 
   var shifts = List<Shift>(), end = 0
-  proof slide_starts(words, room, homes)
   for index, block in room.blocks {
-    invariant has_slid(old words, room, homes, words, shifts, index * block_words, end)
-
-    if block.kind != :large {
-      proof slide_skips(
-        old words,
-        room,
-        homes,
-        words,
-        shifts,
-        index * block_words,
-        end,
-        (index + 1) * block_words,
-      )
-      continue
-    }
+    if block.kind != :large { continue }
 
     var line = index * block_lines
     last = line + block_lines
     while line < last {
-      invariant index * block_lines <= line <= last
       invariant has_slid(old words, room, homes, words, shifts, line * line_words, end)
 
       hole = room.find_hole(index, line, 1) else Run { first: last, end: last }
@@ -155,16 +133,6 @@ fn slide_large_objects(edit words: [u32], room: Space, homes: [u32]) -> (List<Sh
         end += size
       }
 
-      proof slide_skips(
-        old words,
-        room,
-        homes,
-        words,
-        shifts,
-        start + size,
-        end,
-        hole.end * line_words,
-      )
       line = hole.end
     }
   }

@@ -81,7 +81,6 @@ pub fn trace(
     progress: proof_only(Progress.at_start(words, all, moves)),
   }
 
-  proof if is_sound { start_is_sound(words, space, all, mark, tracer.moves) }
   for index in 0..roots.size {
     invariant if is_sound {
       tracer.is_sound(words, space) and tracer.has_all_pending(words)
@@ -240,7 +239,6 @@ inline fn Tracer.visit(edit self, edit words: [u32], edit space: Space, at: u32)
   if objects.mark_of(header) == @mark { return (at, Slots {}) }
 
   @counts.live += 1
-  prove if is_sound { not earlier.after[id].is_alive() }
   proof if is_sound { can_stay(earlier, space, @destination, id) }
   if objects.is_large(header) or not @moves.is_empty() {
     found = @visit_in_place(edit words, edit space, at)

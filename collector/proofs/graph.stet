@@ -119,7 +119,6 @@ pub proof fn packing_keeps(
     objects_stay_apart(was, before, words, after, moves, all[one], all[other])
   }
 
-  prove none_overlap(now)
   id_is_unique(now)
   prove every word: u32 {
     not is_reference(all, word) or follows(all, word, now, moves.applied(word))

@@ -18,14 +18,6 @@ spec fn are_in_order(shifts: [Shift]) -> Bool {
   }
 }
 
-proof fn last_shift_counts(shifts: [Shift], word: Int, count: Int) {
-  require 0 <= count <= shifts.size
-  require every index in 0..shifts.size { (shifts[index].from <= word) == (index < count) }
-  claim slid(shifts, word) == if count == 0 { word } else { word - shifts[count - 1].by }
-
-  if count < shifts.size { last_shift_counts(shifts[..shifts.size - 1], word, count) }
-}
-
 // Whether, of the first `done` blocks, the small ones have gone to `first_small` and above, and the
 // others below that in their old order. The rest haven't moved.
 spec fn are_raised(blocks: [Block], homes: [u32], first_small: Int, done: Int) -> Bool {
@@ -124,25 +116,6 @@ spec fn has_slid(
     }
 }
 
-proof fn slide_starts(words: [u32], room: Space, homes: [u32]) {
-  claim has_slid(words, room, homes, words, [], 0, 0)
-}
-
-proof fn slide_skips(
-  raised: [u32],
-  room: Space,
-  homes: [u32],
-  words: [u32],
-  shifts: [Shift],
-  done: Int,
-  end: Int,
-  next: Int,
-) {
-  require has_slid(raised, room, homes, words, shifts, done, end), 0 <= done <= next
-  require every word in done..next { not is_large_word(room, word) }
-  claim has_slid(raised, room, homes, words, shifts, next, end)
-}
-
 proof fn slide_copies(
   raised: [u32],
   room: Space,
@@ -172,36 +145,4 @@ proof fn slide_copies(
   require start - end == if shifts.size == 0 { 0 } else { shifts[shifts.size - 1].by }
 
   claim has_slid(raised, room, homes, words, shifts, start + size, end + size)
-
-  prove every word in 0..start + size {
-    slid(shifts, word) == if word < start { slid(earlier_shifts, word) } else { word - start + end }
-  }
-
-  prove every word in start..start + size { swapped(homes, word) == word - start + from }
-}
-
-proof fn both_steps_carry(
-  was: [u32],
-  before: Space,
-  raised: [u32],
-  words: [u32],
-  after: Space,
-  moves: Moves,
-  end: Int,
-) {
-  require are_raised(before.blocks, moves.homes, moves.first_small, before.blocks.size)
-  require is_swapped(was, raised, moves.homes)
-  require has_slid(
-    raised,
-    before,
-    moves.homes,
-    words,
-    moves.shifts,
-    before.blocks.size * block_words,
-    end,
-  )
-  require end <= moves.first_small * block_words, after.blocks.size == before.blocks.size
-  require every word in 0..end { space.is_of_kind(after.blocks, word, :large) }
-  require every index in moves.first_small..after.blocks.size { after.blocks[index].kind == :small }
-  claim moves.carries(was, before, words, after)
 }

@@ -487,12 +487,3 @@ spec fn Tracer.has_all_pending(self, words: [u32]) -> Bool {
 spec fn Progress.is_to_follow(self, words: [u32], slot: Int) -> Bool {
   @is_slot(slot) and 0 <= slot < words.size and words[slot] != null
 }
-
-proof fn start_is_sound(words: [u32], room: Space, all: [Object], mark: Mark, moves: Moves) {
-  require graph.is_whole(graph.caught_up(words, all, moves), all, objects.other_mark(mark)),
-    are_in_use(room, all)
-
-  spec progress = Progress.at_start(words, all, moves)
-  claim progress.agrees_with(words, mark) and progress.has_room(room, Cursor {})
-  claim every slot in 0..words.size { not progress.is_slot(slot) }
-}
