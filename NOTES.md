@@ -12,7 +12,7 @@
 - An allocation that's refused has still collected, so Refs expire then too.
 - One allocation may run several collections, and `stats.collections` counts each. `collect()` runs exactly one.
 - Allocating a large object may collect even though the heap is mostly empty, to move small objects out of its way. That happens a few times in a heap's life.
-- Large objects may also be moved in a heap that's over half full or under 256 KiB, for the same two reasons. They aren't moved for an object that would be refused anyway.
+- Large objects are moved to avoid a refusal, or constant collecting, even in a heap that's over half full or under 256 KiB. They aren't moved for an object that would be refused anyway.
 - A heap has at least three early collections before it's packed for collecting too often, and more the fuller it is. One that collects up to three times as often as it could is left alone.
 - Packing counts as one collection. It may move small objects too, and each object that it moves counts once in `stats.evacuated`.
 - The two spare blocks are 16 KiB, so a heap of under about 64 KiB needs to be more than twice its live data. One of under 256 KiB may too, if it keeps large objects as well as small ones.
