@@ -1,19 +1,25 @@
 # Notes
 
 ## Rules that must always hold
-1. Whatever I can reach from a root keeps its tag, its data and its references, however often the heap is collected.
+1. Whatever I can reach from a root keeps its tag, its data and its references, however often the heap is collected, grows or shrinks.
 2. When an object moves, large or small, all my references to it lead to the same single copy.
 3. No two of my live objects overlap.
 4. Running out of room, even midway through an evacuation or while large objects are being moved, loses nothing, and I can go on using the heap.
-5. The room of what I can't reach comes back. If my live data, with the object that I ask for, fills at most half of a heap of 256 KiB or more, I get the object. That holds for any mix of sizes, and whatever the heap held earlier. Above half, or in a smaller heap, I may be refused.
+5. The room of what I can't reach comes back. If my live data, with the object that I ask for, fills at most half of a limit of 256 KiB or more, I get the object. That holds for any mix of sizes, whatever size the heap has now, and whatever it held earlier. Above half, or with a smaller limit, I may be refused. A heap of one size has that as its limit.
 6. A reference that I kept too long, or a reference or a root that's from another heap, stops my program. It never reads or damages another object.
+7. My heap's size is always between its least size and its limit, and every live object lies inside the present size.
 
 ## Other rules
 - An allocation that's refused has still collected, so Refs expire then too.
 - One allocation may run several collections, and `stats.collections` counts each. `collect()` runs exactly one.
-- Allocating a large object may collect even though the heap is mostly empty, to move small objects out of its way. That happens a few times in a heap's life.
+- Allocating a large object may collect even though the heap is mostly empty, to move small objects out of its way. That happens a few times at each size that a heap has, and counts like any other allocation that collects toward growing and shrinking.
 - Large objects are moved to avoid a refusal, or constant collecting, even in a heap that's over half full or under 256 KiB. They aren't moved for an object that would be refused anyway.
 - A heap has at least three early collections before it's packed for collecting too often, and more the fuller it is. One that collects up to three times as often as it could is left alone.
 - Packing counts as one collection. It may move small objects too, and each object that it moves counts once in `stats.evacuated`.
 - The two spare blocks are 16 KiB, so a heap of under about 64 KiB needs to be more than twice its live data. One of under 256 KiB may too, if it keeps large objects as well as small ones.
+- The fitting size that a heap takes is two and a half times the need, rounded up to a block. A trim shrinks any heap that's larger than that.
+- The least size is compared with the limit before either is rounded.
+- The count toward three starts again whenever the size changes, by a trim too. A trim that leaves the size alone neither counts nor interrupts. A refused allocation interrupts, unless its need is under a quarter.
+- A need that's within the limit grows the heap, even if the object is then refused at the limit.
+- Growing takes no collection of its own. Shrinking compacts and packs the heap, so a trim that shrinks counts as several collections, and one that doesn't as one.
 - A root always has an object. A Root that's dropped without `remove_root` keeps it for as long as the heap.
