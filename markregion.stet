@@ -529,12 +529,23 @@ fn Heap.make_room(edit self, shape: Shape) -> Int? {
   claim @epoch >= old @epoch and (result is not none or @epoch > old @epoch)
 
   words = shape.words()
-  if shape.is_large() and @allocate_by_raising_boundary(words) is some(start) { return start }
+  if shape.is_large() and @raise_boundary_for(words) { return @take_room(words) }
 
   missed = policy.room_once_packed(@space)
   @collect()
+  @allocate_by_moving(shape, missed)
+}
+
+// Does all that can be done to make room, straight after a collection. `missed` is the room that
+// packing would have given before that.
+fn Heap.allocate_by_moving(edit self, shape: Shape, missed: Int) -> Int? {
+  claim @is_intact(old self)
+  claim if result is some(start) and (old self).is_sound() { @has_room(start, shape.words()) }
+  claim @epoch >= old @epoch
+
+  words = shape.words()
   while policy.is_fragmented(@space, words) and @compact() {
-    invariant @is_intact(old self) and @epoch > old @epoch
+    invariant @is_intact(old self) and @epoch >= old @epoch
   }
 
   spec collected = self
@@ -554,24 +565,23 @@ fn Heap.make_room(edit self, shape: Shape) -> Int? {
 }
 
 // Makes room for a large object at the expense of the small blocks, until the boundary is at the
-// top.
-fn Heap.allocate_by_raising_boundary(edit self, words: Int) -> Int? {
+// top. Returns whether there's room now.
+fn Heap.raise_boundary_for(edit self, words: Int) -> Bool {
   claim @is_intact(old self)
-  claim if result is some(start) and (old self).is_sound() { @has_room(start, words) }
   claim @epoch >= old @epoch
 
   // An object that can never fit mustn't make the heap use more memory.
-  if words > (@space.blocks.size - @space.reserve) * block_words { return none }
+  if words > (@space.blocks.size - @space.reserve) * block_words { return false }
 
   while @space.boundary < @space.blocks.size {
     spec earlier = self
     @space.raise_boundary(policy.next_boundary(@space, words))
     proof untouched_is_intact(earlier, self)
     _ = @lift()
-    if @take_room(words) is some(start) { return start }
+    if @space.find_large_room(words) is not none { return true }
   }
 
-  none
+  false
 }
 
 // Makes room for a large object when each gap that's wide enough has small objects in it.

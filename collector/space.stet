@@ -259,8 +259,7 @@ fn Space.allocate_large(edit self, words: Int) -> Int? {
   claim keeps_taken(old self, self)
   claim if result is some(start) { hands_out(old self, self, start, words) }
 
-  line_count = words.ceil_div(line_words)
-  first_line = try (@find_large_run(@large_from, line_count) else @find_large_run(0, line_count))
+  first_line = try @find_large_room(words)
   start = first_line * line_words
   prove every word in start..start + words { @suits_large(word / line_words) }
   for_each_piece(start, words, (piece, _) => {
@@ -280,6 +279,12 @@ fn Space.allocate_large(edit self, words: Int) -> Int? {
 
   lines.mark(edit @used, start, words)
   start
+}
+
+// Returns the line at which a large object would start, if there's room for it.
+pub inline fn Space.find_large_room(self, words: Int) -> Int? {
+  line_count = words.ceil_div(line_words)
+  @find_large_run(@large_from, line_count) else @find_large_run(0, line_count)
 }
 
 // Returns the first line of the lowest run of unused lines in large and free blocks, that leaves
