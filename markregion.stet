@@ -12,6 +12,7 @@ import ./collector/lines { block_words, word_bytes }
 import ./collector/objects { Mark, Shape, null }
 import ./collector/packing { Moves }
 import ./collector/policy { Plan, Waste }
+import ./collector/sizing { Sizing }
 import ./collector/space { Space }
 import ./collector/tracer { RootEntry }
 
@@ -51,6 +52,7 @@ pub data Stats {
   live_bytes: Int = 0,    // The size of those, with their headers.
   evacuated: Int = 0,     // How many times an object has been moved.
   stranded: Int = 0,      // How many times one stayed because evacuation had run out of room.
+  growths: Int = 0,
 }
 
 // There was no room for an object. Everything that's reachable is still there.
@@ -66,12 +68,13 @@ OutOfMemory is Shown {
 pub unique type Heap {
   words: List<u32>,
   space: Space,
+  sizing: Sizing,
   roots: List<RootEntry> = [],
   vacant_roots: List<Size> = [],
   objects: ProofOnly<List<Object>> = proof_only([]),  // See collector/graph.stet.
   pub readonly stats: Stats = Stats {},
   mark: Mark = 0,           // Every object has this mark, except during a collection.
-  waste: Waste = Waste {},  // Since the heap was last packed.
+  waste: Waste = Waste {},  // Since the heap was last packed or resized.
 
   // A random number, which epochs and roots count up from. So another heap's are nowhere near, and
   // telling them apart takes no test of its own.
@@ -85,28 +88,41 @@ pub unique type Heap {
 pub fn Heap.new(bytes: Capacity) -> Heap uses Random {
   claim result.is_sound() and result.objects.is_empty()
 
-  block_count = bytes / block_bytes
-  Heap.with_boundary(block_count, policy.first_boundary(block_count))
+  Heap.between(bytes, bytes)
+}
+
+// Makes an empty heap that starts at its least size, and then follows its live data as far as the
+// limit. Both are rounded down to whole blocks of 8 KiB. A least size above the limit panics.
+pub fn Heap.between(least: Capacity, limit: Capacity) -> Heap uses Random {
+  claim result.is_sound() and result.objects.is_empty()
+
+  if least > limit { panic("the heap's least size is above its limit") }
+  block_count = least / block_bytes
+  Heap.with_boundary(block_count, policy.first_boundary(block_count), limit / block_bytes)
 }
 
 // The tests use this to give a tiny heap a boundary that has to rise, as a large heap's does.
-internal fn Heap.with_boundary(block_count: Size, boundary: Size) -> Heap {
+internal fn Heap.with_boundary(block_count: Size, boundary: Size, limit: Size? = none) -> Heap {
   claim result.is_sound() and result.objects.is_empty()
 
   space = Space.new(block_count, policy.reserve(block_count), boundary)
+  sizing = Sizing { least: block_count, limit: limit else block_count }
   id = u64(Random.below(Int.max_value()))
 
   // The array is reserved now and filled as it's needed. The runtime gives huge pages to such a
   // list, but not to one that starts as zeros.
-  var heap = Heap { words: [], space, id, epoch: id }
+  var heap = Heap { words: [], space, sizing, id, epoch: id }
   heap.words.reserve_exact(array_size(block_count))
-  heap.grow_to(0)
+  heap.fill_to(0)
   heap
 }
 
+// Returns the heap's present size in bytes.
+pub fn Heap.size(self) -> Int { @space.blocks.size * block_bytes }
+
 fn array_size(blocks: Int) -> Int { front_margin + blocks * block_words + back_margin }
 
-fn Heap.grow_to(edit self, blocks: Int) {
+fn Heap.fill_to(edit self, blocks: Int) {
   require blocks <= max_blocks
   claim @is_intact(old self)
   claim @words.size == max(old @words.size, array_size(blocks))
@@ -278,7 +294,7 @@ fn Heap.allocate_elsewhere(edit self, tag: u8, shape: Shape, held: Size) -> obje
     fail OutOfMemory { ref_count: shape.refs, data_count: shape.data }
   }
 
-  @grow_to(@space.extent)
+  @fill_to(@space.extent)
   spec grown = self
   prove grown.is_intact(old self)
   edit words = @words[front_margin..]
@@ -455,7 +471,7 @@ fn Heap.collect_by(edit self, plan: Plan) {
 
   if not plan.blocks.is_empty() {
     most_taken = min(policy.most_needed(plan.blocks.size), @space.free_blocks - plan.keep_free)
-    @grow_to(@space.extent_after(most_taken))
+    @fill_to(@space.extent_after(most_taken))
   }
 
   spec grown = self
@@ -469,7 +485,7 @@ fn Heap.pack(edit self) {
   claim @epoch > old @epoch
 
   @waste = Waste {}
-  @grow_to(@space.blocks.size)
+  @fill_to(@space.blocks.size)
   spec grown = self
   moves = packing.pack(edit @words[front_margin..], edit @space)
   @objects = proof_only(graph.moved(@objects, moves))
@@ -529,11 +545,43 @@ fn Heap.make_room(edit self, shape: Shape) -> Int? {
   claim @epoch >= old @epoch and (result is not none or @epoch > old @epoch)
 
   words = shape.words()
-  if shape.is_large() and @raise_boundary_for(words) { return @take_room(words) }
+  collections = @stats.collections
+  fits = shape.is_large() and @raise_boundary_for(words)
+  if fits and @stats.collections == collections { return @take_room(words) }
 
   missed = policy.room_once_packed(@space)
-  @collect()
-  @allocate_by_moving(shape, missed)
+  if not fits { @collect() }
+
+  (size, need) = (@space.blocks.size, @space.live_words() + words)
+  wanted = @sizing.review(size, need)
+  if wanted != size { return @allocate_by_resizing(shape, wanted) }
+  if fits { return @take_room(words) }
+  @allocate_by_moving(shape, missed) else @allocate_by_resizing(shape, @sizing.grown(size, need))
+}
+
+// Makes room in a heap of this many blocks. Returns none at once if that's the size it has.
+fn Heap.allocate_by_resizing(edit self, shape: Shape, block_count: Size) -> Int? {
+  claim @is_intact(old self)
+  claim if result is some(start) and (old self).is_sound() { @has_room(start, shape.words()) }
+  claim @epoch >= old @epoch
+
+  if block_count == @space.blocks.size { return none }
+  @grow(block_count)
+
+  words = shape.words()
+  if @take_room(words) is some(start) { return start }
+  if shape.is_large() and @raise_boundary_for(words) { return @take_room(words) }
+  @allocate_by_moving(shape, 0)
+}
+
+// Adds free blocks at the top, which moves nothing.
+fn Heap.grow(edit self, block_count: Size) {
+  claim @is_intact(old self)
+
+  @words.reserve_exact(array_size(block_count) - @words.size)
+  @space.resize(block_count, policy.reserve(block_count))
+  @waste = Waste {}
+  @stats.growths += 1
 }
 
 // Does all that can be done to make room, straight after a collection. `missed` is the room that

@@ -253,6 +253,34 @@ pub fn Space.raise_boundary(edit self, to: Int) {
   (@boundary, @free_below, @free_from) = (to, to, to)
 }
 
+// Adds free blocks at the top, or removes some that are above the extent.
+pub fn Space.resize(edit self, block_count: Size, reserve: Size) {
+  require @extent <= block_count
+  claim @blocks.size == block_count and @extent == old @extent
+
+  free_blocks = @free_blocks + block_count - @blocks.size
+  boundary = min(@boundary, block_count)
+  self = Space {
+    blocks: resized(@blocks.take(), block_count, Block {}),
+    used: resized(@used.take(), block_count * block_groups, 0),
+    free_blocks,
+    reserve,
+    boundary,
+    extent: @extent,
+    free_below: boundary,
+    free_from: boundary,
+  }
+}
+
+// Cuts or pads a table to this size, and leaves it no spare room.
+fn resized<T: Copy + Owned>(take items: List<T>, size: Size, padding: T) -> List<T> {
+  if size < items.size { return copy items[..size] }
+
+  items.reserve_exact(size - items.size)
+  items.grow_to(size, padding)
+  items
+}
+
 // A large object takes a run of whole lines, which may cross blocks.
 fn Space.allocate_large(edit self, words: Int) -> Int? {
   proved require words > max_small_words

@@ -124,3 +124,9 @@ test "a Root from another heap panics, however it's used" {
 
   expect message == "this Root is from another heap"
 }
+
+test "a least size above the limit panics" {
+  least = each((1 << 20) + 1, 2 << 20)
+  expect panic_of(() => { _ = Heap.between(least, 1 << 20) })
+    == "the heap's least size is above its limit"
+}

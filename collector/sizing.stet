@@ -1,0 +1,25 @@
+// Decides how large a heap should be. Sizes are in blocks. The need is in words, and is the live
+// data plus the object that's being asked for, if any.
+
+import ./lines { block_words }
+
+// 256 KiB. A smaller heap may refuse an object that would leave it half empty.
+const min_fitting = 32
+
+pub data Sizing { least: Size, limit: Size } where least <= limit
+
+// It's midway between two and three times the need. A heap of just twice its need would have to
+// grow again as soon as that rose at all.
+fn Sizing.fitting(self, need: Int) -> Size {
+  max((need * 5).ceil_div(2 * block_words), min_fitting).clamp(@least, @limit)
+}
+
+// The size for a heap that's short of room.
+pub fn Sizing.grown(self, size: Size, need: Int) -> Size {
+  if need > @limit * block_words { size } else { max(size, @fitting(need)) }
+}
+
+// The size for a heap in which an allocation has collected, and found this need.
+pub fn Sizing.review(self, size: Size, need: Int) -> Size {
+  if 2 * need > size * block_words { @grown(size, need) } else { size }
+}
