@@ -1,5 +1,6 @@
 // Puts the large objects side by side at the bottom of the heap, and the small blocks at the top,
-// so that all the free blocks are together between them.
+// so that all the free blocks are together between them. In a heap that's shrinking, the small
+// blocks then come down too, and leave the top free.
 //
 // It works in place and takes no spare room, so it can't run out of any. It goes by the map of
 // lines, and doesn't know where the references are. The trace that follows brings those up to date.
@@ -16,6 +17,7 @@ data Shift { from: u32, by: u32 }
 pub type Moves {
   homes: List<u32> = [],  // Where each block went. Large objects then slid down from there.
   first_small: Int = 0,   // The small blocks went here and above.
+  lowered: Int = 0,       // They then came down by this many blocks.
   shifts: List<Shift> = [],
 }
   claim are_in_order(@shifts)
@@ -34,7 +36,7 @@ pub fn Moves.apply(self, at: u32) -> u32 {
   claim result == @applied(at)
 
   home = @homes.get(at / block_words) else return at
-  if home >= @first_small { return home * block_words + at % block_words }
+  if home >= @first_small { return u32(home - @lowered) * block_words + at % block_words }
 
   count = @shifts.partition_point(shift => shift.from <= at)
   if count == 0 { at } else { at - @shifts[count - 1].by }
@@ -43,7 +45,7 @@ pub fn Moves.apply(self, at: u32) -> u32 {
 // Whether the live word that has this offset now had another before.
 pub fn Moves.has_brought(self, at: u32) -> Bool {
   block = at / block_words
-  if block >= @first_small { return @homes[block] != block }
+  if block + @lowered >= @first_small { return @homes[block] != block + @lowered }
   @shifts.first() is some(first) and at >= first.from - first.by
 }
 
@@ -54,8 +56,21 @@ pub fn pack(edit words: [u32], edit room: Space) -> Moves {
 
   (homes, first_small) = raise_small_blocks(edit words, room.blocks)
   (shifts, end) = slide_large_objects(edit words, room, homes)
-  room.lay_out(end.ceil_div(block_words), first_small)
+  room.lay_out(end.ceil_div(block_words), first_small, room.blocks.size)
   Moves { homes, first_small, shifts }
+}
+
+// Packs a heap so that all its free blocks are at the top, above the extent.
+pub fn pack_down(edit words: [u32], edit room: Space) -> Moves {
+  require room.blocks.size * block_words <= words.size
+  claim result.carries(old words, old room, words, room)
+
+  (homes, first_small) = raise_small_blocks(edit words, room.blocks)
+  (shifts, end) = slide_large_objects(edit words, room, homes)
+  (large, small) = (end.ceil_div(block_words), room.blocks.size - first_small)
+  words.copy_items(first_small * block_words, large * block_words, small * block_words)
+  room.lay_out(large, large, large + small)
+  Moves { homes, first_small, lowered: first_small - large, shifts }
 }
 
 // Swaps whole blocks until the small ones are at the top, and the others are below them in their
@@ -146,7 +161,7 @@ fn latest(shifts: [Shift]) -> u32 { shifts.last()?.by else 0 }
 pub spec fn Moves.place_of(self, word: Int) -> Int {
   if not 0 <= word < @homes.size * block_words { return word }
   if @homes[word / block_words] >= @first_small {
-    swapped(@homes, word)
+    swapped(@homes, word) - @lowered * block_words
   } else {
     slid(@shifts, word)
   }

@@ -48,6 +48,17 @@ test "a large object passes small blocks, though no block is free" {
   expect room.blocks.map(block => block.kind) == [:large, :large, :small, :small]
 }
 
+test "packing down leaves the top free, and doesn't count a block that ends where it began" {
+  var room = collected([:free, :small, :large, :free, :small], [(2050, 2), (4100, 600), (8200, 1)])
+  var words = numbered(5)
+  moves = pack_down(edit words, edit room)
+  expect moves.apply(4100) == 0 and words[..600] == numbered(5)[4100..4700]
+  expect moves.apply(2050) == 2050 and words[2050] == 2050 and not moves.has_brought(2050)
+  expect moves.apply(8200) == 4104 and words[4104] == 8200 and moves.has_brought(4104)
+  expect room.blocks.map(block => block.kind) == [:large, :small, :small, :free, :free]
+  expect room.extent == 3
+}
+
 // What comes next in the heap: a gap, and then a large object or a small block.
 data Stretch { gap: Words, size: Words, is_small: Bool }
 type Words = Int where 0 <= it <= 2 * block_words
@@ -67,7 +78,8 @@ test "each live word is where the moves say, and no gap is left" (stretches: Str
 
   kinds.push(:free)
   var room = collected(kinds, live), words = numbered(kinds.size)
-  moves = pack(edit words, edit room)
+  is_down = each(false, true)
+  moves = if is_down { pack_down(edit words, edit room) } else { pack(edit words, edit room) }
   for (start, size) in live {
     to = moves.apply(u32(start))
     for word in u32(start)..u32(start + size) {
@@ -80,5 +92,6 @@ test "each live word is where the moves say, and no gap is left" (stretches: Str
 
   (large, small) = (large_words.ceil_div(block_words), kinds.count(kind => kind == :small))
   expect room.free_blocks == kinds.size - large - small
-  expect room.blocks[large..kinds.size - small].all(block => block.kind == :free)
+  first_free = if is_down { large + small } else { large }
+  expect room.blocks[first_free..first_free + room.free_blocks].all(block => block.kind == :free)
 }

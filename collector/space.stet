@@ -62,7 +62,7 @@ pub type Space {
   pub readonly free_blocks: Int,
   pub readonly reserve: Int,  // Allocation leaves this many free blocks for evacuation.
   pub readonly boundary: Int,
-  pub readonly extent: Int = 0,  // No block from here up has ever been used.
+  pub readonly extent: Int = 0,  // No block from here up has been used since the last packing.
   cursor: Cursor = Cursor {},
 
   // A long object that doesn't fit at `cursor` goes here, so that it doesn't make the cursor skip
@@ -407,20 +407,20 @@ pub fn Space.begin_collection(edit self, evacuate: [Int]) {
   }
 }
 
-// Starts afresh from a packed heap, which has large blocks at the bottom and small ones at the top.
-// No line is marked, so a collection has to follow.
-pub fn Space.lay_out(edit self, large_blocks: Int, first_small: Int) {
-  require 0 <= large_blocks <= first_small <= @blocks.size
+// Starts afresh from a packed heap, which has large blocks at the bottom and small ones just below
+// `extent`. No line is marked, so a collection has to follow.
+pub fn Space.lay_out(edit self, large_blocks: Int, first_small: Int, extent: Int) {
+  require 0 <= large_blocks <= first_small <= extent <= @blocks.size
   claim @blocks.size == old @blocks.size
   claim every index in 0..large_blocks { @blocks[index].kind == :large }
-  claim every index in first_small..@blocks.size { @blocks[index].kind == :small }
+  claim every index in first_small..extent { @blocks[index].kind == :small }
 
   @begin_collection([])
-  @extent = @blocks.size
+  @extent = extent
+  @blocks.fill(Block { kind: :free })
   @blocks[..large_blocks].fill(Block { kind: :large })
-  @blocks[large_blocks..first_small].fill(Block { kind: :free })
-  @blocks[first_small..].fill(Block { kind: :small })
-  @free_blocks = first_small - large_blocks
+  @blocks[first_small..extent].fill(Block { kind: :small })
+  @free_blocks = @blocks.size - large_blocks - (extent - first_small)
 }
 
 pub inline fn Space.is_evacuating(self, offset: Size) -> Bool {
