@@ -28,9 +28,10 @@ const back_margin: Int = 8192
 // A heap's size in bytes, from 32 KiB to 8 GiB, which is as far as an offset reaches.
 pub type Capacity = Int where 4 * block_bytes <= it <= max_blocks * block_bytes
 
-// Refers to an object until the heap's next `allocate`, `allocate_blank` or `collect`. Any of those
-// may move or free the object, so using the Ref after one panics. It does so even if nothing moved,
-// so that the mistake shows up in the first test and not once in a million allocations.
+// Refers to an object until the heap's next `allocate`, `allocate_blank`, `collect` or `trim`. Any
+// of those may move or free the object, so using the Ref after one panics. It does so even if
+// nothing moved, so that the mistake shows up in the first test and not once in a million
+// allocations.
 //
 // Giving it to another heap panics too.
 pub type Ref {
@@ -52,7 +53,8 @@ pub data Stats {
   live_bytes: Int = 0,    // The size of those, with their headers.
   evacuated: Int = 0,     // How many times an object has been moved.
   stranded: Int = 0,      // How many times one stayed because evacuation had run out of room.
-  growths: Int = 0,
+  growths: Int = 0,       // How many times the heap has grown.
+  shrinks: Int = 0,       // How many times it has shrunk, by itself or in a trim.
 }
 
 // There was no room for an object. Everything that's reachable is still there.
@@ -464,6 +466,17 @@ pub fn Heap.collect(edit self) {
   @collect_by(policy.guess(@space))
 }
 
+// Collects, and shrinks the heap to fit what's left, though not below its least size. That may move
+// any object.
+pub fn Heap.trim(edit self) {
+  claim @is_intact(old self)
+  claim @epoch > old @epoch
+
+  @collect()
+  wanted = @sizing.shrunk(@space.blocks.size, @space.live_words())
+  if wanted < @space.blocks.size { @shrink(wanted) }
+}
+
 fn Heap.collect_by(edit self, plan: Plan) {
   // This holds for any plan, so no slip in the policy can lose an object.
   claim @is_intact(old self)
@@ -480,14 +493,19 @@ fn Heap.collect_by(edit self, plan: Plan) {
 }
 
 // Puts the large objects side by side and the free blocks together, straight after a collection.
-fn Heap.pack(edit self) {
+fn Heap.pack(edit self, is_shrinking: Bool = false) {
   claim @is_intact(old self)
   claim @epoch > old @epoch
 
   @waste = Waste {}
   @fill_to(@space.blocks.size)
   spec grown = self
-  moves = packing.pack(edit @words[front_margin..], edit @space)
+  moves = if is_shrinking {
+    packing.pack_down(edit @words[front_margin..], edit @space)
+  } else {
+    packing.pack(edit @words[front_margin..], edit @space)
+  }
+
   @objects = proof_only(graph.moved(@objects, moves))
   for edit root in @roots { root.at = moves.apply(root.at) }
 
@@ -579,9 +597,26 @@ fn Heap.grow(edit self, block_count: Size) {
   claim @is_intact(old self)
 
   @words.reserve_exact(array_size(block_count) - @words.size)
-  @space.resize(block_count, policy.reserve(block_count))
+  @space.resize(block_count, policy.reserve(block_count), @space.boundary)
   @waste = Waste {}
   @stats.growths += 1
+}
+
+// Moves everything to the bottom and gives up the top, straight after a collection. The new size
+// has to be a fitting one, so that compaction leaves few enough blocks.
+fn Heap.shrink(edit self, block_count: Size) {
+  claim @is_intact(old self)
+  claim @epoch > old @epoch
+
+  while policy.sparse_count(@space) >= 2 and @compact() {}
+
+  // The unused blocks go first, since packing would fill the array as far as the last of them.
+  @space.resize(@space.extent, 0, 0)
+  @pack(is_shrinking: true)
+  boundary = policy.shrunk_boundary(@space, block_count)
+  @space.resize(block_count, policy.reserve(block_count), boundary)
+  @words.truncate(array_size(block_count))
+  @stats.shrinks += 1
 }
 
 // Does all that can be done to make room, straight after a collection. `missed` is the room that

@@ -31,6 +31,12 @@ pub fn next_boundary(space: Space, words: Int) -> Int {
   settle_boundary((space.boundary + words.ceil_div(block_words)) * 3 / 2, space.blocks.size)
 }
 
+// Where the boundary starts again in a packed heap that shrinks to this many blocks.
+pub fn shrunk_boundary(space: Space, block_count: Size) -> Size {
+  large_blocks = space.large_words().ceil_div(block_words)
+  max(first_boundary(block_count), settle_boundary(large_blocks * 3 / 2, block_count))
+}
+
 // Once large objects want over a quarter of the heap, they may have any of it.
 fn settle_boundary(wanted: Size, block_count: Size) -> Size {
   if wanted > block_count / 4 { block_count } else { wanted }

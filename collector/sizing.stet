@@ -19,6 +19,9 @@ pub fn Sizing.grown(self, size: Size, need: Int) -> Size {
   if need > @limit * block_words { size } else { max(size, @fitting(need)) }
 }
 
+// The size for a heap that has room to spare.
+pub fn Sizing.shrunk(self, size: Size, need: Int) -> Size { min(size, @fitting(need)) }
+
 // The size for a heap in which an allocation has collected, and found this need.
 pub fn Sizing.review(self, size: Size, need: Int) -> Size {
   if 2 * need > size * block_words { @grown(size, need) } else { size }

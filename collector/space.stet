@@ -254,12 +254,11 @@ pub fn Space.raise_boundary(edit self, to: Int) {
 }
 
 // Adds free blocks at the top, or removes some that are above the extent.
-pub fn Space.resize(edit self, block_count: Size, reserve: Size) {
-  require @extent <= block_count
+pub fn Space.resize(edit self, block_count: Size, reserve: Size, boundary: Size) {
+  require @extent <= block_count, boundary <= block_count
   claim @blocks.size == block_count and @extent == old @extent
 
   free_blocks = @free_blocks + block_count - @blocks.size
-  boundary = min(@boundary, block_count)
   self = Space {
     blocks: resized(@blocks.take(), block_count, Block {}),
     used: resized(@used.take(), block_count * block_groups, 0),

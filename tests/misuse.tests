@@ -50,7 +50,15 @@ fn new_car(edit heap: Heap) -> Ref {
 }
 
 // Every call that makes Refs expire.
-type Expiry = small | small_blank | large | large_blank | refused | refused_blank | collection
+type Expiry =
+  | small
+  | small_blank
+  | large
+  | large_blank
+  | refused
+  | refused_blank
+  | collection
+  | trim
 
 fn expire(edit heap: Heap, expiry: Expiry) {
   is_refused = {
@@ -62,6 +70,7 @@ fn expire(edit heap: Heap, expiry: Expiry) {
       :refused => _ = heap.allocate(0, [], List.filled(20_000, u32(0)))
       :refused_blank => _ = heap.allocate_blank(0, 0, 20_000)
       :collection => heap.collect()
+      :trim => heap.trim()
     }
 
     false

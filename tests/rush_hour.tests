@@ -19,6 +19,8 @@ fn Chain.add_car(edit self, edit heap: Heap) {
   @cars += 1
 }
 
+fn Chain.drop(take self, edit heap: Heap) { heap.remove_root(take @newest) }
+
 fn Chain.is_whole(self, heap: Heap) -> Bool {
   var next = some(heap.root(@newest))
   for number in reverse 0..@cars {
@@ -82,7 +84,7 @@ test "only a need over the limit is refused without growing" {
   expect heap.size() == (if is_over { 32 * kib } else { mib }) and chain.is_whole(heap)
 }
 
-test "a heap grows for one large object, and then as far as its limit" {
+test "a heap grows for one large object, then as far as its limit, and is trimmed again" {
   set_time_limit(120s)
   var heap = Heap.between(mib, 64 * mib)
   expect heap.allocate_blank(0, 0, 100 * mib / 4) fails OutOfMemory { .. }
@@ -100,11 +102,77 @@ test "a heap grows for one large object, and then as far as its limit" {
 
   expect heap.size() == 64 * mib and heap.stats.live_bytes > 32 * mib
   expect chain.is_whole(heap) and heap.data(heap.root(table)) == data
+
+  heap.remove_root(table)
+  chain.drop(edit heap)
+  heap.trim()
+  expect heap.size() == mib
 }
 
 test "the smallest heap grows to hold half of a limit of 256 KiB" {
   var heap = Heap.between(32 * kib, 256 * kib)
+  heap.trim()
+  expect heap.size() == 32 * kib
   chain = Chain.new(edit heap, 900)
   expect heap.allocate_blank(0, 0, 25_000) succeeds
   expect heap.size() == 256 * kib and chain.is_whole(heap)
+}
+
+test "a trim moves scattered routes down, and every way to one still leads to one copy" {
+  var heap = Heap.between(mib, 256 * mib)
+  table = heap.add_root(heap.allocate_blank(0, 15_000, 0))
+  for place in 0..15_000 {
+    route = heap.allocate(3, [none, none], [u32(place); 1000])
+    heap.set_ref(heap.root(table), place, route)
+  }
+
+  places = List.filled_by(10, number => 1500 * number + 1499)
+  for place in 0..15_000 {
+    if not places.has(place) { heap.set_ref(heap.root(table), place, none) }
+  }
+
+  for number, place in places {
+    car = heap.allocate(1, [follow(heap, heap.root(table), place)], [u32(number); 6])
+    route = follow(heap, car, 0)
+    heap.set_ref(route, 0, follow(heap, heap.root(table), places[(number + 1) % 10]))
+    heap.set_ref(route, 1, car)
+  }
+
+  size = heap.size()
+  offsets = places.map(place => heap.offset(follow(heap, heap.root(table), place)))
+  heap.collect()
+  expect places.map(place => heap.offset(follow(heap, heap.root(table), place))) == offsets
+  expect heap.size() == size
+
+  evacuated = heap.stats.evacuated
+  heap.trim()
+  expect heap.size() == mib and heap.stats.shrinks == 1 and heap.stats.evacuated >= evacuated + 20
+  for number, place in places {
+    route = follow(heap, heap.root(table), place)
+    car = follow(heap, route, 1)
+    expect follow(heap, follow(heap, heap.root(table), places[(number + 9) % 10]), 0) == route
+    expect follow(heap, car, 0) == route
+    expect heap.data(route) == [u32(place); 1000] and heap.data(car) == [u32(number); 6]
+    expect heap.offset(route) + 1005 <= mib / 4 and heap.offset(car) + 8 <= mib / 4
+  }
+}
+
+test "a trim goes no lower than 256 KiB, and a second one changes nothing" {
+  var heap = Heap.between(32 * kib, 64 * mib)
+  Chain.new(edit heap, 30_000).drop(edit heap)
+  chain = Chain.new(edit heap, 10)
+  for _ in 0..2 {
+    heap.trim()
+    expect heap.size() == 256 * kib and heap.stats.shrinks == 1 and chain.is_whole(heap)
+  }
+}
+
+test "a trim only collects a heap that's over half full, or that has one size" {
+  (limit, cars) = each((64 * mib, 30_000), (mib, 10))
+  var heap = Heap.between(mib, limit)
+  chain = Chain.new(edit heap, cars)
+  heap.trim()
+  expect heap.stats
+    == markregion.Stats { collections: 1, live_objects: cars, live_bytes: 32 * cars }
+  expect heap.size() == mib and chain.is_whole(heap)
 }
