@@ -584,7 +584,7 @@ fn Heap.allocate_by_resizing(edit self, shape: Shape, block_count: Size) -> Int?
   claim @epoch >= old @epoch
 
   if block_count == @space.blocks.size { return none }
-  @grow(block_count)
+  if block_count > @space.blocks.size { @grow(block_count) } else { @shrink(block_count) }
 
   words = shape.words()
   if @take_room(words) is some(start) { return start }
@@ -599,6 +599,7 @@ fn Heap.grow(edit self, block_count: Size) {
   @words.reserve_exact(array_size(block_count) - @words.size)
   @space.resize(block_count, policy.reserve(block_count), @space.boundary)
   @waste = Waste {}
+  @sizing.lulls = 0
   @stats.growths += 1
 }
 
@@ -616,6 +617,7 @@ fn Heap.shrink(edit self, block_count: Size) {
   boundary = policy.shrunk_boundary(@space, block_count)
   @space.resize(block_count, policy.reserve(block_count), boundary)
   @words.truncate(array_size(block_count))
+  @sizing.lulls = 0
   @stats.shrinks += 1
 }
 

@@ -6,7 +6,14 @@ import ./lines { block_words }
 // 256 KiB. A smaller heap may refuse an object that would leave it half empty.
 const min_fitting = 32
 
-pub data Sizing { least: Size, limit: Size } where least <= limit
+// A lull is an allocation that collects, and finds the need under a quarter of the size.
+const lulls_to_shrink = 3
+
+pub data Sizing {
+  least: Size,
+  limit: Size,
+  lulls: Int = 0,  // How many there have been in a row, at the present size.
+} where least <= limit
 
 // It's midway between two and three times the need. A heap of just twice its need would have to
 // grow again as soon as that rose at all.
@@ -23,6 +30,8 @@ pub fn Sizing.grown(self, size: Size, need: Int) -> Size {
 pub fn Sizing.shrunk(self, size: Size, need: Int) -> Size { min(size, @fitting(need)) }
 
 // The size for a heap in which an allocation has collected, and found this need.
-pub fn Sizing.review(self, size: Size, need: Int) -> Size {
+pub fn Sizing.review(edit self, size: Size, need: Int) -> Size {
+  @lulls = if 4 * need < size * block_words { @lulls + 1 } else { 0 }
+  if @lulls >= lulls_to_shrink { return @shrunk(size, need) }
   if 2 * need > size * block_words { @grown(size, need) } else { size }
 }

@@ -176,3 +176,71 @@ test "a trim only collects a heap that's over half full, or that has one size" {
     == markregion.Stats { collections: 1, live_objects: cars, live_bytes: 32 * cars }
   expect heap.size() == mib and chain.is_whole(heap)
 }
+
+// A heap of over 2 MiB, with a chain that takes an eighth of that.
+fn after_rush_hour() -> (Heap, Chain) {
+  var heap = Heap.between(32 * kib, 64 * mib)
+  chain = Chain.new(edit heap, 8192)
+  _ = heap.allocate_blank(0, 0, 600 * kib / 4)
+  expect heap.size() > 2 * mib
+  (heap, chain)
+}
+
+test "a heap shrinks at the third lull, whatever explicit collections come between them" {
+  var (heap, chain) = after_rush_hour()
+  (size, explicit) = (heap.size(), each(0, 5))
+  for _ in 0..3 {
+    for _ in 0..explicit { heap.collect() }
+    expect heap.size() == size
+    change_lanes(edit heap)
+  }
+
+  expect 512 * kib <= heap.size() <= 768 * kib and heap.stats.shrinks == 1 and chain.is_whole(heap)
+}
+
+test "a refused allocation interrupts the lulls" {
+  var (heap, _) = after_rush_hour()
+  for _ in 0..2 { change_lanes(edit heap) }
+  expect heap.allocate_blank(0, 0, 100 * mib / 4) fails OutOfMemory { .. }
+  for lull in 1..=3 {
+    change_lanes(edit heap)
+    expect heap.stats.shrinks == Int(lull == 3)
+  }
+}
+
+test "a heap that has shrunk takes three more lulls to shrink again" {
+  var (heap, chain) = after_rush_hour()
+  for _ in 0..2 { change_lanes(edit heap) }
+  if each(false, true) { heap.trim() } else { change_lanes(edit heap) }
+  chain.drop(edit heap)
+  for lull in 1..=3 {
+    change_lanes(edit heap)
+    expect heap.stats.shrinks == 1 + Int(lull == 3)
+  }
+}
+
+test "a reference that's given to the allocation that shrinks the heap leads to the one copy" {
+  var (heap, chain) = after_rush_hour()
+  data = List.filled(each(1, 600, 20_000), u32(5))
+  var object = heap.allocate(0, [none, none], data)
+  while heap.stats.shrinks == 0 {
+    heap.set_ref(object, 0, none)
+    object = heap.allocate(0, [object, heap.root(chain.newest)], data)
+  }
+
+  unrooted = follow(heap, object, 0)
+  expect heap.data(unrooted) == data and follow(heap, unrooted, 1) == heap.root(chain.newest)
+  expect follow(heap, object, 1) == heap.root(chain.newest) and chain.is_whole(heap)
+}
+
+test "an allocation that only collects to move small objects out of its way can grow the heap" {
+  var heap = Heap.with_boundary(64, 1, 1024)
+  chain = Chain.new(edit heap, 62 * 256)
+  size = heap.size()
+
+  // Growing leaves the cars at the bottom, and the boundary below them.
+  change_lanes(edit heap)
+  expect heap.stats.growths == 1
+  _ = heap.allocate_blank(0, 0, size / 2 / 4)
+  expect heap.stats.growths == 2 and heap.stats.collections == 2 and chain.is_whole(heap)
+}
