@@ -18,6 +18,7 @@ type Step =
   | collect
   | evacuate(u8, Room)  // A mask that picks the blocks, and how many free ones they may go to.
   | pack
+  | trim
 
 type Room = Int where 0 <= it <= 2
 
@@ -125,6 +126,10 @@ fn Pair.apply(edit self, step: Step) {
       expect @compare() == after.live_objects
       if after.evacuated > before.evacuated and after.stranded > before.stranded { @cut_short += 1 }
     }
+    :trim => {
+      @heap.trim()
+      expect @compare() == @heap.stats.live_objects
+    }
     :pack => {
       markregion.pack(edit @heap)
       expect @compare() == @heap.stats.live_objects
@@ -181,6 +186,7 @@ fn Pair.compare(self) -> Int {
 
   extents.sort()
   expect every at in 1..extents.size { extents[at - 1].1 <= extents[at].0 }
+  expect every extent in extents { 4 * extent.1 <= @heap.size() }
   offsets.size
 }
 
@@ -309,5 +315,32 @@ test "they agree while large objects are packed, which no other collection moves
   }
 
   expect moves == 3
+  pair.run(:collect)
+}
+
+test "they agree while the heap grows and shrinks" (seed: u8) {
+  set_time_limit(120s)
+  var pair = Pair { heap: Heap.between(32 << 10, 1 << 20) }, rng = random.new(seed)
+  for round in 1..=2 {
+    while pair.heap.size() <= 400 << 10 {
+      size = ObjectSize.all[rng.below(ObjectSize.all.size)]
+      pair.run(:allocate_table(size, TableSize.all[rng.below(TableSize.all.size)], none))
+      for _ in 0..10 { pair.run(random_step(edit rng, true)) }
+    }
+
+    while 5 * pair.heap.stats.live_bytes > pair.heap.size() {
+      for _ in 0..30 { pair.run(random_step(edit rng, false)) }
+      pair.run(:collect)
+    }
+
+    if rng.chance(0.5) { pair.run(:trim) }
+    collections = pair.heap.stats.collections
+    while pair.heap.stats.shrinks < round {
+      expect pair.heap.stats.collections < collections + 20
+      pair.run(:garbage(255))
+    }
+  }
+
+  expect pair.refusals == 0
   pair.run(:collect)
 }

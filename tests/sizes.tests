@@ -1,0 +1,145 @@
+// Checks a heap's size after every call against the rules in README.md, for any mix of objects.
+
+import random
+import ../markregion { Heap, Root }
+
+const kib = 1024
+const block = 8 * kib
+
+// The most data words that each kind of object has. It has at least half as many.
+const sizes = [16, 100, 511, 600, 1100, 4500, 20_000, 150_000]
+
+type Kept { root: Root, data_words: Size, number: u32 }
+
+// Its sizes are in bytes.
+type City {
+  heap: Heap,
+  least: Int,
+  limit: Int,
+  kept: List<Kept> = [],
+  live: Int = 0,
+  made: u32 = 0,
+  needs: List<Int> = [],  // What each allocation that collected has found, at the present size.
+}
+
+fn City.new(edit rng: random.Rng) -> City {
+  least = rng.between(4, if rng.chance(0.5) { 12 } else { 48 })
+  limit = least + rng.below(if rng.chance(0.3) { 40 } else { 250 })
+
+  // In a heap this small, the boundary would start at the top.
+  heap = Heap.with_boundary(least, if rng.chance(0.3) { 1 } else { least }, limit)
+  City { heap, least: least * block, limit: limit * block }
+}
+
+fn bytes_of(data_words: Size) -> Int {
+  4 * (data_words + if data_words < 512 { 1 } else { 3 })
+}
+
+fn City.bounded(self, bytes: Int) -> Int { max(bytes, 256 * kib).clamp(@least, @limit) }
+
+fn City.is_fitting(self, need: Int) -> Bool {
+  @bounded(2 * need) <= @heap.size() <= @bounded(3 * need)
+}
+
+fn City.add(edit self, data_words: Size) {
+  (size, stats, need) = (@heap.size(), @heap.stats, @live + bytes_of(data_words))
+  made = some(@heap.allocate_blank(0, 0, data_words)) catch _ { none }
+  has_collected = @heap.stats.collections > stats.collections
+  if has_collected { @needs.push(need) }
+
+  is_third_lull = @needs.last_items(3).count(found => 4 * found < size) == 3
+  if not has_collected or need > @limit {
+    expect @heap.size() == size
+  } else if 2 * need > size {
+    expect @is_fitting(need) and @heap.size() >= size
+  } else if size < 256 * kib {
+    // Only a heap this small may have had to grow to avoid a refusal.
+    expect @heap.size() == size or (@is_fitting(need) and @heap.size() > size)
+  } else if is_third_lull {
+    expect @is_fitting(need)
+  } else {
+    expect @heap.size() == size
+  }
+
+  @check_counts(size, stats)
+  object = made else {
+    expect need > @limit or @heap.size() == @limit
+    expect 2 * need > @limit or @limit < 256 * kib
+    return
+  }
+
+  @made += 1
+  @heap.data(object).fill(@made)
+  @kept.push(Kept { root: @heap.add_root(object), data_words, number: @made })
+  @live = need
+}
+
+fn City.trim(edit self) {
+  (size, stats) = (@heap.size(), @heap.stats)
+  @heap.trim()
+  expect @heap.size() <= min(size, @bounded(3 * @live))
+  expect @heap.size() == size or @is_fitting(@live)
+  @check_counts(size, stats)
+}
+
+// Takes the size and the statistics from before a call.
+fn City.check_counts(edit self, size: Int, stats: markregion.Stats) {
+  expect @heap.stats.growths == stats.growths + Int(@heap.size() > size)
+  expect @heap.stats.shrinks == stats.shrinks + Int(@heap.size() < size)
+  if @heap.size() == size { return }
+
+  @needs.clear()
+  for kept in @kept {
+    expect 4 * @heap.offset(@heap.root(kept.root)) + bytes_of(kept.data_words) <= @heap.size()
+  }
+}
+
+fn City.drop(edit self, index: Int) {
+  Kept { root, data_words, number } = @kept.swap_remove(index)
+  expect @heap.data(@heap.root(root)) == List.filled(data_words, number)
+  @heap.remove_root(root)
+  @live -= bytes_of(data_words)
+}
+
+// Drops objects at random, until at most this many bytes are live.
+fn City.thin_out(edit self, edit rng: random.Rng, bytes: Int) {
+  while @live > bytes { @drop(rng.below(@kept.size)) }
+}
+
+// Asks for several heapfuls of up to three kinds of object, and drops some at random whenever more
+// than `most_live` bytes are alive.
+fn City.run_hour(edit self, edit rng: random.Rng, most_live: Int) {
+  kinds = List.filled_by(3, _ => sizes[rng.below(sizes.size)])
+  var left = most_live + rng.below(5 * @heap.size())
+  while left > 0 {
+    @thin_out(edit rng, most_live)
+    most = kinds[rng.below(kinds.size)]
+    data_words = rng.between(most / 2, most)
+    @add(data_words)
+    left -= bytes_of(data_words)
+    if rng.chance(0.002) { @heap.collect() }
+  }
+}
+
+fn run_day(seed: u32) -> markregion.Stats {
+  var rng = random.new(seed), city = City.new(edit rng)
+  for _ in 0..8 {
+    most_live = rng.below(city.limit >> rng.below(5))
+    city.thin_out(edit rng, most_live)
+    if rng.chance(0.3) { city.trim() }
+    city.run_hour(edit rng, most_live)
+  }
+
+  city.thin_out(edit rng, 0)
+  city.heap.stats
+}
+
+test "a heap grows, shrinks and refuses just when it should" (seed: u32) {
+  set_time_limit(120s)
+  _ = run_day(seed)
+}
+
+test "those days do grow and shrink their heaps" {
+  days = List.filled_by(20, seed => run_day(u32(seed)))
+  expect days.sum(stats => stats.growths) >= 40 and days.sum(stats => stats.shrinks) >= 20
+}
