@@ -25,6 +25,11 @@ const max_blocks = objects.max_heap_words / block_words
 const front_margin: Int = 1024
 const back_margin: Int = 8192
 
+// The runtime always maps a list this long by itself, so that it grows without being copied, and
+// goes back to the system when it's freed. A shorter one may do neither.
+const mapped_words = (32 << 20) / word_bytes
+const huge_page_words = (2 << 20) / word_bytes
+
 // A heap's size in bytes, from 32 KiB to 8 GiB, which is as far as an offset reaches.
 pub type Capacity = Int where 4 * block_bytes <= it <= max_blocks * block_bytes
 
@@ -114,7 +119,7 @@ internal fn Heap.with_boundary(block_count: Size, boundary: Size, limit: Size? =
   // The array is reserved now and filled as it's needed. The runtime gives huge pages to such a
   // list, but not to one that starts as zeros.
   var heap = Heap { words: [], space, sizing, id, epoch: id }
-  heap.words.reserve_exact(array_size(block_count))
+  heap.words.reserve_exact(heap.reservation())
   heap.fill_to(0)
   heap
 }
@@ -123,6 +128,14 @@ internal fn Heap.with_boundary(block_count: Size, boundary: Size, limit: Size? =
 pub fn Heap.size(self) -> Int { @space.blocks.size * block_bytes }
 
 fn array_size(blocks: Int) -> Int { front_margin + blocks * block_words + back_margin }
+
+// How many words of address space the array gets at the present size. A small heap gets no more
+// than it needs, since it could otherwise be given a whole huge page.
+fn Heap.reservation(self) -> Int {
+  words = array_size(@space.blocks.size)
+  is_exact = @sizing.least == @sizing.limit or words < huge_page_words
+  if is_exact { words } else { max(words, mapped_words) }
+}
 
 fn Heap.fill_to(edit self, blocks: Int) {
   require blocks <= max_blocks
@@ -596,8 +609,8 @@ fn Heap.allocate_by_resizing(edit self, shape: Shape, block_count: Size) -> Int?
 fn Heap.grow(edit self, block_count: Size) {
   claim @is_intact(old self)
 
-  @words.reserve_exact(array_size(block_count) - @words.size)
   @space.resize(block_count, policy.reserve(block_count), @space.boundary)
+  @words.reserve_exact(@reservation() - @words.size)
   @waste = Waste {}
   @sizing.lulls = 0
   @stats.growths += 1
@@ -616,9 +629,21 @@ fn Heap.shrink(edit self, block_count: Size) {
   @pack(is_shrinking: true)
   boundary = policy.shrunk_boundary(@space, block_count)
   @space.resize(block_count, policy.reserve(block_count), boundary)
-  @words.truncate(array_size(block_count))
+  if @words.size > array_size(block_count) { @replace_array() }
   @sizing.lulls = 0
   @stats.shrinks += 1
+}
+
+// Gives the array back to the system, since a list can't give back only its end. Just the blocks
+// that are in use are copied, and the rest of the new array isn't filled until the old one has
+// gone.
+fn Heap.replace_array(edit self) {
+  claim @is_intact(old self)
+
+  var words = List<u32>()
+  words.reserve_exact(@reservation())
+  words.extend(@words[..array_size(@space.extent)])
+  @words = words
 }
 
 // Does all that can be done to make room, straight after a collection. `missed` is the room that

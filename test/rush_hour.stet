@@ -1,0 +1,149 @@
+// Grows and shrinks heaps at full size, and checks the memory that the program holds. Each part
+// peaks higher than the one before, since the peak can't be reset.
+
+import io
+import markregion { Heap, Root }
+
+const kib = 1024
+const mib = 1024 * kib
+
+fn check(holds: Bool, what: Str) {
+  if not holds { panic("this should hold: {what}") }
+}
+
+// Reads one of Linux's figures for this process, in bytes.
+fn memory(name: Str) -> Int {
+  for line in io.read("/proc/self/status").utf8_lossy().lines() {
+    rest = line.strip_prefix(name) else continue
+    if rest.trim_suffix("kB").trim().to_int() is some(count) { return count * kib }
+  }
+
+  panic("the system doesn't give this figure")
+}
+
+fn held() -> Int { memory("VmRSS:") }
+fn peak() -> Int { memory("VmHWM:") }
+
+fn make_chain(edit heap: Heap, cars: u32) -> Root {
+  chain = heap.add_root(heap.allocate(1, [none], [u32(0); 6]))
+  for number in 1..cars {
+    heap.set_root(chain, heap.allocate(1, [heap.root(chain)], [number; 6]))
+  }
+
+  chain
+}
+
+// Keeps the newest car, and every `step`th one before it.
+fn thin_out(edit heap: Heap, chain: Root, step: Int) {
+  var next = some(heap.root(chain))
+  while next is some(car) {
+    for _ in 0..step { next = heap.ref(next else break, 0) }
+    heap.set_ref(car, 0, next)
+  }
+}
+
+fn check_chain(heap: Heap, chain: Root, cars: Int, step: Int) {
+  var next = some(heap.root(chain))
+  for back in 0..cars by step {
+    car = next else panic("a car was lost")
+    check(heap.data(car) == [u32(cars - 1 - back); 6], "a car keeps its data")
+    next = heap.ref(car, 0)
+  }
+
+  check(next is none, "the chain ends")
+}
+
+// Returns the heap's size after each of the lane changes that collected.
+fn change_lanes(edit heap: Heap, count: Int) -> List<Int> {
+  var sizes = List<Int>()
+  for _ in 0..count {
+    before = heap.stats.collections
+    _ = heap.allocate(2, [none, none], [0])
+    if heap.stats.collections > before { sizes.push(heap.size()) }
+  }
+
+  sizes
+}
+
+fn run_quiet_day() {
+  var heap = Heap.between(mib, 8192 * mib)
+  _ = change_lanes(edit heap, 10_000_000)
+  check(heap.size() == mib and heap.stats.growths + heap.stats.shrinks == 0, "it keeps its size")
+  check(peak() < 10 * mib, "the limit takes no memory")
+}
+
+fn run_many_villages() {
+  var heaps = List.filled_by(50, _ => Heap.between(32 * kib, 8192 * mib))
+  for edit heap in heaps { _ = change_lanes(edit heap, 10_000) }
+  check(peak() < 10 * mib, "a small heap doesn't take a huge page")
+}
+
+// The runtime is less willing to give back a list of this size than a longer one.
+fn run_town_week() {
+  var heap = Heap.between(mib, 24 * mib)
+  for _ in 0..7 {
+    chain = make_chain(edit heap, 400_000)
+    _ = change_lanes(edit heap, 2_000_000)
+    check(heap.size() == 24 * mib, "it grows to its limit")
+    heap.remove_root(chain)
+    heap.trim()
+    check(held() < 10 * mib, "what it sheds goes back, every time")
+  }
+
+  check(peak() < 34 * mib, "growing holds one copy of the heap")
+}
+
+fn run_ebb_and_flow() {
+  var heap = Heap.between(mib, 1024 * mib)
+  chain = make_chain(edit heap, 330_000)
+  for _ in 0..200 {
+    second = make_chain(edit heap, 90_000)
+    _ = change_lanes(edit heap, 100_000)
+    heap.remove_root(second)
+  }
+
+  check(heap.stats.shrinks == 0 and heap.size() <= 40_320_000, "the size settles")
+  check_chain(heap, chain, 330_000, 1)
+}
+
+fn run_rush_hour() {
+  var heap = Heap.between(mib, 8192 * mib)
+  chain = make_chain(edit heap, 2_000_000)
+  _ = change_lanes(edit heap, 20_000_000)
+  size = heap.size()
+  check(128_000_000 <= size <= 192_000_000, "it grows to a fitting size")
+  check(heap.stats.collections <= 40, "the heap doesn't thrash")
+  check_chain(heap, chain, 2_000_000, 1)
+
+  thin_out(edit heap, chain, 20)
+  for _ in 0..5 { heap.collect() }
+  check(heap.size() == size, "explicit collections leave the size alone")
+  sizes = change_lanes(edit heap, 50_000_000)
+  Console.print("rush hour: {size >> 20} MiB, peak {peak() >> 20} MiB, now {held() >> 20} MiB")
+  check(sizes[..2] == [size, size], "two lulls don't shrink it")
+  check(sizes[2..].all(later => 6_400_000 <= later <= 9_600_000), "the third does")
+  check(heap.stats.shrinks == 1 and held() < 20 * mib, "it shrinks once, and gives the rest back")
+  check(peak() < size * 11 / 10, "resizing holds one copy of the heap")
+  check_chain(heap, chain, 2_000_000, 20)
+}
+
+// This is about the most that a shrinking heap has to copy.
+fn run_early_trim() {
+  var heap = Heap.between(mib, 256 * mib)
+  chain = make_chain(edit heap, 5_000_000)
+  _ = change_lanes(edit heap, 20_000_000)
+  thin_out(edit heap, chain, 2)
+  heap.trim()
+  check(heap.stats.shrinks == 1 and held() < heap.size(), "a trim gives memory back")
+  check(peak() < 272 * mib + heap.stats.live_bytes, "only the live data is ever held twice")
+  check_chain(heap, chain, 5_000_000, 2)
+}
+
+fn main() {
+  run_quiet_day()
+  run_many_villages()
+  run_town_week()
+  run_ebb_and_flow()
+  run_rush_hour()
+  run_early_trim()
+}
