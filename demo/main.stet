@@ -9,6 +9,7 @@ data Options {
   vehicles: Vehicles = 1_250_000,  // how many are on the road at once
   ticks: Size = 50,                // how many junctions each one passes
   heap_mib: HeapMib = 224,         // the size of the heap
+  max_heap_mib: HeapMib?,          // let the heap grow from that size to this one
   seed: Int = 1,
 }
 
@@ -20,10 +21,16 @@ Options is cli.Cli
 
 fn main() -> u8 {
   options = cli.read<Options>("traffic") catch e { return cli.report(e) }
+  (least, limit) = (options.heap_mib, options.max_heap_mib else options.heap_mib)
+  if limit < least {
+    return cli.report(cli.invalid("traffic", "--max-heap-mib must be at least --heap-mib"))
+  }
+
   start = Clock.monotonic()
-  var city = City.new(Heap.new(options.heap_mib << 20), options.vehicles, options.seed)
+  var city = City.new(Heap.between(least << 20, limit << 20), options.vehicles, options.seed)
   for _ in 0..options.ticks { city.tick() }
   report(city, Clock.monotonic() - start)
+  if options.max_heap_mib is not none { report_size(city.heap) }
   0
 }
 
@@ -44,4 +51,10 @@ fn report(city: City, elapsed: Duration) {
   if stats.collections == 0 { return }
 
   Console.print("last alive    {stats.live_objects.with_commas()} in {stats.live_bytes >> 20} MiB")
+}
+
+fn report_size(heap: Heap) {
+  Console.print("final size    {heap.size().with_commas()} bytes ({heap.size() >> 20} MiB)")
+  Console.print("growths       {heap.stats.growths.with_commas()}")
+  Console.print("shrinks       {heap.stats.shrinks.with_commas()}")
 }

@@ -3,6 +3,7 @@
 
 import io
 import markregion { Heap, Root }
+import ../demo/traffic { City }
 
 const kib = 1024
 const mib = 1024 * kib
@@ -93,6 +94,13 @@ fn run_town_week() {
   check(peak() < 34 * mib, "growing holds one copy of the heap")
 }
 
+// test/growing_demo.sh checks what the demo prints for the same day.
+fn run_traffic() {
+  var city = City.new(Heap.between(mib, 8192 * mib), 100_000, 1)
+  for _ in 0..200 { city.tick() }
+  check(peak() <= 40 * mib, "the demo's traffic takes no more memory than its size calls for")
+}
+
 fn run_ebb_and_flow() {
   var heap = Heap.between(mib, 1024 * mib)
   chain = make_chain(edit heap, 330_000)
@@ -143,6 +151,7 @@ fn main() {
   run_quiet_day()
   run_many_villages()
   run_town_week()
+  run_traffic()
   run_ebb_and_flow()
   run_rush_hour()
   run_early_trim()
