@@ -609,10 +609,8 @@ fn Heap.allocate_by_resizing(edit self, shape: Shape, block_count: Size) -> Int?
 fn Heap.grow(edit self, block_count: Size) {
   claim @is_intact(old self)
 
-  @space.resize(block_count, policy.reserve(block_count), @space.boundary)
+  @resize_space(block_count, @space.boundary)
   @words.reserve_exact(@reservation() - @words.size)
-  @waste = Waste {}
-  @sizing.lulls = 0
   @stats.growths += 1
 }
 
@@ -622,16 +620,25 @@ fn Heap.shrink(edit self, block_count: Size) {
   claim @is_intact(old self)
   claim @epoch > old @epoch
 
-  while policy.sparse_count(@space) >= 2 and @compact() {}
+  while policy.sparse_count(@space) >= 2 and @compact() {
+    invariant @is_intact(old self) and @epoch >= old @epoch
+  }
 
   // The unused blocks go first, since packing would fill the array as far as the last of them.
-  @space.resize(@space.extent, 0, 0)
+  @resize_space(@space.extent, 0)
   @pack(is_shrinking: true)
-  boundary = policy.shrunk_boundary(@space, block_count)
-  @space.resize(block_count, policy.reserve(block_count), boundary)
+  @resize_space(block_count, policy.shrunk_boundary(@space, block_count))
   if @words.size > array_size(block_count) { @replace_array() }
-  @sizing.lulls = 0
   @stats.shrinks += 1
+}
+
+// Changes the number of blocks, and forgets what was tallied at the old size.
+fn Heap.resize_space(edit self, block_count: Size, boundary: Size) {
+  claim @is_intact(old self)
+
+  @space.resize(block_count, policy.reserve(block_count), boundary)
+  @waste = Waste {}
+  @sizing.lulls = 0
 }
 
 // Gives the array back to the system, since a list can't give back only its end. Just the blocks
@@ -679,6 +686,7 @@ fn Heap.allocate_by_moving(edit self, shape: Shape, missed: Int) -> Int? {
 fn Heap.raise_boundary_for(edit self, words: Int) -> Bool {
   claim @is_intact(old self)
   claim @epoch >= old @epoch
+    and (@stats.collections == old @stats.collections or @epoch > old @epoch)
 
   // An object that can never fit mustn't make the heap use more memory.
   if words > (@space.blocks.size - @space.reserve) * block_words { return false }
