@@ -90,10 +90,12 @@ pub unique type Heap {
 }
   // A Ref that has expired never becomes current again.
   claim every pub method except [data] { @epoch >= old @epoch and @id == old @id }
+  claim every pub method except [data] { @keeps_bounds(old self) }
 
 // Makes an empty heap. Its size is rounded down to whole blocks of 8 KiB, and never changes.
 pub fn Heap.new(bytes: Capacity) -> Heap uses Random {
   claim result.is_sound() and result.objects.is_empty()
+  claim result.is_in_bounds() and result.sizing.least == result.sizing.limit
 
   Heap.between(bytes, bytes)
 }
@@ -102,6 +104,8 @@ pub fn Heap.new(bytes: Capacity) -> Heap uses Random {
 // limit. Both are rounded down to whole blocks of 8 KiB. A least size above the limit panics.
 pub fn Heap.between(least: Capacity, limit: Capacity) -> Heap uses Random {
   claim result.is_sound() and result.objects.is_empty()
+  claim result.sizing.least == least / block_bytes and result.sizing.limit == limit / block_bytes
+  claim result.is_in_bounds() and result.space.blocks.size == result.sizing.least
 
   if least > limit { panic("the heap's least size is above its limit") }
   block_count = least / block_bytes
@@ -290,6 +294,7 @@ fn Heap.allocate_elsewhere(edit self, tag: u8, shape: Shape, held: Size) -> obje
     and held <= shape.refs
     and every index in old @vacant_roots { index < kept }
   claim @epoch >= old @epoch and (succeeds or @epoch > old @epoch)
+  claim @keeps_bounds(old self)
   claim if is_sound {
     @is_sound()
       and graph.survives((old self).array(), old @objects, @array(), @objects)
@@ -306,6 +311,7 @@ fn Heap.allocate_elsewhere(edit self, tag: u8, shape: Shape, held: Size) -> obje
   root_count = @roots.size - held
   start = @take_room(shape.words()) else @make_room(shape) else {
     @roots.truncate(root_count)
+    @epoch += 1
     fail OutOfMemory { ref_count: shape.refs, data_count: shape.data }
   }
 
@@ -475,6 +481,7 @@ inline fn Heap.index_of(self, root: Root) -> Size {
 pub fn Heap.collect(edit self) {
   claim @is_intact(old self)
   claim @epoch > old @epoch and @stats.collections == old @stats.collections + 1
+  claim @keeps_size(old self) and @sizing == old @sizing
 
   @collect_by(policy.guess(@space))
 }
@@ -484,6 +491,7 @@ pub fn Heap.collect(edit self) {
 pub fn Heap.trim(edit self) {
   claim @is_intact(old self)
   claim @epoch > old @epoch
+  claim @space.blocks.size <= old @space.blocks.size
 
   @collect()
   wanted = @sizing.shrunk(@space.blocks.size, @space.live_words())
@@ -494,6 +502,7 @@ fn Heap.collect_by(edit self, plan: Plan) {
   // This holds for any plan, so no slip in the policy can lose an object.
   claim @is_intact(old self)
   claim @epoch > old @epoch and @stats.collections == old @stats.collections + 1
+  claim @keeps_size(old self)
 
   if not plan.blocks.is_empty() {
     most_taken = min(policy.most_needed(plan.blocks.size), @space.free_blocks - plan.keep_free)
@@ -508,7 +517,7 @@ fn Heap.collect_by(edit self, plan: Plan) {
 // Puts the large objects side by side and the free blocks together, straight after a collection.
 fn Heap.pack(edit self, is_shrinking: Bool = false) {
   claim @is_intact(old self)
-  claim @epoch > old @epoch
+  claim @epoch > old @epoch and @keeps_size(old self)
 
   @waste = Waste {}
   @fill_to(@space.blocks.size)
@@ -540,6 +549,7 @@ fn Heap.trace(edit self, plan: Plan, take moves: Moves) {
   }
 
   claim @epoch > old @epoch and @stats.collections == old @stats.collections + 1
+  claim @keeps_size(old self)
 
   @epoch += 1
   @mark = objects.other_mark(@mark)
@@ -569,12 +579,14 @@ inline fn Heap.take_room(edit self, words: Int) -> Int? {
   @space.allocate(words)
 }
 
-// Collects, and then returns the start of the room for an object, if there is any.
+// Collects, resizes the heap if that's due, and then returns the start of the room for an object,
+// if there is any.
 fn Heap.make_room(edit self, shape: Shape) -> Int? {
   claim @is_intact(old self)
   claim if result is some(start) and (old self).is_sound() { @has_room(start, shape.words()) }
-  claim @epoch >= old @epoch and (result is not none or @epoch > old @epoch)
+  claim @epoch >= old @epoch and @keeps_bounds(old self)
 
+  // Raising the boundary may take a collection, which counts toward resizing like any other.
   words = shape.words()
   collections = @stats.collections
   fits = shape.is_large() and @raise_boundary_for(words)
@@ -594,7 +606,7 @@ fn Heap.make_room(edit self, shape: Shape) -> Int? {
 fn Heap.allocate_by_resizing(edit self, shape: Shape, block_count: Size) -> Int? {
   claim @is_intact(old self)
   claim if result is some(start) and (old self).is_sound() { @has_room(start, shape.words()) }
-  claim @epoch >= old @epoch
+  claim @epoch >= old @epoch and @space.blocks.size == block_count
 
   if block_count == @space.blocks.size { return none }
   if block_count > @space.blocks.size { @grow(block_count) } else { @shrink(block_count) }
@@ -618,7 +630,7 @@ fn Heap.grow(edit self, block_count: Size) {
 // has to be a fitting one, so that compaction leaves few enough blocks.
 fn Heap.shrink(edit self, block_count: Size) {
   claim @is_intact(old self)
-  claim @epoch > old @epoch
+  claim @epoch > old @epoch and @space.blocks.size == block_count
 
   while policy.sparse_count(@space) >= 2 and @compact() {
     invariant @is_intact(old self) and @epoch >= old @epoch
@@ -658,11 +670,11 @@ fn Heap.replace_array(edit self) {
 fn Heap.allocate_by_moving(edit self, shape: Shape, missed: Int) -> Int? {
   claim @is_intact(old self)
   claim if result is some(start) and (old self).is_sound() { @has_room(start, shape.words()) }
-  claim @epoch >= old @epoch
+  claim @epoch >= old @epoch and @keeps_size(old self)
 
   words = shape.words()
   while policy.is_fragmented(@space, words) and @compact() {
-    invariant @is_intact(old self) and @epoch >= old @epoch
+    invariant @is_intact(old self) and @epoch >= old @epoch and @keeps_size(old self)
   }
 
   spec collected = self
@@ -685,8 +697,7 @@ fn Heap.allocate_by_moving(edit self, shape: Shape, missed: Int) -> Int? {
 // top. Returns whether there's room now.
 fn Heap.raise_boundary_for(edit self, words: Int) -> Bool {
   claim @is_intact(old self)
-  claim @epoch >= old @epoch
-    and (@stats.collections == old @stats.collections or @epoch > old @epoch)
+  claim @epoch >= old @epoch and @keeps_size(old self)
 
   // An object that can never fit mustn't make the heap use more memory.
   if words > (@space.blocks.size - @space.reserve) * block_words { return false }
@@ -706,7 +717,7 @@ fn Heap.raise_boundary_for(edit self, words: Int) -> Bool {
 fn Heap.allocate_by_clearing(edit self, words: Int) -> Int? {
   claim @is_intact(old self)
   claim if result is some(start) and (old self).is_sound() { @has_room(start, words) }
-  claim @epoch >= old @epoch
+  claim @epoch >= old @epoch and @keeps_size(old self)
 
   @collect_by(try policy.clearing(@space, words))
   @take_room(words)
@@ -716,7 +727,7 @@ fn Heap.allocate_by_clearing(edit self, words: Int) -> Int? {
 fn Heap.allocate_by_packing(edit self, words: Int) -> Int? {
   claim @is_intact(old self)
   claim if result is some(start) and (old self).is_sound() { @has_room(start, words) }
-  claim @epoch >= old @epoch
+  claim @epoch >= old @epoch and @keeps_size(old self)
 
   // Packing moves small blocks whole, and an earlier remedy may have left sparse ones.
   while not policy.fits_once_packed(@space, words) {
@@ -731,7 +742,7 @@ fn Heap.allocate_by_packing(edit self, words: Int) -> Int? {
 fn Heap.allocate_or_retry(edit self, words: Int, remedy: fn(edit Heap) -> Bool) -> Int? {
   claim @is_intact(old self)
   claim if result is some(start) and (old self).is_sound() { @has_room(start, words) }
-  claim @epoch >= old @epoch
+  claim @epoch >= old @epoch and @keeps_size(old self)
 
   loop {
     if @take_room(words) is some(start) { return start }
@@ -743,7 +754,7 @@ fn Heap.allocate_or_retry(edit self, words: Int, remedy: fn(edit Heap) -> Bool) 
 // take several rounds of that to free a block.
 fn Heap.compact(edit self) -> Bool {
   claim @is_intact(old self)
-  claim @epoch >= old @epoch
+  claim @epoch >= old @epoch and @keeps_size(old self)
 
   plan = policy.compaction(@space)
   sparse_before = policy.sparse_count(@space)
@@ -754,7 +765,7 @@ fn Heap.compact(edit self) -> Bool {
 // Moves small objects out of the way of large ones. Returns whether the lowest of them rose.
 fn Heap.lift(edit self) -> Bool {
   claim @is_intact(old self)
-  claim @epoch >= old @epoch
+  claim @epoch >= old @epoch and @keeps_size(old self)
 
   plan = policy.lift(@space)
   lowest_before = @space.lowest_small_block()

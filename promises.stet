@@ -86,6 +86,17 @@ internal fn write_is_private(
   heap.tag(other) == tag and heap.data(other) == data
 }
 
+// Rule 7: whatever a path from a root leads to lies inside the present size.
+internal proof fn nothing_is_outside(heap: Heap, root: Int, path: [Int]) {
+  require heap.is_sound(), 0 <= root < heap.roots.size
+
+  spec at = heap.reach(heap.roots[root].at, path)
+  claim at == null
+    or (heap.objects.get(graph.id_at(heap.objects, at)) is some(object)
+      and 0 <= object.start()
+      and object.end() * word_bytes <= heap.space.blocks.size * block_bytes)
+}
+
 // The claims fit together: from a new heap on, each call leaves what the next one relies on.
 internal fn bus_keeps_its_route(bytes: Capacity, stops: [u32], garbage: Size) -> Bool {
   claim if succeeds { result }

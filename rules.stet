@@ -54,6 +54,19 @@ spec fn Heap.is_intact(self, earlier: Heap) -> Bool {
     or (@is_sound() and @keeps(earlier) and @objects.size == earlier.objects.size)
 }
 
+// Rule 7: whether the size is between the least size and the limit.
+spec fn Heap.is_in_bounds(self) -> Bool { @sizing.least <= @space.blocks.size <= @sizing.limit }
+
+spec fn Heap.keeps_size(self, earlier: Heap) -> Bool {
+  @space.blocks.size == earlier.space.blocks.size
+}
+
+spec fn Heap.keeps_bounds(self, earlier: Heap) -> Bool {
+  @sizing.least == earlier.sizing.least
+    and @sizing.limit == earlier.sizing.limit
+    and (not earlier.is_in_bounds() or @is_in_bounds())
+}
+
 // Whether a Ref is one that the heap could have returned: it has expired, or it leads to a live
 // object. Each call claims this of the Refs that it returns, and keeps it true of all the others.
 spec fn Heap.has_issued(self, object: Ref) -> Bool {
