@@ -1,5 +1,8 @@
 # Notes
 
+## Open question
+- Does "resizing never holds two copies of the heap" allow a second copy of just the live data, for a moment? Stet only gives a list back to the system whole, so shrinking packs the survivors in place, copies them to a new array and frees the old one. The peak is the old size plus the live data, which is under a quarter of that size when a heap shrinks by itself, and under two fifths in a trim. Growing only copies an array of under 2 MiB. An array in pieces would avoid both copies, but would slow every access.
+
 ## Rules that must always hold
 1. Whatever I can reach from a root keeps its tag, its data and its references, however often the heap is collected, grows or shrinks.
 2. When an object moves, large or small, all my references to it lead to the same single copy.
