@@ -1,16 +1,17 @@
 # Notes
 
 ## Open question
-- Does "resizing never holds two copies of the heap" allow a second copy of just the live data, for a moment? Stet only gives a list back to the system whole, so shrinking packs the survivors in place, copies them to a new array and frees the old one. The peak is the old size plus the live data, which is under a quarter of that size when a heap shrinks by itself, and under two fifths in a trim. Growing only copies an array of under 2 MiB. An array in pieces would avoid both copies, but would slow every access.
+- What should a new limit do when the live data doesn't fit in it? The ticket says that a lower limit takes effect at once, but that would have to lose objects (rule 1) or leave the heap above its limit (rule 7). So `set_limit` fails with `LimitTooLow`, the heap keeps its old limit and size, and I can drop some data and try again.
 
 ## Rules that must always hold
-1. Whatever I can reach from a root keeps its tag, its data and its references, however often the heap is collected, grows or shrinks.
+1. Whatever I can reach from a root keeps its tag, its data and its references, however often the heap is collected, grows, shrinks or is given a new limit.
 2. When an object moves, large or small, all my references to it lead to the same single copy.
 3. No two of my live objects overlap.
 4. Running out of room, even midway through an evacuation or while large objects are being moved, loses nothing, and I can go on using the heap.
-5. The room of what I can't reach comes back. If my live data, with the object that I ask for, fills at most half of a limit of 256 KiB or more, I get the object. That holds for any mix of sizes, whatever size the heap has now, and whatever it held earlier. Above half, or with a smaller limit, I may be refused. A heap of one size has that as its limit.
+5. The room of what I can't reach comes back. If my live data, with the object that I ask for, fills at most half of a limit of 256 KiB or more, I get the object. That holds for any mix of sizes, whatever size the heap has now, and whatever it held earlier. Above half, or with a smaller limit, I may be refused. A heap of one size has that as its limit, until I change it.
 6. A reference that I kept too long, or a reference or a root that's from another heap, stops my program. It never reads or damages another object.
 7. My heap's size is always between its least size and its limit, and every live object lies inside the present size.
+8. Once its limit has changed, my heap grows, shrinks and refuses by the same rules as one that was made with that limit.
 
 ## Other rules
 - An allocation that's refused has still collected, so Refs expire then too.
@@ -25,4 +26,8 @@
 - The count toward three starts again whenever the size changes, by a trim too. A trim that leaves the size alone neither counts nor interrupts. A refused allocation interrupts, unless its need is under a quarter.
 - A need that's within the limit grows the heap, even if the object is then refused at the limit.
 - Growing takes no collection of its own. Shrinking compacts and packs the heap, so a trim that shrinks counts as several collections, and one that doesn't as one.
+- A limit at or above the present size only sets how far the heap may grow. One below it collects, and shrinks the heap to the fitting size, which counts as one shrink and may count as several collections. One below the rounded least size stops the program. Refs expire at every change, even to the same limit.
+- A limit is too low when the live objects can't be moved into it and still leave the spare blocks that any heap of that size keeps. Live data of at most half of a limit of 256 KiB or more always fits.
+- A limit that's refused has still collected, so Refs expire. It may have moved small objects, but not large ones, and it neither counts toward three nor interrupts.
+- A heap that's shrinking may hold its old size plus one copy of its live data for a moment.
 - A root always has an object. A Root that's dropped without `remove_root` keeps it for as long as the heap.
