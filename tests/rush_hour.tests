@@ -1,46 +1,7 @@
 // Heaps that grow and shrink.
 
-import ../markregion { Heap, OutOfMemory, Ref, Root }
-
-const kib = 1024
-const mib = 1024 * kib
-
-// Each car refers to the one before it, and every word of its data holds its number.
-type Chain { newest: Root, cars: u32 }
-
-fn Chain.new(edit heap: Heap, cars: Int) -> Chain {
-  var chain = Chain { newest: heap.add_root(heap.allocate(1, [none], [u32(0); 6])), cars: 1 }
-  while chain.cars < cars { chain.add_car(edit heap) }
-  chain
-}
-
-fn Chain.add_car(edit self, edit heap: Heap) {
-  heap.set_root(@newest, heap.allocate(1, [heap.root(@newest)], [@cars; 6]))
-  @cars += 1
-}
-
-fn Chain.drop(take self, edit heap: Heap) { heap.remove_root(take @newest) }
-
-fn Chain.is_whole(self, heap: Heap) -> Bool {
-  var next = some(heap.root(@newest))
-  for number in reverse 0..@cars {
-    car = next else return false
-    if heap.data(car) != [number; 6] { return false }
-    next = heap.ref(car, 0)
-  }
-
-  next is none
-}
-
-fn follow(heap: Heap, object: Ref, index: Int) -> Ref {
-  heap.ref(object, index) else panic("a reference was lost")
-}
-
-// Makes lane changes until one of them collects.
-fn change_lanes(edit heap: Heap) {
-  before = heap.stats.collections
-  while heap.stats.collections == before { _ = heap.allocate(2, [none, none], [0]) }
-}
+import ../markregion { Heap, OutOfMemory }
+import ./cars { Chain, after_rush_hour, change_lanes, follow, kib, mib }
 
 test "a heap starts at its least size, and garbage doesn't make it grow" {
   least = each(32 * kib, mib)
@@ -175,15 +136,6 @@ test "a trim only collects a heap that's over half full, or that has one size" {
   expect heap.stats
     == markregion.Stats { collections: 1, live_objects: cars, live_bytes: 32 * cars }
   expect heap.size() == mib and chain.is_whole(heap)
-}
-
-// A heap of over 2 MiB, with a chain that takes an eighth of that.
-fn after_rush_hour() -> (Heap, Chain) {
-  var heap = Heap.between(32 * kib, 64 * mib)
-  chain = Chain.new(edit heap, 8192)
-  _ = heap.allocate_blank(0, 0, 600 * kib / 4)
-  expect heap.size() > 2 * mib
-  (heap, chain)
 }
 
 test "a heap shrinks at the third lull, whatever explicit collections come between them" {
