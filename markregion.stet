@@ -33,10 +33,10 @@ const huge_page_words = (2 << 20) / word_bytes
 // A heap's size in bytes, from 32 KiB to 8 GiB, which is as far as an offset reaches.
 pub type Capacity = Int where 4 * block_bytes <= it <= max_blocks * block_bytes
 
-// Refers to an object until the heap's next `allocate`, `allocate_blank`, `collect` or `trim`. Any
-// of those may move or free the object, so using the Ref after one panics. It does so even if
-// nothing moved, so that the mistake shows up in the first test and not once in a million
-// allocations.
+// Refers to an object until the heap's next `allocate`, `allocate_blank`, `collect`, `trim` or
+// `set_limit`. Any of those may move or free the object, so using the Ref after one panics. It does
+// so even if nothing moved, so that the mistake shows up in the first test and not once in a
+// million allocations.
 //
 // Giving it to another heap panics too.
 pub type Ref {
@@ -59,7 +59,7 @@ pub data Stats {
   evacuated: Int = 0,     // How many times an object has been moved.
   stranded: Int = 0,      // How many times one stayed because evacuation had run out of room.
   growths: Int = 0,       // How many times the heap has grown.
-  shrinks: Int = 0,       // How many times it has shrunk, by itself or in a trim.
+  shrinks: Int = 0,       // How many times it has shrunk, by itself, in a trim or for a limit.
 }
 
 // There was no room for an object. Everything that's reachable is still there.
@@ -68,6 +68,16 @@ pub data OutOfMemory { ref_count: Size, data_count: Size }
 OutOfMemory is Shown {
   fn text(self) -> Text {
     "the heap has no room for an object of {@ref_count} references and {@data_count} data words"
+  }
+}
+
+// The live objects don't fit in the limit that was asked for. The heap still has all of them, and
+// its old limit and size.
+pub data LimitTooLow { limit: Int, live_bytes: Int }
+
+LimitTooLow is Shown {
+  fn text(self) -> Text {
+    "the heap's {@live_bytes} live bytes don't fit in a limit of {@limit} bytes"
   }
 }
 
@@ -90,9 +100,10 @@ pub unique type Heap {
 }
   // A Ref that has expired never becomes current again.
   claim every pub method except [data] { @epoch >= old @epoch and @id == old @id }
-  claim every pub method except [data] { @keeps_bounds(old self) }
+  claim every pub method except [data, set_limit] { @keeps_bounds(old self) }
 
-// Makes an empty heap. Its size is rounded down to whole blocks of 8 KiB, and never changes.
+// Makes an empty heap of one size, which is both its least size and its limit. That's rounded down
+// to whole blocks of 8 KiB.
 pub fn Heap.new(bytes: Capacity) -> Heap uses Random {
   claim result.is_sound() and result.objects.is_empty()
   claim result.is_in_bounds() and result.sizing.least == result.sizing.limit
@@ -130,6 +141,9 @@ internal fn Heap.with_boundary(block_count: Size, boundary: Size, limit: Size? =
 
 // Returns the heap's present size in bytes.
 pub fn Heap.size(self) -> Int { @space.blocks.size * block_bytes }
+
+// Returns how far the heap may grow, in bytes.
+pub fn Heap.limit(self) -> Int { @sizing.limit * block_bytes }
 
 fn array_size(blocks: Int) -> Int { front_margin + blocks * block_words + back_margin }
 
@@ -498,6 +512,36 @@ pub fn Heap.trim(edit self) {
   if wanted < @space.blocks.size { @shrink(wanted) }
 }
 
+// Gives the heap a new limit, rounded down to whole blocks of 8 KiB. One below the least size
+// panics. One below the present size collects and shrinks the heap at once, which may move any
+// object. That fails if the live objects don't fit. Refs expire in every case.
+pub fn Heap.set_limit(edit self, bytes: Capacity) fails LimitTooLow {
+  limit = bytes / block_bytes
+  if limit < @sizing.least { panic("the heap's least size is above its limit") }
+
+  @epoch += 1
+  if limit < @space.blocks.size {
+    @collect()
+    wanted = Sizing { ..@sizing, limit }.shrunk(@space.blocks.size, @space.live_words())
+    if not @compact_into(wanted) {
+      fail LimitTooLow { limit: limit * block_bytes, live_bytes: @stats.live_bytes }
+    }
+
+    @shrink(wanted)
+  }
+
+  @sizing.limit = limit
+}
+
+// Moves the small objects together, straight after a collection. Returns whether the heap could
+// then shrink to this many blocks.
+fn Heap.compact_into(edit self, block_count: Size) -> Bool {
+  if @space.live_words() > policy.usable_blocks(block_count) * block_words { return false }
+
+  @compact_fully()
+  policy.blocks_to_spare(@space, block_count) >= 0
+}
+
 fn Heap.collect_by(edit self, plan: Plan) {
   // This holds for any plan, so no slip in the policy can lose an object.
   claim @is_intact(old self)
@@ -626,15 +670,13 @@ fn Heap.grow(edit self, block_count: Size) {
   @stats.growths += 1
 }
 
-// Moves everything to the bottom and gives up the top, straight after a collection. The new size
-// has to be a fitting one, so that compaction leaves few enough blocks.
+// Moves everything to the bottom and gives up the top, straight after a collection. Compaction has
+// to leave few enough blocks for the new size, as it does for one of twice the need.
 fn Heap.shrink(edit self, block_count: Size) {
   claim @is_intact(old self)
   claim @epoch > old @epoch and @space.blocks.size == block_count
 
-  while policy.sparse_count(@space) >= 2 and @compact() {
-    invariant @is_intact(old self) and @epoch >= old @epoch
-  }
+  @compact_fully()
 
   // The unused blocks go first, since packing would fill the array as far as the last of them.
   @resize_space(@space.extent, 0)
@@ -760,6 +802,16 @@ fn Heap.compact(edit self) -> Bool {
   sparse_before = policy.sparse_count(@space)
   if not plan.blocks.is_empty() { @collect_by(plan) }
   policy.sparse_count(@space) < sparse_before
+}
+
+// Compacts until at most one block is sparse.
+fn Heap.compact_fully(edit self) {
+  claim @is_intact(old self)
+  claim @epoch >= old @epoch and @keeps_size(old self)
+
+  while policy.sparse_count(@space) >= 2 and @compact() {
+    invariant @is_intact(old self) and @epoch >= old @epoch and @keeps_size(old self)
+  }
 }
 
 // Moves small objects out of the way of large ones. Returns whether the lowest of them rose.

@@ -21,6 +21,8 @@ pub data Plan {
 // How many of a heap's blocks are kept free to evacuate into.
 pub fn reserve(block_count: Size) -> Size { max(block_count / 32, min_free) }
 
+pub fn usable_blocks(block_count: Size) -> Int { block_count - reserve(block_count) }
+
 // Where the boundary starts. A heap of up to a few MiB has nothing to gain by leaving its top
 // unused.
 pub fn first_boundary(block_count: Size) -> Size { settle_boundary(256, block_count) }
@@ -112,6 +114,13 @@ pub fn room_once_packed(space: Space) -> Int {
 // After a collection, whether packing would leave room for an object of this size.
 pub fn fits_once_packed(space: Space, words: Int) -> Bool {
   room_once_packed(space) >= if words > max_small_words { words } else { block_words }
+}
+
+// After a collection, how many blocks would be free besides the reserve, if the heap were packed
+// into this many. A heap mustn't shrink into its reserve, or it might never be compacted again.
+pub fn blocks_to_spare(space: Space, block_count: Size) -> Int {
+  small_blocks = space.blocks.count(block => block.kind == :small)
+  usable_blocks(block_count) - small_blocks - space.large_words().ceil_div(block_words)
 }
 
 // The arithmetic behind rule 5. Once compaction is done, a heap of 256 KiB or more has room for

@@ -59,6 +59,8 @@ type Expiry =
   | refused_blank
   | collection
   | trim
+  | same_limit
+  | higher_limit
 
 fn expire(edit heap: Heap, expiry: Expiry) {
   is_refused = {
@@ -71,6 +73,8 @@ fn expire(edit heap: Heap, expiry: Expiry) {
       :refused_blank => _ = heap.allocate_blank(0, 0, 20_000)
       :collection => heap.collect()
       :trim => heap.trim()
+      :same_limit => heap.set_limit(heap.limit())
+      :higher_limit => heap.set_limit(1 << 20)
     }
 
     false
@@ -138,4 +142,38 @@ test "a least size above the limit panics" {
   least = each((1 << 20) + 1, 2 << 20)
   expect panic_of(() => { _ = Heap.between(least, 1 << 20) })
     == "the heap's least size is above its limit"
+}
+
+test "a new limit below the least size panics" {
+  limit = each(1 << 20, (2 << 20) - 1)
+  message = panic_of(() => {
+    var heap = Heap.between(2 << 20, 4 << 20)
+    heap.set_limit(limit) catch _ {}
+  })
+
+  expect message == "the heap's least size is above its limit"
+}
+
+test "a new limit is compared with the rounded least size" {
+  var heap = Heap.between((2 << 20) + 100, 4 << 20)
+  heap.set_limit(2 << 20)
+  expect heap.limit() == 2 << 20
+}
+
+test "reading the limit expires nothing, and setting the same one does" {
+  var heap = Heap.between(2 << 20, 4 << 20)
+  car = new_car(edit heap)
+  expect heap.limit() == 4 << 20 and heap.data(car) == [7]
+  heap.set_limit(4 << 20)
+  expect panic_of(() => { _ = heap.data(car)[0] })
+    == "this Ref has expired, or is from another heap"
+}
+
+test "a limit below the size expires Refs, even if it's too low" {
+  is_too_low = each(false, true)
+  var heap = Heap.between(32 << 10, 1 << 20)
+  route = heap.allocate_blank(0, 0, 20_000)
+  _ = heap.add_root(route)
+  heap.set_limit(if is_too_low { 32 << 10 } else { 128 << 10 }) catch _ { expect is_too_low }
+  expect not heap.is_current(route)
 }
