@@ -27,7 +27,7 @@
 - A need that's within the limit grows the heap, even if the object is then refused at the limit.
 - Growing takes no collection of its own. Shrinking compacts and packs the heap, so a trim that shrinks counts as several collections, and one that doesn't as one.
 - A limit at or above the present size only sets how far the heap may grow. One below it collects, and shrinks the heap to the fitting size, which counts as one shrink and may count as several collections. One below the rounded least size stops the program. Refs expire at every change, even to the same limit.
-- A limit is too low when the live objects can't be moved into it and still leave the spare blocks that any heap of that size keeps. Live data of at most half of a limit of 256 KiB or more always fits.
+- A limit is too low when the live objects can't be moved into it and still leave the spare blocks that any heap of that size keeps. Live data of at most half of a limit of 256 KiB or more always fits. Cars fit up to about 95% of it. Objects that divide a block badly fit less well, and so do those in a heap of a few MiB that's full, since it has little room to move them in.
 - A limit that's refused has still collected, so Refs expire. It may have moved small objects, but not large ones, and it neither counts toward three nor interrupts.
 - A heap that's shrinking may hold its old size plus one copy of its live data for a moment.
 - A root always has an object. A Root that's dropped without `remove_root` keeps it for as long as the heap.

@@ -539,6 +539,7 @@ fn Heap.compact_into(edit self, block_count: Size) -> Bool {
   if @space.live_words() > policy.usable_blocks(block_count) * block_words { return false }
 
   @compact_fully()
+  while @squeeze(block_count) {}
   policy.blocks_to_spare(@space, block_count) >= 0
 }
 
@@ -812,6 +813,15 @@ fn Heap.compact_fully(edit self) {
   while policy.sparse_count(@space) >= 2 and @compact() {
     invariant @is_intact(old self) and @epoch >= old @epoch and @keeps_size(old self)
   }
+}
+
+// Closes up blocks that compaction leaves alone, for a heap that's to shrink to this many. Returns
+// whether that freed enough to be worth another round.
+fn Heap.squeeze(edit self, block_count: Size) -> Bool {
+  plan = policy.squeeze(@space, block_count) else return false
+  free_before = @space.free_blocks
+  @collect_by(plan)
+  policy.has_paid(plan, @space.free_blocks - free_before)
 }
 
 // Moves small objects out of the way of large ones. Returns whether the lowest of them rose.

@@ -9,6 +9,9 @@ import ./space { Block, Space }
 // in each. A block with more in it may gain nothing by being evacuated.
 const packed_words = block_words - max_small_words
 
+// A squeeze leaves a block alone unless at least this much of it is unused.
+const loose_words = block_words / 64
+
 // The fewest free blocks that compaction can always make progress with. Any two sparse blocks fit
 // in two, and leave at most one sparse. With one, it could only move a block from place to place.
 const min_free = 2
@@ -65,6 +68,28 @@ pub fn guess(space: Space) -> Plan {
 // can be sparse, and that one is then left with a hole that any small object fits in.
 pub fn compaction(space: Space) -> Plan {
   Plan { blocks: sparsest(space.blocks, space.free_blocks, live => live), keep_free: 0 }
+}
+
+// The plan that goes on where compaction stops, for a heap that's to shrink to this many blocks. It
+// may take more blocks than it frees. There's none if it couldn't free any.
+pub fn squeeze(space: Space, block_count: Size) -> Plan? {
+  claim if result is some(plan) { plan.keep_free >= min_free }
+
+  keep_free = last_resort(space)
+  room = space.free_blocks - keep_free
+  var blocks = sparsest(space.blocks, room, live => live, most_live: block_words - loose_words)
+
+  // Three blocks' objects take four at worst, so a heap that fits already will still fit.
+  spare = blocks_to_spare(space, block_count)
+  if spare >= 0 { blocks.truncate(3 * spare) }
+
+  unused = blocks.sum(index => block_words - space.blocks[index].live_words)
+  if unused < block_words { none } else { Plan { blocks, keep_free } }
+}
+
+// Whether a squeeze that freed this many blocks did more than shuffle objects that pack badly.
+pub fn has_paid(plan: Plan, freed: Int) -> Bool {
+  freed * block_words > plan.blocks.size * loose_words
 }
 
 // The plan that joins free blocks up for large objects. It moves the lowest small blocks, however
@@ -187,18 +212,23 @@ fn last_resort(space: Space) -> Int { max(space.reserve / 4, min_free) }
 
 // Whether a block is worth evacuating. One that was taken since the last collection has no count,
 // and is left alone.
-fn is_sparse(block: Block) -> Bool {
-  block.kind == :small and 0 < block.live_words <= packed_words
+fn is_sparse(block: Block, most_live: Int = packed_words) -> Bool {
+  block.kind == :small and 0 < block.live_words <= most_live
 }
 
-pub fn sparse_count(space: Space) -> Int { space.blocks.count(is_sparse) }
+pub fn sparse_count(space: Space) -> Int { space.blocks.count(block => is_sparse(block)) }
 
 // Returns the emptiest small blocks, as many as are sure to fit in `room` free ones if each holds
 // the words that are expected from its count.
-fn sparsest(blocks: [Block], room: Int, expected_words: fn(Int) -> Int) -> List<Int> {
+fn sparsest(
+  blocks: [Block],
+  room: Int,
+  expected_words: fn(Int) -> Int,
+  most_live: Int = packed_words,
+) -> List<Int> {
   var sparse = List<Int>()
   for index, block in blocks {
-    if is_sparse(block) { sparse.push(index) }
+    if is_sparse(block, most_live) { sparse.push(index) }
   }
 
   sparse.sort_by_int(index => Int(blocks[index].live_words))

@@ -97,6 +97,38 @@ test "a limit is only too low for more cars than a heap of that size holds" {
   expect chain.is_whole(heap)
 }
 
+test "cars fit in a limit that they nearly fill, though their blocks were too full to compact" {
+  var heap = Heap.between(32 * kib, each(4, 64) * mib)
+  var chain = Chain.new(edit heap, 1), passing = Chain.new(edit heap, 1)
+  while chain.cars < 100_000 {
+    chain.add_car(edit heap)
+    if chain.cars % 4 == 0 { passing.add_car(edit heap) }
+  }
+
+  passing.drop(edit heap)
+  heap.set_limit(3328 * kib)
+  expect heap.stats.live_bytes == 3_200_000 and heap.size() == 3328 * kib
+  expect heap.stats.shrinks == 1 and chain.is_whole(heap)
+}
+
+// Four routes and a stop are made in each block. They're traced apart, since the routes have the
+// first roots, and then the routes alone take as many blocks as they did with the stops.
+test "objects that fit in a limit as they lie aren't moved so that they no longer do" {
+  var heap = Heap.between(32 * kib, 64 * mib)
+  first = heap.allocate_blank(0, 0, mib / 4)
+  roots = List.filled_by(500, _ => heap.add_root(first))
+  for block in 0..100 {
+    for route in 0..4 {
+      heap.set_root(roots[4 * block + route], heap.allocate_blank(3, 0, 419))
+    }
+
+    heap.set_root(roots[400 + block], heap.allocate_blank(4, 0, 299))
+  }
+
+  heap.set_limit(each(103, 104, 108) * 8 * kib)
+  expect heap.size() == heap.limit() and heap.stats.live_objects == 500
+}
+
 test "a limit that's too low leaves the old limit, the size and the count toward three" {
   var (heap, chain) = after_rush_hour()
   for _ in 0..2 { change_lanes(edit heap) }
