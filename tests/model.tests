@@ -344,3 +344,26 @@ test "they agree while the heap grows and shrinks" (seed: u8) {
   expect pair.refusals == 0
   pair.run(:collect)
 }
+
+test "they agree while the limit is lowered until it's too low, and raised again" (seed: u8) {
+  set_time_limit(120s)
+  var pair = Pair { heap: Heap.between(32 << 10, 1 << 20) }, rng = random.new(seed)
+  while pair.heap.size() <= 400 << 10 {
+    size = ObjectSize.all[rng.below(ObjectSize.all.size)]
+    pair.run(:allocate_table(size, TableSize.all[rng.below(TableSize.all.size)], none))
+    for _ in 0..60 { pair.run(random_step(edit rng, true)) }
+  }
+
+  loop {
+    pair.heap.set_limit(pair.heap.size() * 7 / 8) catch _ { break }
+    expect pair.compare() == pair.heap.stats.live_objects
+    for _ in 0..10 { pair.run(random_step(edit rng, true)) }
+  }
+
+  expect pair.compare() == pair.heap.stats.live_objects and pair.heap.stats.shrinks >= 2
+  pair.heap.set_limit(1 << 20)
+  refusals = pair.refusals
+  for _ in 0..300 { pair.run(random_step(edit rng, true)) }
+  expect pair.refusals == refusals
+  pair.run(:collect)
+}

@@ -20,6 +20,8 @@ type City {
   live: Int = 0,
   made: u32 = 0,
   needs: List<Int> = [],  // What each allocation that collected has found, at the present size.
+  lowerings: Int = 0,     // How many new limits have shrunk the heap.
+  too_low: Int = 0,       // How many have been refused.
 }
 
 fn City.new(edit rng: random.Rng) -> City {
@@ -82,6 +84,50 @@ fn City.trim(edit self) {
   @check_counts(size, stats)
 }
 
+fn City.set_limit(edit self, bytes: Int) {
+  (size, stats, limit) = (@heap.size(), @heap.stats, bytes - bytes % block)
+  offsets = @offsets()
+  is_set = {
+    @heap.set_limit(bytes)
+    true
+  } catch _ {
+    false
+  }
+
+  if is_set { @limit = limit }
+
+  expect @heap.limit() == @limit
+  if limit >= size {
+    expect is_set and @heap.size() == size and @heap.stats == stats and @offsets() == offsets
+  } else if is_set {
+    expect @is_fitting(@live) and @heap.stats.live_bytes == @live
+    @lowerings += 1
+  } else {
+    expect @heap.size() == size and (2 * @live > limit or limit < 256 * kib)
+    expect every index, offset in @offsets() {
+      @kept[index].data_words < 512 or offset == offsets[index]
+    }
+
+    @too_low += 1
+  }
+
+  @check_counts(size, stats)
+}
+
+fn City.offsets(self) -> List<Int> { @kept.map(kept => @heap.offset(@heap.root(kept.root))) }
+
+// It's often close to the live data, where it may or may not be too low.
+fn City.pick_limit(self, edit rng: random.Rng) -> Int {
+  bytes = match rng.below(4) {
+    0 => @live * rng.between(80, 130) / 100
+    1 => (2 * @live).round_up(block)
+    2 => rng.below(@heap.size() + block)
+    else => @least + rng.below(250 * block)
+  }
+
+  bytes.clamp(@least, 300 * block)
+}
+
 // Takes the size and the statistics from before a call.
 fn City.check_counts(edit self, size: Int, stats: markregion.Stats) {
   expect @heap.stats.growths == stats.growths + Int(@heap.size() > size)
@@ -142,4 +188,28 @@ test "a heap grows, shrinks and refuses just when it should" (seed: u32) {
 test "those days do grow and shrink their heaps" {
   days = List.filled_by(20, seed => run_day(u32(seed)))
   expect days.sum(stats => stats.growths) >= 40 and days.sum(stats => stats.shrinks) >= 20
+}
+
+fn run_changing_day(seed: u32) -> City {
+  var rng = random.new(seed), city = City.new(edit rng)
+  for _ in 0..8 {
+    most_live = rng.below(city.limit >> rng.below(3))
+    city.run_hour(edit rng, most_live)
+    if rng.chance(0.5) { city.thin_out(edit rng, rng.below(most_live + 1)) }
+    for _ in 0..rng.between(1, 3) { city.set_limit(city.pick_limit(edit rng)) }
+    if rng.chance(0.2) { city.trim() }
+  }
+
+  city.thin_out(edit rng, 0)
+  city
+}
+
+test "it keeps to the same rules while its limit changes" (seed: u32) {
+  set_time_limit(120s)
+  _ = run_changing_day(seed)
+}
+
+test "those limits do shrink their heaps, and some are too low" {
+  days = List.filled_by(20, seed => run_changing_day(u32(seed)))
+  expect days.sum(city => city.lowerings) >= 30 and days.sum(city => city.too_low) >= 20
 }
