@@ -1,5 +1,5 @@
-// Grows a heap from 32 KiB until it refuses at 8 GiB, and trims it twice. It needs about 10 GiB of
-// memory.
+// Grows a heap from 32 KiB until it refuses at 8 GiB, and trims it twice. Then it does so again,
+// and lowers its limit instead. It needs about 12 GiB of memory.
 
 import markregion { Heap, Root }
 
@@ -27,8 +27,9 @@ fn thin_out(edit heap: Heap, chain: Root, links: Int, step: Int, one_in: Int) {
   }
 }
 
-fn main() {
-  var heap = Heap.between(32 << 10, 8 << 30), links = 1
+// Returns the chain, and how many links it has.
+fn fill(edit heap: Heap) -> (Root, Int) {
+  var links = 1
   chain = heap.add_root(heap.allocate_blank(0, 1, data_words(0)))
   loop {
     data = List.filled(data_words(links), u32(links))
@@ -39,6 +40,12 @@ fn main() {
 
   Console.print("refused at {heap.size() >> 20} MiB: {heap.stats}")
   check(heap.size() == 8 << 30 and heap.stats.live_bytes > 4 << 30, "it only refuses at its limit")
+  (chain, links)
+}
+
+fn run_trims() {
+  var heap = Heap.between(32 << 10, 8 << 30)
+  (chain, links) = fill(edit heap)
   for (step, one_in) in [(1, 5), (5, 1000)] {
     thin_out(edit heap, chain, links, step, one_in)
     start = Clock.monotonic()
@@ -48,4 +55,30 @@ fn main() {
   }
 
   thin_out(edit heap, chain, links, 5000, 1)
+}
+
+fn run_limits() {
+  var heap = Heap.new(32 << 10)
+  heap.set_limit(8 << 30)
+  (chain, links) = fill(edit heap)
+  is_refused = {
+    heap.set_limit(4 << 30)
+    false
+  } catch _ {
+    true
+  }
+
+  check(is_refused and heap.limit() == 8 << 30, "a limit that's too low is refused")
+
+  thin_out(edit heap, chain, links, 1, 2)
+  start = Clock.monotonic()
+  heap.set_limit(4200 << 20)
+  Console.print("lowered to {heap.size() >> 20} MiB in {Clock.monotonic() - start}: {heap.stats}")
+  check(heap.size() == 4200 << 20, "it shrinks to a limit that it nearly fills")
+  thin_out(edit heap, chain, links, 2, 1)
+}
+
+fn main() {
+  run_trims()
+  run_limits()
 }

@@ -135,7 +135,35 @@ fn run_rush_hour() {
   check_chain(heap, chain, 2_000_000, 20)
 }
 
-// This is about the most that a shrinking heap has to copy.
+// Lowers the limit of a heap that has kept every `step`th car of a rush hour.
+fn after_lowering(step: Int, limit: Int) -> (Heap, Root) {
+  var heap = Heap.between(mib, 8192 * mib)
+  chain = make_chain(edit heap, 2_000_000)
+  _ = change_lanes(edit heap, 20_000_000)
+  thin_out(edit heap, chain, step)
+  size = heap.size()
+  heap.set_limit(limit)
+  check(heap.stats.shrinks == 1, "a lower limit is one shrink")
+  check(peak() < size + 8 * mib + heap.stats.live_bytes, "only the live data is ever held twice")
+  (heap, chain)
+}
+
+fn run_lower_limit() {
+  (heap, chain) = after_lowering(20, 64 * mib)
+  check(6_400_000 <= heap.size() <= 9_600_000, "it takes the fitting size at once")
+  check(held() < 20 * mib, "what it sheds for a limit goes back")
+  check_chain(heap, chain, 2_000_000, 20)
+}
+
+fn run_tight_limit() {
+  var (heap, chain) = after_lowering(4, 32 * mib)
+  check(heap.size() == 33_554_432, "it shrinks to its limit at once")
+  sizes = change_lanes(edit heap, 20_000_000)
+  check(sizes.all(size => size == 33_554_432), "it stays at its limit")
+  check_chain(heap, chain, 2_000_000, 4)
+}
+
+// This is about the most that a trim has to copy.
 fn run_early_trim() {
   var heap = Heap.between(mib, 256 * mib)
   chain = make_chain(edit heap, 5_000_000)
@@ -147,6 +175,25 @@ fn run_early_trim() {
   check_chain(heap, chain, 5_000_000, 2)
 }
 
+// Every fifth car goes, which leaves the blocks too full for ordinary compaction.
+fn run_crowded_limit() {
+  var heap = Heap.between(mib, 256 * mib)
+  (chain, passing) = (make_chain(edit heap, 1), make_chain(edit heap, 1))
+  for number in 1..u32(5_000_000) {
+    heap.set_root(chain, heap.allocate(1, [heap.root(chain)], [number; 6]))
+    if number % 4 != 0 { continue }
+
+    heap.set_root(passing, heap.allocate(1, [heap.root(passing)], [number; 6]))
+  }
+
+  _ = change_lanes(edit heap, 20_000_000)
+  heap.remove_root(passing)
+  heap.set_limit(224 * mib)
+  check(heap.size() == 224 * mib and held() < heap.size(), "a crowded heap gives memory back")
+  check(peak() < 272 * mib + heap.stats.live_bytes, "the holes between cars aren't held twice")
+  check_chain(heap, chain, 5_000_000, 1)
+}
+
 fn main() {
   run_quiet_day()
   run_many_villages()
@@ -154,5 +201,8 @@ fn main() {
   run_traffic()
   run_ebb_and_flow()
   run_rush_hour()
+  run_lower_limit()
+  run_tight_limit()
   run_early_trim()
+  run_crowded_limit()
 }
