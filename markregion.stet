@@ -516,6 +516,21 @@ pub fn Heap.trim(edit self) {
 // panics. One below the present size collects and shrinks the heap at once, which may move any
 // object. That fails if the live objects don't fit. Refs expire in every case.
 pub fn Heap.set_limit(edit self, bytes: Capacity) fails LimitTooLow {
+  // Nothing is lost, even if the limit is too low.
+  claim @is_intact(old self)
+  claim @epoch > old @epoch and @sizing.least == old @sizing.least
+  claim if (old self).is_in_bounds() { @is_in_bounds() }
+
+  // The heap never stays above what it's been allowed, and a refusal leaves it as large as it was.
+  claim if succeeds {
+    @size() <= @limit() and @limit() == bytes - bytes % block_bytes
+  }
+
+  claim if fails { @sizing == old @sizing and @keeps_size(old self) }
+  claim @stats.shrinks == old @stats.shrinks + Int(succeeds and bytes < (old self).size())
+
+  claim if bytes >= (old self).size() { succeeds and @differs_only_in_limit(old self) }
+
   limit = bytes / block_bytes
   if limit < @sizing.least { panic("the heap's least size is above its limit") }
 
@@ -536,10 +551,16 @@ pub fn Heap.set_limit(edit self, bytes: Capacity) fails LimitTooLow {
 // Moves the small objects together, straight after a collection. Returns whether the heap could
 // then shrink to this many blocks.
 fn Heap.compact_into(edit self, block_count: Size) -> Bool {
+  claim @is_intact(old self)
+  claim @epoch >= old @epoch and @keeps_size(old self)
+
   if @space.live_words() > policy.usable_blocks(block_count) * block_words { return false }
 
   @compact_fully()
-  while @squeeze(block_count) {}
+  while @squeeze(block_count) {
+    invariant @is_intact(old self) and @epoch >= old @epoch and @keeps_size(old self)
+  }
+
   policy.blocks_to_spare(@space, block_count) >= 0
 }
 
@@ -818,6 +839,9 @@ fn Heap.compact_fully(edit self) {
 // Closes up blocks that compaction leaves alone, for a heap that's to shrink to this many. Returns
 // whether that freed enough to be worth another round.
 fn Heap.squeeze(edit self, block_count: Size) -> Bool {
+  claim @is_intact(old self)
+  claim @epoch >= old @epoch and @keeps_size(old self)
+
   plan = policy.squeeze(@space, block_count) else return false
   free_before = @space.free_blocks
   @collect_by(plan)

@@ -67,6 +67,13 @@ spec fn Heap.keeps_bounds(self, earlier: Heap) -> Bool {
     and (not earlier.is_in_bounds() or @is_in_bounds())
 }
 
+// Whether nothing has changed but the limit, and which Refs are current.
+spec fn Heap.differs_only_in_limit(self, earlier: Heap) -> Bool {
+  identical(self, Heap { ..earlier, sizing: @sizing, epoch: @epoch })
+    and @sizing.least == earlier.sizing.least
+    and @sizing.lulls == earlier.sizing.lulls
+}
+
 // Whether a Ref is one that the heap could have returned: it has expired, or it leads to a live
 // object. Each call claims this of the Refs that it returns, and keeps it true of all the others.
 spec fn Heap.has_issued(self, object: Ref) -> Bool {
