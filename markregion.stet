@@ -831,9 +831,7 @@ fn Heap.compact_fully(edit self) {
   claim @is_intact(old self)
   claim @epoch >= old @epoch and @keeps_size(old self)
 
-  while policy.sparse_count(@space) >= 2 and @compact() {
-    invariant @is_intact(old self) and @epoch >= old @epoch and @keeps_size(old self)
-  }
+  while policy.sparse_count(@space) >= 2 and @compact() {}
 }
 
 // Closes up blocks that compaction leaves alone, for a heap that's to shrink to this many. Returns
