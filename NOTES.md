@@ -1,7 +1,8 @@
 # Notes
 
-## Open question
+## Open questions
 - What should a new limit do when the live data doesn't fit in it? The ticket says that a lower limit takes effect at once, but that would have to lose objects (rule 1) or leave the heap above its limit (rule 7). So `set_limit` fails with `LimitTooLow`, the heap keeps its old limit and size, and I can drop some data and try again.
+- May a heap that was made with one size be copied once, when it first grows? Under 32 MiB, the runtime sometimes does that, and keeps the old array for reuse: a heap of 24 MiB that grew to 26 then held 51. Reserving address space would prevent it, but would cost up to 2 MiB in every heap of one size, and the ticket says that those stay as small. So the copy is allowed.
 
 ## Rules that must always hold
 1. Whatever I can reach from a root keeps its tag, its data and its references, however often the heap is collected, grows, shrinks or is given a new limit.

@@ -30,7 +30,7 @@ fn main() {
 }
 ```
 
-**A `Ref` lasts until the next allocation, collection or trim,** since each may move or free its object. Using it later always panics, even if nothing moved. Keep what you need in a `Root`, or in an object that a root leads to. Giving a Ref or a Root to another heap panics too, and a heap can't be copied.
+**A `Ref` lasts until the next allocation, collection, trim or change of limit,** since each may move or free its object. Using it later always panics, even if nothing moved. Keep what you need in a `Root`, or in an object that a root leads to. Giving a Ref or a Root to another heap panics too, and a heap can't be copied.
 
 **A heap can grow for the rush hour, and shrink after it.** Give it a least size and a limit:
 
@@ -49,15 +49,39 @@ The *need* is the live bytes, as `stats` counts them, plus the object that's bei
 - It shrinks to the fitting size once three allocations that collect, one after another, have each found the need under a quarter of the size. `trim()` does so at once. What it sheds goes back to the system.
 - `collect()` never changes the size, and neither counts toward the three nor interrupts them.
 
-**A heap that's half empty doesn't refuse.** With a limit of 256 KiB or more, an allocation succeeds whenever the need is at most half of the limit. A heap of one size has that as its limit. That holds for any mix of sizes, whatever size the heap has now, and whatever it held earlier. Nor does such a heap go on collecting far more often because of where its large objects lie. Above half, or with a smaller limit, an allocation may be refused.
+**A running heap can be given a new limit.** That goes for a heap of one size too, which keeps that as its least size:
 
-**An object's offset can change.** A small one's can whenever Refs expire. A large one's (over 2 KiB) can only change in `trim()`, in an allocation that grows or shrinks the heap, or in one where the heap would otherwise refuse it or go on collecting too often. `collect()` never changes it.
+```stet
+var heap = Heap.new(4 << 20)
+heap.set_limit(256 << 20)
+fleet = heap.add_root(heap.allocate_blank(0, 10_000_000, 0))
+Console.print("{heap.size() >> 20} of {heap.limit() >> 20} MiB")  // 95 of 256 MiB
+
+heap.set_limit(64 << 20)
+Console.print("{heap.size() >> 20} of {heap.limit() >> 20} MiB")  // 64 of 64 MiB
+
+// The fleet takes 38 MiB, so this fails, and the limit is still 64 MiB.
+heap.set_limit(16 << 20) catch e { Console.print("{e}") }
+heap.remove_root(fleet)
+```
+
+From then on it grows, shrinks and refuses by the same rules as a heap that was made with that limit.
+- A limit at or above the present size only sets how far the heap may grow. Nothing is collected or moved, and `stats` and the count toward three stay as they were.
+- A limit below the present size takes effect at once. The heap collects, and shrinks to the fitting size under the new limit. That counts as one shrink, and what it sheds goes back to the system.
+- If the live objects don't fit, the call fails with `LimitTooLow`. Nothing is lost, and the heap keeps its old limit and size. They always fit if they take at most half of a limit of 256 KiB or more, and usually if they take 85% of it.
+- A limit below the least size panics. Refs expire at every change, even to the same limit.
+
+**A heap that's half empty doesn't refuse.** With a limit of 256 KiB or more, an allocation succeeds whenever the need is at most half of the limit. A heap of one size has that as its limit, until you change it. That holds for any mix of sizes, whatever size the heap has now, and whatever it held earlier. Nor does such a heap go on collecting far more often because of where its large objects lie. Above half, or with a smaller limit, an allocation may be refused.
+
+**An object's offset can change.** A small one's can whenever Refs expire. A large one's (over 2 KiB) can only change in `trim()`, in a `set_limit` that shrinks the heap, in an allocation that grows or shrinks the heap, or in one where the heap would otherwise refuse it or go on collecting too often. `collect()` never changes it.
 
 | Call | What it does |
 |-|-|
 | `Heap.new(bytes)` | Makes a heap of one size, from 32 KiB to 8 GiB. About twice your live data is a good size. |
 | `Heap.between(least, limit)` | Makes a heap that grows and shrinks between two such sizes. Each is rounded down to blocks of 8 KiB. A least size above the limit panics. |
 | `size()` | Returns the present size in bytes. |
+| `limit()` | Returns the limit in bytes. It expires nothing. |
+| `set_limit(bytes)` | Sets a limit from 32 KiB to 8 GiB, rounded down to blocks, and shrinks the heap at once if it's larger than that. Fails with `LimitTooLow` if the live objects don't fit. |
 | `allocate(tag, refs, data)` | Makes an object, and collects first if it has to. Fails with `OutOfMemory` if there's still no room, and the heap stays usable. |
 | `allocate_blank(tag, ref_count, data_count)` | The same, with references that are none and data that's zeros. |
 | `ref(object, i)`, `set_ref(object, i, target)` | Read and write a reference. |
@@ -90,31 +114,32 @@ The benchmark is a whole day in which the caller does little but use the heap: 2
 - **Evacuation.** A thirty-second of the blocks, and at least two, are kept spare. A collection copies objects out of the blocks that the last one found emptiest, and when the spare room runs out it leaves the rest where they are. If the heap is still fragmented, further collections compact it. So an object of up to 2 KiB is only refused once every block of small objects is over three quarters full.
 - **Large objects,** of over 2 KiB, take runs of lines in blocks of their own, and the rest of such a block is no use to small ones. Small objects are moved out of their way.
 - **Packing** is the last resort, when the gaps between large objects hold the room that's needed. It swaps the small blocks to the top of the array and slides the large objects together at the bottom, and one more trace brings the references up to date. It works in place, so it can't run out of room. A heap is also packed once those gaps have gone on making it collect over three times as often as it should.
-- **Growing** adds free blocks at the top. **Shrinking** compacts the small objects, packs everything at the bottom, and gives up the top.
+- **Growing** adds free blocks at the top. **Shrinking** compacts the small objects, packs everything at the bottom, and gives up the top. For a lower limit, it first squeezes together the blocks that are too full for compaction, which may take dozens of collections in a heap that's nearly full.
 - **Memory** follows the present size. The array is reserved for that, in huge pages where the system has them, and filled as it's used. It may all be filled at once if large objects take over a tenth of it, if the heap is packed, or if it's small. Besides the heap's size there are 36 KiB of margins, the tables of lines and blocks (under 1% of the heap), 8 bytes for a root, and the trace's stack (up to 8 bytes for a live object). While it's being packed, it also has a table of what went where (about 0.5% of the heap at most).
-- **Memory while resizing.** From 2 MiB up, a heap that can resize reserves at least 32 MiB of address space, so that the runtime grows its array without a copy. Stet can't give back just the end of a list, so shrinking copies the packed survivors to a new array and frees the old one. For that moment the program holds the old size plus the live data. The runtime may keep some of the freed tables for reuse, which was 13 MiB after a heap of 8 GiB.
+- **Memory while resizing.** From 2 MiB up, a heap that can resize reserves at least 32 MiB of address space, so that the runtime grows its array without a copy. One that was made with one size doesn't, so if that's under 32 MiB, its first growth may copy it, and the runtime may keep the old array for reuse. Stet can't give back just the end of a list, so shrinking copies the packed survivors to a new array and frees the old one. For that moment the program holds the old size plus the live data, with whatever holes are left in its blocks. The runtime may keep some of the freed tables for reuse, which was 13 MiB after a heap of 8 GiB.
 
 ## What's proved, and what's tested
-**Proved,** for every heap, every size of object, every choice of blocks to evacuate, and whenever the heap is packed, grows or shrinks:
-- **Contents.** After a collection, a trim or an allocation, any path of references from a root leads to the same tag, count of references and data as before.
+**Proved,** for every heap, every size of object, every choice of blocks to evacuate, and whenever the heap is packed, grows, shrinks or is given a new limit:
+- **Contents.** After a collection, a trim, a change of limit or an allocation, any path of references from a root leads to the same tag, count of references and data as before.
 - **One copy.** Two such paths lead to one object afterward exactly if they did before.
 - **No overlap.** No two live objects share a word, and the allocator never hands out a word of one. A small object is always in a small block, and a large one in large blocks, even after it has moved.
-- **Running out of room.** All of that holds wherever an evacuation runs out of room, and when an allocation is refused. It goes on holding for the calls after that.
+- **Running out of room.** All of that holds wherever an evacuation runs out of room, and when an allocation or a limit is refused. It goes on holding for the calls after that.
 - **The calls.** An allocation that succeeds makes a new object with the tag, references and data that were asked for. Reading gives what the object holds. Writing a reference, a data word or a root changes that and nothing else, and a new root never takes the place of one that's in use.
 - **Size.** A heap starts at its least size, and after every call its size is between that and its limit. Every live object lies inside the present size. `collect()` never changes the size or the count toward three, and `trim()` never grows the heap.
+- **Limits.** Only `set_limit` changes the limit, and nothing changes the least size. If it succeeds, the limit is the one that was asked for, rounded down, and the size is within that. A limit at or above the size always succeeds, and changes nothing else but which Refs are current. One below it either counts as one shrink, or fails and leaves the limit, the size and the count toward three as they were.
 - **Fitting sizes, in part.** The size that's worked out for growing or shrinking is two to three times the need, raised to 256 KiB and brought within the bounds, and a need over the limit calls for no growth. That's only the arithmetic, and it takes the need on trust.
 - **Half full, in part.** Once all but one of the small blocks are over three quarters full, a heap of 256 KiB or more has enough blocks for any object that leaves it half full. That's only the arithmetic, and it takes the heap's counts on trust.
-- **Expiry.** Every allocation, even a refused one, and every collection or trim makes all earlier Refs expire for good.
+- **Expiry.** Every allocation, even a refused one, and every collection, trim or call of `set_limit` makes all earlier Refs expire for good.
 - **Lines.** Marking a range adds just the lines that it touches, across groups too. A search of a map of lines finds the first hole that's long enough, whenever there is one. The shortcut for a nearby hole finds that same hole if it ends in the group, and marks just that.
 - **Headers.** A header reads back with the tag and the counts that were written, and the object's data lies inside its room. Flipping the mark changes none of those. A forwarding header reads back with its offset, and can't be mistaken for an ordinary one.
 
 promises.stet states the first three as a caller sees them. The claims on each call are in markregion.stet, in terms that rules.stet and collector/graph.stet define.
 
 **Where the proofs stop:**
-- They're about calls that return or fail with `OutOfMemory`. That a correct call never panics and always ends is only tested.
+- They're about calls that return or fail with `OutOfMemory` or `LimitTooLow`. That a correct call never panics and always ends is only tested.
 - Each call is proved to keep the heap sound if its Refs and Roots came from that heap, and a new heap is proved to be sound. Other Refs and Roots are stopped by the checks below.
 - `data` lends its words, so it's proved through a caller that reads them all and one that writes a word.
-- A heap that refused every allocation, or never freed anything, would meet every claim on it.
+- A heap that refused every allocation and every limit below its size, or never freed anything, would meet every claim on it.
 
 **Checked on every call,** with a panic:
 - That a Ref hasn't expired, and that an index is inside its object. It's proved that no call skips these.
@@ -122,6 +147,6 @@ promises.stet states the first three as a caller sees them. The claims on each c
 - That an object which a reference or a root leads to is in the part of the array that has been filled. That the array always grows far enough is only tested.
 - That shrinking cuts off no block that's in use. That compaction always leaves few enough is only tested.
 
-**Only tested:** that the room of unreachable objects comes back, which blocks are searched for a hole and which are evacuated, when large objects move and that `collect()` never moves them, that compaction and packing really get a half-empty heap its object, how often it collects, when it grows and shrinks, the memory that it holds, and the figures in `stats`.
+**Only tested:** that the room of unreachable objects comes back, which blocks are searched for a hole and which are evacuated, when large objects move and that `collect()` never moves them, that compaction and packing really get a half-empty heap its object, how often it collects, when it grows and shrinks, which lower limits fit and the size that they leave, the memory that it holds, and the other figures in `stats`.
 
-The tests compare the heap with a plain graph that never frees anything. Those runs include objects of over 511 references or 8,190 data words, evacuations that run out of room midway, packings that move large objects, and heaps that grow and shrink, and they check that they get there. Others fill a heap with any mix of sizes and thin it out several times, and check that it can still be filled to half, that a large object gets any gap that it fits in, and that it collects about as often as a heap that only ever made the survivors. tests/sizes.tests checks the size after every allocation and trim against the rules above. Still others try each use of an expired Ref or another heap's, and compare the demo and the benchmark with the same traffic in ordinary values. At full size, test/full_size.stet compares the demo, test/morning.stet compares a tenth of the day, test/long_routes.stet packs a heap of 1 GiB, and test/rush_hour.stet measures the memory of heaps that resize, on Linux. slow/whole_day.stet does the whole day, and slow/largest_heap.stet grows a heap to 8 GiB and trims it. Those two aren't part of the gate.
+The tests compare the heap with a plain graph that never frees anything. Those runs include objects of over 511 references or 8,190 data words, evacuations that run out of room midway, packings that move large objects, heaps that grow and shrink, and limits that are lowered until they're too low, and they check that they get there. Others fill a heap with any mix of sizes and thin it out several times, and check that it can still be filled to half, that a large object gets any gap that it fits in, and that it collects about as often as a heap that only ever made the survivors. tests/sizes.tests checks the size after every allocation, trim and change of limit against the rules above. Still others try each use of an expired Ref or another heap's, and compare the demo and the benchmark with the same traffic in ordinary values. At full size, test/full_size.stet compares the demo, test/morning.stet compares a tenth of the day, test/long_routes.stet packs a heap of 1 GiB, and test/rush_hour.stet measures the memory of heaps that resize, on Linux. slow/whole_day.stet does the whole day, and slow/largest_heap.stet grows a heap to 8 GiB, trims it and lowers its limit. Those two aren't part of the gate.
