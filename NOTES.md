@@ -23,7 +23,7 @@
 - Packing counts as one collection. It may move small objects too, and each object that it moves counts once in `stats.evacuated`.
 - The two spare blocks are 16 KiB, so a heap of under about 64 KiB needs to be more than twice its live data. One of under 256 KiB may too, if it keeps large objects as well as small ones.
 - The fitting size that a heap takes is two and a half times the need, rounded up to a block. A trim shrinks any heap that's larger than that.
-- The least size is compared with the limit before either is rounded.
+- When a heap is made, its least size is compared with its limit before either is rounded.
 - The count toward three starts again whenever the size changes, by a trim too. A trim that leaves the size alone neither counts nor interrupts. A refused allocation interrupts, unless its need is under a quarter.
 - A need that's within the limit grows the heap, even if the object is then refused at the limit.
 - Growing takes no collection of its own. Shrinking compacts and packs the heap, so a trim that shrinks counts as several collections, and one that doesn't as one.
