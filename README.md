@@ -125,20 +125,22 @@ The benchmark is a whole day in which the caller does little but use the heap: 2
 - **No overlap.** No two live objects share a word, and the allocator never hands out a word of one. A small object is always in a small block, and a large one in large blocks, even after it has moved.
 - **Running out of room.** All of that holds wherever an evacuation runs out of room, and when an allocation or a limit is refused. It goes on holding for the calls after that.
 - **The calls.** An allocation that succeeds makes a new object with the tag, references and data that were asked for. Reading gives what the object holds. Writing a reference, a data word or a root changes that and nothing else, and a new root never takes the place of one that's in use.
-- **Size.** A heap starts at its least size, and after every call its size is between that and its limit. Every live object lies inside the present size. `collect()` never changes the size or the count toward three, and `trim()` never grows the heap.
-- **Limits.** Only `set_limit` changes the limit, and nothing changes the least size. If it succeeds, the limit is the one that was asked for, rounded down, and the size is within that. A limit at or above the size always succeeds, and changes nothing else but which Refs are current. One below it either counts as one shrink, or fails and leaves the limit, the size and the count toward three as they were.
-- **Fitting sizes, in part.** The size that's worked out for growing or shrinking is two to three times the need, raised to 256 KiB and brought within the bounds, and a need over the limit calls for no growth. That's only the arithmetic, and it takes the need on trust.
-- **Half full, in part.** Once all but one of the small blocks are over three quarters full, a heap of 256 KiB or more has enough blocks for any object that leaves it half full. That's only the arithmetic, and it takes the heap's counts on trust.
+- **Size.** A heap starts at its least size, and after every call its size is between that and its limit. Every live object lies inside the present size. `collect()` never changes the size, or the count toward the three allocations that shrink a heap. `trim()` never grows the heap.
+- **Limits.** Only `set_limit` changes the limit, and nothing changes the least size. If the call succeeds, the limit is the one that was asked for, rounded down, and the size is within that. A limit at or above the size always succeeds, and changes nothing else but which Refs are current. One below the size either counts as one shrink, or fails and leaves the limit, the size and that count toward three as they were.
+- **Fitting sizes, in part.** Any new size that's worked out for growing or shrinking is two to three times the need, raised to 256 KiB and brought within the least size and the limit. A need over the limit calls for no growth.
+- **Half full, in part.** Once all but one of the small blocks are over three quarters full, a heap of 256 KiB or more has enough blocks for any object that leaves it half full.
 - **Expiry.** Every allocation, even a refused one, and every collection, trim or call of `set_limit` makes all earlier Refs expire for good.
-- **Lines.** Marking a range adds just the lines that it touches, across groups too. A search of a map of lines finds the first hole that's long enough, whenever there is one. The shortcut for a nearby hole finds that same hole if it ends in the group, and marks just that.
-- **Headers.** A header reads back with the tag and the counts that were written, and the object's data lies inside its room. Flipping the mark changes none of those. A forwarding header reads back with its offset, and can't be mistaken for an ordinary one.
+- **Lines.** Marking an object adds just the lines that it touches. A search for a hole finds the first one that's long enough, whenever the lines that it searches have one. The quicker search for a nearby hole never takes a different one.
+- **Headers.** A header reads back with the tag and the counts that were written, even after a collection has marked it, and the object's data lies inside its room. The header that a moved object leaves behind gives its new offset, and can't be mistaken for an ordinary one.
 
 promises.stet states the first three as a caller sees them. The claims on each call are in markregion.stet, in terms that rules.stet and collector/graph.stet define.
 
 **Where the proofs stop:**
 - They're about calls that return or fail with `OutOfMemory` or `LimitTooLow`. That a correct call never panics and always ends is only tested.
-- Each call is proved to keep the heap sound if its Refs and Roots came from that heap, and a new heap is proved to be sound. Other Refs and Roots are stopped by the checks below.
-- `data` lends its words, so it's proved through a caller that reads them all and one that writes a word.
+- They assume that each Ref and Root came from this heap. Others are stopped by the checks below.
+- `data` returns the words themselves, so it's proved through two small callers: one that reads them all, and one that writes a word.
+- The two rules that are proved in part are only arithmetic. That the heap gives them the right counts, and acts on their answers, is only tested.
+- The size is what `size()` returns. Nothing is proved about the program's memory, or about time.
 - A heap that refused every allocation and every limit below its size, or never freed anything, would meet every claim on it.
 
 **Checked on every call,** with a panic:
@@ -147,6 +149,12 @@ promises.stet states the first three as a caller sees them. The claims on each c
 - That an object which a reference or a root leads to is in the part of the array that has been filled. That the array always grows far enough is only tested.
 - That shrinking cuts off no block that's in use. That compaction always leaves few enough is only tested.
 
-**Only tested:** that the room of unreachable objects comes back, which blocks are searched for a hole and which are evacuated, when large objects move and that `collect()` never moves them, that compaction and packing really get a half-empty heap its object, how often it collects, when it grows and shrinks, which lower limits fit and the size that they leave, the memory that it holds, and the other figures in `stats`.
+**Only tested:**
+- That the room of unreachable objects comes back, and that a half-empty heap really gets its object.
+- When the heap grows and shrinks, and the size that it then takes.
+- Which lower limits fit, and that a heap with a new limit grows and refuses like one that was made with it.
+- When large objects move, and that `collect()` never moves them.
+- Which blocks are searched for a hole, which are evacuated, and how often the heap collects.
+- The memory that it holds, and the other figures in `stats`.
 
 The tests compare the heap with a plain graph that never frees anything. Those runs include objects of over 511 references or 8,190 data words, evacuations that run out of room midway, packings that move large objects, heaps that grow and shrink, and limits that are lowered until they're too low, and they check that they get there. Others fill a heap with any mix of sizes and thin it out several times, and check that it can still be filled to half, that a large object gets any gap that it fits in, and that it collects about as often as a heap that only ever made the survivors. tests/sizes.tests checks the size after every allocation, trim and change of limit against the rules above. Still others try each use of an expired Ref or another heap's, and compare the demo and the benchmark with the same traffic in ordinary values. At full size, test/full_size.stet compares the demo, test/morning.stet compares a tenth of the day, test/long_routes.stet packs a heap of 1 GiB, and test/rush_hour.stet measures the memory of heaps that resize, on Linux. slow/whole_day.stet does the whole day, and slow/largest_heap.stet grows a heap to 8 GiB, trims it and lowers its limit. Those two aren't part of the gate.
