@@ -15,3 +15,6 @@ internal fn pack(edit heap: Heap) {
   heap.collect()
   heap.pack()
 }
+
+// How many roots a collection has to look at, whether they have an object or not.
+internal fn roots_to_trace(heap: Heap) -> Int { heap.roots.size }
