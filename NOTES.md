@@ -13,6 +13,7 @@
 6. A reference that I kept too long, or a reference or a root that's from another heap, stops my program. It never reads or damages another object.
 7. My heap's size is always between its least size and its limit, and every live object lies inside the present size.
 8. Once its limit has changed, my heap grows, shrinks and refuses by the same rules as one that was made with that limit.
+9. Roots that I've removed cost my collections no time to speak of, and each root that I keep still leads to its own object.
 
 ## Other rules
 - An allocation that's refused has still collected, so Refs expire then too.

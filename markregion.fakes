@@ -17,4 +17,4 @@ internal fn pack(edit heap: Heap) {
 }
 
 // How many roots a collection has to look at, whether they have an object or not.
-internal fn roots_to_trace(heap: Heap) -> Int { heap.roots.size }
+internal fn roots_to_trace(heap: Heap) -> Int { heap.roots.near.size + heap.roots.far.size }

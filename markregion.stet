@@ -7,14 +7,16 @@ pub module
 
 part rules, promises
 
+import hint
 import ./collector/graph { Object }
 import ./collector/lines { block_words, word_bytes }
 import ./collector/objects { Mark, Shape, null }
 import ./collector/packing { Moves }
 import ./collector/policy { Plan, Waste }
+import ./collector/roots { RootEntry, Roots }
 import ./collector/sizing { Sizing }
 import ./collector/space { Space }
-import ./collector/tracer { RootEntry }
+import ./collector/tracer
 
 const block_bytes = block_words * word_bytes
 const max_blocks = objects.max_heap_words / block_words
@@ -86,8 +88,7 @@ pub unique type Heap {
   words: List<u32>,
   space: Space,
   sizing: Sizing,
-  roots: List<RootEntry> = [],
-  vacant_roots: List<Size> = [],
+  roots: Roots = Roots.new(),
   objects: ProofOnly<List<Object>> = proof_only([]),  // See collector/graph.stet.
   pub readonly stats: Stats = Stats {},
   mark: Mark = 0,           // Every object has this mark, except during a collection.
@@ -222,7 +223,7 @@ pub inline fn Heap.allocate(edit self, tag: u8, refs: [Ref?], data: [u32]) -> Re
   for index, target in refs {
     invariant every done in 0..index {
       is_current_or_none(refs[done], @epoch)
-        and @roots[missed.roots.size + done] == RootEntry { at: word_for(refs[done]) }
+        and @roots.held[missed.roots.held.size + done] == RootEntry { at: word_for(refs[done]) }
     }
 
     @hold(encode(target, @epoch))
@@ -230,7 +231,8 @@ pub inline fn Heap.allocate(edit self, tag: u8, refs: [Ref?], data: [u32]) -> Re
 
   object = @expire_all_but(@allocate_elsewhere(tag, shape, refs.size), tag, shape)
   spec made = self
-  edit object_data = @data(object)
+  data_start = front_margin + object.at + shape.header_words()
+  edit object_data = @words[data_start..data_start + data.size]
   for index, word in data {
     invariant object_data[..index] == data[..index]
 
@@ -296,35 +298,37 @@ inline fn Heap.record(edit self, at: Int, shape: Shape) {
   @objects = proof_only(@objects + [Object { at, shape }])
 }
 
-fn Heap.hold(edit self, at: u32) { @roots.push(RootEntry { at }) }
+// `allocate` is inlined into its callers' loops, which are quicker the less of it there is.
+fn Heap.hold(edit self, at: u32) {
+  hint.no_inline()
+  @roots.held.push(RootEntry { at })
+}
 
 // Makes an object that doesn't fit at the cursor, apart from its data, and returns its offset. The
-// last `held` roots are removed, and become its first references.
+// last `held` references that are being held are let go, and become its first ones.
 fn Heap.allocate_elsewhere(edit self, tag: u8, shape: Shape, held: Size) -> objects.Offset
     fails OutOfMemory {
-  spec kept = old @roots.size - held
-  spec is_sound = (old self).is_sound()
-    and 0 <= kept
-    and held <= shape.refs
-    and every index in old @vacant_roots { index < kept }
+  spec kept = old @roots.held.size - held
+  spec is_sound = (old self).is_sound() and 0 <= kept and held <= shape.refs
   claim @epoch >= old @epoch and (succeeds or @epoch > old @epoch)
   claim @keeps_bounds(old self)
   claim if is_sound {
     @is_sound()
       and graph.survives((old self).array(), old @objects, @array(), @objects)
-      and tracer.roots_follow(old @objects, (old @roots)[..kept], @objects, @roots)
+      and tracer.roots_follow(old @objects, old @roots, @objects, @roots)
+      and tracer.entries_follow(old @objects, (old @roots).held[..kept], @objects, @roots.held)
   }
 
   claim if is_sound and succeeds {
     @is_new(old self, result, tag, shape) and every index in 0..shape.refs {
-      was = if index < held { (old @roots)[kept + index].at } else { null }
+      was = if index < held { (old @roots).held[kept + index].at } else { null }
       graph.follows(old @objects, was, @objects, @array()[result - 1 - index])
     }
   }
 
-  root_count = @roots.size - held
+  first_held = @roots.held.size - held
   start = @take_room(shape.words()) else @make_room(shape) else {
-    @roots.truncate(root_count)
+    @roots.held.truncate(first_held)
     @epoch += 1
     fail OutOfMemory { ref_count: shape.refs, data_count: shape.data }
   }
@@ -336,10 +340,10 @@ fn Heap.allocate_elsewhere(edit self, tag: u8, shape: Shape, held: Size) -> obje
   at = objects.write_header(edit words, start, tag, shape, @mark)
   words[start..at - held].fill(null)
   spec blank = words
-  for index, target in @roots[root_count..] {
+  for index, target in @roots.held[first_held..] {
     invariant graph.differs_only_in(blank, words, at - index, at) and words.size == blank.size
     invariant every slot in at - index..at {
-      slot >= 0 and words[slot] == @roots[root_count + at - 1 - slot].at
+      slot >= 0 and words[slot] == @roots.held[first_held + at - 1 - slot].at
     }
 
     words[at - 1 - index] = target.at
@@ -351,7 +355,7 @@ fn Heap.allocate_elsewhere(edit self, tag: u8, shape: Shape, held: Size) -> obje
     keeps_twice(old self, grown, self)
   }
 
-  @roots.truncate(root_count)
+  @roots.held.truncate(first_held)
   at
 }
 
@@ -439,19 +443,16 @@ pub fn Heap.add_root(edit self, object: Ref) -> Root {
       and @differs_only_at(old self, result, object.at)
   }
 
-  entry = @entry_for(object)
-  index = @vacant_roots.pop() else @roots.size
-  if index == @roots.size { @roots.push(entry) } else { @roots[index] = entry }
-  Root { number: @id + u64(index) }
+  Root { number: @id + u64(@roots.add(@entry_for(object))) }
 }
 
 // Returns a fresh Ref to a root's object.
 pub inline fn Heap.root(self, root: Root) -> Ref {
   claim if @is_sound() and @has_root(root) {
-    result.at == @roots[@index_for(root)].at and @is_current(result) and @has_issued(result)
+    result.at == @roots.entry(@index_for(root)).at and @is_current(result) and @has_issued(result)
   }
 
-  entry = @roots[@index_of(root)]
+  entry = @roots.get(@index_of(root))
   if not is_inside(@words, entry.at) { panic("an object is outside the array") }
   Ref {
     at: entry.at,
@@ -467,7 +468,7 @@ pub inline fn Heap.set_root(edit self, root: Root, object: Ref) {
     @is_sound() and @differs_only_at(old self, root, object.at)
   }
 
-  @roots[@index_of(root)] = @entry_for(object)
+  @roots.set(@index_of(root), @entry_for(object))
 }
 
 pub fn Heap.remove_root(edit self, take root: Root) {
@@ -475,21 +476,15 @@ pub fn Heap.remove_root(edit self, take root: Root) {
     @is_sound() and @differs_only_at(old self, root, null)
   }
 
-  index = @index_of(root)
-  @roots[index] = RootEntry {}
-  @vacant_roots.push(index)
+  @roots.remove(@index_of(root))
 }
 
 inline fn Heap.entry_for(self, object: Ref) -> RootEntry {
   RootEntry { at: object.at, refs: u32(@ref_count(object)) }
 }
 
-inline fn Heap.index_of(self, root: Root) -> Size {
-  // Comparing a u64 with an Int would take two more branches.
-  index = root.number -% @id
-  if index >= u64.wrap(@roots.size) { panic("this Root is from another heap") }
-  Size(index)
-}
+// For another heap's Root, this is an index that no root has.
+inline fn Heap.index_of(self, root: Root) -> Int { Int.wrap(root.number -% @id) }
 
 // Frees whatever no root leads to. Allocation does this by itself when it has to.
 pub fn Heap.collect(edit self) {
@@ -570,6 +565,7 @@ fn Heap.collect_by(edit self, plan: Plan) {
   claim @epoch > old @epoch and @stats.collections == old @stats.collections + 1
   claim @keeps_size(old self)
 
+  @roots.tidy()
   if not plan.blocks.is_empty() {
     most_taken = min(policy.most_needed(plan.blocks.size), @space.free_blocks - plan.keep_free)
     @fill_to(@space.extent_after(most_taken))
@@ -595,7 +591,7 @@ fn Heap.pack(edit self, is_shrinking: Bool = false) {
   }
 
   @objects = proof_only(graph.moved(@objects, moves))
-  for edit root in @roots { root.at = moves.apply(root.at) }
+  @roots.catch_up(moves)
 
   spec packed = self
   spec ahead = graph.caught_up(@array(), @objects, moves)
@@ -611,7 +607,7 @@ fn Heap.trace(edit self, plan: Plan, take moves: Moves) {
     @is_sound()
       and @objects.size == (old @objects).size
       and graph.survives(was, old @objects, @array(), @objects)
-      and tracer.roots_follow(old @objects, old @roots, @objects, @roots)
+      and @keeps_roots(old self)
   }
 
   claim @epoch > old @epoch and @stats.collections == old @stats.collections + 1

@@ -474,7 +474,7 @@ test "a removed root's place is used again" {
   var heap = Heap.new(64 * kib)
   car = heap.allocate(0, [], [])
   for _ in 0..100 { heap.remove_root(heap.add_root(car)) }
-  expect heap.roots.size == 1
+  expect roots_to_trace(heap) == 1
 }
 
 test "a refused allocation doesn't keep the objects that it was given" {

@@ -24,12 +24,12 @@ spec fn Heap.contents(self, at: u32) -> (Int, u8, [u32])? {
 }
 
 proof fn path_follows(earlier: Heap, heap: Heap, root: Int, path: [Int]) {
-  require earlier.is_sound(), heap.is_sound(), heap.keeps(earlier), 0 <= root < earlier.roots.size
+  require earlier.is_sound(), heap.is_sound(), heap.keeps(earlier)
   claim graph.follows(
     earlier.objects,
-    earlier.reach(earlier.roots[root].at, path),
+    earlier.reach(earlier.roots.entry(root).at, path),
     heap.objects,
-    heap.reach(heap.roots[root].at, path),
+    heap.reach(heap.roots.entry(root).at, path),
   )
 
   if path.size > 0 { path_follows(earlier, heap, root, path[..path.size - 1]) }
@@ -39,10 +39,10 @@ proof fn path_follows(earlier: Heap, heap: Heap, root: Int, path: [Int]) {
 // Rules 1 and 4: after a collection or an allocation, even one that was refused, any path from a
 // root leads to the same tag and data as before.
 internal proof fn nothing_reachable_is_lost(earlier: Heap, heap: Heap, root: Int, path: [Int]) {
-  require earlier.is_sound(), heap.is_sound(), heap.keeps(earlier), 0 <= root < earlier.roots.size
+  require earlier.is_sound(), heap.is_sound(), heap.keeps(earlier)
 
-  spec was = earlier.reach(earlier.roots[root].at, path)
-  spec now = heap.reach(heap.roots[root].at, path)
+  spec was = earlier.reach(earlier.roots.entry(root).at, path)
+  spec now = heap.reach(heap.roots.entry(root).at, path)
   claim (now == null) == (was == null)
   claim was == null
     or (earlier.contents(was) is not none and heap.contents(now) == earlier.contents(was))
@@ -61,10 +61,10 @@ internal proof fn nothing_is_split_or_merged(
   other_path: [Int],
 ) {
   require earlier.is_sound(), heap.is_sound(), heap.keeps(earlier)
-  require 0 <= root < earlier.roots.size, 0 <= other_root < earlier.roots.size
-  claim (heap.reach(heap.roots[root].at, path) == heap.reach(heap.roots[other_root].at, other_path))
-    == (earlier.reach(earlier.roots[root].at, path)
-      == earlier.reach(earlier.roots[other_root].at, other_path))
+  claim (heap.reach(heap.roots.entry(root).at, path)
+      == heap.reach(heap.roots.entry(other_root).at, other_path))
+    == (earlier.reach(earlier.roots.entry(root).at, path)
+      == earlier.reach(earlier.roots.entry(other_root).at, other_path))
 
   path_follows(earlier, heap, root, path)
   graph.id_is_unique(heap.objects)
@@ -88,9 +88,9 @@ internal fn write_is_private(
 
 // Rule 7: whatever a path from a root leads to lies inside the present size.
 internal proof fn nothing_is_outside(heap: Heap, root: Int, path: [Int]) {
-  require heap.is_sound(), 0 <= root < heap.roots.size
+  require heap.is_sound()
 
-  spec at = heap.reach(heap.roots[root].at, path)
+  spec at = heap.reach(heap.roots.entry(root).at, path)
   claim at == null
     or (heap.objects.get(graph.id_at(heap.objects, at)) is some(object)
       and 0 <= object.start()

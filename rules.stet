@@ -11,8 +11,8 @@ spec fn Heap.is_sound(self) -> Bool {
   array_size(0) <= @words.size <= array_size(max_blocks)
     and graph.is_whole(@array(), @objects, @mark)
     and graph.are_taken(@space, @objects)
-    and are_roots(@objects, @roots)
-    and are_vacant(@roots, @vacant_roots)
+    and @roots.is_valid()
+    and tracer.are_roots(@objects, @roots)
 }
 
 // What a trace needs, which is less: `words` stands for the array, and no line has to be marked.
@@ -20,30 +20,19 @@ spec fn Heap.can_trace(self, words: [u32]) -> Bool {
   array_size(0) <= @words.size <= array_size(max_blocks)
     and graph.is_whole(words, @objects, @mark)
     and tracer.are_in_use(@space, @objects)
-    and are_roots(@objects, @roots)
-    and are_vacant(@roots, @vacant_roots)
-}
-
-spec fn are_roots(all: [Object], roots: [RootEntry]) -> Bool {
-  every index in 0..roots.size {
-    id = graph.id_at(all, roots[index].at)
-    roots[index].at == null or (id >= 0 and roots[index].refs <= all[id].shape.refs)
-  }
-}
-
-spec fn are_vacant(roots: [RootEntry], vacant: [Size]) -> Bool {
-  every one in 0..vacant.size {
-    vacant[one] < roots.size
-      and roots[vacant[one]].at == null
-      and every other in 0..one { vacant[other] != vacant[one] }
-  }
+    and @roots.is_valid()
+    and tracer.are_roots(@objects, @roots)
 }
 
 // Rules 1 and 2: whether every root leads to the same object as it did, and so does every reference
 // in those, and so on, and all of them have the same tags and data.
 spec fn Heap.keeps(self, earlier: Heap) -> Bool {
-  graph.survives(earlier.array(), earlier.objects, @array(), @objects)
-    and tracer.roots_follow(earlier.objects, earlier.roots, @objects, @roots)
+  graph.survives(earlier.array(), earlier.objects, @array(), @objects) and @keeps_roots(earlier)
+}
+
+spec fn Heap.keeps_roots(self, earlier: Heap) -> Bool {
+  tracer.roots_follow(earlier.objects, earlier.roots, @objects, @roots)
+    and tracer.entries_follow(earlier.objects, earlier.roots.held, @objects, @roots.held)
 }
 
 // Whether a heap that was sound still is, has lost nothing, and has no new object.
@@ -118,21 +107,16 @@ spec fn word_for(target: Ref?) -> u32 {
 }
 
 // Whether a Root is this heap's, and hasn't been removed.
-spec fn Heap.has_root(self, root: Root) -> Bool {
-  0 <= @index_for(root) < @roots.size and @roots[@index_for(root)].at != null
-}
+spec fn Heap.has_root(self, root: Root) -> Bool { @roots.entry(@index_for(root)).at != null }
 
 spec fn Heap.index_for(self, root: Root) -> Int { root.number - @id }
 
 // Whether nothing has changed but this root, which now has this offset.
 spec fn Heap.differs_only_at(self, earlier: Heap, root: Root, at: u32) -> Bool {
-  identical(self, Heap { ..earlier, roots: @roots, vacant_roots: @vacant_roots })
-    and 0 <= @index_for(root) < @roots.size
-    and @roots[@index_for(root)].at == at
-    and @roots.size == max(earlier.roots.size, @index_for(root) + 1)
-    and every index in 0..earlier.roots.size {
-      index == @index_for(root) or @roots[index] == earlier.roots[index]
-    }
+  entry = @roots.entry(@index_for(root))
+  identical(self, Heap { ..earlier, roots: @roots })
+    and entry.at == at
+    and @roots.differs_only_at(earlier.roots, @index_for(root), entry)
 }
 
 // Whether nothing has changed but the array's words from `start` up to `end`.
@@ -189,20 +173,11 @@ proof fn keeps_twice(first: Heap, second: Heap, third: Heap) {
 // A heap is intact if only its array has grown, or more of its space has been taken.
 proof fn untouched_is_intact(earlier: Heap, heap: Heap) {
   require heap.objects == earlier.objects, heap.mark == earlier.mark
-  require heap.roots == earlier.roots, heap.vacant_roots == earlier.vacant_roots
+  require identical(heap.roots, earlier.roots)
   require heap.words.size <= max(earlier.words.size, array_size(max_blocks))
   require graph.differs_only_in(earlier.words, heap.words, 0, 0),
     space.keeps_taken(earlier.space, heap.space)
   claim heap.is_intact(earlier)
-}
-
-// Whether the first `count` roots have caught up with the moves, and nothing else has changed.
-spec fn roots_have_moved(was: [RootEntry], roots: [RootEntry], moves: Moves, count: Int) -> Bool {
-  roots.size == was.size and every index in 0..roots.size {
-    roots[index].refs == was[index].refs
-      and roots[index].at
-        == if index < count { moves.applied(was[index].at) } else { was[index].at }
-  }
 }
 
 // A packed heap is ready for its trace, and has lost nothing.
@@ -210,13 +185,12 @@ proof fn packed_is_ready(earlier: Heap, heap: Heap, moves: Moves) {
   require earlier.is_sound(), earlier.space.blocks.size <= max_blocks
   require moves.carries(earlier.array(), earlier.space, heap.array(), heap.space)
   require heap.objects == graph.moved(earlier.objects, moves), heap.words.size == earlier.words.size
-  require roots_have_moved(earlier.roots, heap.roots, moves, heap.roots.size)
-  require heap.mark == earlier.mark, heap.vacant_roots == earlier.vacant_roots
+  require heap.roots.has_caught_up(earlier.roots, moves), heap.mark == earlier.mark
 
   spec ahead = graph.caught_up(heap.array(), heap.objects, moves)
   claim heap.can_trace(ahead) and heap.objects.size == earlier.objects.size
   claim graph.survives(earlier.array(), earlier.objects, ahead, heap.objects)
-  claim tracer.roots_follow(earlier.objects, earlier.roots, heap.objects, heap.roots)
+  claim heap.keeps_roots(earlier)
 
   graph.packing_keeps(
     earlier.array(),
@@ -236,8 +210,7 @@ proof fn traced_is_intact(first: Heap, packed: Heap, ahead: [u32], heap: Heap) {
     heap.objects.size == first.objects.size
   require graph.survives(first.array(), first.objects, ahead, packed.objects)
   require graph.survives(ahead, packed.objects, heap.array(), heap.objects)
-  require tracer.roots_follow(first.objects, first.roots, packed.objects, packed.roots)
-  require tracer.roots_follow(packed.objects, packed.roots, heap.objects, heap.roots)
+  require packed.keeps_roots(first), heap.keeps_roots(packed)
   claim heap.is_intact(first)
 
   graph.id_is_unique(packed.objects)
@@ -254,9 +227,7 @@ proof fn filling_room(earlier: Heap, heap: Heap, at: Int, tag: u8, shape: Shape)
 
   require earlier.is_sound(), earlier.has_room(object.start(), shape.words())
   require heap.objects == earlier.objects + [object], identical(heap.space, earlier.space)
-  require heap.mark == earlier.mark,
-    heap.roots == earlier.roots,
-    heap.vacant_roots == earlier.vacant_roots
+  require heap.mark == earlier.mark, identical(heap.roots, earlier.roots)
   require heap.words.size == earlier.words.size
   require graph.differs_only_in(earlier.array(), heap.array(), object.start(), object.end())
   require graph.is_stored(heap.array(), object, heap.mark),

@@ -139,7 +139,7 @@ pub inline fn write_header(
 }
 
 // The header, and the counts after it if there are any.
-pub spec fn Shape.header_words(self) -> Int {
+pub inline fn Shape.header_words(self) -> Int {
   if @is_wide() { 1 + count_words } else { 1 }
 }
 

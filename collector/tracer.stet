@@ -10,6 +10,7 @@ import ./graph { Object }
 import ./lines
 import ./objects { Mark, null }
 import ./packing { Moves }
+import ./roots { RootEntry, Roots }
 import ./space { Cursor, Space }
 
 // How many references wait between being prefetched and being followed. Tracing is mostly cache
@@ -29,10 +30,6 @@ data Slots { from: u32 = 0, to: u32 = 0 }
 
 inline fn Slots.is_empty(self) -> Bool { @from >= @to }
 
-// A root's object, which is null if the root is vacant. Having its count of references here makes a
-// rooted table as quick to index as a small object.
-pub data RootEntry { at: u32 = null, refs: u32 = 0 } where refs <= at
-
 pub data Counts { live: Int = 0, evacuated: Int = 0, stranded: Int = 0 }
 
 type Tracer {
@@ -51,7 +48,7 @@ type Tracer {
 pub fn trace(
   edit words: [u32],
   edit space: Space,
-  edit roots: [RootEntry],
+  edit roots: Roots,
   edit all: ProofOnly<List<Object>>,
   mark: Mark,
   keep_free: Int,
@@ -60,7 +57,8 @@ pub fn trace(
   spec was = graph.caught_up(old words, old all, old moves)
   spec is_sound = graph.is_whole(was, old all, objects.other_mark(mark))
     and are_in_use(old space, old all)
-    and are_references(old all, old roots)
+    and (old roots).is_valid()
+    and are_roots(old all, old roots)
 
   // These hold for any `keep_free` and any evacuating blocks, so wherever the room runs out.
   claim if is_sound {
@@ -71,8 +69,9 @@ pub fn trace(
     all.size == (old all).size and graph.survives(was, old all, words, all)
   }
 
+  claim if is_sound { roots.is_valid() and are_roots(all, roots) }
   claim if is_sound { roots_follow(old all, old roots, all, roots) }
-  claim every index in 0..roots.size { roots[index].refs == (old roots)[index].refs }
+  claim if is_sound { entries_follow(old all, (old roots).held, all, roots.held) }
 
   var tracer = Tracer {
     mark,
@@ -81,19 +80,40 @@ pub fn trace(
     progress: proof_only(Progress.at_start(words, all, moves)),
   }
 
+  tracer.visit_roots(edit words, edit space, edit roots.near)
+  tracer.visit_roots(edit words, edit space, edit roots.far)
+  tracer.visit_roots(edit words, edit space, edit roots.held)
+  tracer.drain(edit words, edit space)
+  proof if is_sound { end_is_whole(tracer.progress, words, mark) }
+
+  all = proof_only(tracer.progress.after)
+  tracer.counts
+}
+
+// Visits the objects of some roots, and brings the roots up to date.
+fn Tracer.visit_roots(edit self, edit words: [u32], edit space: Space, edit roots: [RootEntry]) {
+  spec earlier = old @progress
+  spec is_sound = (old self).is_sound(old words, old space)
+    and (old self).has_all_pending(old words)
+    and every root in old roots { graph.is_reference(earlier.before, root.at) }
+  claim @mark == old @mark
+  claim if is_sound {
+    @is_sound(words, space) and @progress.extends(earlier) and @has_all_pending(words)
+  }
+
+  claim if is_sound {
+    entries_follow(earlier.before, old roots, @progress.after, roots)
+  }
+
   for index in 0..roots.size {
     invariant if is_sound {
-      tracer.is_sound(words, space) and tracer.has_all_pending(words)
-    }
-
-    invariant if is_sound {
-      tracer.progress.was == was and tracer.progress.before == old all
+      @is_sound(words, space) and @progress.extends(earlier) and @has_all_pending(words)
     }
 
     invariant every later in index..roots.size { roots[later].at == (old roots)[later].at }
     invariant if is_sound {
       every done in 0..index {
-        graph.follows(old all, (old roots)[done].at, tracer.progress.after, roots[done].at)
+        graph.follows(earlier.before, (old roots)[done].at, @progress.after, roots[done].at)
       }
     }
 
@@ -101,17 +121,11 @@ pub fn trace(
     edit root = roots[index]
     if root.at == null { continue }
 
-    (home, slots) = tracer.visit(edit words, edit space, root.at)
+    (home, slots) = @visit(edit words, edit space, root.at)
     root.at = home
-    if not slots.is_empty() { tracer.pending.push(slots) }
-    if tracer.pending.size == roots_at_once { tracer.drain(edit words, edit space) }
+    if not slots.is_empty() { @pending.push(slots) }
+    if @pending.size == roots_at_once { @drain(edit words, edit space) }
   }
-
-  tracer.drain(edit words, edit space)
-  proof if is_sound { end_is_whole(tracer.progress, words, mark) }
-
-  all = proof_only(tracer.progress.after)
-  tracer.counts
 }
 
 // Follows references until none is left.
@@ -364,19 +378,34 @@ fn Tracer.visit_in_place(edit self, edit words: [u32], edit room: Space, at: u32
   Slots { from: u32(at - shape.refs), to: at }
 }
 
-pub spec fn are_references(all: [Object], roots: [RootEntry]) -> Bool {
-  every index in 0..roots.size { graph.is_reference(all, roots[index].at) }
+// Whether each root leads to a live object, and so does each reference that an allocation holds.
+pub spec fn are_roots(all: [Object], roots: Roots) -> Bool {
+  (every index: Int { is_root(all, roots.entry(index)) })
+    and every entry in roots.held { is_root(all, entry) }
+}
+
+spec fn is_root(all: [Object], entry: RootEntry) -> Bool {
+  id = graph.id_at(all, entry.at)
+  entry.at == null or (id >= 0 and entry.refs <= all[id].shape.refs)
 }
 
 // Whether each root leads to the same object as before.
-pub spec fn roots_follow(
+pub spec fn roots_follow(before: [Object], was: Roots, after: [Object], roots: Roots) -> Bool {
+  every index: Int {
+    graph.follows(before, was.entry(index).at, after, roots.entry(index).at)
+  }
+}
+
+// The same for each place in a list.
+pub spec fn entries_follow(
   before: [Object],
   was: [RootEntry],
   after: [Object],
-  roots: [RootEntry],
+  entries: [RootEntry],
 ) -> Bool {
-  roots.size == was.size and every index in 0..roots.size {
-    graph.follows(before, was[index].at, after, roots[index].at)
+  entries.size == was.size and every place in 0..entries.size {
+    graph.follows(before, was[place].at, after, entries[place].at)
+      and entries[place].refs == was[place].refs
   }
 }
 

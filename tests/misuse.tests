@@ -3,7 +3,7 @@
 import runtime
 import sim
 import tasks
-import ../markregion { Heap, Ref }
+import ../markregion { Heap, Ref, Root }
 
 // Returns the message of the panic that ends `run`.
 fn panic_of(run: fn()) -> Text? {
@@ -136,6 +136,30 @@ test "a Root from another heap panics, however it's used" {
   })
 
   expect message == "this Root is from another heap"
+}
+
+test "so does one that's given to a heap which has removed most of its roots" {
+  use = each(RootUse.all)
+  message = panic_of(() => {
+    var north = Heap.new(64 << 10), south = Heap.new(64 << 10)
+    (bus, tram) = (last_of_many_roots(edit north), last_of_many_roots(edit south))
+    match use {
+      :root => _ = south.root(bus)
+      :set_root => south.set_root(bus, south.root(tram))
+      :remove_root => south.remove_root(bus)
+    }
+  })
+
+  expect message == "this Root is from another heap"
+}
+
+fn last_of_many_roots(edit heap: Heap) -> Root {
+  car = new_car(edit heap)
+  others = List.filled_by(500, _ => heap.add_root(car))
+  last = heap.add_root(car)
+  for root in take others { heap.remove_root(root) }
+  heap.collect()
+  last
 }
 
 test "a least size above the limit panics" {

@@ -1,14 +1,14 @@
 // Roots that come and go in any order.
 
 import random
-import ../markregion { Heap, Root }
+import ../markregion { Heap, Ref, Root }
 
 // Each root's car holds its number, which no other has.
 type Car { root: Root, number: u32 }
 
 type Fleet { heap: Heap, cars: List<Car> = [], made: u32 = 0 }
 
-fn Fleet.new_car(edit self) -> markregion.Ref {
+fn Fleet.new_car(edit self) -> Ref {
   @made += 1
   @heap.allocate(1, [none], [@made])
 }

@@ -1,0 +1,204 @@
+// The table of a heap's roots. Its size follows the roots that are held now.
+//
+// A caller knows a root by its index, which can't change. That's usually its place in `near`. Once
+// most of the table is vacant, `near` is cut short, and the roots beyond the cut wait in `far`
+// until they're removed or `near` grows back to them.
+
+import hint
+import ./directory { Directory }
+import ./objects { null }
+import ./packing { Moves }
+
+// So few vacant entries aren't worth moving any root for.
+const few = 32
+
+// A root's object, which is null if the root is vacant. Having its count of references here makes a
+// rooted table as quick to index as a small object.
+pub data RootEntry { at: u32 = null, refs: u32 = 0 } where refs <= at
+
+pub type Roots {
+  pub near: List<RootEntry> = [],
+  pub far: List<RootEntry> = [],
+  pub held: List<RootEntry> = [],  // What an allocation was given, while it makes room.
+  vacant: List<Size> = [],         // The indexes in `near` that can be given out.
+  vacant_far: Int = 0,             // How many entries of `far` are vacant.
+
+  // The index of each entry of `far`. They fall, so the next that `near` will reach is last.
+  far_indexes: List<Size> = [],
+  directory: Directory = Directory.of([]),
+}
+
+pub fn Roots.new() -> Roots {
+  claim result.is_valid() and result.held.is_empty()
+  claim every index: Int { result.entry(index).at == null }
+
+  Roots {}
+}
+
+// Returns the new root's index.
+pub inline fn Roots.add(edit self, entry: RootEntry) -> Size {
+  claim if (old self).is_valid() {
+    (old self).entry(result).at == null and @differs_only_at(old self, result, entry)
+  }
+
+  if @vacant.pop() is some(index) {
+    @near[index] = entry
+    return index
+  }
+
+  if @far_indexes.last() == @near.size { @bring_back() }
+  @near.push(entry)
+  @near.size - 1
+}
+
+// Lengthens `near` with the far roots that it has reached, up to an index that no root has.
+fn Roots.bring_back(edit self) {
+  while @far_indexes.last() == @near.size {
+    @far_indexes.pop()
+    entry = @far.pop() else panic("each index has an entry")
+    if entry.at == null { @vacant_far -= 1 } else { @near.push(entry) }
+  }
+}
+
+pub inline fn Roots.get(self, index: Int) -> RootEntry {
+  claim if @is_valid() { result == @entry(index) }
+
+  if @near.get(index) is some(entry) { return entry }
+  hint.cold_path()
+  @get_far(index)
+}
+
+pub inline fn Roots.set(edit self, index: Int, entry: RootEntry) {
+  claim if (old self).is_valid() and (old self).entry(index).at != null {
+    @differs_only_at(old self, index, entry)
+  }
+
+  if 0 <= index < @near.size { @near[index] = entry } else { @set_far(index, entry) }
+}
+
+pub inline fn Roots.remove(edit self, index: Int) {
+  claim if (old self).is_valid() and (old self).entry(index).at != null {
+    @differs_only_at(old self, index, RootEntry {})
+  }
+
+  if 0 <= index < @near.size {
+    @near[index] = RootEntry {}
+    @vacant.push(index)
+  } else {
+    @set_far(index, RootEntry {})
+    @vacant_far += 1
+  }
+}
+
+// These two are kept out of callers' loops, which they'd slow down even without a far root.
+fn Roots.get_far(self, index: Int) -> RootEntry {
+  hint.no_inline()
+  @far[@far_place(index)]
+}
+
+fn Roots.set_far(edit self, index: Int, entry: RootEntry) {
+  hint.no_inline()
+  @far[@far_place(index)] = entry
+}
+
+inline fn Roots.far_place(self, index: Int) -> Int {
+  claim @far_indexes.get(result) == index
+
+  if Size.of(index) is some(number)
+      and @directory.place_of(number) is some(place)
+      and @far_indexes.get(place) == number {
+    return place
+  }
+
+  panic("this Root is from another heap")
+}
+
+// Drops most of the vacant entries, once they outnumber the roots. It leaves few enough that the
+// removals before the next time pay for it.
+pub fn Roots.tidy(edit self) {
+  claim if (old self).is_valid() { @is_valid() and @is_same_as(old self) }
+
+  vacancies = @vacant.size + @vacant_far
+  count = @near.size + @far.size - vacancies
+  if vacancies <= count + 2 * few { return }
+
+  var vacant = List<Size>(), cut = 0
+  while cut < @near.size and vacant.size < count / 4 + few {
+    if @near[cut].at == null { vacant.push(cut) }
+    cut += 1
+  }
+
+  var far = List<RootEntry>(), far_indexes = List<Size>()
+  far.reserve_exact(count - (cut - vacant.size))
+  far_indexes.reserve_exact(count - (cut - vacant.size))
+  for place, entry in @far {
+    if entry.at == null { continue }
+
+    far.push(entry)
+    far_indexes.push(@far_indexes[place])
+  }
+
+  for index in reverse cut..@near.size {
+    if @near[index].at == null { continue }
+
+    far.push(@near[index])
+    far_indexes.push(index)
+  }
+
+  directory = Directory.of(far_indexes)
+  self = Roots { near: copy @near[..cut], far, held: @held.take(), vacant, far_indexes, directory }
+}
+
+// Brings every entry up to date after a packing.
+pub fn Roots.catch_up(edit self, moves: Moves) {
+  claim if (old self).is_valid() and moves.applied(null) == null { @has_caught_up(old self, moves) }
+
+  for edit root in @near { root.at = moves.apply(root.at) }
+  for edit root in @far { root.at = moves.apply(root.at) }
+  for edit root in @held { root.at = moves.apply(root.at) }
+}
+
+// The entry of the root that has this index. It's vacant if there's no such root.
+pub spec fn Roots.entry(self, index: Int) -> RootEntry {
+  if 0 <= index < @near.size { return @near[index] }
+  place = @far_indexes.find_where(other => other == index) else return RootEntry {}
+  @far.get(place) else RootEntry {}
+}
+
+// Whether no index has two entries, and none that a root has can be given out.
+pub spec fn Roots.is_valid(self) -> Bool {
+  @far.size == @far_indexes.size
+    and (every one in 0..@far_indexes.size {
+      @far_indexes[one] >= @near.size
+        and every other in 0..one { @far_indexes[other] > @far_indexes[one] }
+    })
+    and every one in 0..@vacant.size {
+      @vacant[one] < @near.size
+        and @near[@vacant[one]].at == null
+        and every other in 0..one { @vacant[other] != @vacant[one] }
+    }
+}
+
+pub spec fn Roots.differs_only_at(self, earlier: Roots, index: Int, entry: RootEntry) -> Bool {
+  @is_valid() and @held == earlier.held and every other: Int {
+    @entry(other) == if other == index { entry } else { earlier.entry(other) }
+  }
+}
+
+pub spec fn Roots.has_caught_up(self, earlier: Roots, moves: Moves) -> Bool {
+  @is_valid()
+    and (every index: Int { has_moved(earlier.entry(index), @entry(index), moves) })
+    and @held.size == earlier.held.size
+    and every place in 0..@held.size { has_moved(earlier.held[place], @held[place], moves) }
+}
+
+spec fn has_moved(was: RootEntry, entry: RootEntry, moves: Moves) -> Bool {
+  entry.refs == was.refs and entry.at == moves.applied(was.at)
+}
+
+pub spec fn Roots.is_same_as(self, earlier: Roots) -> Bool {
+  @held == earlier.held and every index: Int {
+    @entry(index) == earlier.entry(index)
+      or (@entry(index).at == null and earlier.entry(index).at == null)
+  }
+}
