@@ -1,9 +1,9 @@
 // Grows and shrinks heaps at full size, and checks the memory that the program holds. Each part
 // peaks higher than the one before, since the peak can't be reset.
 
-import io
 import markregion { Heap, Root }
 import ../demo/traffic { City }
+import ./memory { held, peak }
 
 const kib = 1024
 const mib = 1024 * kib
@@ -11,19 +11,6 @@ const mib = 1024 * kib
 fn check(holds: Bool, what: Str) {
   if not holds { panic("this should hold: {what}") }
 }
-
-// Reads one of Linux's figures for this process, in bytes.
-fn memory(name: Str) -> Int {
-  for line in io.read("/proc/self/status").utf8_lossy().lines() {
-    rest = line.strip_prefix(name) else continue
-    if rest.trim_suffix("kB").trim().to_int() is some(count) { return count * kib }
-  }
-
-  panic("the system doesn't give this figure")
-}
-
-fn held() -> Int { memory("VmRSS:") }
-fn peak() -> Int { memory("VmHWM:") }
 
 fn make_chain(edit heap: Heap, cars: u32) -> Root {
   chain = heap.add_root(heap.allocate(1, [none], [u32(0); 6]))
