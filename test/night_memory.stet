@@ -19,8 +19,21 @@ fn change_lanes(edit heap: Heap, count: Int) {
   for _ in 0..count { _ = heap.allocate(2, [none, none], [0]) }
 }
 
+// The runtime always gives back a list that has reserved this much, so it's only the heap's memory
+// that's measured.
+fn long_list<T: Owned>() -> List<T> {
+  var items = List<T>()
+  items.reserve(32 * mib / 8)
+  items
+}
+
 fn make_rooted_cars(edit heap: Heap, count: Size) -> List<Root> {
-  List.filled_by(count, number => heap.add_root(heap.allocate(1, [none], [u32(number); 6])))
+  var cars = long_list<Root>()
+  for number in 0..u32(count) {
+    cars.push(heap.add_root(heap.allocate(1, [none], [number; 6])))
+  }
+
+  cars
 }
 
 // Keeps the last root of every `step`.
@@ -49,7 +62,7 @@ fn make_chain(edit heap: Heap, cars: Size) -> Root {
 }
 
 fn cars_in(heap: Heap, chain: Root) -> List<Ref?> {
-  var cars = List<Ref?>(), next = some(heap.root(chain))
+  var cars = long_list<Ref?>(), next = some(heap.root(chain))
   while next is some(car) {
     cars.push(car)
     next = heap.ref(car, 0)
@@ -92,8 +105,68 @@ fn pass_every_car_at_once() {
   check(heap.size() == mib and heap.stats.live_objects == 0, "nothing is left")
 }
 
+// Every way in which a caller can make a heap keep something besides its array.
+type Rush = roots | references | refused_references | routes | waiting_cars
+
+// Runs a rush hour, and returns the roots that are left of it.
+fn run_rush_hour(edit heap: Heap, rush: Rush, cars: Size) -> List<Root> {
+  if rush == :roots {
+    return thin_out(edit heap, make_rooted_cars(edit heap, cars), 1000)
+  }
+
+  chain = make_chain(edit heap, cars)
+  match rush {
+    :roots => {}
+    :references => _ = heap.allocate(0, cars_in(heap, chain), [])
+    :refused_references => {
+      heap.set_limit(heap.size())
+      var nothing = long_list<Ref?>()
+      nothing.grow_to(heap.size() / 4, none)
+      _ = heap.allocate(0, nothing, []) catch _ { heap.root(chain) }
+    }
+    :routes => for _ in 0..cars / 100 {
+      heap.set_root(chain, heap.allocate(3, [heap.root(chain)], [u32(0); 600]))
+    }
+
+    // Each of these has a reference that's still to be followed while the trace goes deeper.
+    :waiting_cars => for _ in 0..cars {
+      heap.set_root(chain, heap.allocate(1, [heap.root(chain), heap.root(chain)], []))
+    }
+  }
+
+  heap.collect()
+  heap.remove_root(chain)
+  []
+}
+
+// Every way in which a heap comes to shrink.
+type Ebb = trim | lower_limit | lane_changes
+
+// One heap goes through them all, since the runtime may keep more of a list the second time.
+fn run_every_day(cars: Size) {
+  var heap = Heap.between(mib, 8192 * mib)
+  for rush in Rush.all {
+    for ebb in Ebb.all {
+      heap.set_limit(8192 * mib)
+      kept = run_rush_hour(edit heap, rush, cars)
+      match ebb {
+        :trim => heap.trim()
+        :lower_limit => heap.set_limit(8 * mib)
+        :lane_changes => while heap.size() > mib { change_lanes(edit heap, 1000) }
+      }
+
+      check_memory(10 * mib, "{cars} cars, {rush}, {ebb}")
+      check_cars(heap, kept, 1000)
+      for car in take kept { heap.remove_root(car) }
+    }
+  }
+
+  check(heap.size() == mib, "it ends at its least size")
+}
+
 fn main() {
   remove_every_root()
   keep_every_twentieth_root()
   pass_every_car_at_once()
+  for cars in [400_000, 2_000_000] { run_every_day(cars) }
 }
