@@ -32,4 +32,5 @@
 - A limit is too low when the live objects can't be moved into it and still leave the spare blocks that any heap of that size keeps. Live data of at most half of a limit of 256 KiB or more always fits. Cars fit up to about 95% of it. Objects that divide a block badly fit less well, and so do those in a heap of a few MiB that's full, since it has little room to move them in.
 - A limit that's refused has still collected, so Refs expire. It may have moved small objects, but not large ones, and it neither counts toward three nor interrupts.
 - A heap that's shrinking may hold its old size plus one copy of its live data for a moment.
+- Once a heap has shrunk or been trimmed, its memory follows its present size and the roots that I hold now. Removing a root gives nothing back before the next collection.
 - A root always has an object. A Root that's dropped without `remove_root` keeps it for as long as the heap.

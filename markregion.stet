@@ -10,6 +10,7 @@ part rules, promises
 import hint
 import ./collector/graph { Object }
 import ./collector/lines { block_words, word_bytes }
+import ./collector/lists
 import ./collector/objects { Mark, Shape, null }
 import ./collector/packing { Moves }
 import ./collector/policy { Plan, Waste }
@@ -27,9 +28,7 @@ const max_blocks = objects.max_heap_words / block_words
 const front_margin: Int = 1024
 const back_margin: Int = 8192
 
-// The runtime always maps a list this long by itself, so that it grows without being copied, and
-// goes back to the system when it's freed. A shorter one may do neither.
-const mapped_words = (32 << 20) / word_bytes
+const mapped_words = lists.mapped_bytes / word_bytes
 const huge_page_words = (2 << 20) / word_bytes
 
 // A heap's size in bytes, from 32 KiB to 8 GiB, which is as far as an offset reaches.
@@ -301,7 +300,14 @@ inline fn Heap.record(edit self, at: Int, shape: Shape) {
 // `allocate` is inlined into its callers' loops, which are quicker the less of it there is.
 fn Heap.hold(edit self, at: u32) {
   hint.no_inline()
-  @roots.held.push(RootEntry { at })
+  lists.push(edit @roots.held, RootEntry { at })
+}
+
+// Gives back the room that earlier allocations' references were held in.
+fn Heap.trim_held(edit self) {
+  claim @is_intact(old self)
+
+  @roots.held = lists.copy_of(@roots.held)
 }
 
 // Makes an object that doesn't fit at the cursor, apart from its data, and returns its offset. The
@@ -504,7 +510,7 @@ pub fn Heap.trim(edit self) {
 
   @collect()
   wanted = @sizing.shrunk(@space.blocks.size, @space.live_words())
-  if wanted < @space.blocks.size { @shrink(wanted) }
+  if wanted < @space.blocks.size { @shrink(wanted) } else { @trim_held() }
 }
 
 // Gives the heap a new limit, rounded down to whole blocks of 8 KiB. One below the least size
@@ -701,6 +707,7 @@ fn Heap.shrink(edit self, block_count: Size) {
   @pack(is_shrinking: true)
   @resize_space(block_count, policy.shrunk_boundary(@space, block_count))
   if @words.size > array_size(block_count) { @replace_array() }
+  @trim_held()
   @stats.shrinks += 1
 }
 

@@ -6,6 +6,7 @@
 
 import hint
 import ./directory { Directory }
+import ./lists
 import ./objects { null }
 import ./packing { Moves }
 
@@ -47,7 +48,7 @@ pub inline fn Roots.add(edit self, entry: RootEntry) -> Size {
   }
 
   if @far_indexes.last() == @near.size { @bring_back() }
-  @near.push(entry)
+  lists.push(edit @near, entry)
   @near.size - 1
 }
 
@@ -56,7 +57,7 @@ fn Roots.bring_back(edit self) {
   while @far_indexes.last() == @near.size {
     @far_indexes.pop()
     entry = @far.pop() else panic("each index has an entry")
-    if entry.at == null { @vacant_far -= 1 } else { @near.push(entry) }
+    if entry.at == null { @vacant_far -= 1 } else { lists.push(edit @near, entry) }
   }
 }
 
@@ -83,7 +84,7 @@ pub inline fn Roots.remove(edit self, index: Int) {
 
   if 0 <= index < @near.size {
     @near[index] = RootEntry {}
-    @vacant.push(index)
+    lists.push(edit @vacant, index)
   } else {
     @set_far(index, RootEntry {})
     @vacant_far += 1
@@ -124,13 +125,12 @@ pub fn Roots.tidy(edit self) {
 
   var vacant = List<Size>(), cut = 0
   while cut < @near.size and vacant.size < count / 4 + few {
-    if @near[cut].at == null { vacant.push(cut) }
+    if @near[cut].at == null { lists.push(edit vacant, cut) }
     cut += 1
   }
 
-  var far = List<RootEntry>(), far_indexes = List<Size>()
-  far.reserve_exact(count - (cut - vacant.size))
-  far_indexes.reserve_exact(count - (cut - vacant.size))
+  far_count = count - (cut - vacant.size)
+  var far = lists.with_room<RootEntry>(far_count), far_indexes = lists.with_room<Size>(far_count)
   for place, entry in @far {
     if entry.at == null { continue }
 
@@ -145,8 +145,8 @@ pub fn Roots.tidy(edit self) {
     far_indexes.push(index)
   }
 
-  directory = Directory.of(far_indexes)
-  self = Roots { near: copy @near[..cut], far, held: @held.take(), vacant, far_indexes, directory }
+  (near, directory) = (lists.copy_of(@near[..cut]), Directory.of(far_indexes))
+  self = Roots { near, far, held: @held.take(), vacant, far_indexes, directory }
 }
 
 // Brings every entry up to date after a packing.
