@@ -14,13 +14,15 @@
 7. My heap's size is always between its least size and its limit, and every live object lies inside the present size.
 8. Once its limit has changed, my heap grows, shrinks and refuses by the same rules as one that was made with that limit.
 9. Roots that I've removed cost my collections no time to speak of, and each root that I keep still leads to its own object.
+10. A heap of 256 KiB or more that's at most half full doesn't go on collecting over three times as often because of where its large objects lie. Packings count as collections.
 
 ## Other rules
 - An allocation that's refused has still collected, so Refs expire then too.
 - One allocation may run several collections, and `stats.collections` counts each. `collect()` runs exactly one.
 - Allocating a large object may collect even though the heap is mostly empty, to move small objects out of its way. That happens a few times at each size that a heap has, and counts like any other allocation that collects toward growing and shrinking.
 - Large objects are moved to avoid a refusal, or constant collecting, even in a heap that's over half full or under 256 KiB. They aren't moved for an object that would be refused anyway.
-- A heap has at least three early collections before it's packed for collecting too often, and more the fuller it is. One that collects up to three times as often as it could is left alone.
+- A heap runs about six collections too many before it's first packed for collecting too often, and more if it's over half full. One early collection is never enough. A half-empty heap whose large objects keep getting scattered is then packed again without that wait.
+- A heap is left alone while it collects less than two and a half times as often as it could, by its own estimate. That's a margin for rule 10, so one that's under three times may be packed.
 - Packing counts as one collection. It may move small objects too, and each object that it moves counts once in `stats.evacuated`.
 - The two spare blocks are 16 KiB, so a heap of under about 64 KiB needs to be more than twice its live data. One of under 256 KiB may too, if it keeps large objects as well as small ones.
 - The fitting size that a heap takes is two and a half times the need, rounded up to a block. A trim shrinks any heap that's larger than that.

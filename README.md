@@ -71,7 +71,7 @@ From then on it grows, shrinks and refuses by the same rules as a heap that was 
 - If the live objects don't fit, the call fails with `LimitTooLow`. Nothing is lost, and the heap keeps its old limit and size. They always fit if they take at most half of a limit of 256 KiB or more, and usually if they take 85% of it.
 - A limit below the least size panics. Refs expire at every change, even to the same limit.
 
-**A heap that's half empty doesn't refuse.** With a limit of 256 KiB or more, an allocation succeeds whenever the need is at most half of the limit. A heap of one size has that as its limit, until you change it. That holds for any mix of sizes, whatever size the heap has now, and whatever it held earlier. Nor does such a heap go on collecting far more often because of where its large objects lie. Above half, or with a smaller limit, an allocation may be refused.
+**A heap that's half empty doesn't refuse.** With a limit of 256 KiB or more, an allocation succeeds whenever the need is at most half of the limit. A heap of one size has that as its limit, until you change it. That holds for any mix of sizes, whatever size the heap has now, and whatever it held earlier. Nor does such a heap go on collecting far more often because of where its large objects lie. Over a long run it collects at most three times as often as it would with them side by side, with packings counted. Above half, or with a smaller limit, an allocation may be refused.
 
 **An object's offset can change.** A small one's can whenever Refs expire. A large one's (over 2 KiB) can only change in `trim()`, in a `set_limit` that shrinks the heap, in an allocation that grows or shrinks the heap, or in one where the heap would otherwise refuse it or go on collecting too often. `collect()` never changes it.
 
@@ -114,7 +114,7 @@ The benchmark is a whole day in which the caller does little but use the heap: 2
 - **Roots** are in a table, and a removed root's place is used again. A collection that finds most of the table vacant cuts it short, and moves the roots beyond the cut to a list that has no gaps. So its time follows the roots that you hold now. Reading a root that has been moved takes a few nanoseconds more, and two more cache misses at worst, until the table grows back to it.
 - **Evacuation.** A thirty-second of the blocks, and at least two, are kept spare. A collection copies objects out of the blocks that the last one found emptiest, and when the spare room runs out it leaves the rest where they are. If the heap is still fragmented, further collections compact it. So an object of up to 2 KiB is only refused once every block of small objects is over three quarters full.
 - **Large objects,** of over 2 KiB, take runs of lines in blocks of their own, and the rest of such a block is no use to small ones. Small objects are moved out of their way.
-- **Packing** is the last resort, when the gaps between large objects hold the room that's needed. It swaps the small blocks to the top of the array and slides the large objects together at the bottom, and one more trace brings the references up to date. It works in place, so it can't run out of room. A heap is also packed once those gaps have gone on making it collect over three times as often as it should.
+- **Packing** is the last resort, when the gaps between large objects hold the room that's needed. It swaps the small blocks to the top of the array and slides the large objects together at the bottom, and one more trace brings the references up to date. It works in place, so it can't run out of room. A heap is also packed once those gaps have gone on making it collect over two and a half times as often as a packed one would, by its own estimate. If it's at most half full, it's packed as often as it takes to keep to that.
 - **Growing** adds free blocks at the top. **Shrinking** compacts the small objects, packs everything at the bottom, and gives up the top. For a lower limit, it first squeezes together the blocks that are too full for compaction, which may take dozens of collections in a heap that's nearly full.
 - **Memory** follows the present size. The array is reserved for that, in huge pages where the system has them, and filled as it's used. It may all be filled at once if large objects take over a tenth of it, if the heap is packed, or if it's small. Besides the heap's size there are 36 KiB of margins, the tables of lines and blocks (under 1% of the heap), the roots, and the trace's stack (up to 8 bytes for a live object). While it's being packed, it also has a table of what went where (about 0.5% of the heap at most).
 - **Memory for roots** follows those that you held at the last collection. A root takes 8 bytes, and usually 16 to 32 once most of the others have been removed. Finding the moved ones also takes 16 bytes for every 4,096 places that the table had, up to the last of them. An allocation may take 8 bytes for each reference that it's given, which go back when the heap shrinks or is trimmed. Each of these lists reserves 32 MiB of address space once it reaches 1 MiB, since the runtime might otherwise keep it after it's freed. It may do that with your own lists too.
@@ -159,4 +159,4 @@ promises.stet states the first three as a caller sees them. The claims on each c
 - Which blocks are searched for a hole, which are evacuated, and how often the heap collects.
 - The memory that it holds, and the other figures in `stats`.
 
-The tests compare the heap with a plain graph that never frees anything. Those runs include objects of over 511 references or 8,190 data words, evacuations that run out of room midway, packings that move large objects, heaps that grow and shrink, and limits that are lowered until they're too low, and they check that they get there. Others fill a heap with any mix of sizes and thin it out several times, and check that it can still be filled to half, that a large object gets any gap that it fits in, and that it collects about as often as a heap that only ever made the survivors. tests/sizes.tests checks the size after every allocation, trim and change of limit against the rules above. Still others try each use of an expired Ref or another heap's, and compare the demo and the benchmark with the same traffic in ordinary values. At full size, test/full_size.stet compares the demo, test/morning.stet compares a tenth of the day, test/long_routes.stet packs a heap of 1 GiB, test/removed_roots.stet times a heap that once had millions of roots, and test/rush_hour.stet and test/night_memory.stet measure the memory of heaps that resize, on Linux. slow/whole_day.stet does the whole day, and slow/largest_heap.stet grows a heap to 8 GiB, trims it and lowers its limit. Those two aren't part of the gate.
+The tests compare the heap with a plain graph that never frees anything. Those runs include objects of over 511 references or 8,190 data words, evacuations that run out of room midway, packings that move large objects, heaps that grow and shrink, and limits that are lowered until they're too low, and they check that they get there. Others fill a heap with any mix of sizes and thin it out several times, and check that it can still be filled to half, that a large object gets any gap that it fits in, and that it collects about as often as a heap that only ever made the survivors. tests/steady_days.tests makes that comparison over long runs, in which routes and cars are replaced. tests/sizes.tests checks the size after every allocation, trim and change of limit against the rules above. Still others try each use of an expired Ref or another heap's, and compare the demo and the benchmark with the same traffic in ordinary values. At full size, test/full_size.stet compares the demo, test/morning.stet compares a tenth of the day, test/long_routes.stet packs a heap of 1 GiB, test/scattered_routes.stet counts the collections of half-empty heaps, test/removed_roots.stet times a heap that once had millions of roots, and test/rush_hour.stet and test/night_memory.stet measure the memory of heaps that resize, on Linux. slow/whole_day.stet does the whole day, and slow/largest_heap.stet grows a heap to 8 GiB, trims it and lowers its limit. Those two aren't part of the gate.

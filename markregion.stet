@@ -13,11 +13,12 @@ import ./collector/lines { block_words, word_bytes }
 import ./collector/lists
 import ./collector/objects { Mark, Shape, null }
 import ./collector/packing { Moves }
-import ./collector/policy { Plan, Waste }
+import ./collector/policy { Plan }
 import ./collector/roots { RootEntry, Roots }
 import ./collector/sizing { Sizing }
 import ./collector/space { Space }
 import ./collector/tracer
+import ./collector/waste { Room, Waste }
 
 const block_bytes = block_words * word_bytes
 const max_blocks = objects.max_heap_words / block_words
@@ -90,8 +91,8 @@ pub unique type Heap {
   roots: Roots = Roots.new(),
   objects: ProofOnly<List<Object>> = proof_only([]),  // See collector/graph.stet.
   pub readonly stats: Stats = Stats {},
-  mark: Mark = 0,           // Every object has this mark, except during a collection.
-  waste: Waste = Waste {},  // Since the heap was last packed or resized.
+  mark: Mark = 0,              // Every object has this mark, except during a collection.
+  waste: Waste = Waste.new(),  // Since the heap was last resized.
 
   // A random number, which epochs and roots count up from. So another heap's are nowhere near, and
   // telling them apart takes no test of its own.
@@ -587,7 +588,7 @@ fn Heap.pack(edit self, is_shrinking: Bool = false) {
   claim @is_intact(old self)
   claim @epoch > old @epoch and @keeps_size(old self)
 
-  @waste = Waste {}
+  @waste.note_packing(@space)
   @fill_to(@space.blocks.size)
   spec grown = self
   moves = if is_shrinking {
@@ -660,7 +661,7 @@ fn Heap.make_room(edit self, shape: Shape) -> Int? {
   fits = shape.is_large() and @raise_boundary_for(words)
   if fits and @stats.collections == collections { return @take_room(words) }
 
-  missed = policy.room_once_packed(@space)
+  missed = Room.of(@space)
   if not fits { @collect() }
 
   (size, need) = (@space.blocks.size, @space.live_words() + words)
@@ -682,7 +683,7 @@ fn Heap.allocate_by_resizing(edit self, shape: Shape, block_count: Size) -> Int?
   words = shape.words()
   if @take_room(words) is some(start) { return start }
   if shape.is_large() and @raise_boundary_for(words) { return @take_room(words) }
-  @allocate_by_moving(shape, 0)
+  @allocate_by_moving(shape, Room {})
 }
 
 // Adds free blocks at the top, which moves nothing.
@@ -716,7 +717,7 @@ fn Heap.resize_space(edit self, block_count: Size, boundary: Size) {
   claim @is_intact(old self)
 
   @space.resize(block_count, policy.reserve(block_count), boundary)
-  @waste = Waste {}
+  @waste = Waste.new()
   @sizing.lulls = 0
 }
 
@@ -733,21 +734,40 @@ fn Heap.replace_array(edit self) {
 }
 
 // Does all that can be done to make room, straight after a collection. `missed` is the room that
-// packing would have given before that.
-fn Heap.allocate_by_moving(edit self, shape: Shape, missed: Int) -> Int? {
+// was unused before that.
+fn Heap.allocate_by_moving(edit self, shape: Shape, missed: Room) -> Int? {
   claim @is_intact(old self)
   claim if result is some(start) and (old self).is_sound() { @has_room(start, shape.words()) }
   claim @epoch >= old @epoch and @keeps_size(old self)
 
   words = shape.words()
+  var uncharged = @stats.collections
+  @waste.add(@space, words, missed)
+  proof untouched_is_intact(old self, self)
+  if @waste.calls_for_packing(@space) and policy.fits_once_packed(@space, words) { @pack() }
+
+  uncompacted = @stats.collections
   while policy.is_fragmented(@space, words) and @compact() {
     invariant @is_intact(old self) and @epoch >= old @epoch and @keeps_size(old self)
   }
 
-  spec collected = self
-  @waste.add(@space, words, missed)
-  proof untouched_is_intact(collected, self)
-  if @waste.calls_for_packing(@space) { @pack() }
+  // If a packed heap would have collected now, it would have had to compact too.
+  if not missed.would_hold(words) { uncharged += @stats.collections - uncompacted }
+
+  start = try @allocate_by_remedies(shape)
+  spec found = self
+  @waste.add_remedies(@space, @stats.collections - uncharged)
+  proof untouched_is_intact(found, self)
+  start
+}
+
+// Tries each way to make room in turn, in a heap that isn't fragmented or can't be compacted.
+fn Heap.allocate_by_remedies(edit self, shape: Shape) -> Int? {
+  claim @is_intact(old self)
+  claim if result is some(start) and (old self).is_sound() { @has_room(start, shape.words()) }
+  claim @epoch >= old @epoch and @keeps_size(old self)
+
+  words = shape.words()
 
   // A heap with unused room but no hole for a small object counts as fragmented, so evacuation has
   // done all that it can for one.

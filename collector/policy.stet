@@ -1,5 +1,5 @@
-// Decides which blocks a collection evacuates, and when the heap is packed. A bad choice costs time
-// or room, but never an object.
+// Decides which blocks a collection evacuates, and whether packing would make room. A bad choice
+// costs time or room, but never an object.
 
 import ./lines { block_words }
 import ./objects { max_small_words }
@@ -138,7 +138,12 @@ pub fn room_once_packed(space: Space) -> Int {
 
 // After a collection, whether packing would leave room for an object of this size.
 pub fn fits_once_packed(space: Space, words: Int) -> Bool {
-  room_once_packed(space) >= if words > max_small_words { words } else { block_words }
+  room_once_packed(space) >= room_needed(words)
+}
+
+// How much of that room an object of this size has to have.
+pub fn room_needed(words: Int) -> Int {
+  if words > max_small_words { words } else { block_words }
 }
 
 // After a collection, how many blocks would be free besides the reserve, if the heap were packed
@@ -167,31 +172,6 @@ pub proof fn half_always_fits(space: Space, words: Int) {
 
   prove packed_words * space.blocks.count(block => block.kind == :small)
     <= small + packed_words * sparse_count(space)
-}
-
-// Tells a heap that goes on collecting early because of the gaps between its large objects from one
-// that does so now and then. It rises at each collection that comes three times too soon or more,
-// and falls at the others.
-pub data Waste { words: Int = 0 }
-
-// Counts a collection that an object of this size has just caused, though packing would have given
-// it `missed` words of room. What the collection has brought within reach won't cause another.
-pub fn Waste.add(edit self, space: Space, words: Int, missed: Int) {
-  // Most heaps have no tally and miss little, so they needn't be searched for gaps.
-  room = (space.blocks.size - space.reserve) * block_words - space.live_words()
-  if @words == 0 and missed <= 2 * (room - missed) { return }
-
-  // An object that's too large to fit anyway says nothing about the gaps.
-  if not fits_once_packed(space, words) { return }
-
-  wasted = min(missed, space.out_of_reach(words))
-  @words = max(@words + wasted - 2 * (room - wasted), 0)
-}
-
-// It takes two heapfuls, and so at least three early collections. Packing may copy the whole heap,
-// and this also keeps a nearly full one from doing that often for the little that it would gain.
-pub fn Waste.calls_for_packing(self, space: Space) -> Bool {
-  @words > 2 * space.blocks.size * block_words
 }
 
 // Whether most of the free blocks are mixed in with small ones.

@@ -487,26 +487,10 @@ pub fn Space.large_words(self) -> Int {
   used_lines * line_words
 }
 
-// How much of the unused room outside the small blocks is no use to objects of this size. A small
-// one can't use any of a large block, and large ones can't use what they'd leave of each gap.
-pub fn Space.out_of_reach(self, words: Int) -> Int {
-  if words <= max_small_words {
-    return @blocks.count(block => block.kind == :large) * block_words - @large_words()
-  }
-
-  var left_over = 0, gap = 0, gap_end = 0
-  for index, block in @blocks {
-    if block.kind == :small { continue }
-
-    var from = index * block_lines
-    while @find_hole(index, from, 1) is some(hole) {
-      if hole.first != gap_end { (left_over, gap) = (left_over + gap % words, 0) }
-      gap += (hole.end - hole.first) * line_words
-      (from, gap_end) = (hole.end, hole.end)
-    }
-  }
-
-  left_over + gap % words
+// The room in all the lines that aren't in use, less the reserve.
+pub fn Space.unmarked_words(self) -> Int {
+  used_lines = @used[..@extent * block_groups].sum(group => group.count_ones())
+  (@blocks.size - @reserve) * block_words - used_lines * line_words
 }
 
 // After a collection, the room that there would be if the small objects were packed together.

@@ -63,18 +63,16 @@ test "a gap runs through small blocks, and into the large ones at its ends" {
   expect space.find_gap(gap) == 1600 and space.find_gap(gap + 1) is none
 }
 
-test "the room between large objects is out of a small one's reach, and of one that's too long" {
-  var space = Space.new(4, 0, 4)
+test "the room that's unmarked is all that large and small objects leave, less the reserve" {
+  var space = Space.new(5, 1, 5)
   _ = space.allocate(4 * block_words)
   space.begin_collection([])
   space.mark_large(600, 1000)
   space.mark_large(3 * block_words + 400, block_words - 400)
   space.sweep()
-  gap = 3 * block_words + 400 - 1600
   expect space.large_words() == 1000 + block_words - 400
-  expect space.out_of_reach(512) == block_words - 1000 + 400
-  expect space.out_of_reach(600) == gap % 600 and space.out_of_reach(gap) == 600
-  expect space.out_of_reach(gap + 1) == 600 + gap
+  expect space.unmarked_words() == 4 * block_words - space.large_words()
+  expect with_holes([(32, 64), (160, 192)]).unmarked_words() == 64
 }
 
 test "allocation leaves the reserve free" {

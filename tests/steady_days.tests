@@ -124,3 +124,41 @@ test "a half-empty heap collects at most three times as often as a tidy one" (se
   set_time_limit(120s)
   compare_with_tidy_city(seed)
 }
+
+test "so does one that needs packing to keep to that" { compare_with_tidy_city(75) }
+
+fn City.offsets(self, day: Day) -> List<Int?> {
+  List.filled_by(
+    day.routes,
+    place => @heap.ref(@heap.root(@routes), place).map(route => @heap.offset(route)),
+  )
+}
+
+test "a heap that was packed again and again is left alone once its routes settle" {
+  busy = Day {
+    size: 512 * 2048,
+    routes: 200,
+    route_words: 1024,
+    spread: 1,
+    cars: 1,
+    car_words: 31,
+    has_holes: false,
+    new_routes: 3,
+    new_cars: 0,
+    lane_changes: 0,
+    snapshot_words: 30_000,
+    snapshots: :at_random,
+  }
+
+  var city = City.at_dawn(busy, 1, is_tidy: false)
+  _ = city.run(busy)
+  expect city.heap.stats.evacuated > 3 * busy.routes
+
+  // New routes are no longer kept, and every other one of the old ones ends.
+  city.is_tidy = true
+  _ = city.run(busy)
+  for place in 0..busy.routes by 2 { city.heap.set_ref(city.heap.root(city.routes), place, none) }
+  offsets = city.offsets(busy)
+  for _ in 0..2000 { city.make_garbage(busy.snapshot_words) }
+  expect city.offsets(busy) == offsets
+}
