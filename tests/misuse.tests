@@ -201,3 +201,25 @@ test "a limit below the size expires Refs, even if it's too low" {
   heap.set_limit(if is_too_low { 32 << 10 } else { 128 << 10 }) catch _ { expect is_too_low }
   expect not heap.is_current(route)
 }
+
+// A source of random numbers that gives these, in turn.
+type Draws { numbers: List<Int> }
+
+Draws is Random {
+  fn below(edit self, _n: Int) -> Int { @numbers.remove(0) }
+  fn bytes(edit self, _n: Int) -> List<u8> { panic("a heap only draws a number") }
+}
+
+test "a Ref from another heap panics, though the two drew numbers that are close" {
+  message = panic_of(() => {
+    with Random = Draws { numbers: [1, 0] } {
+      var north = Heap.new(1 << 20), south = Heap.new(1 << 20)
+      bus = new_car(edit north)
+      _ = new_car(edit south)
+      _ = new_car(edit south)
+      south.data(bus)[0] = 99
+    }
+  })
+
+  expect message == "this Ref has expired, or is from another heap"
+}
