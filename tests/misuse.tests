@@ -223,3 +223,21 @@ test "a Ref from another heap panics, though the two drew numbers that are close
 
   expect message == "this Ref has expired, or is from another heap"
 }
+
+test "heaps that drew any two different numbers never take each other's Refs or Roots" (
+  first: u16,
+  apart: u8,
+) {
+  with Random = Draws { numbers: [first, Int(first) + 1 + apart] } {
+    var north = Heap.new(64 << 10), south = Heap.new(64 << 10)
+    (bus, tram) = (new_car(edit north), new_car(edit south))
+    tram_root = south.add_root(tram)
+    for _ in 0..300 {
+      _ = north.add_root(new_car(edit north))
+      _ = new_car(edit south)
+      expect not north.is_current(tram) and not south.is_current(bus)
+    }
+
+    expect panic_of(() => { _ = north.root(tram_root) }) == "this Root is from another heap"
+  }
+}
