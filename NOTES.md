@@ -10,7 +10,7 @@
 3. No two of my live objects overlap.
 4. Running out of room, even midway through an evacuation or while large objects are being moved, loses nothing, and I can go on using the heap.
 5. The room of what I can't reach comes back. If my live data, with the object that I ask for, fills at most half of a limit of 256 KiB or more, I get the object. That holds for any mix of sizes, whatever size the heap has now, and whatever it held earlier. Above half, or with a smaller limit, I may be refused. A heap of one size has that as its limit, until I change it.
-6. A reference that I kept too long, or a reference or a root that's from another heap, stops my program. It never reads or damages another object.
+6. A reference that I kept too long, or a reference or a root that's from another heap, stops my program. It never reads or damages another object. The limit is that two heaps which drew the same random number can't be told apart, and may take each other's references and roots. To avoid that, I make all of a simulation's heaps under one source of random numbers, or under sources with different seeds. A test that has parameters needs one source too, as in `with Random = FakeRandom.new()`.
 7. My heap's size is always between its least size and its limit, and every live object lies inside the present size.
 8. Once its limit has changed, my heap grows, shrinks and refuses by the same rules as one that was made with that limit.
 9. Roots that I've removed cost my collections no time to speak of, and each root that I keep still leads to its own object.

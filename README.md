@@ -1,7 +1,7 @@
 # markregion
 A garbage-collected heap inside one large array, for programs such as a traffic simulation, where a lane change is forgotten in moments, a route lasts a journey and a bus runs all day. Objects may share each other and form cycles, and each lives for as long as a root leads to it.
 
-Add it with `stet add PATH/TO/THIS/FOLDER city/markregion`, and write `may use Random` below its entry in your package.stet. Each heap draws one random number, by which it knows its own Refs and Roots.
+Add it with `stet add PATH/TO/THIS/FOLDER city/markregion`, and write `may use Random` below its entry in your package.stet. Each heap draws one random number, by which it knows its own Refs and Roots, so don't make two heaps under sources that have the same seed (see below).
 
 ```stet
 import city/markregion { Heap }
@@ -30,7 +30,11 @@ fn main() {
 }
 ```
 
-**A `Ref` lasts until the next allocation, collection, trim or change of limit,** since each may move or free its object. Using it later always panics, even if nothing moved. Keep what you need in a `Root`, or in an object that a root leads to. Giving a Ref or a Root to another heap panics too, and a heap can't be copied.
+**A `Ref` lasts until the next allocation, collection, trim or change of limit,** since each may move or free its object. Using it later always panics, even if nothing moved. Keep what you need in a `Root`, or in an object that a root leads to. Giving a Ref or a Root to another heap panics too, within the limit below, and a heap can't be copied.
+
+**Two heaps that draw the same random number can't be told apart.** Each may then take the other's Refs and Roots without a panic, and read or damage its own objects through them. That happens whenever you make each heap under its own `Random` with the same seed. A package has nothing else to know a heap by, so it's up to you to avoid it:
+- **In a simulation,** make all your heaps under one `Random`, either the system's or a single seeded one, or else give each source a different seed. A heap only draws when it's made, and its number changes nothing else that it does. So your runs are still repeatable if you make the heaps outside your `with Random`, and seed only the traffic.
+- **In a test that has parameters,** Stet generates the numbers, and often gives two heaps the same one. Give the test one source for all of its heaps, with `import clock { FakeRandom }` and `test "…" (cars: u8) with Random = FakeRandom.new() { … }`. That suits any other test too.
 
 **A heap can grow for the rush hour, and shrink after it.** Give it a least size and a limit:
 
@@ -147,7 +151,7 @@ promises.stet states the first three as a caller sees them. The claims on each c
 
 **Checked on every call,** with a panic:
 - That a Ref hasn't expired, and that an index is inside its object. It's proved that no call skips these.
-- That a Ref or a Root is from this heap. That rests on each heap's random number, so the chance that one check misses is about 1 in 2^63 for a Ref, and that times the number of roots for a Root.
+- That a Ref or a Root is from this heap. That rests on each heap's random number, and doesn't hold for two that drew the same one. With the system's `Random`, the chance that one check misses is about 1 in 2^63 for a Ref, and that times the number of roots for a Root.
 - That an object which a reference or a root leads to is in the part of the array that has been filled. That the array always grows far enough is only tested.
 - That shrinking cuts off no block that's in use. That compaction always leaves few enough is only tested.
 

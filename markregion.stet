@@ -40,7 +40,7 @@ pub type Capacity = Int where 4 * block_bytes <= it <= max_blocks * block_bytes
 // so even if nothing moved, so that the mistake shows up in the first test and not once in a
 // million allocations.
 //
-// Giving it to another heap panics too.
+// Giving it to another heap panics too, unless the two heaps drew the same random number.
 pub type Ref {
   at: u32,
   known_refs: u32,  // It has at least this many references. Only a wide object can have more.
@@ -49,7 +49,8 @@ pub type Ref {
 } where Int(known_refs) <= Int(at) + front_margin
 
 // Keeps an object alive, and follows it when it moves, until it's given to `remove_root`. Dropping
-// a Root without that keeps its object for as long as the heap. Giving it to another heap panics.
+// a Root without that keeps its object for as long as the heap. Giving it to another heap panics,
+// unless the two heaps drew the same random number.
 pub unique type Root {
   number: u64,  // Its heap's id plus its index, so one test checks both.
 }
@@ -95,7 +96,8 @@ pub unique type Heap {
   waste: Waste = Waste.new(),  // Since the heap was last resized.
 
   // A random number, which epochs and roots count up from. So another heap's are nowhere near, and
-  // telling them apart takes no test of its own.
+  // telling them apart takes no test of its own. A counter would be surer, but only a package that
+  // its users trust with all their rights can keep one.
   id: u64,
   epoch: u64,  // Rises at each call that may have moved objects.
 }
@@ -130,7 +132,7 @@ internal fn Heap.with_boundary(block_count: Size, boundary: Size, limit: Size? =
 
   space = Space.new(block_count, policy.reserve(block_count), boundary)
   sizing = Sizing { least: block_count, limit: limit else block_count }
-  id = u64(Random.below(Int.max_value()))
+  id = spread(Random.below(Int.max_value()))
 
   // The array is reserved now and filled as it's needed. The runtime gives huge pages to such a
   // list, but not to one that starts as zeros.
@@ -139,6 +141,10 @@ internal fn Heap.with_boundary(block_count: Size, boundary: Size, limit: Size? =
   heap.fill_to(0)
   heap
 }
+
+// Takes numbers that are close, as a test's often are, to ids that are far apart. No two get the
+// same one, since the factor is odd.
+fn spread(number: Int) -> u64 { (u64(number) *% 0x9e37_79b9_7f4a_7c15) % (1 << 63) }
 
 // Returns the heap's present size in bytes.
 pub fn Heap.size(self) -> Int { @space.blocks.size * block_bytes }

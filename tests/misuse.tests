@@ -1,5 +1,6 @@
 // A caller's mistake has to stop the program, and say what it was.
 
+import clock { FakeRandom }
 import runtime
 import sim
 import tasks
@@ -240,4 +241,17 @@ test "heaps that drew any two different numbers never take each other's Refs or 
 
     expect panic_of(() => { _ = north.root(tram_root) }) == "this Root is from another heap"
   }
+}
+
+// README.md gives this as the way to keep a test's heaps apart.
+test "heaps that are made under one seeded source are told apart" (seed: u64)
+    with Random = FakeRandom.new() {
+  Random.seed = seed
+  message = panic_of(() => {
+    var north = Heap.new(1 << 20), south = Heap.new(1 << 20)
+    (bus, _) = (new_car(edit north), new_car(edit south))
+    south.data(bus)[0] = 99
+  })
+
+  expect message == "this Ref has expired, or is from another heap"
 }
