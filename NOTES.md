@@ -1,8 +1,7 @@
 # Notes
 
 ## Open questions
-- What should a new limit do when the live data doesn't fit in it? The ticket says that a lower limit takes effect at once, but that would have to lose objects (rule 1) or leave the heap above its limit (rule 7). So `set_limit` fails with `LimitTooLow`, the heap keeps its old limit and size, and I can drop some data and try again.
-- May a heap that was made with one size be copied once, when it first grows? Under 32 MiB, the runtime sometimes does that, and keeps the old array for reuse: a heap of 24 MiB that grew to 26 then held 51. Reserving address space would prevent it, but would cost up to 2 MiB in every heap of one size, and the ticket says that those stay as small. So the copy is allowed.
+None.
 
 ## Rules that must always hold
 1. Whatever I can reach from a root keeps its tag, its data and its references, however often the heap is collected, grows, shrinks or is given a new limit.
@@ -33,6 +32,6 @@
 - A limit at or above the present size only sets how far the heap may grow. One below it collects, and shrinks the heap to the fitting size, which counts as one shrink and may count as several collections. One below the rounded least size stops the program. Refs expire at every change, even to the same limit.
 - A limit is too low when the live objects can't be moved into it and still leave the spare blocks that any heap of that size keeps. Live data of at most half of a limit of 256 KiB or more always fits. Cars fit up to about 95% of it. Objects that divide a block badly fit less well, and so do those in a heap of a few MiB that's full, since it has little room to move them in.
 - A limit that's refused has still collected, so Refs expire. It may have moved small objects, but not large ones, and it neither counts toward three nor interrupts.
-- A heap that's shrinking may hold its old size plus one copy of its live data for a moment.
+- A heap that's shrinking may hold its old size plus one copy of its live data for a moment. That copy may include the holes in its blocks.
 - Once a heap has shrunk or been trimmed, its memory follows its present size and the roots that I hold now. Removing a root gives nothing back before the next collection.
 - A root always has an object. A Root that's dropped without `remove_root` keeps it for as long as the heap.
