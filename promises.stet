@@ -67,6 +67,7 @@ internal proof fn nothing_is_split_or_merged(
       == earlier.reach(earlier.roots.entry(other_root).at, other_path))
 
   path_follows(earlier, heap, root, path)
+  path_follows(earlier, heap, other_root, other_path)
   graph.id_is_unique(heap.objects)
 }
 

@@ -4,6 +4,8 @@
 // most of the table is vacant, `near` is cut short, and the roots beyond the cut wait in `far`
 // until they're removed or `near` grows back to them.
 
+part proofs/roots
+
 import hint
 import ./directory { Directory }
 import ./lists
@@ -54,7 +56,12 @@ pub inline fn Roots.add(edit self, entry: RootEntry) -> Size {
 
 // Lengthens `near` with the far roots that it has reached, up to an index that no root has.
 fn Roots.bring_back(edit self) {
+  claim if (old self).is_valid() { @is_valid() and @is_same_as(old self) }
+  claim @far_indexes.last() != @near.size
+
   while @far_indexes.last() == @near.size {
+    invariant if (old self).is_valid() { @is_valid() and @is_same_as(old self) }
+
     @far_indexes.pop()
     entry = @far.pop() else panic("each index has an entry")
     if entry.at == null { @vacant_far -= 1 } else { lists.push(edit @near, entry) }
@@ -125,13 +132,18 @@ pub fn Roots.tidy(edit self) {
 
   var vacant = List<Size>(), cut = 0
   while cut < @near.size and vacant.size < count / 4 + few {
+    invariant cut <= @near.size and are_vacant(@near[..cut], vacant)
+
     if @near[cut].at == null { lists.push(edit vacant, cut) }
     cut += 1
   }
 
   far_count = count - (cut - vacant.size)
   var far = lists.with_room<RootEntry>(far_count), far_indexes = lists.with_room<Size>(far_count)
+  proof if @is_valid() { far_is_found(self) }
   for place, entry in @far {
+    invariant if @is_valid() { @are_gathered(far, far_indexes, @index_at(place) + 1) }
+
     if entry.at == null { continue }
 
     far.push(entry)
@@ -139,6 +151,8 @@ pub fn Roots.tidy(edit self) {
   }
 
   for index in reverse cut..@near.size {
+    invariant if @is_valid() { @are_gathered(far, far_indexes, index) }
+
     if @near[index].at == null { continue }
 
     far.push(@near[index])
@@ -147,19 +161,31 @@ pub fn Roots.tidy(edit self) {
 
   (near, directory) = (lists.copy_of(@near[..cut]), Directory.of(far_indexes))
   self = Roots { near, far, held: @held.take(), vacant, far_indexes, directory }
+  proof if (old self).is_valid() { gathered_is_same(old self, self) }
 }
 
 // Brings every entry up to date after a packing.
 pub fn Roots.catch_up(edit self, moves: Moves) {
   claim if (old self).is_valid() and moves.applied(null) == null { @has_caught_up(old self, moves) }
 
-  for edit root in @near { root.at = moves.apply(root.at) }
-  for edit root in @far { root.at = moves.apply(root.at) }
-  for edit root in @held { root.at = moves.apply(root.at) }
+  move_all(edit @near, moves)
+  move_all(edit @far, moves)
+  move_all(edit @held, moves)
+}
+
+fn move_all(edit entries: [RootEntry], moves: Moves) {
+  claim every place in 0..entries.size { has_moved((old entries)[place], entries[place], moves) }
+
+  for edit entry in entries { entry.at = moves.apply(entry.at) }
 }
 
 // The entry of the root that has this index. It's vacant if there's no such root.
 pub spec fn Roots.entry(self, index: Int) -> RootEntry {
+  opaque
+
+  claim not 0 <= index < @near.size or result == @near[index]
+  claim 0 <= index <= 1 << 56 or result == RootEntry {}
+
   if 0 <= index < @near.size { return @near[index] }
   place = @far_indexes.find_where(other => other == index) else return RootEntry {}
   @far.get(place) else RootEntry {}
@@ -168,20 +194,27 @@ pub spec fn Roots.entry(self, index: Int) -> RootEntry {
 // Whether no index has two entries, and none that a root has can be given out.
 pub spec fn Roots.is_valid(self) -> Bool {
   @far.size == @far_indexes.size
-    and (every one in 0..@far_indexes.size {
-      @far_indexes[one] >= @near.size
-        and every other in 0..one { @far_indexes[other] > @far_indexes[one] }
-    })
-    and every one in 0..@vacant.size {
-      @vacant[one] < @near.size
-        and @near[@vacant[one]].at == null
-        and every other in 0..one { @vacant[other] != @vacant[one] }
-    }
+    and fall_to(@far_indexes, @near.size)
+    and are_vacant(@near, @vacant)
+}
+
+spec fn fall_to(indexes: [Size], least: Int) -> Bool {
+  every one in 0..indexes.size {
+    indexes[one] >= least and every other in 0..one { indexes[other] > indexes[one] }
+  }
+}
+
+spec fn are_vacant(near: [RootEntry], vacant: [Size]) -> Bool {
+  every one in 0..vacant.size {
+    vacant[one] < near.size
+      and near[vacant[one]].at == null
+      and every other in 0..one { vacant[other] != vacant[one] }
+  }
 }
 
 pub spec fn Roots.differs_only_at(self, earlier: Roots, index: Int, entry: RootEntry) -> Bool {
-  @is_valid() and @held == earlier.held and every other: Int {
-    @entry(other) == if other == index { entry } else { earlier.entry(other) }
+  @is_valid() and @held == earlier.held and @entry(index) == entry and every other: Int {
+    other == index or are_alike(@entry(other), earlier.entry(other))
   }
 }
 
@@ -197,8 +230,16 @@ spec fn has_moved(was: RootEntry, entry: RootEntry, moves: Moves) -> Bool {
 }
 
 pub spec fn Roots.is_same_as(self, earlier: Roots) -> Bool {
-  @held == earlier.held and every index: Int {
-    @entry(index) == earlier.entry(index)
-      or (@entry(index).at == null and earlier.entry(index).at == null)
-  }
+  @held == earlier.held and every index: Int { are_alike(@entry(index), earlier.entry(index)) }
+}
+
+spec fn are_alike(one: RootEntry, other: RootEntry) -> Bool {
+  one == other or (one.at == null and other.at == null)
+}
+
+// Whether only the entries have changed, and not where any root is stored.
+pub spec fn Roots.has_places_of(self, earlier: Roots) -> Bool {
+  identical(self, Roots { ..earlier, near: @near, far: @far, held: @held })
+    and @near.size == earlier.near.size
+    and @far.size == earlier.far.size
 }

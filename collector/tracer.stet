@@ -80,11 +80,15 @@ pub fn trace(
     progress: proof_only(Progress.at_start(words, all, moves)),
   }
 
+  proof if is_sound { entries_are_references(all, roots) }
   tracer.visit_roots(edit words, edit space, edit roots.near)
   tracer.visit_roots(edit words, edit space, edit roots.far)
   tracer.visit_roots(edit words, edit space, edit roots.held)
   tracer.drain(edit words, edit space)
-  proof if is_sound { end_is_whole(tracer.progress, words, mark) }
+  proof if is_sound {
+    end_is_whole(tracer.progress, words, mark)
+    entries_are_roots(old all, old roots, tracer.progress.after, roots)
+  }
 
   all = proof_only(tracer.progress.after)
   tracer.counts
@@ -95,7 +99,7 @@ fn Tracer.visit_roots(edit self, edit words: [u32], edit space: Space, edit root
   spec earlier = old @progress
   spec is_sound = (old self).is_sound(old words, old space)
     and (old self).has_all_pending(old words)
-    and every root in old roots { graph.is_reference(earlier.before, root.at) }
+    and are_references(earlier.before, old roots)
   claim @mark == old @mark
   claim if is_sound {
     @is_sound(words, space) and @progress.extends(earlier) and @has_all_pending(words)
@@ -378,10 +382,14 @@ fn Tracer.visit_in_place(edit self, edit words: [u32], edit room: Space, at: u32
   Slots { from: u32(at - shape.refs), to: at }
 }
 
+spec fn are_references(all: [Object], entries: [RootEntry]) -> Bool {
+  every place in 0..entries.size { graph.is_reference(all, entries[place].at) }
+}
+
 // Whether each root leads to a live object, and so does each reference that an allocation holds.
 pub spec fn are_roots(all: [Object], roots: Roots) -> Bool {
   (every index: Int { is_root(all, roots.entry(index)) })
-    and every entry in roots.held { is_root(all, entry) }
+    and every place in 0..roots.held.size { is_root(all, roots.held[place]) }
 }
 
 spec fn is_root(all: [Object], entry: RootEntry) -> Bool {

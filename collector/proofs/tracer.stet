@@ -487,3 +487,33 @@ spec fn Tracer.has_all_pending(self, words: [u32]) -> Bool {
 spec fn Progress.is_to_follow(self, words: [u32], slot: Int) -> Bool {
   @is_slot(slot) and 0 <= slot < words.size and words[slot] != null
 }
+
+// A trace goes through the lists of entries, but a caller knows each root by its index.
+proof fn entries_are_references(all: [Object], table: Roots) {
+  require table.is_valid(), are_roots(all, table)
+  claim are_references(all, table.near)
+    and are_references(all, table.far)
+    and are_references(all, table.held)
+
+  roots.far_is_found(table)
+  prove every index in 0..table.near.size { is_root(all, table.entry(index)) }
+  prove every place in 0..table.far.size { is_root(all, table.entry(table.index_at(place))) }
+}
+
+proof fn entries_are_roots(before: [Object], was: Roots, after: [Object], table: Roots) {
+  require was.is_valid(), are_roots(before, was), table.has_places_of(was)
+  require graph.none_overlap(after), after.size == before.size
+  require every id in 0..before.size { after[id].shape == before[id].shape }
+  require entries_follow(before, was.near, after, table.near)
+  require entries_follow(before, was.far, after, table.far)
+  require entries_follow(before, was.held, after, table.held)
+  claim table.is_valid() and are_roots(after, table) and roots_follow(before, was, after, table)
+
+  graph.id_is_unique(after)
+  prove every index: Int {
+    graph.follows(before, was.entry(index).at, after, table.entry(index).at)
+      and table.entry(index).refs == was.entry(index).refs
+  } by {
+    roots.same_place(was, table, index)
+  }
+}
