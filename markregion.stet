@@ -239,11 +239,7 @@ pub inline fn Heap.allocate(edit self, tag: u8, refs: [Ref?], data: [u32]) -> Re
   spec made = self
   data_start = front_margin + object.at + shape.header_words()
   edit object_data = @words[data_start..data_start + data.size]
-  for index, word in data {
-    invariant object_data[..index] == data[..index]
-
-    object_data[index] = word
-  }
+  for index, word in data { object_data[index] = word }
 
   proof if is_sound { filling_data(old self, made, self, object.at, tag, shape) }
   object
@@ -565,9 +561,7 @@ fn Heap.compact_into(edit self, block_count: Size) -> Bool {
   if @space.live_words() > policy.usable_blocks(block_count) * block_words { return false }
 
   @compact_fully()
-  while @squeeze(block_count) {
-    invariant @is_intact(old self) and @epoch >= old @epoch and @keeps_size(old self)
-  }
+  while @squeeze(block_count) {}
 
   policy.blocks_to_spare(@space, block_count) >= 0
 }
@@ -749,7 +743,6 @@ fn Heap.allocate_by_moving(edit self, shape: Shape, missed: Room) -> Int? {
   words = shape.words()
   var uncharged = @stats.collections
   @waste.add(@space, words, missed)
-  proof untouched_is_intact(old self, self)
   if @waste.calls_for_packing(@space) and policy.fits_once_packed(@space, words) { @pack() }
 
   uncompacted = @stats.collections
@@ -761,9 +754,7 @@ fn Heap.allocate_by_moving(edit self, shape: Shape, missed: Room) -> Int? {
   if not missed.would_hold(words) { uncharged += @stats.collections - uncompacted }
 
   start = try @allocate_by_remedies(shape)
-  spec found = self
   @waste.add_remedies(@space, @stats.collections - uncharged)
-  proof untouched_is_intact(found, self)
   start
 }
 

@@ -68,7 +68,6 @@ internal proof fn nothing_is_split_or_merged(
 
   path_follows(earlier, heap, root, path)
   path_follows(earlier, heap, other_root, other_path)
-  graph.id_is_unique(heap.objects)
 }
 
 // Rule 3: writing one object's data changes no other object.

@@ -60,8 +60,6 @@ fn Roots.bring_back(edit self) {
   claim @far_indexes.last() != @near.size
 
   while @far_indexes.last() == @near.size {
-    invariant if (old self).is_valid() { @is_valid() and @is_same_as(old self) }
-
     @far_indexes.pop()
     entry = @far.pop() else panic("each index has an entry")
     if entry.at == null { @vacant_far -= 1 } else { lists.push(edit @near, entry) }
@@ -132,15 +130,12 @@ pub fn Roots.tidy(edit self) {
 
   var vacant = List<Size>(), cut = 0
   while cut < @near.size and vacant.size < count / 4 + few {
-    invariant cut <= @near.size and are_vacant(@near[..cut], vacant)
-
     if @near[cut].at == null { lists.push(edit vacant, cut) }
     cut += 1
   }
 
   far_count = count - (cut - vacant.size)
   var far = lists.with_room<RootEntry>(far_count), far_indexes = lists.with_room<Size>(far_count)
-  proof if @is_valid() { far_is_found(self) }
   for place, entry in @far {
     invariant if @is_valid() { @are_gathered(far, far_indexes, @index_at(place) + 1) }
 
@@ -161,7 +156,6 @@ pub fn Roots.tidy(edit self) {
 
   (near, directory) = (lists.copy_of(@near[..cut]), Directory.of(far_indexes))
   self = Roots { near, far, held: @held.take(), vacant, far_indexes, directory }
-  proof if (old self).is_valid() { gathered_is_same(old self, self) }
 }
 
 // Brings every entry up to date after a packing.

@@ -496,8 +496,6 @@ proof fn entries_are_references(all: [Object], table: Roots) {
     and are_references(all, table.held)
 
   roots.far_is_found(table)
-  prove every index in 0..table.near.size { is_root(all, table.entry(index)) }
-  prove every place in 0..table.far.size { is_root(all, table.entry(table.index_at(place))) }
 }
 
 proof fn entries_are_roots(before: [Object], was: Roots, after: [Object], table: Roots) {
@@ -508,12 +506,4 @@ proof fn entries_are_roots(before: [Object], was: Roots, after: [Object], table:
   require entries_follow(before, was.far, after, table.far)
   require entries_follow(before, was.held, after, table.held)
   claim table.is_valid() and are_roots(after, table) and roots_follow(before, was, after, table)
-
-  graph.id_is_unique(after)
-  prove every index: Int {
-    graph.follows(before, was.entry(index).at, after, table.entry(index).at)
-      and table.entry(index).refs == was.entry(index).refs
-  } by {
-    roots.same_place(was, table, index)
-  }
 }
