@@ -237,7 +237,7 @@ pub inline fn Heap.allocate(edit self, tag: u8, refs: [Ref?], data: [u32]) -> Re
 
   object = @expire_all_but(@allocate_elsewhere(tag, shape, refs.size), tag, shape)
   spec made = self
-  data_start = front_margin + object.at + shape.header_words()
+  data_start = objects.data_start(front_margin + object.at, object.header)
   edit object_data = @words[data_start..data_start + data.size]
   for index, word in data { object_data[index] = word }
 

@@ -96,6 +96,10 @@ pub inline fn ref_count(words: [u32], at: Int, header: u32) -> Int {
   if is_wide(header) { Int(words[at + 1]) } else { refs_field(header) }
 }
 
+pub inline fn data_start(at: Int, header: u32) -> Int {
+  at + 1 + if is_wide(header) { count_words } else { 0 }
+}
+
 pub inline fn data_of(words: [u32], at: Int, header: u32) -> edit [u32] {
   if is_wide(header) {
     words[at + 1 + count_words..at + 1 + count_words + words[at + 2]]
@@ -139,7 +143,7 @@ pub inline fn write_header(
 }
 
 // The header, and the counts after it if there are any.
-pub inline fn Shape.header_words(self) -> Int {
+pub spec fn Shape.header_words(self) -> Int {
   if @is_wide() { 1 + count_words } else { 1 }
 }
 
