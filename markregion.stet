@@ -7,7 +7,6 @@ pub module
 
 part rules, promises
 
-import hint
 import ./collector/graph { Object }
 import ./collector/lines { block_words, word_bytes }
 import ./collector/lists
@@ -237,8 +236,7 @@ pub inline fn Heap.allocate(edit self, tag: u8, refs: [Ref?], data: [u32]) -> Re
 
   object = @expire_all_but(@allocate_elsewhere(tag, shape, refs.size), tag, shape)
   spec made = self
-  data_start = objects.data_start(front_margin + object.at, object.header)
-  edit object_data = @words[data_start..data_start + data.size]
+  edit object_data = @data(object)
   for index, word in data { object_data[index] = word }
 
   proof if is_sound { filling_data(old self, made, self, object.at, tag, shape) }
@@ -300,11 +298,7 @@ inline fn Heap.record(edit self, at: Int, shape: Shape) {
   @objects = proof_only(@objects + [Object { at, shape }])
 }
 
-// `allocate` is inlined into its callers' loops, which are quicker the less of it there is.
-fn Heap.hold(edit self, at: u32) {
-  hint.no_inline()
-  lists.push(edit @roots.held, RootEntry { at })
-}
+fn Heap.hold(edit self, at: u32) { lists.push(edit @roots.held, RootEntry { at }) }
 
 // Gives back the room that earlier allocations' references were held in.
 fn Heap.trim_held(edit self) {

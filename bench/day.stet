@@ -97,7 +97,7 @@ fn Day.change_lanes(edit self) {
 }
 
 // Moves a vehicle along its route, and returns the junction that it reaches.
-fn Day.advance(edit self, vehicle: Ref) -> u32 {
+inline fn Day.advance(edit self, vehicle: Ref) -> u32 {
   route = @follow(vehicle, route_ref)
   next = @heap.data(vehicle)[position_word] + 1
   position = if next == @heap.data(route).size { 0 } else { next }

@@ -1,7 +1,5 @@
 // Lists that go back to the system when they're freed. Their items are of 8 bytes.
 
-import hint
-
 // The runtime always maps a list of this many bytes by itself, so that it grows without being
 // copied, and goes back to the system when it's freed. A shorter one may do neither.
 pub const mapped_bytes = 32 << 20
@@ -12,13 +10,8 @@ const mapped_items = mapped_bytes / 8
 const long_items = (1 << 20) / 8
 
 pub inline fn push<T: Owned>(edit items: List<T>, take item: T) {
-  if items.size == long_items { reserve_mapping(edit items) }
+  if items.size == long_items { items.reserve(mapped_items) }
   items.push(item)
-}
-
-fn reserve_mapping<T: Owned>(edit items: List<T>) {
-  hint.no_inline()
-  items.reserve(mapped_items)
 }
 
 // Returns an empty list that has room for this many items.

@@ -96,10 +96,6 @@ pub inline fn ref_count(words: [u32], at: Int, header: u32) -> Int {
   if is_wide(header) { Int(words[at + 1]) } else { refs_field(header) }
 }
 
-pub inline fn data_start(at: Int, header: u32) -> Int {
-  at + 1 + if is_wide(header) { count_words } else { 0 }
-}
-
 pub inline fn data_of(words: [u32], at: Int, header: u32) -> edit [u32] {
   if is_wide(header) {
     words[at + 1 + count_words..at + 1 + count_words + words[at + 2]]

@@ -6,7 +6,6 @@
 
 part proofs/roots
 
-import hint
 import ./directory { Directory }
 import ./lists
 import ./objects { null }
@@ -69,17 +68,21 @@ fn Roots.bring_back(edit self) {
 pub inline fn Roots.get(self, index: Int) -> RootEntry {
   claim if @is_valid() { result == @entry(index) }
 
-  if @near.get(index) is some(entry) { return entry }
-  hint.cold_path()
-  @get_far(index)
+  @get_near(index) catch _ { @far[@far_place(index)] }
 }
+
+// The compiler takes a failure to be rare. With an optional in its place, the search for a far root
+// would slow down callers' loops that have none.
+data NotNear {}
+
+inline fn Roots.get_near(self, index: Int) -> RootEntry { @near.get(index) else fail NotNear {} }
 
 pub inline fn Roots.set(edit self, index: Int, entry: RootEntry) {
   claim if (old self).is_valid() and (old self).entry(index).at != null {
     @differs_only_at(old self, index, entry)
   }
 
-  if 0 <= index < @near.size { @near[index] = entry } else { @set_far(index, entry) }
+  if 0 <= index < @near.size { @near[index] = entry } else { @far[@far_place(index)] = entry }
 }
 
 pub inline fn Roots.remove(edit self, index: Int) {
@@ -91,23 +94,12 @@ pub inline fn Roots.remove(edit self, index: Int) {
     @near[index] = RootEntry {}
     lists.push(edit @vacant, index)
   } else {
-    @set_far(index, RootEntry {})
+    @far[@far_place(index)] = RootEntry {}
     @vacant_far += 1
   }
 }
 
-// These two are kept out of callers' loops, which they'd slow down even without a far root.
-fn Roots.get_far(self, index: Int) -> RootEntry {
-  hint.no_inline()
-  @far[@far_place(index)]
-}
-
-fn Roots.set_far(edit self, index: Int, entry: RootEntry) {
-  hint.no_inline()
-  @far[@far_place(index)] = entry
-}
-
-inline fn Roots.far_place(self, index: Int) -> Int {
+fn Roots.far_place(self, index: Int) -> Int {
   claim @far_indexes.get(result) == index
 
   if Size.of(index) is some(number)
