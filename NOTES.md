@@ -20,7 +20,7 @@ None.
 - One allocation may run several collections, and `stats.collections` counts each. `collect()` runs exactly one.
 - Allocating a large object may collect even though the heap is mostly empty, to move small objects out of its way. That happens a few times at each size that a heap has, and counts like any other allocation that collects toward growing and shrinking.
 - Large objects are moved to avoid a refusal, or constant collecting, even in a heap that's over half full or under 256 KiB. They aren't moved for an object that would be refused anyway.
-- A heap runs about six collections too many before it's first packed for collecting too often, and more if it's over half full. One early collection is never enough. A half-empty heap whose large objects keep getting scattered is then packed again without that wait.
+- A heap runs about six collections too many before it's first packed for collecting too often, and more if it's over half full. One early collection alone is never enough. A half-empty heap whose large objects keep getting scattered is then packed again without that wait.
 - A heap is left alone while it collects less than two and a half times as often as it could, by its own estimate. That's a margin for rule 10, so one that's under three times may be packed.
 - Packing counts as one collection. It may move small objects too, and each object that it moves counts once in `stats.evacuated`.
 - The two spare blocks are 16 KiB, so a heap of under about 64 KiB needs to be more than twice its live data. One of under 256 KiB may too, if it keeps large objects as well as small ones.

@@ -115,18 +115,18 @@ The benchmark is a whole day in which the caller does little but use the heap: 2
 - **Blocks and lines.** A block is 8 KiB, and has 512 lines of 16 bytes, so the room of one dead car can be used again. A small object has a 4-byte header, and a reference is a 4-byte offset. Allocation bumps through the holes between used lines, and then through free blocks.
 - **Neighbors.** Holes are filled from their ends, so an object usually sits right before the one that was made before it, and evacuation keeps the two together. Make a route and then its car, and one cache miss often serves both.
 - **Tracing** stops the program, and marks exactly the lines that live objects touch.
-- **Roots** are in a table, and a removed root's place is used again. A collection that finds most of the table vacant cuts it short, and moves the roots beyond the cut to a list that has no gaps. So its time follows the roots that you hold now. Reading a root that has been moved takes a few nanoseconds more, and two more cache misses at worst, until the table grows back to it.
+- **Roots** are in a table, and a removed root's place is used again. A collection that finds most of the table vacant cuts it short, and moves the roots beyond the cut to a list that has no gaps. So its time follows the roots that you hold now. Reading a root that has been moved takes a few nanoseconds more, and up to about three times as long when little else is done, until the table grows back to it.
 - **Evacuation.** A thirty-second of the blocks, and at least two, are kept spare. A collection copies objects out of the blocks that the last one found emptiest, and when the spare room runs out it leaves the rest where they are. If the heap is still fragmented, further collections compact it. So an object of up to 2 KiB is only refused once every block of small objects is over three quarters full.
 - **Large objects,** of over 2 KiB, take runs of lines in blocks of their own, and the rest of such a block is no use to small ones. Small objects are moved out of their way.
 - **Packing** is the last resort, when the gaps between large objects hold the room that's needed. It swaps the small blocks to the top of the array and slides the large objects together at the bottom, and one more trace brings the references up to date. It works in place, so it can't run out of room. A heap is also packed once those gaps have gone on making it collect over two and a half times as often as a packed one would, by its own estimate. If it's at most half full, it's packed as often as it takes to keep to that.
 - **Growing** adds free blocks at the top. **Shrinking** compacts the small objects, packs everything at the bottom, and gives up the top. For a lower limit, it first squeezes together the blocks that are too full for compaction, which may take dozens of collections in a heap that's nearly full.
 - **Memory** follows the present size. The array is reserved for that, in huge pages where the system has them, and filled as it's used. It may all be filled at once if large objects take over a tenth of it, if the heap is packed, or if it's small. Besides the heap's size there are 36 KiB of margins, the tables of lines and blocks (under 1% of the heap), the roots, and the trace's stack (up to 8 bytes for a live object). While it's being packed, it also has a table of what went where (about 0.5% of the heap at most).
-- **Memory for roots** follows those that you held at the last collection. A root takes 8 bytes, and usually 16 to 32 once most of the others have been removed. Finding the moved ones also takes 16 bytes for every 4,096 places that the table had, up to the last of them. An allocation may take 8 bytes for each reference that it's given, which go back when the heap shrinks or is trimmed. Each of these lists reserves 32 MiB of address space once it reaches 1 MiB, since the runtime might otherwise keep it after it's freed. It may do that with your own lists too.
+- **Memory for roots** follows those that you held at the last collection. A root takes 8 bytes, or about 16 to 32 once many others have been removed, and the old table and the new are both held while it's cut short. Finding the moved ones also takes 16 bytes for every 4,096 places that the table had, up to the last of them. An allocation may take 8 bytes for each reference that it's given, which go back when the heap shrinks or is trimmed. Each of these lists reserves 32 MiB of address space once it reaches 1 MiB, since the runtime might otherwise keep it after it's freed. It may do that with your own lists too.
 - **Memory while resizing.** From 2 MiB up, a heap that can resize reserves at least 32 MiB of address space, so that the runtime grows its array without a copy. One that was made with one size doesn't, so if that's under 32 MiB, its first growth may copy it, and the runtime may keep the old array for reuse. Stet can't give back just the end of a list, so shrinking copies the packed survivors to a new array and frees the old one. For that moment the program holds the old size plus the live data, with whatever holes are left in its blocks. The runtime may keep some of the freed tables for reuse, which was 13 MiB after a heap of 8 GiB.
 
 ## What's proved, and what's tested
 **Proved,** for every heap, every size of object, every choice of blocks to evacuate, and whenever the heap is packed, grows, shrinks or is given a new limit:
-- **Contents.** After a collection, a trim, a change of limit or an allocation, any path of references from a root leads to the same tag, count of references and data as before.
+- **Contents.** After a collection, a trim, a change of limit or an allocation, any path of references from a root leads to the same tag, count of references and data as before. That holds however many other roots were removed, and wherever the table then keeps this one.
 - **One copy.** Two such paths lead to one object afterward exactly if they did before.
 - **No overlap.** No two live objects share a word, and the allocator never hands out a word of one. A small object is always in a small block, and a large one in large blocks, even after it has moved.
 - **Running out of room.** All of that holds wherever an evacuation runs out of room, and when an allocation or a limit is refused. It goes on holding for the calls after that.
@@ -152,6 +152,7 @@ promises.stet states the first three as a caller sees them. The claims on each c
 **Checked on every call,** with a panic:
 - That a Ref hasn't expired, and that an index is inside its object. It's proved that no call skips these.
 - That a Ref or a Root is from this heap. That rests on each heap's random number, and doesn't hold for two that drew the same one. With the system's `Random`, the chance that one check misses is about 1 in 2^63 for a Ref, and that times the number of roots for a Root.
+- That the place which is looked up for a moved root is really that root's. That the lookup always finds it is only tested.
 - That an object which a reference or a root leads to is in the part of the array that has been filled. That the array always grows far enough is only tested.
 - That shrinking cuts off no block that's in use. That compaction always leaves few enough is only tested.
 
@@ -161,6 +162,7 @@ promises.stet states the first three as a caller sees them. The claims on each c
 - Which lower limits fit, and that a heap with a new limit grows and refuses like one that was made with it.
 - When large objects move, and that `collect()` never moves them.
 - Which blocks are searched for a hole, which are evacuated, and how often the heap collects.
+- That removed roots cost a collection no time.
 - The memory that it holds, and the other figures in `stats`.
 
 The tests compare the heap with a plain graph that never frees anything. Those runs include objects of over 511 references or 8,190 data words, evacuations that run out of room midway, packings that move large objects, heaps that grow and shrink, and limits that are lowered until they're too low, and they check that they get there. Others fill a heap with any mix of sizes and thin it out several times, and check that it can still be filled to half, that a large object gets any gap that it fits in, and that it collects about as often as a heap that only ever made the survivors. tests/steady_days.tests makes that comparison over long runs, in which routes and cars are replaced. tests/sizes.tests checks the size after every allocation, trim and change of limit against the rules above. Still others try each use of an expired Ref or another heap's, and compare the demo and the benchmark with the same traffic in ordinary values. At full size, test/full_size.stet compares the demo, test/morning.stet compares a tenth of the day, test/long_routes.stet packs a heap of 1 GiB, test/scattered_routes.stet counts the collections of half-empty heaps, test/removed_roots.stet times a heap that once had millions of roots, and test/rush_hour.stet and test/night_memory.stet measure the memory of heaps that resize, on Linux. slow/whole_day.stet does the whole day, and slow/largest_heap.stet grows a heap to 8 GiB, trims it and lowers its limit. Those two aren't part of the gate.
