@@ -115,7 +115,7 @@ The benchmark is a whole day in which the caller does little but use the heap: 2
 - **Blocks and lines.** A block is 8 KiB, and has 512 lines of 16 bytes, so the room of one dead car can be used again. A small object has a 4-byte header, and a reference is a 4-byte offset. Allocation bumps through the holes between used lines, and then through free blocks.
 - **Neighbors.** Holes are filled from their ends, so an object usually sits right before the one that was made before it, and evacuation keeps the two together. Make a route and then its car, and one cache miss often serves both.
 - **Tracing** stops the program, and marks exactly the lines that live objects touch.
-- **Roots** are in a table, and a removed root's place is used again. A collection that finds most of the table vacant cuts it short, and moves the roots beyond the cut to a list that has no gaps. So its time follows the roots that you hold now. Reading a root that has been moved takes a few nanoseconds more, and up to about three times as long when little else is done, until the table grows back to it.
+- **Roots** are in a table, and a removed root's place is used again. A collection that finds most of the table vacant cuts it short, and moves the roots beyond the cut to a list that has no gaps. So its time follows the roots that you hold now. Until the table grows back to it, a root that has been moved takes longer to read: about 5 ns against 2 in the cache, and up to two or three times as long in a loop that does nothing else.
 - **Evacuation.** A thirty-second of the blocks, and at least two, are kept spare. A collection copies objects out of the blocks that the last one found emptiest, and when the spare room runs out it leaves the rest where they are. If the heap is still fragmented, further collections compact it. So an object of up to 2 KiB is only refused once every block of small objects is over three quarters full.
 - **Large objects,** of over 2 KiB, take runs of lines in blocks of their own, and the rest of such a block is no use to small ones. Small objects are moved out of their way.
 - **Packing** is the last resort, when the gaps between large objects hold the room that's needed. It swaps the small blocks to the top of the array and slides the large objects together at the bottom, and one more trace brings the references up to date. It works in place, so it can't run out of room. A heap is also packed once those gaps have gone on making it collect over two and a half times as often as a packed one would, by its own estimate. If it's at most half full, it's packed as often as it takes to keep to that.
@@ -162,7 +162,7 @@ promises.stet states the first three as a caller sees them. The claims on each c
 - Which lower limits fit, and that a heap with a new limit grows and refuses like one that was made with it.
 - When large objects move, and that `collect()` never moves them.
 - Which blocks are searched for a hole, which are evacuated, and how often the heap collects.
-- That removed roots cost a collection no time.
+- That removed roots cost a collection no time to speak of.
 - The memory that it holds, and the other figures in `stats`.
 
 The tests compare the heap with a plain graph that never frees anything. Those runs include objects of over 511 references or 8,190 data words, evacuations that run out of room midway, packings that move large objects, heaps that grow and shrink, and limits that are lowered until they're too low, and they check that they get there. Others fill a heap with any mix of sizes and thin it out several times, and check that it can still be filled to half, that a large object gets any gap that it fits in, and that it collects about as often as a heap that only ever made the survivors. tests/steady_days.tests makes that comparison over long runs, in which routes and cars are replaced. tests/sizes.tests checks the size after every allocation, trim and change of limit against the rules above. Still others try each use of an expired Ref or another heap's, and compare the demo and the benchmark with the same traffic in ordinary values. At full size, test/full_size.stet compares the demo, test/morning.stet compares a tenth of the day, test/long_routes.stet packs a heap of 1 GiB, test/scattered_routes.stet counts the collections of half-empty heaps, test/removed_roots.stet times a heap that once had millions of roots, and test/rush_hour.stet and test/night_memory.stet measure the memory of heaps that resize, on Linux. slow/whole_day.stet does the whole day, and slow/largest_heap.stet grows a heap to 8 GiB, trims it and lowers its limit. Those two aren't part of the gate.

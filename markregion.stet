@@ -237,7 +237,11 @@ pub inline fn Heap.allocate(edit self, tag: u8, refs: [Ref?], data: [u32]) -> Re
   object = @expire_all_but(@allocate_elsewhere(tag, shape, refs.size), tag, shape)
   spec made = self
   edit object_data = @data(object)
-  for index, word in data { object_data[index] = word }
+  for index, word in data {
+    invariant object_data[..index] == data[..index]
+
+    object_data[index] = word
+  }
 
   proof if is_sound { filling_data(old self, made, self, object.at, tag, shape) }
   object
