@@ -1,6 +1,6 @@
 // Heaps whose limit changes while they run.
 
-import ../markregion { Heap, LimitTooLow, OutOfMemory }
+import ../markregion { Heap, LimitTooLow, OutOfMemory, Root }
 import ./cars { Chain, after_rush_hour, change_lanes, kib, mib }
 
 fn fill_with_cars(edit heap: Heap) -> Chain {
@@ -154,6 +154,24 @@ test "a large object and a small one need a block each, though their bytes would
 
   heap.set_limit(40 * kib)
   expect heap.data(heap.root(route)) == [u32(5); 2100] and chain.is_whole(heap)
+}
+
+test "scattered routes with a root each outlast a limit that's too low, and then one that fits" {
+  var heap = Heap.between(32 * kib, 64 * mib), kept = List<Root>()
+  routes = List.filled_by(10_000, number => heap.add_root(heap.allocate(3, [], [u32(number); 600])))
+  for number, route in take routes {
+    if number % 100 == 99 { kept.push(route) } else { heap.remove_root(route) }
+  }
+
+  size = heap.size()
+  expect heap.set_limit(128 * kib) fails LimitTooLow { limit: 131_072, live_bytes: 241_200 }
+  expect heap.size() == size and heap.limit() == 64 * mib
+
+  heap.set_limit(512 * kib)
+  expect heap.size() == 524_288
+  expect every index in 0..100 {
+    heap.data(heap.root(kept[index])) == [u32(100 * index + 99); 600]
+  }
 }
 
 expect "{LimitTooLow { limit: 32_768, live_bytes: 40_000 }}"

@@ -255,3 +255,39 @@ test "heaps that are made under one seeded source are told apart" (seed: u64)
 
   expect message == "this Ref has expired, or is from another heap"
 }
+
+// Keeps every tenth of 50,000 cars, and trims the heap. Returns their offsets.
+fn run_rush_hour(edit heap: Heap) -> List<Int> {
+  var kept = List<Root>()
+  roots =
+    List.filled_by(50_000, number => heap.add_root(heap.allocate(1, [none], [u32(number); 6])))
+  for number, root in take roots {
+    if number % 10 == 0 { kept.push(root) } else { heap.remove_root(root) }
+  }
+
+  heap.trim()
+  kept.map(root => heap.offset(heap.root(root)))
+}
+
+fn seeded_heap(seed: u64) -> Heap {
+  with Random = FakeRandom { seed } { Heap.between(32 << 10, 64 << 20) }
+}
+
+test "heaps that are made under different seeds are told apart, and differ in nothing else" {
+  message = panic_of(() => {
+    var north = seeded_heap(42), south = seeded_heap(43)
+    (north_offsets, south_offsets) = (
+      run_rush_hour(edit north),
+      run_rush_hour(edit south),
+    ) catch _ {
+      panic("the cars are far below the limit")
+    }
+
+    expect north.size() == 401_408 and south.size() == 401_408
+    expect north.stats == south.stats and north_offsets == south_offsets
+    (bus, _) = (new_car(edit north), new_car(edit south))
+    south.data(bus)[0] = 99
+  })
+
+  expect message == "this Ref has expired, or is from another heap"
+}

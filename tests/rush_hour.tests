@@ -196,3 +196,56 @@ test "an allocation that only collects to move small objects out of its way can 
   _ = heap.allocate_blank(0, 0, size / 2 / 4)
   expect heap.stats.growths == 2 and heap.stats.collections == 2 and chain.is_whole(heap)
 }
+
+test "a Root that's dropped without being removed keeps its object through a trim" {
+  var heap = Heap.between(32 * kib, 64 * mib)
+  _ = heap.add_root(heap.allocate(1, [none], [u32(0); 6]))
+  _ = heap.allocate_blank(3, 0, 262_144)
+  heap.trim()
+  expect heap.stats.live_objects == 1 and heap.stats.live_bytes == 32 and heap.size() == 262_144
+}
+
+test "two objects that are only headers are still apart after a trim" {
+  var heap = Heap.between(32 * kib, 64 * mib)
+  roots = (heap.add_root(heap.allocate(0, [], [])), heap.add_root(heap.allocate(255, [], [])))
+  _ = heap.allocate_blank(3, 0, 262_144)
+  heap.trim()
+  expect heap.stats.live_objects == 2 and heap.stats.live_bytes == 8
+
+  (first, second) = (heap.root(roots.0), heap.root(roots.1))
+  expect heap.offset(first) != heap.offset(second)
+  expect heap.tag(first) == 0 and heap.data(first).is_empty()
+  expect heap.tag(second) == 255 and heap.data(second).is_empty()
+}
+
+test "a trim that leaves the size alone neither counts as a lull nor interrupts them" {
+  var heap = Heap.between(mib, 64 * mib)
+  _ = heap.allocate_blank(3, 0, 1_048_576)
+  expect heap.size() == 10_493_952
+  for _ in 0..2 { change_lanes(edit heap) }
+
+  collections = heap.stats.collections
+  route = heap.add_root(heap.allocate_blank(3, 0, 1_100_000))
+  expect heap.stats.collections == collections
+  heap.trim()
+  expect heap.stats.collections == collections + 1 and heap.size() == 10_493_952
+
+  heap.remove_root(route)
+  change_lanes(edit heap)
+  expect heap.size() == 1_048_576 and heap.stats.shrinks == 1
+}
+
+test "a car that's given many times to the allocation that grows the heap is still one car" {
+  var heap = Heap.between(32 * kib, 64 * mib)
+  car = heap.allocate(1, [none], [u32(7); 6])
+  table = heap.add_root(heap.allocate(0, List.filled(100_000, some(car)), []))
+  expect heap.size() == 1_007_616
+  heap.collect()
+  expect heap.stats.live_objects == 2 and heap.stats.live_bytes == 400_044
+
+  found = follow(heap, heap.root(table), 0)
+  expect heap.data(found) == [u32(7); 6]
+  expect every index in 0..100_000 {
+    heap.offset(follow(heap, heap.root(table), index)) == heap.offset(found)
+  }
+}
