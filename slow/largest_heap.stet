@@ -2,10 +2,7 @@
 // and lowers its limit instead. It needs about 12 GiB of memory.
 
 import markregion { Heap, Root }
-
-fn check(holds: Bool, what: Str) {
-  if not holds { panic("this should hold: {what}") }
-}
+import ../fixtures/common { check }
 
 // Every third link is large. Each word of a link holds its number.
 fn data_words(number: Int) -> Size {

@@ -5,10 +5,7 @@ import markregion { Heap }
 import random
 import ../demo/plain_traffic
 import ../demo/traffic { City }
-
-fn check(holds: Bool, what: Str) {
-  if not holds { panic("this should hold: {what}") }
-}
+import ../fixtures/common { check }
 
 fn check_size(heap: Heap, heap_bytes: Int) {
   check(heap.stats.live_objects > 2_500_000, "millions of objects are alive")

@@ -1,68 +1,19 @@
 // Checks that what a heap needed for the rush hour goes back to the system once it has shrunk.
 
 import markregion { Heap, Ref, Root }
-import ./memory { held }
-
-const kib = 1024
-const mib = 1024 * kib
-
-fn check(holds: Bool, what: Str) {
-  if not holds { panic("this should hold: {what}") }
+import ../fixtures/cars {
+  Chain, check_rooted_cars, long_list, make_lane_changes, make_rooted_cars, thin_out_roots,
 }
+import ../fixtures/common { check, kib, mib }
+import ./memory { held }
 
 fn check_memory(most: Int, what: Str) {
   Console.print("{what}: {held() >> 20} MiB")
   check(held() < most, "the memory follows the size and the roots")
 }
 
-fn change_lanes(edit heap: Heap, count: Int) {
-  for _ in 0..count { _ = heap.allocate(2, [none, none], [0]) }
-}
-
-// The runtime always gives back a list that has reserved this much, so it's only the heap's memory
-// that's measured.
-fn long_list<T: Owned>() -> List<T> {
-  var items = List<T>()
-  items.reserve(32 * mib / 8)
-  items
-}
-
-fn make_rooted_cars(edit heap: Heap, count: Size) -> List<Root> {
-  var cars = long_list<Root>()
-  for number in 0..u32(count) {
-    cars.push(heap.add_root(heap.allocate(1, [none], [number; 6])))
-  }
-
-  cars
-}
-
-// Keeps the last root of every `step`.
-fn thin_out(edit heap: Heap, take cars: List<Root>, step: Int) -> List<Root> {
-  var kept = List<Root>()
-  for number, car in take cars {
-    if number % step == step - 1 { kept.push(car) } else { heap.remove_root(car) }
-  }
-
-  kept
-}
-
-fn check_cars(heap: Heap, kept: [Root], step: Int) {
-  for index, car in kept {
-    check(heap.data(heap.root(car)) == [u32((index + 1) * step - 1); 6], "a car keeps its number")
-  }
-}
-
-fn make_chain(edit heap: Heap, cars: Size) -> Root {
-  chain = heap.add_root(heap.allocate(1, [none], [u32(0); 6]))
-  for number in 1..u32(cars) {
-    heap.set_root(chain, heap.allocate(1, [heap.root(chain)], [number; 6]))
-  }
-
-  chain
-}
-
-fn cars_in(heap: Heap, chain: Root) -> List<Ref?> {
-  var cars = long_list<Ref?>(), next = some(heap.root(chain))
+fn cars_in(heap: Heap, chain: Chain) -> List<Ref?> {
+  var cars = long_list<Ref?>(), next = some(heap.root(chain.newest))
   while next is some(car) {
     cars.push(car)
     next = heap.ref(car, 0)
@@ -76,7 +27,7 @@ fn remove_every_root() {
   for car in take make_rooted_cars(edit heap, 3_000_000) { heap.remove_root(car) }
   heap.set_limit(8 * mib)
   heap.trim()
-  change_lanes(edit heap, 20_000_000)
+  make_lane_changes(edit heap, 20_000_000)
   check_memory(10 * mib, "no root")
   check(heap.size() == 256 * kib, "it stays at its least size")
 }
@@ -84,21 +35,21 @@ fn remove_every_root() {
 fn keep_every_twentieth_root() {
   var heap = Heap.between(mib, 8192 * mib)
   cars = make_rooted_cars(edit heap, 2_000_000)
-  change_lanes(edit heap, 20_000_000)
-  kept = thin_out(edit heap, cars, 20)
+  make_lane_changes(edit heap, 20_000_000)
+  kept = thin_out_roots(edit heap, cars, 19, 20)
   heap.set_limit(64 * mib)
   check(heap.size() == 8_003_584, "it takes the fitting size")
   check_memory(20 * mib, "100,000 roots")
-  change_lanes(edit heap, 20_000_000)
+  make_lane_changes(edit heap, 20_000_000)
   check_memory(20 * mib, "100,000 roots, later")
-  check_cars(heap, kept, 20)
+  check_rooted_cars(heap, kept, 19, 20)
 }
 
 fn pass_every_car_at_once() {
   var heap = Heap.between(mib, 8192 * mib)
-  chain = make_chain(edit heap, 3_000_000)
+  chain = Chain.new(edit heap, 3_000_000)
   _ = heap.allocate(0, cars_in(heap, chain), [])
-  heap.remove_root(chain)
+  chain.drop(edit heap)
   heap.set_limit(8 * mib)
   heap.trim()
   check_memory(10 * mib, "after three million references")
@@ -111,10 +62,10 @@ type Rush = roots | references | refused_references | routes | waiting_cars
 // Runs a rush hour, and returns the roots that are left of it.
 fn run_rush_hour(edit heap: Heap, rush: Rush, cars: Size) -> List<Root> {
   if rush == :roots {
-    return thin_out(edit heap, make_rooted_cars(edit heap, cars), 1000)
+    return thin_out_roots(edit heap, make_rooted_cars(edit heap, cars), 999, 1000)
   }
 
-  chain = make_chain(edit heap, cars)
+  chain = Chain.new(edit heap, cars)
   match rush {
     :roots => {}
     :references => _ = heap.allocate(0, cars_in(heap, chain), [])
@@ -122,20 +73,23 @@ fn run_rush_hour(edit heap: Heap, rush: Rush, cars: Size) -> List<Root> {
       heap.set_limit(heap.size())
       var nothing = long_list<Ref?>()
       nothing.grow_to(heap.size() / 4, none)
-      _ = heap.allocate(0, nothing, []) catch _ { heap.root(chain) }
+      _ = heap.allocate(0, nothing, []) catch _ { heap.root(chain.newest) }
     }
     :routes => for _ in 0..cars / 100 {
-      heap.set_root(chain, heap.allocate(3, [heap.root(chain)], [u32(0); 600]))
+      heap.set_root(chain.newest, heap.allocate(3, [heap.root(chain.newest)], [u32(0); 600]))
     }
 
     // Each of these has a reference that's still to be followed while the trace goes deeper.
     :waiting_cars => for _ in 0..cars {
-      heap.set_root(chain, heap.allocate(1, [heap.root(chain), heap.root(chain)], []))
+      heap.set_root(
+        chain.newest,
+        heap.allocate(1, [heap.root(chain.newest), heap.root(chain.newest)], []),
+      )
     }
   }
 
   heap.collect()
-  heap.remove_root(chain)
+  chain.drop(edit heap)
   []
 }
 
@@ -152,11 +106,11 @@ fn run_every_day(cars: Size) {
       match ebb {
         :trim => heap.trim()
         :lower_limit => heap.set_limit(8 * mib)
-        :lane_changes => while heap.size() > mib { change_lanes(edit heap, 1000) }
+        :lane_changes => while heap.size() > mib { make_lane_changes(edit heap, 1000) }
       }
 
       check_memory(10 * mib, "{cars} cars, {rush}, {ebb}")
-      check_cars(heap, kept, 1000)
+      check_rooted_cars(heap, kept, 999, 1000)
       for car in take kept { heap.remove_root(car) }
     }
   }

@@ -1,25 +1,12 @@
 // Times the night's lane changes after a rush hour in which every car had a root.
 
-import markregion { Heap, Root }
+import markregion { Heap }
+import ../fixtures/cars {
+  Chain, check_rooted_cars, make_lane_changes, make_rooted_cars, thin_out_roots,
+}
+import ../fixtures/common { check, kib, mib }
 
-const kib = 1024
-const mib = 1024 * kib
 const rush_hour_cars = 3_000_000
-
-fn check(holds: Bool, what: Str) {
-  if not holds { panic("this should hold: {what}") }
-}
-
-// Makes cars with a root each, numbered from `first`.
-fn make_cars(edit heap: Heap, count: Size, first: Size = 0) -> List<Root> {
-  List.filled_by(count, index => heap.add_root(heap.allocate(1, [none], [u32(first + index); 6])))
-}
-
-fn check_cars(heap: Heap, cars: [Root], first: Int, step: Int) {
-  for index, car in cars {
-    check(heap.data(heap.root(car)) == [u32(first + index * step); 6], "a root leads to its car")
-  }
-}
 
 fn end_rush_hour(edit heap: Heap) {
   heap.set_limit(8 * mib)
@@ -28,7 +15,7 @@ fn end_rush_hour(edit heap: Heap) {
 
 fn time_lane_changes(edit heap: Heap) -> Duration {
   start = Clock.monotonic()
-  for _ in 0..10_000_000 { _ = heap.allocate(2, [none, none], [0]) }
+  make_lane_changes(edit heap, 10_000_000)
   Clock.monotonic() - start
 }
 
@@ -47,36 +34,28 @@ fn compare_nights(edit heap: Heap, edit other: Heap) {
 
 fn remove_every_root() {
   var heap = Heap.between(256 * kib, 8192 * mib)
-  for car in take make_cars(edit heap, rush_hour_cars) { heap.remove_root(car) }
+  for car in take make_rooted_cars(edit heap, rush_hour_cars) { heap.remove_root(car) }
   end_rush_hour(edit heap)
   check(heap.size() == 256 * kib, "it shrinks to its least size")
 
   var chained = Heap.between(256 * kib, 8192 * mib)
-  chain = chained.add_root(chained.allocate(1, [none], [u32(0); 6]))
-  for number in 1..u32(rush_hour_cars) {
-    chained.set_root(chain, chained.allocate(1, [chained.root(chain)], [number; 6]))
-  }
-
-  chained.remove_root(chain)
+  Chain.new(edit chained, rush_hour_cars).drop(edit chained)
   end_rush_hour(edit chained)
   compare_nights(edit heap, edit chained)
 }
 
 fn keep_scattered_roots() {
-  var heap = Heap.between(mib, 8192 * mib), kept = List<Root>()
-  for number, car in take make_cars(edit heap, rush_hour_cars) {
-    if number % 3000 == 2999 { kept.push(car) } else { heap.remove_root(car) }
-  }
-
+  var heap = Heap.between(mib, 8192 * mib)
+  kept = thin_out_roots(edit heap, make_rooted_cars(edit heap, rush_hour_cars), 2999, 3000)
   end_rush_hour(edit heap)
   var fresh = Heap.new(mib)
-  _ = make_cars(edit fresh, 1000)
+  _ = make_rooted_cars(edit fresh, 1000)
   compare_nights(edit heap, edit fresh)
 
-  morning = make_cars(edit heap, 100_000, rush_hour_cars)
+  morning = make_rooted_cars(edit heap, 100_000, rush_hour_cars)
   heap.collect()
-  check_cars(heap, kept, 2999, 3000)
-  check_cars(heap, morning, rush_hour_cars, 1)
+  check_rooted_cars(heap, kept, 2999, 3000)
+  check_rooted_cars(heap, morning, rush_hour_cars, 1)
 }
 
 fn main() {

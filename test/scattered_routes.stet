@@ -2,13 +2,8 @@
 
 import markregion { Heap, Root }
 import random
-
-const kib = 1024
-const mib = 1024 * kib
-
-fn check(holds: Bool, what: Str) {
-  if not holds { panic("this should hold: {what}") }
-}
+import ../fixtures/cars { Chain }
+import ../fixtures/common { check, mib }
 
 fn add_route(edit heap: Heap, table: Root, place: Int, words: Size) {
   route = heap.allocate_blank(3, 0, words)
@@ -23,18 +18,9 @@ fn check_routes(heap: Heap, table: Root, step: Int) {
   }
 }
 
-fn make_chain(edit heap: Heap, cars: u32) -> Root {
-  chain = heap.add_root(heap.allocate(1, [none], [u32(0); 6]))
-  for number in 1..cars {
-    heap.set_root(chain, heap.allocate(1, [heap.root(chain)], [number; 6]))
-  }
-
-  chain
-}
-
 // From the newest car, keeps 13 and unlinks 4, over and over.
-fn thin_out(edit heap: Heap, chain: Root) {
-  var next = some(heap.root(chain))
+fn thin_out(edit heap: Heap, chain: Chain) {
+  var next = some(heap.root(chain.newest))
   loop {
     for _ in 0..12 { next = heap.ref(next else return, 0) }
     last_kept = next else return
@@ -47,7 +33,7 @@ fn replace_routes_at_random(seed: Int) {
   var heap = Heap.new(256 * mib), rng = random.new(seed)
   table = heap.add_root(heap.allocate_blank(0, 7000, 0))
   for place in 0..7000 { add_route(edit heap, table, place, rng.between(1000, 2000)) }
-  _ = make_chain(edit heap, 1_500_000)
+  _ = Chain.new(edit heap, 1_500_000)
 
   before = heap.stats.collections
   for _ in 0..10_000 {
@@ -64,7 +50,7 @@ fn replace_routes_at_random(seed: Int) {
 }
 
 // Returns how many collections the snapshots take.
-fn keep_every_fiftieth_route(bytes: Int, routes: Size, cars: u32, snapshots: Int) -> Int {
+fn keep_every_fiftieth_route(bytes: Int, routes: Size, cars: Int, snapshots: Int) -> Int {
   var heap = Heap.new(bytes)
   table = heap.add_root(heap.allocate_blank(0, routes, 0))
   for place in 0..routes { add_route(edit heap, table, place, 1000) }
@@ -72,7 +58,7 @@ fn keep_every_fiftieth_route(bytes: Int, routes: Size, cars: u32, snapshots: Int
     if place % 50 != 0 { heap.set_ref(heap.root(table), place, none) }
   }
 
-  thin_out(edit heap, make_chain(edit heap, cars))
+  thin_out(edit heap, Chain.new(edit heap, cars))
   heap.collect()
   if bytes == 256 * mib {
     check(heap.stats.live_bytes == 131_918_500, "it's nearly half full")

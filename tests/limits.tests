@@ -1,7 +1,8 @@
 // Heaps whose limit changes while they run.
 
-import ../markregion { Heap, LimitTooLow, OutOfMemory, Root }
-import ./cars { Chain, after_rush_hour, change_lanes, kib, mib }
+import ../markregion { Heap, LimitTooLow, OutOfMemory }
+import ../fixtures/cars { Chain, after_rush_hour, change_lanes, thin_out_roots }
+import ../fixtures/common { kib, mib }
 
 fn fill_with_cars(edit heap: Heap) -> Chain {
   var chain = Chain.new(edit heap, 1)
@@ -157,12 +158,9 @@ test "a large object and a small one need a block each, though their bytes would
 }
 
 test "scattered routes with a root each outlast a limit that's too low, and then one that fits" {
-  var heap = Heap.between(32 * kib, 64 * mib), kept = List<Root>()
+  var heap = Heap.between(32 * kib, 64 * mib)
   routes = List.filled_by(10_000, number => heap.add_root(heap.allocate(3, [], [u32(number); 600])))
-  for number, route in take routes {
-    if number % 100 == 99 { kept.push(route) } else { heap.remove_root(route) }
-  }
-
+  kept = thin_out_roots(edit heap, routes, 99, 100)
   size = heap.size()
   expect heap.set_limit(128 * kib) fails LimitTooLow { limit: 131_072, live_bytes: 241_200 }
   expect heap.size() == size and heap.limit() == 64 * mib

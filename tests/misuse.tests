@@ -5,6 +5,7 @@ import runtime
 import sim
 import tasks
 import ../markregion { Heap, Ref, Root }
+import ../fixtures/cars { make_rooted_cars, thin_out_roots }
 
 // Returns the message of the panic that ends `run`.
 fn panic_of(run: fn()) -> Text? {
@@ -258,13 +259,7 @@ test "heaps that are made under one seeded source are told apart" (seed: u64)
 
 // Keeps every tenth of 50,000 cars, and trims the heap. Returns their offsets.
 fn run_rush_hour(edit heap: Heap) -> List<Int> {
-  var kept = List<Root>()
-  roots =
-    List.filled_by(50_000, number => heap.add_root(heap.allocate(1, [none], [u32(number); 6])))
-  for number, root in take roots {
-    if number % 10 == 0 { kept.push(root) } else { heap.remove_root(root) }
-  }
-
+  kept = thin_out_roots(edit heap, make_rooted_cars(edit heap, 50_000), 0, 10)
   heap.trim()
   kept.map(root => heap.offset(heap.root(root)))
 }

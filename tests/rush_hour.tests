@@ -1,7 +1,8 @@
 // Heaps that grow and shrink.
 
 import ../markregion { Heap, OutOfMemory }
-import ./cars { Chain, after_rush_hour, change_lanes, follow, kib, mib }
+import ../fixtures/cars { Chain, after_rush_hour, change_lanes }
+import ../fixtures/common { follow, kib, mib }
 
 test "a heap starts at its least size, and garbage doesn't make it grow" {
   least = each(32 * kib, mib)
