@@ -1,30 +1,18 @@
 // Makes room for 200 MiB in a heap of 1 GiB, where every fourth of 250,000 long routes survives.
 
 import markregion { Heap }
+import ../fixtures/common { check, mib }
+import ../fixtures/routes { Depot }
 
 fn main() {
-  (places, route_words) = (250_000, 1000)
   start = Clock.monotonic()
-  var heap = Heap.new(1 << 30)
-  table = heap.add_root(heap.allocate_blank(0, places, 0))
-  for place in 0..places {
-    route = heap.allocate_blank(1, 0, route_words)
-    heap.data(route).fill(u32(place))
-    heap.set_ref(heap.root(table), place, route)
-  }
-
-  for place in 0..places {
-    if place % 4 != 3 { heap.set_ref(heap.root(table), place, none) }
-  }
-
-  heap.collect()
-  _ = heap.allocate_blank(0, 0, (200 << 20) / 4)
-  for place in 3..places by 4 {
-    route = heap.ref(heap.root(table), place) else panic("a route was lost")
-    if heap.data(route) != List.filled(route_words, u32(place)) { panic("a route has changed") }
-  }
+  var depot = Depot.filled(Heap.new(1024 * mib), 250_000, 1000)
+  depot.thin_out(3, 4)
+  depot.heap.collect()
+  _ = depot.heap.allocate_blank(0, 0, 200 * mib / 4)
+  check(depot.has_its_routes(), "each route keeps its data")
 
   elapsed = Clock.monotonic() - start
-  Console.print("long routes: {elapsed}, {heap.stats}")
-  if elapsed >= 10s { panic("it should take under ten seconds") }
+  Console.print("long routes: {elapsed}, {depot.heap.stats}")
+  check(elapsed < 10s, "it takes under ten seconds")
 }

@@ -3,6 +3,7 @@
 import ../markregion { Heap, OutOfMemory }
 import ../fixtures/cars { Chain, after_rush_hour, change_lanes }
 import ../fixtures/common { follow, kib, mib }
+import ../fixtures/routes { Depot }
 
 test "a heap starts at its least size, and garbage doesn't make it grow" {
   least = each(32 * kib, mib)
@@ -81,38 +82,28 @@ test "the smallest heap grows to hold half of a limit of 256 KiB" {
 }
 
 test "a trim moves scattered routes down, and every way to one still leads to one copy" {
-  var heap = Heap.between(mib, 256 * mib)
-  table = heap.add_root(heap.allocate_blank(0, 15_000, 0))
-  for place in 0..15_000 {
-    route = heap.allocate(3, [none, none], [u32(place); 1000])
-    heap.set_ref(heap.root(table), place, route)
-  }
-
+  var depot = Depot.filled(Heap.between(mib, 256 * mib), 15_000, 1000, ref_count: 2)
+  depot.thin_out(1499, 1500)
   places = List.filled_by(10, number => 1500 * number + 1499)
-  for place in 0..15_000 {
-    if not places.has(place) { heap.set_ref(heap.root(table), place, none) }
-  }
-
   for number, place in places {
-    car = heap.allocate(1, [follow(heap, heap.root(table), place)], [u32(number); 6])
-    route = follow(heap, car, 0)
-    heap.set_ref(route, 0, follow(heap, heap.root(table), places[(number + 1) % 10]))
-    heap.set_ref(route, 1, car)
+    car = depot.heap.allocate(1, [depot.route(place)], [u32(number); 6])
+    route = follow(depot.heap, car, 0)
+    depot.heap.set_ref(route, 0, depot.route(places[(number + 1) % 10]))
+    depot.heap.set_ref(route, 1, car)
   }
 
-  size = heap.size()
-  offsets = places.map(place => heap.offset(follow(heap, heap.root(table), place)))
-  heap.collect()
-  expect places.map(place => heap.offset(follow(heap, heap.root(table), place))) == offsets
-  expect heap.size() == size
+  (size, offsets) = (depot.heap.size(), depot.offsets())
+  depot.heap.collect()
+  expect depot.offsets() == offsets and depot.heap.size() == size
 
-  evacuated = heap.stats.evacuated
-  heap.trim()
+  evacuated = depot.heap.stats.evacuated
+  depot.heap.trim()
+  heap = depot.heap
   expect heap.size() == mib and heap.stats.shrinks == 1 and heap.stats.evacuated >= evacuated + 20
   for number, place in places {
-    route = follow(heap, heap.root(table), place)
+    route = depot.route(place)
     car = follow(heap, route, 1)
-    expect follow(heap, follow(heap, heap.root(table), places[(number + 9) % 10]), 0) == route
+    expect follow(heap, depot.route(places[(number + 9) % 10]), 0) == route
     expect follow(heap, car, 0) == route
     expect heap.data(route) == [u32(place); 1000] and heap.data(car) == [u32(number); 6]
     expect heap.offset(route) + 1005 <= mib / 4 and heap.offset(car) + 8 <= mib / 4
