@@ -1,19 +1,16 @@
 // Rule 5 for any mix of sizes: a heap of 256 KiB or more never refuses what leaves it half full.
 
 import random
-import ../markregion { Heap, Root }
+import ../markregion { Heap }
+import ./kept { Kept, words_of }
 
 // The most data words that each kind of object has. It has at least half as many.
 const sizes = [1, 8, 100, 511, 600, 1100, 2200, 4500, 20_000]
 
-type Kept { root: Root, data_words: Size, number: u32 }
-
 type City {
   heap: Heap,
   half: Int,  // Half of the heap's size, in words.
-  kept: List<Kept> = [],
-  live: Int = 0,  // The words of those, with their headers.
-  made: u32 = 0,
+  kept: Kept = Kept.new(),
 }
 
 fn City.new(edit rng: random.Rng) -> City {
@@ -24,29 +21,15 @@ fn City.new(edit rng: random.Rng) -> City {
   City { heap, half: bytes / 4 / 2 }
 }
 
-fn words_of(data_words: Size) -> Int {
-  data_words + if data_words < 512 { 1 } else { 3 }
-}
-
 // Returns false if the object is refused, which it may only be above half.
 fn City.add(edit self, data_words: Size) -> Bool {
   object = @heap.allocate_blank(0, 0, data_words) catch _ {
-    expect @live + words_of(data_words) > @half
+    expect @kept.words + words_of(data_words) > @half
     return false
   }
 
-  @made += 1
-  @heap.data(object).fill(@made)
-  @kept.push(Kept { root: @heap.add_root(object), data_words, number: @made })
-  @live += words_of(data_words)
+  @kept.add(edit @heap, object, data_words)
   true
-}
-
-fn City.drop(edit self, index: Int) {
-  Kept { root, data_words, number } = @kept.swap_remove(index)
-  expect @heap.data(@heap.root(root)) == List.filled(data_words, number)
-  @heap.remove_root(root)
-  @live -= words_of(data_words)
 }
 
 // Adds objects of up to three kinds, until one is refused.
@@ -63,12 +46,12 @@ fn City.fill(edit self, edit rng: random.Rng) {
 fn City.thin_out(edit self, edit rng: random.Rng, words: Int) {
   if rng.chance(0.5) {
     stripe = rng.between(512, 8192)
-    for index in reverse 0..@kept.size {
-      if @heap.offset(@heap.root(@kept[index].root)) / stripe % 2 == 0 { @drop(index) }
+    for index in reverse 0..@kept.objects.size {
+      if @kept.offset(@heap, index) / stripe % 2 == 0 { @kept.drop(edit @heap, index) }
     }
   }
 
-  while @live > words { @drop(rng.below(@kept.size)) }
+  @kept.thin_out(edit @heap, edit rng, words)
 }
 
 test "whatever a heap held earlier, any mix of sizes can fill it to half" (seed: u32) {
@@ -80,14 +63,14 @@ test "whatever a heap held earlier, any mix of sizes can fill it to half" (seed:
     if rng.chance(0.5) { city.heap.collect() }
 
     // One object takes all that's left of the half. No object has 513 or 514 words.
-    left = city.half - city.live
+    left = city.half - city.kept.words
     if rng.chance(0.7) {
       expect city.add(if left >= 515 { left - 3 } else { min(left - 1, 511) })
     }
   }
 
   city.heap.collect()
-  expect city.heap.stats.live_bytes == 4 * city.live
+  expect city.heap.stats.live_bytes == 4 * city.kept.words
   city.thin_out(edit rng, 0)
 }
 
@@ -109,11 +92,11 @@ fn compare_with_tidy_heap(seed: u32) {
   var rng = random.new(seed), city = City.new(edit rng)
   (route, garbage) = (sizes[rng.between(4, sizes.size - 1)], sizes[rng.between(2, sizes.size - 1)])
   filled = city.half * rng.between(150, 200) / 100
-  while city.live < filled and city.add(rng.between(max(route / 2, 512), route)) {}
+  while city.kept.words < filled and city.add(rng.between(max(route / 2, 512), route)) {}
   city.thin_out(edit rng, rng.below(city.half - words_of(garbage)))
 
   var tidy = City { heap: Heap.new(8 * city.half), half: city.half }
-  for kept in city.kept { expect tidy.add(kept.data_words) }
+  for object in city.kept.objects { expect tidy.add(object.data_words) }
   expect city.churn(seed, garbage) <= 3 * tidy.churn(seed, garbage) + 10
   city.thin_out(edit rng, 0)
 }

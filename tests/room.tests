@@ -1,9 +1,8 @@
 // Rule 5: a heap of about twice the live data is enough, whatever it held earlier.
 
 import random
+import ../fixtures/common { kib }
 import ../markregion { Heap, Root }
-
-const kib = 1024
 
 // A heap whose small objects all have one size.
 type Town { heap: Heap, bytes: Int, car_words: Size, cars: List<Root> = [] }

@@ -1,24 +1,21 @@
 // Checks a heap's size after every call against the rules in README.md, for any mix of objects.
 
 import random
-import ../markregion { Heap, Root }
+import ../fixtures/common { kib }
+import ../markregion { Heap }
+import ./kept { Kept, words_of }
 
-const kib = 1024
 const block = 8 * kib
 
 // The most data words that each kind of object has. It has at least half as many.
 const sizes = [16, 100, 511, 600, 1100, 4500, 20_000, 150_000]
-
-type Kept { root: Root, data_words: Size, number: u32 }
 
 // Its sizes are in bytes.
 type City {
   heap: Heap,
   least: Int,
   limit: Int,
-  kept: List<Kept> = [],
-  live: Int = 0,
-  made: u32 = 0,
+  kept: Kept = Kept.new(),
   needs: List<Int> = [],  // What each allocation that collected has found, at the present size.
   lowerings: Int = 0,     // How many new limits have shrunk the heap.
   too_low: Int = 0,       // How many have been refused.
@@ -33,9 +30,7 @@ fn City.new(edit rng: random.Rng) -> City {
   City { heap, least: least * block, limit: limit * block }
 }
 
-fn bytes_of(data_words: Size) -> Int {
-  4 * (data_words + if data_words < 512 { 1 } else { 3 })
-}
+fn bytes_of(data_words: Size) -> Int { 4 * words_of(data_words) }
 
 fn City.bounded(self, bytes: Int) -> Int { max(bytes, 256 * kib).clamp(@least, @limit) }
 
@@ -44,7 +39,7 @@ fn City.is_fitting(self, need: Int) -> Bool {
 }
 
 fn City.add(edit self, data_words: Size) {
-  (size, stats, need) = (@heap.size(), @heap.stats, @live + bytes_of(data_words))
+  (size, stats, need) = (@heap.size(), @heap.stats, @kept.bytes() + bytes_of(data_words))
   made = some(@heap.allocate_blank(0, 0, data_words)) catch _ { none }
   has_collected = @heap.stats.collections > stats.collections
   if has_collected { @needs.push(need) }
@@ -70,17 +65,14 @@ fn City.add(edit self, data_words: Size) {
     return
   }
 
-  @made += 1
-  @heap.data(object).fill(@made)
-  @kept.push(Kept { root: @heap.add_root(object), data_words, number: @made })
-  @live = need
+  @kept.add(edit @heap, object, data_words)
 }
 
 fn City.trim(edit self) {
   (size, stats) = (@heap.size(), @heap.stats)
   @heap.trim()
-  expect @heap.size() <= min(size, @bounded(3 * @live))
-  expect @heap.size() == size or @is_fitting(@live)
+  expect @heap.size() <= min(size, @bounded(3 * @kept.bytes()))
+  expect @heap.size() == size or @is_fitting(@kept.bytes())
   @check_counts(size, stats)
 }
 
@@ -100,12 +92,12 @@ fn City.set_limit(edit self, bytes: Int) {
   if limit >= size {
     expect is_set and @heap.size() == size and @heap.stats == stats and @offsets() == offsets
   } else if is_set {
-    expect @is_fitting(@live) and @heap.stats.live_bytes == @live
+    expect @is_fitting(@kept.bytes()) and @heap.stats.live_bytes == @kept.bytes()
     @lowerings += 1
   } else {
-    expect @heap.size() == size and (2 * @live > limit or limit < 256 * kib)
+    expect @heap.size() == size and (2 * @kept.bytes() > limit or limit < 256 * kib)
     expect every index, offset in @offsets() {
-      @kept[index].data_words < 512 or offset == offsets[index]
+      @kept.objects[index].data_words < 512 or offset == offsets[index]
     }
 
     @too_low += 1
@@ -114,13 +106,15 @@ fn City.set_limit(edit self, bytes: Int) {
   @check_counts(size, stats)
 }
 
-fn City.offsets(self) -> List<Int> { @kept.map(kept => @heap.offset(@heap.root(kept.root))) }
+fn City.offsets(self) -> List<Int> {
+  List.filled_by(@kept.objects.size, index => @kept.offset(@heap, index))
+}
 
 // It's often close to the live data, where it may or may not be too low.
 fn City.pick_limit(self, edit rng: random.Rng) -> Int {
   bytes = match rng.below(4) {
-    0 => @live * rng.between(80, 130) / 100
-    1 => (2 * @live).round_up(block)
+    0 => @kept.bytes() * rng.between(80, 130) / 100
+    1 => (2 * @kept.bytes()).round_up(block)
     2 => rng.below(@heap.size() + block)
     else => @least + rng.below(250 * block)
   }
@@ -135,21 +129,14 @@ fn City.check_counts(edit self, size: Int, stats: markregion.Stats) {
   if @heap.size() == size { return }
 
   @needs.clear()
-  for kept in @kept {
-    expect 4 * @heap.offset(@heap.root(kept.root)) + bytes_of(kept.data_words) <= @heap.size()
+  for index, object in @kept.objects {
+    expect 4 * @kept.offset(@heap, index) + bytes_of(object.data_words) <= @heap.size()
   }
-}
-
-fn City.drop(edit self, index: Int) {
-  Kept { root, data_words, number } = @kept.swap_remove(index)
-  expect @heap.data(@heap.root(root)) == List.filled(data_words, number)
-  @heap.remove_root(root)
-  @live -= bytes_of(data_words)
 }
 
 // Drops objects at random, until at most this many bytes are live.
 fn City.thin_out(edit self, edit rng: random.Rng, bytes: Int) {
-  while @live > bytes { @drop(rng.below(@kept.size)) }
+  @kept.thin_out(edit @heap, edit rng, bytes / 4)
 }
 
 // Asks for several heapfuls of up to three kinds of object, and drops some at random whenever more
