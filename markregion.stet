@@ -125,7 +125,8 @@ pub fn Heap.between(least: Capacity, limit: Capacity) -> Heap uses Random {
   Heap.with_boundary(block_count, policy.first_boundary(block_count), limit / block_bytes)
 }
 
-// The tests use this to give a tiny heap a boundary that has to rise, as a large heap's does.
+// Makes every heap. Its sizes are in blocks. The tests call it directly, to give a tiny heap a
+// boundary that has to rise, as a large heap's does.
 internal fn Heap.with_boundary(block_count: Size, boundary: Size, limit: Size? = none) -> Heap {
   claim result.is_sound() and result.objects.is_empty()
 
@@ -832,7 +833,7 @@ fn Heap.allocate_or_retry(edit self, words: Int, remedy: fn(edit Heap) -> Bool) 
   }
 }
 
-// Packs sparse blocks together, straight after a collection. Returns whether fewer are left. It may
+// Evacuates the sparse blocks, straight after a collection. Returns whether fewer are left. It may
 // take several rounds of that to free a block.
 fn Heap.compact(edit self) -> Bool {
   claim @is_intact(old self)

@@ -4,6 +4,9 @@ import tasks
 
 const kib = 1024
 
+// A link with 30 data words takes 128 bytes, as each piece of `churn`'s garbage does.
+const links_per_block = 64
+
 test "an object holds what it was made with" {
   var heap = Heap.new(64 * kib)
   route = heap.allocate(1, [], [10, 20, 30])
@@ -266,7 +269,7 @@ test "the array grows far enough for an evacuation that takes more blocks than i
   }
 }
 
-test "a heap with a survivor in every line makes room again" {
+test "a heap with a survivor in every 128 bytes makes room again" {
   var heap = Heap.new(256 * kib), links: u32 = 1
   head = heap.add_root(heap.allocate(0, [none], [0]))
   while heap.stats.collections == 0 {
@@ -310,25 +313,29 @@ test "a small object is only refused once the blocks are over three quarters ful
 }
 
 // Fills a heap of 64 blocks with a chain that has every other block to itself.
-fn striped_heap() -> (Heap, Root) {
+fn heap_with_alternate_blocks() -> (Heap, Root) {
   var heap = Heap.new(512 * kib)
   head = heap.add_root(heap.allocate(0, [none], [u32(0); 30]))
-  for line in 1..62 * 64 {
-    if line / 64 % 2 == 0 { heap.push_link(head, [u32(line); 30]) } else { heap.churn(128) }
+  for link in 1..62 * links_per_block {
+    if link / links_per_block % 2 == 0 {
+      heap.push_link(head, [u32(link); 30])
+    } else {
+      heap.churn(128)
+    }
   }
 
   (heap, head)
 }
 
 test "full blocks are moved out of the way of a large object" {
-  var (heap, head) = striped_heap()
+  var (heap, head) = heap_with_alternate_blocks()
   chain = heap.chain(head)
   _ = heap.allocate_blank(0, 0, each(2, 10, 30) * 2048)
   expect heap.chain(head) == chain
 }
 
 test "scattered free blocks don't make every large object cost a collection" {
-  var (heap, head) = striped_heap()
+  var (heap, head) = heap_with_alternate_blocks()
   chain = heap.chain(head)
   for _ in 0..100 { _ = heap.allocate_blank(0, 0, 2 * 2048) }
   expect heap.stats.collections <= 10 and heap.chain(head) == chain
@@ -344,12 +351,12 @@ test "a large object that ends with its block takes nothing of the next" {
   expect heap.data(heap.root(first)).all(word => word == 1)
 }
 
-// Fills some of a heap's 64 blocks with a chain that has a quarter of every line.
-fn speckled_heap(blocks: Int) -> (Heap, Root) {
+// Fills some of a heap's 64 blocks with a chain that has a quarter of every 128 bytes.
+fn heap_with_sparse_blocks(blocks: Int) -> (Heap, Root) {
   var heap = Heap.new(512 * kib)
   head = heap.add_root(heap.allocate(0, [none], [u32(0); 30]))
-  for line in 1..blocks * 64 {
-    heap.push_link(head, [u32(line); 6])
+  for link in 1..blocks * links_per_block {
+    heap.push_link(head, [u32(link); 6])
     _ = heap.allocate_blank(0, 0, 23)
   }
 
@@ -357,7 +364,7 @@ fn speckled_heap(blocks: Int) -> (Heap, Root) {
 }
 
 test "compaction wins back most of the room, and not just enough for one object" {
-  var (heap, _) = speckled_heap(62)
+  var (heap, _) = heap_with_sparse_blocks(62)
   heap.churn(128)
   collections = heap.stats.collections
   heap.churn(180 * kib)
@@ -366,7 +373,7 @@ test "compaction wins back most of the room, and not just enough for one object"
 
 test "a large object can have nearly all the room that was between small ones" {
   (blocks, wanted) = each((62, 44), (20, 55))
-  var (heap, head) = speckled_heap(blocks)
+  var (heap, head) = heap_with_sparse_blocks(blocks)
   chain = heap.chain(head)
   _ = heap.allocate_blank(0, 0, wanted * 2048)
   expect heap.chain(head) == chain
@@ -376,7 +383,7 @@ test "one full block doesn't stand in the way of a large object" {
   var heap = Heap.new(512 * kib)
   heap.churn(160 * kib)
   head = heap.add_root(heap.allocate(0, [none], [u32(0); 30]))
-  for line in 1..64 { heap.push_link(head, [u32(line); 30]) }
+  for link in 1..links_per_block { heap.push_link(head, [u32(link); 30]) }
   chain = heap.chain(head)
   _ = heap.allocate_blank(0, 0, 60 * 2048)
   expect heap.chain(head) == chain
@@ -519,7 +526,7 @@ test "packing makes room for exactly the objects that it's tried for" {
 }
 
 test "sparse blocks that an earlier remedy left are compacted before the heap is packed" {
-  var (heap, head) = speckled_heap(62)
+  var (heap, head) = heap_with_sparse_blocks(62)
   chain = heap.chain(head)
   heap.collect()
   expect not policy.fits_once_packed(heap.space, 40 * block_words)

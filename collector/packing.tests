@@ -19,7 +19,7 @@ fn collected(kinds: [space.Kind], live: [(Int, Int)]) -> Space {
   }
 
   room.begin_collection([])
-  for (start, size) in live { room.mark_large(start, size) }
+  for (start, size) in live { room.mark_across_blocks(start, size) }
   room.sweep()
   expect room.blocks.map(block => block.kind) == kinds
   room

@@ -7,7 +7,7 @@ import ./space { Block, Space }
 
 // Evacuation only goes on to a new block when an object doesn't fit, so it puts at least this much
 // in each. A block with more in it may gain nothing by being evacuated.
-const packed_words = block_words - max_small_words
+const dense_words = block_words - max_small_words
 
 // A squeeze leaves a block alone unless at least this much of it is unused.
 const loose_words = block_words / 64
@@ -87,7 +87,8 @@ pub fn squeeze(space: Space, block_count: Size) -> Plan? {
   if unused < block_words { none } else { Plan { blocks, keep_free } }
 }
 
-// Whether a squeeze that freed this many blocks did more than shuffle objects that pack badly.
+// Whether a squeeze that freed this many blocks did more than shuffle objects that divide a
+// block badly.
 pub fn has_paid(plan: Plan, freed: Int) -> Bool {
   freed * block_words > plan.blocks.size * loose_words
 }
@@ -170,8 +171,8 @@ pub proof fn half_always_fits(space: Space, words: Int) {
 
   claim fits_once_packed(space, words)
 
-  prove packed_words * space.blocks.count(block => block.kind == :small)
-    <= small + packed_words * sparse_count(space)
+  prove dense_words * space.blocks.count(block => block.kind == :small)
+    <= small + dense_words * sparse_count(space)
 }
 
 // Whether most of the free blocks are mixed in with small ones.
@@ -192,7 +193,7 @@ fn last_resort(space: Space) -> Int { max(space.reserve / 4, min_free) }
 
 // Whether a block is worth evacuating. One that was taken since the last collection has no count,
 // and is left alone.
-fn is_sparse(block: Block, most_live: Int = packed_words) -> Bool {
+fn is_sparse(block: Block, most_live: Int = dense_words) -> Bool {
   block.kind == :small and 0 < block.live_words <= most_live
 }
 
@@ -204,7 +205,7 @@ fn sparsest(
   blocks: [Block],
   room: Int,
   expected_words: fn(Int) -> Int,
-  most_live: Int = packed_words,
+  most_live: Int = dense_words,
 ) -> List<Int> {
   var sparse = List<Int>()
   for index, block in blocks {
@@ -215,11 +216,11 @@ fn sparsest(
   var words = 0
   for count, index in sparse {
     words += expected_words(blocks[index].live_words)
-    if words > room * packed_words { return sparse[..count] }
+    if words > room * dense_words { return sparse[..count] }
   }
 
   sparse
 }
 
 // The most free blocks that evacuating this many blocks can take.
-pub fn most_needed(blocks: Size) -> Size { (blocks * block_words).ceil_div(packed_words) }
+pub fn most_needed(blocks: Size) -> Size { (blocks * block_words).ceil_div(dense_words) }

@@ -439,7 +439,8 @@ pub inline fn Space.mark(edit self, start: Size, words: Size) {
   @blocks[start / block_words].live_words += u16(words)
 }
 
-pub fn Space.mark_large(edit self, start: Int, words: Int) {
+// Marks the lines of a live range that may cross blocks.
+pub fn Space.mark_across_blocks(edit self, start: Int, words: Int) {
   claim keeps_marks(old self, self)
   claim every word in start..start + words {
     if is_in_use(old @blocks, word) { @is_kept(word) }
@@ -493,7 +494,7 @@ pub fn Space.unmarked_words(self) -> Int {
   (@blocks.size - @reserve) * block_words - used_lines * line_words
 }
 
-// After a collection, the room that there would be if the small objects were packed together.
+// After a collection, the room that there would be if the small objects were compacted.
 pub fn Space.unused_words(self) -> Int {
   var unused = (@free_blocks - @reserve) * block_words
   for block in @blocks {

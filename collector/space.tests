@@ -28,7 +28,7 @@ test "a hole that a short object skips is still used in the end" {
   expect space.allocate(8) == 0
 }
 
-test "large objects are packed by lines, in blocks that have no small ones" {
+test "large objects take whole lines, in blocks that have no small ones" {
   var space = Space.new(4, 0, 4)
   expect space.allocate(1) == 4 * block_words - 1
   expect space.allocate(513) == 0 and space.allocate(2999) == 516 and space.allocate(2628) == 3516
@@ -45,7 +45,7 @@ test "a large object goes back to a gap that a larger one passed over" {
   var space = Space.new(4, 0, 4)
   expect space.allocate(4 * block_words) == 0
   space.begin_collection([])
-  space.mark_large(1024, 1024)
+  space.mark_across_blocks(1024, 1024)
   space.sweep()
   expect space.allocate(3 * block_words) == block_words and space.allocate(1024) == 0
 }
@@ -54,8 +54,8 @@ test "a gap runs through small blocks, and into the large ones at its ends" {
   var space = Space.new(4, 0, 4)
   _ = space.allocate(4 * block_words)
   space.begin_collection([])
-  space.mark_large(600, 1000)
-  space.mark_large(3 * block_words + 400, block_words - 400)
+  space.mark_across_blocks(600, 1000)
+  space.mark_across_blocks(3 * block_words + 400, block_words - 400)
   space.sweep()
   _ = space.allocate(1)
   gap = 3 * block_words + 400 - 1600
@@ -67,8 +67,8 @@ test "the room that's unmarked is all that large and small objects leave, less t
   var space = Space.new(5, 1, 5)
   _ = space.allocate(4 * block_words)
   space.begin_collection([])
-  space.mark_large(600, 1000)
-  space.mark_large(3 * block_words + 400, block_words - 400)
+  space.mark_across_blocks(600, 1000)
+  space.mark_across_blocks(3 * block_words + 400, block_words - 400)
   space.sweep()
   expect space.large_words() == 1000 + block_words - 400
   expect space.unmarked_words() == 4 * block_words - space.large_words()

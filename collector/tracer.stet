@@ -378,7 +378,7 @@ fn Tracer.visit_in_place(edit self, edit words: [u32], edit room: Space, at: u32
   }
 
   words[at] = objects.with_other_mark(words[at])
-  room.mark_large(at - shape.refs, shape.words())
+  room.mark_across_blocks(at - shape.refs, shape.words())
   Slots { from: u32(at - shape.refs), to: at }
 }
 

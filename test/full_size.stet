@@ -26,7 +26,7 @@ fn run_traffic() {
   check(city.heap.stats.collections <= 30, "the heap doesn't thrash")
 }
 
-// Objects that die in a random order leave a survivor in nearly every line.
+// Objects that die in a random order leave survivors scattered all over the heap.
 fn run_random_deaths() {
   (live, heap_bytes) = (3_000_000, 138 << 20)
   start = Clock.monotonic()

@@ -101,7 +101,7 @@ test "a Ref that has expired panics, whatever made it expire and however it's us
   expect message == "this Ref has expired, or is from another heap"
 }
 
-test "a Ref is still current after any call but an allocation or a collection" {
+test "a Ref is still current after any call but an allocation, a collection, a trim or a new limit" {
   use = each(RefUse.all)
   var heap = Heap.new(64 << 10)
   car = new_car(edit heap)

@@ -25,9 +25,9 @@ type Room = Int where 0 <= it <= 2
 table ObjectSize | data_words: Size {
   empty          | 0
   tiny           | 3
-  under_a_line   | 22
-  over_a_line    | 40
-  several_lines  | 170
+  short          | 22
+  medium         | 40
+  long           | 170
   nearly_large   | 510  // It's large if it has two references.
   over_a_block   | 2100
   nearly_wide    | 8190
