@@ -1,13 +1,13 @@
 // Lets the tests in tests/ reach what the policy seldom does by itself.
 
-// Collects, and evacuates the small blocks that `is_chosen` picks into at most `room` free ones.
-internal fn evacuate(edit heap: Heap, room: Size, is_chosen: fn(Int) -> Bool) {
+// Collects, and evacuates the small blocks that `is_chosen` picks into at most this many free ones.
+internal fn evacuate(edit heap: Heap, destinations: Size, is_chosen: fn(Int) -> Bool) {
   var blocks = List<Int>()
   for index, block in heap.space.blocks {
     if block.kind == :small and is_chosen(index) { blocks.push(index) }
   }
 
-  heap.collect_by(Plan { blocks, keep_free: max(heap.space.free_blocks - room, 0) })
+  heap.collect_by(Plan { blocks, keep_free: max(heap.space.free_blocks - destinations, 0) })
 }
 
 // Collects, and then packs the heap whether it needs it or not.

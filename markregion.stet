@@ -13,11 +13,12 @@ import ./collector/lists
 import ./collector/objects { Mark, Shape, null }
 import ./collector/packing { Moves }
 import ./collector/policy { Plan }
+import ./collector/room
 import ./collector/roots { RootEntry, Roots }
 import ./collector/sizing { Sizing }
 import ./collector/space { Space }
 import ./collector/tracer
-import ./collector/waste { Room, Waste }
+import ./collector/waste { Unused, Waste }
 
 const block_bytes = block_words * word_bytes
 const max_blocks = objects.max_heap_words / block_words
@@ -130,7 +131,7 @@ pub fn Heap.between(least: Capacity, limit: Capacity) -> Heap uses Random {
 internal fn Heap.with_boundary(block_count: Size, boundary: Size, limit: Size? = none) -> Heap {
   claim result.is_sound() and result.objects.is_empty()
 
-  space = Space.new(block_count, policy.reserve(block_count), boundary)
+  space = Space.new(block_count, room.reserve(block_count), boundary)
   sizing = Sizing { least: block_count, limit: limit else block_count }
   id = spread(Random.below(Int.max_value()))
 
@@ -557,12 +558,12 @@ fn Heap.compact_into(edit self, block_count: Size) -> Bool {
   claim @is_intact(old self)
   claim @epoch >= old @epoch and @keeps_size(old self)
 
-  if @space.live_words() > policy.usable_blocks(block_count) * block_words { return false }
+  if @space.live_words() > room.words_when_empty(block_count) { return false }
 
   @compact_fully()
   while @squeeze(block_count) {}
 
-  policy.blocks_to_spare(@space, block_count) >= 0
+  room.blocks_once_shrunk(@space, block_count) >= 0
 }
 
 fn Heap.collect_by(edit self, plan: Plan) {
@@ -660,7 +661,7 @@ fn Heap.make_room(edit self, shape: Shape) -> Int? {
   fits = shape.is_large() and @raise_boundary_for(words)
   if fits and @stats.collections == collections { return @take_room(words) }
 
-  missed = Room.of(@space)
+  missed = Unused.of(@space)
   if not fits { @collect() }
 
   (size, need) = (@space.blocks.size, @space.live_words() + words)
@@ -682,7 +683,7 @@ fn Heap.allocate_by_resizing(edit self, shape: Shape, block_count: Size) -> Int?
   words = shape.words()
   if @take_room(words) is some(start) { return start }
   if shape.is_large() and @raise_boundary_for(words) { return @take_room(words) }
-  @allocate_by_moving(shape, Room {})
+  @allocate_by_moving(shape, Unused {})
 }
 
 // Adds free blocks at the top, which moves nothing.
@@ -715,7 +716,7 @@ fn Heap.shrink(edit self, block_count: Size) {
 fn Heap.resize_space(edit self, block_count: Size, boundary: Size) {
   claim @is_intact(old self)
 
-  @space.resize(block_count, policy.reserve(block_count), boundary)
+  @space.resize(block_count, room.reserve(block_count), boundary)
   @waste = Waste.new()
   @sizing.lulls = 0
 }
@@ -734,7 +735,7 @@ fn Heap.replace_array(edit self) {
 
 // Does all that can be done to make room, straight after a collection. `missed` is the room that
 // was unused before that.
-fn Heap.allocate_by_moving(edit self, shape: Shape, missed: Room) -> Int? {
+fn Heap.allocate_by_moving(edit self, shape: Shape, missed: Unused) -> Int? {
   claim @is_intact(old self)
   claim if result is some(start) and (old self).is_sound() { @has_room(start, shape.words()) }
   claim @epoch >= old @epoch and @keeps_size(old self)
@@ -783,7 +784,7 @@ fn Heap.raise_boundary_for(edit self, words: Int) -> Bool {
   claim @epoch >= old @epoch and @keeps_size(old self)
 
   // An object that can never fit mustn't make the heap use more memory.
-  if words > (@space.blocks.size - @space.reserve) * block_words { return false }
+  if words > room.words_when_empty(@space.blocks.size) { return false }
 
   while @space.boundary < @space.blocks.size {
     spec earlier = self

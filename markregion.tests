@@ -231,10 +231,10 @@ test "an evacuation that runs out of room at any point leaves the heap whole" {
     heap.set_root(head, link)
   }
 
-  room = each(0..5)
-  keep_free = heap.space.free_blocks - room
+  destinations = each(0..5)
+  keep_free = heap.space.free_blocks - destinations
   heap.collect_by(Plan { blocks: [7, 8, 9, 10, 11], keep_free })
-  expect heap.stats.evacuated == room * (2048 / 10) + Int(room > 0)
+  expect heap.stats.evacuated == destinations * (2048 / 10) + Int(destinations > 0)
   expect heap.stats.stranded == 1000 - heap.stats.evacuated
 
   for _ in 0..2 {
@@ -515,9 +515,9 @@ test "packing makes room for exactly the objects that it's tried for" {
   }
 
   // Of the 32 blocks, two are spare and the car has one.
-  room = 29 * block_words - routes * (513 + 2 * routes).round_up(lines.line_words)
+  left = 29 * block_words - routes * (513 + 2 * routes).round_up(lines.line_words)
   offset = heap.offset(heap.root(kept[0]))
-  _ = heap.allocate_blank(0, 0, room - 3 + extra) catch _ {
+  _ = heap.allocate_blank(0, 0, left - 3 + extra) catch _ {
     expect extra == 1 and heap.offset(heap.root(kept[0])) == offset
     return
   }

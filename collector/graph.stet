@@ -10,7 +10,7 @@ part proofs/graph
 import ./lines
 import ./objects { Shape, max_heap_words, null }
 import ./packing { Moves }
-import ./space { Space }
+import ./space { Space, is_for, is_in_one_block }
 import ./tracer
 
 // `at` is the offset of the header, or is negative once the object has been freed.
@@ -59,7 +59,7 @@ pub spec fn fits(object: Object, size: Int) -> Bool {
   0 <= object.start()
     and object.end() <= size
     and object.at < max_heap_words
-    and (object.shape.is_large() or space.is_in_one_block(object.start(), object.shape.words()))
+    and (object.shape.is_large() or is_in_one_block(object.start(), object.shape.words()))
 }
 
 // Whether the array has a header for this object, with this mark.
@@ -80,11 +80,11 @@ pub spec fn is_whole(words: [u32], all: [Object], mark: u32) -> Bool {
 
 // Whether the allocator can't hand out any word of a live object, and large objects and small ones
 // are each in blocks of their own.
-pub spec fn are_taken(room: Space, all: [Object]) -> Bool {
+pub spec fn are_taken(space: Space, all: [Object]) -> Bool {
   every id in 0..all.size {
     if all[id].is_alive() {
       every word in all[id].start()..all[id].end() {
-        room.is_taken_for(word, all[id].shape.is_large())
+        space.is_taken_for(word, all[id].shape.is_large())
       }
     }
   }

@@ -8,7 +8,7 @@
 part proofs/packing
 
 import ./lines { Run, block_lines, block_words, line_words }
-import ./space { Block, Space }
+import ./space { Block, Space, is_in_one_block, is_of_kind }
 
 // The large objects from this old offset up to the next Shift went down by this many words.
 data Shift { from: u32, by: u32 }
@@ -50,26 +50,26 @@ pub fn Moves.has_brought(self, at: u32) -> Bool {
 }
 
 // Packs a heap, straight after a collection. A trace has to follow, to mark the lines again.
-pub fn pack(edit words: [u32], edit room: Space) -> Moves {
-  require room.blocks.size * block_words <= words.size
-  claim result.carries(old words, old room, words, room)
+pub fn pack(edit words: [u32], edit space: Space) -> Moves {
+  require space.blocks.size * block_words <= words.size
+  claim result.carries(old words, old space, words, space)
 
-  (homes, first_small) = raise_small_blocks(edit words, room.blocks)
-  (shifts, end) = slide_large_objects(edit words, room, homes)
-  room.lay_out(end.ceil_div(block_words), first_small, room.blocks.size)
+  (homes, first_small) = raise_small_blocks(edit words, space.blocks)
+  (shifts, end) = slide_large_objects(edit words, space, homes)
+  space.lay_out(end.ceil_div(block_words), first_small, space.blocks.size)
   Moves { homes, first_small, shifts }
 }
 
 // Packs a heap so that all its free blocks are at the top, above the extent.
-pub fn pack_down(edit words: [u32], edit room: Space) -> Moves {
-  require room.blocks.size * block_words <= words.size
-  claim result.carries(old words, old room, words, room)
+pub fn pack_down(edit words: [u32], edit space: Space) -> Moves {
+  require space.blocks.size * block_words <= words.size
+  claim result.carries(old words, old space, words, space)
 
-  (homes, first_small) = raise_small_blocks(edit words, room.blocks)
-  (shifts, end) = slide_large_objects(edit words, room, homes)
-  (large, small) = (end.ceil_div(block_words), room.blocks.size - first_small)
+  (homes, first_small) = raise_small_blocks(edit words, space.blocks)
+  (shifts, end) = slide_large_objects(edit words, space, homes)
+  (large, small) = (end.ceil_div(block_words), space.blocks.size - first_small)
   words.copy_items(first_small * block_words, large * block_words, small * block_words)
-  room.lay_out(large, large, large + small)
+  space.lay_out(large, large, large + small)
   Moves { homes, first_small, lowered: first_small - large, shifts }
 }
 
@@ -110,21 +110,29 @@ fn swap_blocks(edit words: [u32], low: Int, high: Int) {
 
 // Copies each run of used lines in the large blocks down to the end of the one before. Returns how
 // far they went, and where the last one ends.
-fn slide_large_objects(edit words: [u32], room: Space, homes: [u32]) -> (List<Shift>, Int) {
+fn slide_large_objects(edit words: [u32], space: Space, homes: [u32]) -> (List<Shift>, Int) {
   // So no run is copied over one that's still to come.
-  proved require keeps_order(room.blocks, homes), room.blocks.size * block_words <= words.size
-  claim has_slid(old words, room, homes, words, result.0, room.blocks.size * block_words, result.1)
+  proved require keeps_order(space.blocks, homes), space.blocks.size * block_words <= words.size
+  claim has_slid(
+    old words,
+    space,
+    homes,
+    words,
+    result.0,
+    space.blocks.size * block_words,
+    result.1,
+  )
 
   var shifts = List<Shift>(), end = 0
-  for index, block in room.blocks {
+  for index, block in space.blocks {
     if block.kind != :large { continue }
 
     var line = index * block_lines
     last = line + block_lines
     while line < last {
-      invariant has_slid(old words, room, homes, words, shifts, line * line_words, end)
+      invariant has_slid(old words, space, homes, words, shifts, line * line_words, end)
 
-      hole = room.find_hole(index, line, 1) else Run { first: last, end: last }
+      hole = space.find_hole(index, line, 1) else Run { first: last, end: last }
       (start, size) = (line * line_words, (hole.first - line) * line_words)
       if size > 0 {
         spec (earlier, earlier_shifts) = (words, shifts)
@@ -135,7 +143,7 @@ fn slide_large_objects(edit words: [u32], room: Space, homes: [u32]) -> (List<Sh
 
         proof slide_copies(
           old words,
-          room,
+          space,
           homes,
           earlier,
           earlier_shifts,
@@ -178,12 +186,12 @@ pub spec fn Moves.applied(self, at: u32) -> u32 {
 }
 
 // Whether a word is one that packing has to keep.
-pub spec fn is_carried(room: Space, word: Int) -> Bool {
-  space.is_of_kind(room.blocks, word, :small) or is_large_word(room, word)
+pub spec fn is_carried(space: Space, word: Int) -> Bool {
+  is_of_kind(space.blocks, word, :small) or is_large_word(space, word)
 }
 
-spec fn is_large_word(room: Space, word: Int) -> Bool {
-  space.is_of_kind(room.blocks, word, :large) and lines.is_marked(room.used, word / line_words)
+spec fn is_large_word(space: Space, word: Int) -> Bool {
+  is_of_kind(space.blocks, word, :large) and lines.is_marked(space.used, word / line_words)
 }
 
 // Whether each of those words has gone to a place of its own, in a block of the same kind, and is
@@ -198,7 +206,7 @@ pub spec fn Moves.carries(self, was: [u32], before: Space, words: [u32], after: 
       not is_carried(before, word)
         or (0 <= to < size
           and words[to] == was[word]
-          and space.is_of_kind(after.blocks, to, before.blocks[word / block_words].kind)
+          and is_of_kind(after.blocks, to, before.blocks[word / block_words].kind)
           and (is_large_word(before, word) or to % block_words == word % block_words))
     })
     and (every word in 0..size {
@@ -214,7 +222,7 @@ pub spec fn Moves.carries(self, was: [u32], before: Space, words: [u32], after: 
 }
 
 // Whether this word and the next may be of one object.
-pub spec fn are_neighbors(room: Space, word: Int) -> Bool {
-  (is_large_word(room, word) and is_large_word(room, word + 1))
-    or (space.is_of_kind(room.blocks, word, :small) and space.is_in_one_block(word, 2))
+pub spec fn are_neighbors(space: Space, word: Int) -> Bool {
+  (is_large_word(space, word) and is_large_word(space, word + 1))
+    or (is_of_kind(space.blocks, word, :small) and is_in_one_block(word, 2))
 }

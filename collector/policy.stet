@@ -3,6 +3,7 @@
 
 import ./lines { block_words }
 import ./objects { max_small_words }
+import ./room { min_free }
 import ./space { Block, Space }
 
 // Evacuation only goes on to a new block when an object doesn't fit, so it puts at least this much
@@ -12,19 +13,10 @@ const dense_words = block_words - max_small_words
 // A squeeze leaves a block alone unless at least this much of it is unused.
 const loose_words = block_words / 64
 
-// The fewest free blocks that compaction can always make progress with. Any two sparse blocks fit
-// in two, and leave at most one sparse. With one, it could only move a block from place to place.
-const min_free = 2
-
 pub data Plan {
   blocks: List<Int>,  // The blocks to empty. One that's free already stays free.
   keep_free: Int,     // Evacuation stops rather than leave fewer free blocks than this.
 }
-
-// How many of a heap's blocks are kept free to evacuate into.
-pub fn reserve(block_count: Size) -> Size { max(block_count / 32, min_free) }
-
-pub fn usable_blocks(block_count: Size) -> Int { block_count - reserve(block_count) }
 
 // Where the boundary starts. A heap of up to a few MiB has nothing to gain by leaving its top
 // unused.
@@ -55,9 +47,9 @@ pub fn guess(space: Space) -> Plan {
   claim result.keep_free >= if result.blocks.size > 1 { min_free } else { min_free - 1 }
 
   keep_free = last_resort(space)
-  room = space.free_blocks - keep_free
-  blocks = sparsest(space.blocks, max(room, 1), live => (live + block_words) / 2)
-  if room > 0 { return Plan { blocks, keep_free } }
+  destinations = space.free_blocks - keep_free
+  blocks = sparsest(space.blocks, max(destinations, 1), live => (live + block_words) / 2)
+  if destinations > 0 { return Plan { blocks, keep_free } }
 
   // One block's objects always fit in another, so the block that this borrows is paid back.
   Plan { blocks: blocks.first_items(1), keep_free: keep_free - 1 }
@@ -76,11 +68,12 @@ pub fn squeeze(space: Space, block_count: Size) -> Plan? {
   claim if result is some(plan) { plan.keep_free >= min_free }
 
   keep_free = last_resort(space)
-  room = space.free_blocks - keep_free
-  var blocks = sparsest(space.blocks, room, live => live, most_live: block_words - loose_words)
+  destinations = space.free_blocks - keep_free
+  var blocks =
+    sparsest(space.blocks, destinations, live => live, most_live: block_words - loose_words)
 
   // Three blocks' objects take four at worst, so a heap that fits already will still fit.
-  spare = blocks_to_spare(space, block_count)
+  spare = room.blocks_once_shrunk(space, block_count)
   if spare >= 0 { blocks.truncate(3 * spare) }
 
   unused = blocks.sum(index => block_words - space.blocks[index].live_words)
@@ -131,27 +124,14 @@ pub fn clearing(space: Space, words: Int) -> Plan? {
   Plan { blocks, keep_free: last_resort(space) }
 }
 
-// The unused room outside the small blocks and the reserve, which packing would put in one piece.
-pub fn room_once_packed(space: Space) -> Int {
-  small_blocks = space.blocks.count(block => block.kind == :small)
-  (space.blocks.size - space.reserve - small_blocks) * block_words - space.large_words()
-}
-
 // After a collection, whether packing would leave room for an object of this size.
 pub fn fits_once_packed(space: Space, words: Int) -> Bool {
-  room_once_packed(space) >= room_needed(words)
+  room.words_once_packed(space) >= words_needed(words)
 }
 
-// How much of that room an object of this size has to have.
-pub fn room_needed(words: Int) -> Int {
+// How much room in a packed heap an object of this size has to have.
+pub fn words_needed(words: Int) -> Int {
   if words > max_small_words { words } else { block_words }
-}
-
-// After a collection, how many blocks would be free besides the reserve, if the heap were packed
-// into this many. A heap mustn't shrink into its reserve, or it might never be compacted again.
-pub fn blocks_to_spare(space: Space, block_count: Size) -> Int {
-  small_blocks = space.blocks.count(block => block.kind == :small)
-  usable_blocks(block_count) - small_blocks - space.large_words().ceil_div(block_words)
 }
 
 // The arithmetic behind rule 5. Once compaction is done, a heap of 256 KiB or more has room for
@@ -161,7 +141,7 @@ pub proof fn half_always_fits(space: Space, words: Int) {
   spec small =
     space.blocks.sum(block => if block.kind == :small { Int(block.live_words) } else { 0 })
 
-  require space.blocks.size >= 32, space.reserve == reserve(space.blocks.size)
+  require space.blocks.size >= 32, space.reserve == room.reserve(space.blocks.size)
   require sparse_count(space) <= 1
   require every block in space.blocks { block.kind != :small or block.live_words > 0 }
 
@@ -184,7 +164,7 @@ pub fn is_scattered(space: Space) -> Bool {
 // Whether a collection has left most of the unused room where objects of this size can't get at it.
 // The next one would then come too soon, and so would each one after that.
 pub fn is_fragmented(space: Space, words: Int) -> Bool {
-  2 * space.room_for(words) < space.unused_words()
+  2 * room.words_for(space, words) < room.words_once_compacted(space)
 }
 
 // The part of the reserve that a plan which may run out of room has to leave. With less, and a
@@ -199,11 +179,11 @@ fn is_sparse(block: Block, most_live: Int = dense_words) -> Bool {
 
 pub fn sparse_count(space: Space) -> Int { space.blocks.count(block => is_sparse(block)) }
 
-// Returns the emptiest small blocks, as many as are sure to fit in `room` free ones if each holds
-// the words that are expected from its count.
+// Returns the emptiest small blocks, as many as are sure to fit in this many free ones if each
+// holds the words that are expected from its count.
 fn sparsest(
   blocks: [Block],
-  room: Int,
+  free_blocks: Int,
   expected_words: fn(Int) -> Int,
   most_live: Int = dense_words,
 ) -> List<Int> {
@@ -216,7 +196,7 @@ fn sparsest(
   var words = 0
   for count, index in sparse {
     words += expected_words(blocks[index].live_words)
-    if words > room * dense_words { return sparse[..count] }
+    if words > free_blocks * dense_words { return sparse[..count] }
   }
 
   sparse

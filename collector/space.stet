@@ -14,9 +14,6 @@ const max_short_words = 64
 // An object's class is the power of two that its size rounds up to.
 const max_class = 9
 
-// About how many blocks `room_for` looks at.
-const sampled_blocks = 512
-
 // A block is `evacuating` during a collection that moves its objects out, and puts none in it.
 pub type Kind = free | small | large | evacuating
 
@@ -488,41 +485,9 @@ pub fn Space.large_words(self) -> Int {
   used_lines * line_words
 }
 
-// The room in all the lines that aren't in use, less the reserve.
-pub fn Space.unmarked_words(self) -> Int {
-  used_lines = @used[..@extent * block_groups].sum(group => group.count_ones())
-  (@blocks.size - @reserve) * block_words - used_lines * line_words
-}
-
-// After a collection, the room that there would be if the small objects were compacted.
-pub fn Space.unused_words(self) -> Int {
-  var unused = (@free_blocks - @reserve) * block_words
-  for block in @blocks {
-    if block.kind == :small { unused += block_words - block.live_words }
-  }
-
-  unused
-}
-
-// About how much of that room objects of this size can use as it is. A large heap has too many
-// holes to count, so it's judged by a sample of its blocks. A hole that's counted is always there.
-pub fn Space.room_for(self, words: Int) -> Int {
-  var room = (@free_blocks - @reserve) * block_words
-  if words > max_small_words { return room }
-
-  // The step is odd, so that it doesn't fall in with a pattern such as every other block.
-  step = (@extent / sampled_blocks) | 1
-  for index in 0..@extent by step {
-    if @blocks[index].kind != :small { continue }
-
-    var from = index * block_lines
-    while @find_hole(index, from, words.ceil_div(line_words)) is some(hole) {
-      room += (hole.end - hole.first) * line_words * step
-      from = hole.end
-    }
-  }
-
-  room
+// The room that all objects take, in whole lines.
+pub fn Space.used_words(self) -> Int {
+  @used[..@extent * block_groups].sum(group => group.count_ones()) * line_words
 }
 
 // Returns the number of blocks if none is small.

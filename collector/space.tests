@@ -63,7 +63,7 @@ test "a gap runs through small blocks, and into the large ones at its ends" {
   expect space.find_gap(gap) == 1600 and space.find_gap(gap + 1) is none
 }
 
-test "the room that's unmarked is all that large and small objects leave, less the reserve" {
+test "the room that's used is all that large and small objects take" {
   var space = Space.new(5, 1, 5)
   _ = space.allocate(4 * block_words)
   space.begin_collection([])
@@ -71,8 +71,8 @@ test "the room that's unmarked is all that large and small objects leave, less t
   space.mark_across_blocks(3 * block_words + 400, block_words - 400)
   space.sweep()
   expect space.large_words() == 1000 + block_words - 400
-  expect space.unmarked_words() == 4 * block_words - space.large_words()
-  expect with_holes([(32, 64), (160, 192)]).unmarked_words() == 64
+  expect space.used_words() == space.large_words()
+  expect with_holes([(32, 64), (160, 192)]).used_words() == block_words - 64
 }
 
 test "allocation leaves the reserve free" {

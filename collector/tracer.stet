@@ -11,7 +11,7 @@ import ./lines
 import ./objects { Mark, null }
 import ./packing { Moves }
 import ./roots { RootEntry, Roots }
-import ./space { Cursor, Space }
+import ./space { Cursor, Space, is_for, is_in_one_block, is_in_use, is_of_kind, keeps_marks }
 
 // How many references wait between being prefetched and being followed. Tracing is mostly cache
 // misses, and this lets them overlap.
@@ -350,13 +350,13 @@ fn Tracer.evacuate(
 }
 
 // Visits an object that this trace doesn't move: a large one, or any after a packing.
-fn Tracer.visit_in_place(edit self, edit words: [u32], edit room: Space, at: u32) -> Slots {
+fn Tracer.visit_in_place(edit self, edit words: [u32], edit space: Space, at: u32) -> Slots {
   spec object = Object { at, shape: objects.shape_of(old words, at) }
   claim identical(self, Tracer { ..old self, counts: @counts })
   claim if graph.fits(object, words.size) { is_moved(old words, object, words, at, @moves) }
-  claim space.keeps_marks(old room, room) and result.from == object.start() and result.to == at
+  claim keeps_marks(old space, space) and result.from == object.start() and result.to == at
   claim every word in object.start()..object.end() {
-    not space.is_in_use((old room).blocks, word) or room.is_kept(word)
+    not is_in_use((old space).blocks, word) or space.is_kept(word)
   }
 
   shape = objects.shape_of(words, at)
@@ -378,7 +378,7 @@ fn Tracer.visit_in_place(edit self, edit words: [u32], edit room: Space, at: u32
   }
 
   words[at] = objects.with_other_mark(words[at])
-  room.mark_across_blocks(at - shape.refs, shape.words())
+  space.mark_across_blocks(at - shape.refs, shape.words())
   Slots { from: u32(at - shape.refs), to: at }
 }
 
@@ -417,14 +417,15 @@ pub spec fn entries_follow(
   }
 }
 
-pub spec fn are_in_use(room: Space, all: [Object]) -> Bool {
+pub spec fn are_in_use(space: Space, all: [Object]) -> Bool {
   every id in 0..all.size {
-    not all[id].is_alive() or is_for(room, all[id].start(), all[id].end(), all[id].shape.is_large())
+    not all[id].is_alive()
+      or is_range_for(space, all[id].start(), all[id].end(), all[id].shape.is_large())
   }
 }
 
-pub spec fn are_kept(room: Space, all: [Object]) -> Bool {
+pub spec fn are_kept(space: Space, all: [Object]) -> Bool {
   every id in 0..all.size {
-    not all[id].is_alive() or is_kept(room, all[id].start(), all[id].end())
+    not all[id].is_alive() or is_range_kept(space, all[id].start(), all[id].end())
   }
 }

@@ -7,6 +7,7 @@
 
 import ./lines { block_words }
 import ./policy
+import ./room
 import ./space { Space }
 
 const percent_earned = 250
@@ -18,30 +19,33 @@ const patience = 3
 const most_remedies = 4
 
 // A heap's unused room, in words.
-pub data Room {
-  once_packed: Int = 0,  // What packing would put in one piece.
-  in_all: Int = 0,       // That and the holes in the small blocks.
+pub data Unused {
+  once_packed: Int = 0,    // What packing would put in one piece.
+  in_free_lines: Int = 0,  // That and the holes in the small blocks.
 }
 
-pub fn Room.of(space: Space) -> Room {
-  Room { once_packed: policy.room_once_packed(space), in_all: space.unmarked_words() }
+pub fn Unused.of(space: Space) -> Unused {
+  Unused {
+    once_packed: room.words_once_packed(space),
+    in_free_lines: room.words_in_free_lines(space),
+  }
 }
 
 // Whether a packed heap with this room wouldn't have had to collect for an object of this size.
-pub fn Room.would_hold(self, words: Int) -> Bool { @once_packed >= policy.room_needed(words) }
+pub fn Unused.would_hold(self, words: Int) -> Bool { @once_packed >= policy.words_needed(words) }
 
-// How much of `room` had been used, in percent, when an object of this size found `missed` left.
-fn percent_used(room: Room, missed: Room, words: Int) -> Int {
+// How much of `whole` had been used, in percent, when an object of this size found `missed` left.
+fn percent_used(whole: Unused, missed: Unused, words: Int) -> Int {
   if not missed.would_hold(words) { return 100 }
 
   // A packed heap would have had all of this left over if its objects were all of this size, but
   // perhaps none if they were mixed.
-  left_over = missed.once_packed % policy.room_needed(words) / 2
+  left_over = missed.once_packed % policy.words_needed(words) / 2
 
   // Large objects can't use the holes, so either kind of room may be the first to run out.
   max(
-    percent_gone(room.once_packed - left_over, missed.once_packed - left_over),
-    percent_gone(room.in_all - left_over, missed.in_all - left_over),
+    percent_gone(whole.once_packed - left_over, missed.once_packed - left_over),
+    percent_gone(whole.in_free_lines - left_over, missed.in_free_lines - left_over),
   )
 }
 
@@ -49,22 +53,22 @@ fn percent_gone(whole: Int, left: Int) -> Int {
   if whole <= left { 0 } else { 100 * (whole - left) / whole }
 }
 
-pub type Waste { words: Int = 0 }
+pub type Waste { debt: Int = 0 }  // It's in words.
 
 pub fn Waste.new() -> Waste { Waste {} }
 
 // Counts a collection that an object of this size has just caused, with `missed` still unused.
-pub fn Waste.add(edit self, space: Space, words: Int, missed: Room) {
+pub fn Waste.add(edit self, space: Space, words: Int, missed: Unused) {
   // An object that's too large to fit anyway says nothing about the gaps.
   if not policy.fits_once_packed(space, words) { return }
 
-  earned = percent_earned * percent_used(Room.of(space), missed, words) / 100
-  @words = max(@words + collection_cost(space) * (100 - earned) / 100, 0)
+  earned = percent_earned * percent_used(Unused.of(space), missed, words) / 100
+  @debt = max(@debt + collection_cost(space) * (100 - earned) / 100, 0)
 }
 
 // Counts the further collections that it took to make room for that object.
 pub fn Waste.add_remedies(edit self, space: Space, collections: Int) {
-  @words += collection_cost(space) * min(collections, most_remedies)
+  @debt += collection_cost(space) * min(collections, most_remedies)
 }
 
 // Packing may copy the whole heap. So one that's over half full runs up its debt more slowly, the
@@ -73,13 +77,13 @@ fn collection_cost(space: Space) -> Int {
   min(heapful(space) - space.live_words(), heapful(space) / 2)
 }
 
-pub fn Waste.calls_for_packing(self, space: Space) -> Bool { @words > patience * heapful(space) }
+pub fn Waste.calls_for_packing(self, space: Space) -> Bool { @debt > patience * heapful(space) }
 
 // Packing doesn't clear a half-empty heap's debt, since its large objects may soon be scattered
 // again. It only keeps the debt from outlasting its cause by long.
 pub fn Waste.note_packing(edit self, space: Space) {
   is_half_empty = 2 * space.live_words() <= heapful(space)
-  @words = if is_half_empty { min(@words, 2 * patience * heapful(space)) } else { 0 }
+  @debt = if is_half_empty { min(@debt, 2 * patience * heapful(space)) } else { 0 }
 }
 
 fn heapful(space: Space) -> Int { space.blocks.size * block_words }

@@ -16,11 +16,12 @@ type Step =
   | remove_root(u8)
   | garbage(u8)
   | collect
-  | evacuate(u8, Room)  // A mask that picks the blocks, and how many free ones they may go to.
+  // A mask that picks the blocks, and how many free ones they may go to.
+  | evacuate(u8, Destinations)
   | pack
   | trim
 
-type Room = Int where 0 <= it <= 2
+type Destinations = Int where 0 <= it <= 2
 
 table ObjectSize | data_words: Size {
   empty          | 0
@@ -119,9 +120,9 @@ fn Pair.apply(edit self, step: Step) {
       @heap.collect()
       expect @compare() == @heap.stats.live_objects
     }
-    :evacuate(mask, room) => {
+    :evacuate(mask, destinations) => {
       before = @heap.stats
-      markregion.evacuate(edit @heap, room, block => ((mask >> (block % 8)) & 1) == 1)
+      markregion.evacuate(edit @heap, destinations, block => ((mask >> (block % 8)) & 1) == 1)
       after = @heap.stats
       expect @compare() == after.live_objects
       if after.evacuated > before.evacuated and after.stranded > before.stranded { @cut_short += 1 }

@@ -12,13 +12,13 @@ spec fn moved_one(object: Object, moves: Moves) -> Object {
 }
 
 // Whether `to` is all of the object `from`, word for word, in blocks of its kind.
-spec fn has_arrived(was: [u32], from: Object, words: [u32], to: Object, room: Space) -> Bool {
+spec fn has_arrived(was: [u32], from: Object, words: [u32], to: Object, space: Space) -> Bool {
   to.shape == from.shape
     and to.is_alive()
     and fits(from, was.size)
     and fits(to, words.size)
     and (every word in to.start()..to.end() { words[word] == was[word - to.at + from.at] })
-    and every word in to.start()..to.end() { space.is_for(room.blocks, word, to.shape.is_large()) }
+    and every word in to.start()..to.end() { is_for(space.blocks, word, to.shape.is_large()) }
 }
 
 // Whether an object's words were all carried, and all by the same distance.

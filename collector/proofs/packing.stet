@@ -78,7 +78,7 @@ spec fn keeps_order(blocks: [Block], homes: [u32]) -> Bool {
 // nothing above that has changed.
 spec fn has_slid(
   raised: [u32],
-  room: Space,
+  space: Space,
   homes: [u32],
   words: [u32],
   shifts: [Shift],
@@ -92,25 +92,25 @@ spec fn has_slid(
     and are_in_order(shifts)
     and (every index in 0..shifts.size { shifts[index].from < done })
     and (every word in end..words.size { words[word] == raised[word] })
-    and (every word in done..room.blocks.size * block_words {
-      not space.is_of_kind(room.blocks, word, :large) or end <= swapped(homes, word)
+    and (every word in done..space.blocks.size * block_words {
+      not is_of_kind(space.blocks, word, :large) or end <= swapped(homes, word)
     })
     and (every word in 0..done {
       to = slid(shifts, word)
-      not is_large_word(room, word)
+      not is_large_word(space, word)
         or (0 <= to < end
           and swapped(homes, word) < raised.size
           and words[to] == raised[swapped(homes, word)])
     })
     and (every word in 0..done {
-      not is_large_word(room, word)
-        or not is_large_word(room, word + 1)
+      not is_large_word(space, word)
+        or not is_large_word(space, word + 1)
         or slid(shifts, word) + 1 == if word + 1 < done { slid(shifts, word + 1) } else { end }
     })
     and every later in 0..done {
       every earlier in 0..later {
-        not is_large_word(room, earlier)
-          or not is_large_word(room, later)
+        not is_large_word(space, earlier)
+          or not is_large_word(space, later)
           or slid(shifts, earlier) < slid(shifts, later)
       }
     }
@@ -118,7 +118,7 @@ spec fn has_slid(
 
 proof fn slide_copies(
   raised: [u32],
-  room: Space,
+  space: Space,
   homes: [u32],
   earlier: [u32],
   earlier_shifts: [Shift],
@@ -130,9 +130,9 @@ proof fn slide_copies(
 ) {
   spec from = swapped(homes, start)
 
-  require has_slid(raised, room, homes, earlier, earlier_shifts, start, end),
-    keeps_order(room.blocks, homes)
-  require size > 0, space.is_of_kind(room.blocks, start, :large), space.is_in_one_block(start, size)
+  require has_slid(raised, space, homes, earlier, earlier_shifts, start, end),
+    keeps_order(space.blocks, homes)
+  require size > 0, is_of_kind(space.blocks, start, :large), is_in_one_block(start, size)
   require words.size == earlier.size, 0 <= from, from + size <= words.size
   require every word in 0..words.size {
     words[word] == if end <= word < end + size { earlier[word - end + from] } else { earlier[word] }
@@ -144,5 +144,5 @@ proof fn slide_copies(
     or shifts == earlier_shifts
   require start - end == if shifts.size == 0 { 0 } else { shifts[shifts.size - 1].by }
 
-  claim has_slid(raised, room, homes, words, shifts, start + size, end + size)
+  claim has_slid(raised, space, homes, words, shifts, start + size, end + size)
 }

@@ -364,23 +364,23 @@ proof fn end_is_whole(progress: Progress, words: [u32], mark: Mark) {
 }
 
 // Whether the space has kept what was visited, and `destination` is room that no object has.
-spec fn Progress.has_room(self, room: Space, destination: Cursor) -> Bool {
+spec fn Progress.has_room(self, space: Space, destination: Cursor) -> Bool {
   opaque
 
-  are_in_use(room, @before)
-    and are_in_use(room, @after)
-    and are_kept(room, @after)
+  are_in_use(space, @before)
+    and are_in_use(space, @after)
+    and are_kept(space, @after)
     and @is_clear(destination.at, destination.end)
-    and is_for(room, destination.at, destination.end, false)
-    and space.is_in_one_block(destination.at, Int(destination.end) - destination.at)
+    and is_range_for(space, destination.at, destination.end, false)
+    and is_in_one_block(destination.at, Int(destination.end) - destination.at)
 }
 
-spec fn is_for(room: Space, start: Int, end: Int, is_large: Bool) -> Bool {
-  every word in start..end { space.is_for(room.blocks, word, is_large) }
+spec fn is_range_for(space: Space, start: Int, end: Int, is_large: Bool) -> Bool {
+  every word in start..end { is_for(space.blocks, word, is_large) }
 }
 
-spec fn is_kept(room: Space, start: Int, end: Int) -> Bool {
-  every word in start..end { room.is_kept(word) }
+spec fn is_range_kept(space: Space, start: Int, end: Int) -> Bool {
+  every word in start..end { space.is_kept(word) }
 }
 
 // No object is in a block that was free.
@@ -388,25 +388,25 @@ proof fn free_block_is_room(
   progress: Progress,
   earlier: Space,
   left: Cursor,
-  room: Space,
+  space: Space,
   block: Cursor,
 ) {
-  require progress.has_room(earlier, left), space.keeps_marks(earlier, room)
+  require progress.has_room(earlier, left), keeps_marks(earlier, space)
   require block.at % lines.block_words == 0, block.end == block.at + lines.block_words
   require every word in Int(block.at)..Int(block.end) {
-    not space.is_in_use(earlier.blocks, word) and space.is_of_kind(room.blocks, word, :small)
+    not is_in_use(earlier.blocks, word) and is_of_kind(space.blocks, word, :small)
   }
 
-  claim progress.has_room(room, block)
+  claim progress.has_room(space, block)
 }
 
 // Whether an object that goes to `home` is in blocks of its kind, and out of `destination`.
-spec fn Progress.has_room_at(self, room: Space, destination: Cursor, id: Int, home: Int) -> Bool {
+spec fn Progress.has_room_at(self, space: Space, destination: Cursor, id: Int, home: Int) -> Bool {
   0 <= id < @before.size
-    and @has_room(room, destination)
+    and @has_room(space, destination)
     and @can_move(id, home)
-    and is_for(
-      room,
+    and is_range_for(
+      space,
       @placed(id, home).start(),
       @placed(id, home).end(),
       @before[id].shape.is_large(),
@@ -420,43 +420,45 @@ spec fn Progress.placed(self, id: Int, home: Int) -> Object {
   Object { at: home, shape: @before[id].shape }
 }
 
-proof fn can_stay(progress: Progress, room: Space, destination: Cursor, id: Int) {
-  require progress.is_placed(), progress.has_room(room, destination), 0 <= id < progress.before.size
+proof fn can_stay(progress: Progress, space: Space, destination: Cursor, id: Int) {
+  require progress.is_placed(),
+    progress.has_room(space, destination),
+    0 <= id < progress.before.size
   require progress.before[id].is_alive(), not progress.after[id].is_alive()
-  claim progress.has_room_at(room, destination, id, progress.before[id].at)
+  claim progress.has_room_at(space, destination, id, progress.before[id].at)
 }
 
-proof fn can_go(progress: Progress, room: Space, hole: Cursor, left: Cursor, id: Int) {
-  require progress.is_placed(), progress.has_room(room, hole), 0 <= id < progress.before.size
+proof fn can_go(progress: Progress, space: Space, hole: Cursor, left: Cursor, id: Int) {
+  require progress.is_placed(), progress.has_room(space, hole), 0 <= id < progress.before.size
   require progress.before[id].is_alive(), not progress.after[id].is_alive()
   require left.at == hole.at + progress.before[id].shape.words(),
     left.at <= left.end,
     left.end == hole.end
   require left.at <= progress.was.size, not progress.before[id].shape.is_large()
-  claim progress.has_room_at(room, left, id, hole.at + progress.before[id].shape.refs)
+  claim progress.has_room_at(space, left, id, hole.at + progress.before[id].shape.refs)
 }
 
 proof fn visit_has_room(
   progress: Progress,
   earlier: Space,
-  room: Space,
+  space: Space,
   destination: Cursor,
   id: Int,
   home: Int,
 ) {
   require progress.is_placed(),
     progress.has_room_at(earlier, destination, id, home),
-    space.keeps_marks(earlier, room)
-  require is_kept(room, progress.placed(id, home).start(), progress.placed(id, home).end())
+    keeps_marks(earlier, space)
+  require is_range_kept(space, progress.placed(id, home).start(), progress.placed(id, home).end())
 
   spec next = progress.visited(id, home)
-  claim next.has_room(room, destination)
+  claim next.has_room(space, destination)
 }
 
-spec fn Tracer.is_sound(self, words: [u32], room: Space) -> Bool {
+spec fn Tracer.is_sound(self, words: [u32], space: Space) -> Bool {
   identical(@progress.moves, @moves)
     and @progress.agrees_with(words, @mark)
-    and @progress.has_room(room, @destination)
+    and @progress.has_room(space, @destination)
 }
 
 // Whether each range has some references, and they're all of visited objects.
