@@ -13,7 +13,7 @@ internal fn evacuate(edit heap: Heap, destinations: Size, is_chosen: fn(Int) -> 
 // Collects, and then packs the heap whether it needs it or not.
 internal fn pack(edit heap: Heap) {
   heap.collect()
-  heap.pack()
+  heap.pack(:free_in_middle)
 }
 
 // How many roots a collection has to look at, whether they have an object or not.

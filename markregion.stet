@@ -11,7 +11,7 @@ import ./collector/graph { Object }
 import ./collector/lines { block_words, word_bytes }
 import ./collector/lists
 import ./collector/objects { Mark, Shape, null }
-import ./collector/packing { Moves }
+import ./collector/packing { Layout, Moves }
 import ./collector/policy { Plan }
 import ./collector/room
 import ./collector/roots { RootEntry, Roots }
@@ -584,19 +584,14 @@ fn Heap.collect_by(edit self, plan: Plan) {
 }
 
 // Puts the large objects side by side and the free blocks together, straight after a collection.
-fn Heap.pack(edit self, is_shrinking: Bool = false) {
+fn Heap.pack(edit self, layout: Layout) {
   claim @is_intact(old self)
   claim @epoch > old @epoch and @keeps_size(old self)
 
   @waste.note_packing(@space)
   @fill_to(@space.blocks.size)
   spec grown = self
-  moves = if is_shrinking {
-    packing.pack_down(edit @words[front_margin..], edit @space)
-  } else {
-    packing.pack(edit @words[front_margin..], edit @space)
-  }
-
+  moves = packing.pack(edit @words[front_margin..], edit @space, layout)
   @objects = proof_only(graph.moved(@objects, moves))
   @roots.catch_up(moves)
 
@@ -705,7 +700,7 @@ fn Heap.shrink(edit self, block_count: Size) {
 
   // The unused blocks go first, since packing would fill the array as far as the last of them.
   @resize_space(@space.extent, 0)
-  @pack(is_shrinking: true)
+  @pack(:free_on_top)
   @resize_space(block_count, policy.shrunk_boundary(@space, block_count))
   if @words.size > array_size(block_count) { @replace_array() }
   @trim_held()
@@ -743,7 +738,9 @@ fn Heap.allocate_by_moving(edit self, shape: Shape, missed: Unused) -> Int? {
   words = shape.words()
   var uncharged = @stats.collections
   @waste.add(@space, words, missed)
-  if @waste.calls_for_packing(@space) and policy.fits_once_packed(@space, words) { @pack() }
+  if @waste.calls_for_packing(@space) and policy.fits_once_packed(@space, words) {
+    @pack(:free_in_middle)
+  }
 
   uncompacted = @stats.collections
   while policy.is_fragmented(@space, words) and @compact() {
@@ -818,7 +815,7 @@ fn Heap.allocate_by_packing(edit self, words: Int) -> Int? {
     if policy.sparse_count(@space) < 2 or not @compact() { return none }
   }
 
-  @pack()
+  @pack(:free_in_middle)
   @take_room(words)
 }
 

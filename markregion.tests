@@ -216,7 +216,7 @@ test "packing counts each object that it moves, once" {
   expect heap.offset(heap.root(car)) / block_words == 7 and heap.stats.evacuated == 2
   expect heap.ref(heap.root(car), 1) == heap.root(routes[2])
   expect heap.data(heap.root(routes[2])) == [u32(2); 997]
-  heap.pack()
+  heap.pack(:free_in_middle)
   expect heap.stats.evacuated == 2 and heap.stats.live_objects == 3
 }
 

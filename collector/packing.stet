@@ -10,6 +10,9 @@ part proofs/packing
 import ./lines { Run, block_lines, block_words, line_words }
 import ./space { Block, Space, is_in_one_block, is_of_kind }
 
+// Where a packing leaves the free blocks. On top, they're above the extent, and can be given up.
+pub type Layout = free_in_middle | free_on_top
+
 // The large objects from this old offset up to the next Shift went down by this many words.
 data Shift { from: u32, by: u32 }
 
@@ -50,27 +53,24 @@ pub fn Moves.has_brought(self, at: u32) -> Bool {
 }
 
 // Packs a heap, straight after a collection. A trace has to follow, to mark the lines again.
-pub fn pack(edit words: [u32], edit space: Space) -> Moves {
-  require space.blocks.size * block_words <= words.size
-  claim result.carries(old words, old space, words, space)
-
-  (homes, first_small) = raise_small_blocks(edit words, space.blocks)
-  (shifts, end) = slide_large_objects(edit words, space, homes)
-  space.lay_out(end.ceil_div(block_words), first_small, space.blocks.size)
-  Moves { homes, first_small, shifts }
-}
-
-// Packs a heap so that all its free blocks are at the top, above the extent.
-pub fn pack_down(edit words: [u32], edit space: Space) -> Moves {
+pub fn pack(edit words: [u32], edit space: Space, layout: Layout) -> Moves {
   require space.blocks.size * block_words <= words.size
   claim result.carries(old words, old space, words, space)
 
   (homes, first_small) = raise_small_blocks(edit words, space.blocks)
   (shifts, end) = slide_large_objects(edit words, space, homes)
   (large, small) = (end.ceil_div(block_words), space.blocks.size - first_small)
-  words.copy_items(first_small * block_words, large * block_words, small * block_words)
-  space.lay_out(large, large, large + small)
-  Moves { homes, first_small, lowered: first_small - large, shifts }
+  place = match layout {
+    :free_in_middle => first_small
+    :free_on_top => large
+  }
+
+  if place != first_small {
+    words.copy_items(first_small * block_words, place * block_words, small * block_words)
+  }
+
+  space.lay_out(large, place, place + small)
+  Moves { homes, first_small, lowered: first_small - place, shifts }
 }
 
 // Swaps whole blocks until the small ones are at the top, and the others are below them in their

@@ -32,7 +32,7 @@ fn numbered(blocks: Int) -> List<u32> { List.filled_by(blocks * block_words, wor
 test "large objects close up, even where one overlaps its old place" {
   live = [(0, 600), (604, 5000), (8000, 513)]
   var space = collected([:large, :large, :large, :large, :large], live), words = numbered(5)
-  moves = pack(edit words, edit space)
+  moves = pack(edit words, edit space, :free_in_middle)
   expect live.map(((start, _)) => moves.apply(u32(start))) == [0, 600, 5600]
   expect words[600..5600] == numbered(5)[604..5604] and words[5600..6113] == numbered(5)[8000..8513]
   expect not moves.has_brought(599) and moves.has_brought(600) and moves.apply(null) == null
@@ -42,7 +42,7 @@ test "large objects close up, even where one overlaps its old place" {
 test "a large object passes small blocks, though no block is free" {
   var space = collected([:small, :large, :large, :small], [(7, 2), (2052, 4092), (6200, 1)])
   var words = numbered(4)
-  moves = pack(edit words, edit space)
+  moves = pack(edit words, edit space, :free_in_middle)
   expect moves.apply(2052) == 0 and words[..4092] == numbered(4)[2052..6144]
   expect moves.apply(7) == 2 * block_words + 7 and words[2 * block_words + 7] == 7
   expect moves.apply(6200) == 6200 and not moves.has_brought(6200)
@@ -52,7 +52,7 @@ test "a large object passes small blocks, though no block is free" {
 test "packing down leaves the top free, and doesn't count a block that ends where it began" {
   var space = collected([:free, :small, :large, :free, :small], [(2050, 2), (4100, 600), (8200, 1)])
   var words = numbered(5)
-  moves = pack_down(edit words, edit space)
+  moves = pack(edit words, edit space, :free_on_top)
   expect moves.apply(4100) == 0 and words[..600] == numbered(5)[4100..4700]
   expect moves.apply(2050) == 2050 and words[2050] == 2050 and not moves.has_brought(2050)
   expect moves.apply(8200) == 4104 and words[4104] == 8200 and moves.has_brought(4104)
@@ -79,8 +79,8 @@ test "each live word is where the moves say, and no gap is left" (stretches: Str
 
   kinds.push(:free)
   var space = collected(kinds, live), words = numbered(kinds.size)
-  is_down = each(false, true)
-  moves = if is_down { pack_down(edit words, edit space) } else { pack(edit words, edit space) }
+  layout = each(Layout.all)
+  moves = pack(edit words, edit space, layout)
   for (start, size) in live {
     to = moves.apply(u32(start))
     for word in u32(start)..u32(start + size) {
@@ -93,6 +93,6 @@ test "each live word is where the moves say, and no gap is left" (stretches: Str
 
   (large, small) = (large_words.ceil_div(block_words), kinds.count(kind => kind == :small))
   expect space.free_blocks == kinds.size - large - small
-  first_free = if is_down { large + small } else { large }
+  first_free = if layout == :free_on_top { large + small } else { large }
   expect space.blocks[first_free..first_free + space.free_blocks].all(block => block.kind == :free)
 }
