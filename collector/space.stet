@@ -58,7 +58,7 @@ pub type Space {
   pub readonly used: List<u64>,  // The lines that were marked, or have been handed out since.
   pub readonly free_blocks: Int,
   pub readonly reserve: Int,  // Allocation leaves this many free blocks for evacuation.
-  pub readonly boundary: Int,
+  pub readonly boundary: Int = 0,
   pub readonly extent: Int = 0,  // No block from here up has been used since the last packing.
   cursor: Cursor = Cursor {},
 
@@ -67,8 +67,8 @@ pub type Space {
   overflow: Cursor = Cursor {},
 
   // Where the searches go on from. No block from `free_below` up to `free_from` is free.
-  free_below: Int,
-  free_from: Int,
+  free_below: Int = 0,
+  free_from: Int = 0,
 
   // Short objects share one pass over the holes, which keeps them in the order that they were made
   // in. The holes that it skips are found later, by a pass for each class. These are lines.
@@ -88,15 +88,22 @@ pub type Space {
 pub fn Space.new(block_count: Size, reserve: Size, boundary: Size) -> Space {
   require boundary <= block_count
 
-  Space {
+  var space = Space {
     blocks: List.filled(block_count, Block {}),
     used: List.filled(block_count * block_groups, u64(0)),
     free_blocks: block_count,
     reserve,
-    boundary,
-    free_below: boundary,
-    free_from: boundary,
   }
+
+  space.restart_searches(boundary)
+  space
+}
+
+// Gives up the holes that are being filled, and starts every search afresh, with this boundary.
+fn Space.restart_searches(edit self, boundary: Int) {
+  (@cursor, @overflow) = (Cursor {}, Cursor {})
+  (@shared_from, @class_from, @large_from) = (0, [0; max_class + 1], 0)
+  (@boundary, @free_below, @free_from) = (boundary, boundary, boundary)
 }
 
 // Returns the start of room for a small object, if it fits in the hole that's being filled, or it's
@@ -255,17 +262,11 @@ pub fn Space.resize(edit self, block_count: Size, reserve: Size, boundary: Size)
   require @extent <= block_count, boundary <= block_count
   claim @blocks.size == block_count and @extent == old @extent
 
-  free_blocks = @free_blocks + block_count - @blocks.size
-  self = Space {
-    blocks: resized(@blocks.take(), block_count, Block {}),
-    used: resized(@used.take(), block_count * block_groups, 0),
-    free_blocks,
-    reserve,
-    boundary,
-    extent: @extent,
-    free_below: boundary,
-    free_from: boundary,
-  }
+  @restart_searches(boundary)
+  @free_blocks += block_count - @blocks.size
+  @reserve = reserve
+  @blocks = resized(@blocks.take(), block_count, Block {})
+  @used = resized(@used.take(), block_count * block_groups, 0)
 }
 
 // Cuts or pads a table to this size, and leaves it no spare room.
@@ -453,22 +454,13 @@ pub fn Space.sweep(edit self) {
     if (old self).is_kept(word) { @is_taken_for(word, is_of_kind(old @blocks, word, :large)) }
   }
 
+  @restart_searches(@boundary)
   for edit block in @blocks {
     if block.kind == :evacuating { block.kind = :small }
     if block.live_words == 0 { block.kind = :free }
   }
 
-  free_blocks = @blocks.count(block => block.kind == :free)
-  self = Space {
-    blocks: @blocks.take(),
-    used: @used.take(),
-    free_blocks,
-    reserve: @reserve,
-    boundary: @boundary,
-    extent: @extent,
-    free_below: @boundary,
-    free_from: @boundary,
-  }
+  @free_blocks = @blocks.count(block => block.kind == :free)
 }
 
 pub fn Space.live_words(self) -> Int { @blocks.sum(block => Int(block.live_words)) }
