@@ -2,10 +2,13 @@
 //
 // An object has a tag, some references to other objects, and some 32-bit words of data. It lives
 // for as long as a root leads to it.
+//
+// This file has the calls. The steps behind them are in heap/, and the terms of their claims are in
+// rules.stet.
 
 pub module
 
-part rules, promises
+part heap/collecting, heap/making_room, heap/resizing, rules, promises
 
 import ./collector/graph { Object }
 import ./collector/lines { block_words, word_bytes }
@@ -28,9 +31,6 @@ const max_blocks = objects.max_heap_words / block_words
 // array.
 const front_margin: Int = 1024
 const back_margin: Int = 8192
-
-const mapped_words = lists.mapped_bytes / word_bytes
-const huge_page_words = (2 << 20) / word_bytes
 
 // A heap's size in bytes, from 32 KiB to 8 GiB, which is as far as an offset reaches.
 pub type Capacity = Int where 4 * block_bytes <= it <= max_blocks * block_bytes
@@ -152,24 +152,6 @@ pub fn Heap.size(self) -> Int { @space.blocks.size * block_bytes }
 
 // Returns how far the heap may grow, in bytes.
 pub fn Heap.limit(self) -> Int { @sizing.limit * block_bytes }
-
-fn array_size(blocks: Int) -> Int { front_margin + blocks * block_words + back_margin }
-
-// How many words of address space the array gets at the present size. A small heap gets no more
-// than it needs, since it could otherwise be given a whole huge page.
-fn Heap.reservation(self) -> Int {
-  words = array_size(@space.blocks.size)
-  is_exact = @sizing.least == @sizing.limit or words < huge_page_words
-  if is_exact { words } else { max(words, mapped_words) }
-}
-
-fn Heap.fill_to(edit self, blocks: Int) {
-  require blocks <= max_blocks
-  claim @is_intact(old self)
-  claim @words.size == max(old @words.size, array_size(blocks))
-
-  @words.grow_to(array_size(blocks), 0)
-}
 
 // Makes an object with these references and this data, and collects first if there's no room. The
 // objects in `refs` are kept through that, so they need no roots. The tag is yours to give a
@@ -550,328 +532,6 @@ pub fn Heap.set_limit(edit self, bytes: Capacity) fails LimitTooLow {
   }
 
   @sizing.limit = limit
-}
-
-// Moves the small objects together, straight after a collection. Returns whether the heap could
-// then shrink to this many blocks.
-fn Heap.compact_into(edit self, block_count: Size) -> Bool {
-  claim @is_intact(old self)
-  claim @epoch >= old @epoch and @keeps_size(old self)
-
-  if @space.live_words() > room.words_when_empty(block_count) { return false }
-
-  @compact_fully()
-  while @squeeze(block_count) {}
-
-  room.blocks_once_shrunk(@space, block_count) >= 0
-}
-
-fn Heap.collect_by(edit self, plan: Plan) {
-  // This holds for any plan, so no slip in the policy can lose an object.
-  claim @is_intact(old self)
-  claim @epoch > old @epoch and @stats.collections == old @stats.collections + 1
-  claim @keeps_size(old self)
-
-  @roots.tidy()
-  if not plan.blocks.is_empty() {
-    most_taken = min(policy.most_needed(plan.blocks.size), @space.free_blocks - plan.keep_free)
-    @fill_to(@space.extent_after(most_taken))
-  }
-
-  spec grown = self
-  @trace(plan, Moves.nothing())
-  prove @is_intact(grown)
-}
-
-// Puts the large objects side by side and the free blocks together, straight after a collection.
-fn Heap.pack(edit self, layout: Layout) {
-  claim @is_intact(old self)
-  claim @epoch > old @epoch and @keeps_size(old self)
-
-  @waste.note_packing(@space)
-  @fill_to(@space.blocks.size)
-  spec grown = self
-  moves = packing.pack(edit @words[front_margin..], edit @space, layout)
-  @objects = proof_only(graph.moved(@objects, moves))
-  @roots.catch_up(moves)
-
-  spec packed = self
-  spec ahead = graph.caught_up(@array(), @objects, moves)
-  proof if grown.is_sound() { packed_is_ready(grown, packed, moves) }
-  @trace(Plan { blocks: [], keep_free: 0 }, moves)
-  proof if grown.is_sound() { traced_is_intact(grown, packed, ahead, self) }
-}
-
-// Runs a collection, in an array that has grown far enough for the plan.
-fn Heap.trace(edit self, plan: Plan, take moves: Moves) {
-  spec was = graph.caught_up((old self).array(), old @objects, old moves)
-  claim if (old self).can_trace(was) {
-    @is_sound()
-      and @objects.size == (old @objects).size
-      and graph.survives(was, old @objects, @array(), @objects)
-      and @keeps_roots(old self)
-  }
-
-  claim @epoch > old @epoch and @stats.collections == old @stats.collections + 1
-  claim @keeps_size(old self)
-
-  @epoch += 1
-  @mark = objects.other_mark(@mark)
-  @space.begin_collection(plan.blocks)
-  counts = tracer.trace(
-    edit @words[front_margin..],
-    edit @space,
-    edit @roots,
-    edit @objects,
-    @mark,
-    plan.keep_free,
-    moves,
-  )
-  @space.sweep()
-  @stats.collections += 1
-  @stats.live_objects = counts.live
-  @stats.live_bytes = @space.live_words() * word_bytes
-  @stats.evacuated += counts.evacuated
-  @stats.stranded += counts.stranded
-}
-
-// Returns the start of some unused room, or none if it's time to collect.
-inline fn Heap.take_room(edit self, words: Int) -> Int? {
-  claim @is_intact(old self)
-  claim if result is some(start) and (old self).is_sound() { @has_room(start, words) }
-
-  @space.allocate(words)
-}
-
-// Collects, resizes the heap if that's due, and then returns the start of the room for an object,
-// if there is any.
-fn Heap.make_room(edit self, shape: Shape) -> Int? {
-  claim @is_intact(old self)
-  claim if result is some(start) and (old self).is_sound() { @has_room(start, shape.words()) }
-  claim @epoch >= old @epoch and @keeps_bounds(old self)
-
-  // Raising the boundary may take a collection, which counts toward resizing like any other.
-  words = shape.words()
-  collections = @stats.collections
-  fits = shape.is_large() and @raise_boundary_for(words)
-  if fits and @stats.collections == collections { return @take_room(words) }
-
-  missed = Unused.of(@space)
-  if not fits { @collect() }
-
-  (size, need) = (@space.blocks.size, @space.live_words() + words)
-  wanted = @sizing.review(size, need)
-  if wanted != size { return @allocate_by_resizing(shape, wanted) }
-  if fits { return @take_room(words) }
-  @allocate_by_moving(shape, missed) else @allocate_by_resizing(shape, @sizing.grown(size, need))
-}
-
-// Makes room in a heap of this many blocks. Returns none at once if that's the size it has.
-fn Heap.allocate_by_resizing(edit self, shape: Shape, block_count: Size) -> Int? {
-  claim @is_intact(old self)
-  claim if result is some(start) and (old self).is_sound() { @has_room(start, shape.words()) }
-  claim @epoch >= old @epoch and @space.blocks.size == block_count
-
-  if block_count == @space.blocks.size { return none }
-  if block_count > @space.blocks.size { @grow(block_count) } else { @shrink(block_count) }
-
-  words = shape.words()
-  if @take_room(words) is some(start) { return start }
-  if shape.is_large() and @raise_boundary_for(words) { return @take_room(words) }
-  @allocate_by_moving(shape, Unused {})
-}
-
-// Adds free blocks at the top, which moves nothing.
-fn Heap.grow(edit self, block_count: Size) {
-  claim @is_intact(old self)
-
-  @resize_space(block_count, @space.boundary)
-  @words.reserve_exact(@reservation() - @words.size)
-  @stats.growths += 1
-}
-
-// Moves everything to the bottom and gives up the top, straight after a collection. Compaction has
-// to leave few enough blocks for the new size, as it does for one of twice the need.
-fn Heap.shrink(edit self, block_count: Size) {
-  claim @is_intact(old self)
-  claim @epoch > old @epoch and @space.blocks.size == block_count
-
-  @compact_fully()
-
-  // The unused blocks go first, since packing would fill the array as far as the last of them.
-  @resize_space(@space.extent, 0)
-  @pack(:free_on_top)
-  @resize_space(block_count, policy.shrunk_boundary(@space, block_count))
-  if @words.size > array_size(block_count) { @replace_array() }
-  @trim_held()
-  @stats.shrinks += 1
-}
-
-// Changes the number of blocks, and forgets what was tallied at the old size.
-fn Heap.resize_space(edit self, block_count: Size, boundary: Size) {
-  claim @is_intact(old self)
-
-  @space.resize(block_count, room.reserve(block_count), boundary)
-  @waste = Waste.new()
-  @sizing.lulls = 0
-}
-
-// Gives the array back to the system, since a list can't give back only its end. Just the blocks
-// that are in use are copied, and the rest of the new array isn't filled until the old one has
-// gone.
-fn Heap.replace_array(edit self) {
-  claim @is_intact(old self)
-
-  var words = List<u32>()
-  words.reserve_exact(@reservation())
-  words.extend(@words[..array_size(@space.extent)])
-  @words = words
-}
-
-// Does all that can be done to make room, straight after a collection. `missed` is the room that
-// was unused before that.
-fn Heap.allocate_by_moving(edit self, shape: Shape, missed: Unused) -> Int? {
-  claim @is_intact(old self)
-  claim if result is some(start) and (old self).is_sound() { @has_room(start, shape.words()) }
-  claim @epoch >= old @epoch and @keeps_size(old self)
-
-  words = shape.words()
-  var uncharged = @stats.collections
-  @waste.add(@space, words, missed)
-  if @waste.calls_for_packing(@space) and policy.fits_once_packed(@space, words) {
-    @pack(:free_in_middle)
-  }
-
-  uncompacted = @stats.collections
-  while policy.is_fragmented(@space, words) and @compact() {
-    invariant @is_intact(old self) and @epoch >= old @epoch and @keeps_size(old self)
-  }
-
-  // If a packed heap would have collected now, it would have had to compact too.
-  if not missed.would_hold(words) { uncharged += @stats.collections - uncompacted }
-
-  start = try @allocate_by_remedies(shape)
-  @waste.add_remedies(@space, @stats.collections - uncharged)
-  start
-}
-
-// Tries each way to make room in turn, in a heap that isn't fragmented or can't be compacted.
-fn Heap.allocate_by_remedies(edit self, shape: Shape) -> Int? {
-  claim @is_intact(old self)
-  claim if result is some(start) and (old self).is_sound() { @has_room(start, shape.words()) }
-  claim @epoch >= old @epoch and @keeps_size(old self)
-
-  words = shape.words()
-
-  // A heap with unused room but no hole for a small object counts as fragmented, so evacuation has
-  // done all that it can for one.
-  if not shape.is_large() { return @take_room(words) else @allocate_by_packing(words) }
-
-  if policy.is_scattered(@space) { _ = @lift() }
-  @allocate_or_retry(words, (edit heap) => heap.compact())
-    else @allocate_or_retry(words, (edit heap) => heap.lift())
-    else @allocate_by_clearing(words)
-    else @allocate_by_packing(words)
-}
-
-// Makes room for a large object at the expense of the small blocks, until the boundary is at the
-// top. Returns whether there's room now.
-fn Heap.raise_boundary_for(edit self, words: Int) -> Bool {
-  claim @is_intact(old self)
-  claim @epoch >= old @epoch and @keeps_size(old self)
-
-  // An object that can never fit mustn't make the heap use more memory.
-  if words > room.words_when_empty(@space.blocks.size) { return false }
-
-  while @space.boundary < @space.blocks.size {
-    spec earlier = self
-    @space.raise_boundary(policy.next_boundary(@space, words))
-    proof untouched_is_intact(earlier, self)
-    _ = @lift()
-    if @space.find_large_room(words) is not none { return true }
-  }
-
-  false
-}
-
-// Makes room for a large object when each gap that's wide enough has small objects in it.
-fn Heap.allocate_by_clearing(edit self, words: Int) -> Int? {
-  claim @is_intact(old self)
-  claim if result is some(start) and (old self).is_sound() { @has_room(start, words) }
-  claim @epoch >= old @epoch and @keeps_size(old self)
-
-  @collect_by(try policy.clearing(@space, words))
-  @take_room(words)
-}
-
-// The last resort, which moves large objects. It leaves them alone unless that's sure to make room.
-fn Heap.allocate_by_packing(edit self, words: Int) -> Int? {
-  claim @is_intact(old self)
-  claim if result is some(start) and (old self).is_sound() { @has_room(start, words) }
-  claim @epoch >= old @epoch and @keeps_size(old self)
-
-  // Packing moves small blocks whole, and an earlier remedy may have left sparse ones.
-  while not policy.fits_once_packed(@space, words) {
-    if policy.sparse_count(@space) < 2 or not @compact() { return none }
-  }
-
-  @pack(:free_in_middle)
-  @take_room(words)
-}
-
-// Tries a remedy until there's room, or until it returns false to say that more of it won't help.
-fn Heap.allocate_or_retry(edit self, words: Int, remedy: fn(edit Heap) -> Bool) -> Int? {
-  claim @is_intact(old self)
-  claim if result is some(start) and (old self).is_sound() { @has_room(start, words) }
-  claim @epoch >= old @epoch and @keeps_size(old self)
-
-  loop {
-    if @take_room(words) is some(start) { return start }
-    if not remedy(edit self) { return @take_room(words) }
-  }
-}
-
-// Evacuates the sparse blocks, straight after a collection. Returns whether fewer are left. It may
-// take several rounds of that to free a block.
-fn Heap.compact(edit self) -> Bool {
-  claim @is_intact(old self)
-  claim @epoch >= old @epoch and @keeps_size(old self)
-
-  plan = policy.compaction(@space)
-  sparse_before = policy.sparse_count(@space)
-  if not plan.blocks.is_empty() { @collect_by(plan) }
-  policy.sparse_count(@space) < sparse_before
-}
-
-// Compacts until at most one block is sparse.
-fn Heap.compact_fully(edit self) {
-  claim @is_intact(old self)
-  claim @epoch >= old @epoch and @keeps_size(old self)
-
-  while policy.sparse_count(@space) >= 2 and @compact() {}
-}
-
-// Closes up blocks that compaction leaves alone, for a heap that's to shrink to this many. Returns
-// whether that freed enough to be worth another round.
-fn Heap.squeeze(edit self, block_count: Size) -> Bool {
-  claim @is_intact(old self)
-  claim @epoch >= old @epoch and @keeps_size(old self)
-
-  plan = policy.squeeze(@space, block_count) else return false
-  free_before = @space.free_blocks
-  @collect_by(plan)
-  policy.has_paid(plan, @space.free_blocks - free_before)
-}
-
-// Moves small objects out of the way of large ones. Returns whether the lowest of them rose.
-fn Heap.lift(edit self) -> Bool {
-  claim @is_intact(old self)
-  claim @epoch >= old @epoch and @keeps_size(old self)
-
-  plan = policy.lift(@space)
-  lowest_before = @space.lowest_small_block()
-  if not plan.blocks.is_empty() { @collect_by(plan) }
-  @space.lowest_small_block() > lowest_before
 }
 
 // Ends an allocation: every earlier Ref expires, and the new object gets one.
