@@ -21,7 +21,7 @@ import ./collector/roots { RootEntry, Roots }
 import ./collector/sizing { Sizing }
 import ./collector/space { Space }
 import ./collector/tracer
-import ./collector/waste { Unused, Waste }
+import ./collector/waste { Miss, Waste }
 
 const block_bytes = block_words * word_bytes
 const max_blocks = objects.max_heap_words / block_words

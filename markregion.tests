@@ -530,5 +530,6 @@ test "sparse blocks that an earlier remedy left are compacted before the heap is
   chain = heap.chain(head)
   heap.collect()
   expect not policy.fits_once_packed(heap.space, 40 * block_words)
-  expect heap.allocate_by_packing(40 * block_words) is not none and heap.chain(head) == chain
+  expect heap.pack_for(40 * block_words) and heap.take_room(40 * block_words) is not none
+  expect heap.chain(head) == chain
 }

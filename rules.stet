@@ -50,6 +50,12 @@ spec fn Heap.keeps_size(self, earlier: Heap) -> Bool {
   @space.blocks.size == earlier.space.blocks.size
 }
 
+// What any number of collections come to: nothing is lost, the size stays, and no Ref that had
+// expired is current again.
+spec fn Heap.only_collects(self, earlier: Heap) -> Bool {
+  @is_intact(earlier) and @epoch >= earlier.epoch and @keeps_size(earlier)
+}
+
 spec fn Heap.keeps_bounds(self, earlier: Heap) -> Bool {
   @sizing.least == earlier.sizing.least
     and @sizing.limit == earlier.sizing.limit

@@ -19,33 +19,45 @@ const patience = 3
 const most_remedies = 4
 
 // A heap's unused room, in words.
-pub data Unused {
-  once_packed: Int = 0,    // What packing would put in one piece.
-  in_free_lines: Int = 0,  // That and the holes in the small blocks.
+data Unused {
+  once_packed: Int,    // What packing would put in one piece.
+  in_free_lines: Int,  // That and the holes in the small blocks.
 }
 
-pub fn Unused.of(space: Space) -> Unused {
+fn Unused.of(space: Space) -> Unused {
   Unused {
     once_packed: room.words_once_packed(space),
     in_free_lines: room.words_in_free_lines(space),
   }
 }
 
-// Whether a packed heap with this room wouldn't have had to collect for an object of this size.
-pub fn Unused.would_hold(self, words: Int) -> Bool { @once_packed >= policy.words_needed(words) }
+// An allocation of this many words that found no room, though this much was still unused.
+pub type Miss { words: Int, unused: Unused }
 
-// How much of `whole` had been used, in percent, when an object of this size found `missed` left.
-fn percent_used(whole: Unused, missed: Unused, words: Int) -> Int {
-  if not missed.would_hold(words) { return 100 }
+// It has to be taken before the collection that the allocation causes.
+pub fn Miss.of(space: Space, words: Int) -> Miss { Miss { words, unused: Unused.of(space) } }
+
+// What was unused at the old size says nothing about the new one. So the heap counts as having used
+// all its room, and isn't charged for the collection or for compacting after it.
+pub fn Miss.after_resizing(words: Int) -> Miss {
+  Miss { words, unused: Unused { once_packed: 0, in_free_lines: 0 } }
+}
+
+// Whether a packed heap wouldn't have had to collect.
+fn Miss.is_early(self) -> Bool { @unused.once_packed >= policy.words_needed(@words) }
+
+// How much of `whole` had been used, in percent.
+fn Miss.percent_used(self, whole: Unused) -> Int {
+  if not @is_early() { return 100 }
 
   // A packed heap would have had all of this left over if its objects were all of this size, but
   // perhaps none if they were mixed.
-  left_over = missed.once_packed % policy.words_needed(words) / 2
+  left_over = @unused.once_packed % policy.words_needed(@words) / 2
 
   // Large objects can't use the holes, so either kind of room may be the first to run out.
   max(
-    percent_gone(whole.once_packed - left_over, missed.once_packed - left_over),
-    percent_gone(whole.in_free_lines - left_over, missed.in_free_lines - left_over),
+    percent_gone(whole.once_packed - left_over, @unused.once_packed - left_over),
+    percent_gone(whole.in_free_lines - left_over, @unused.in_free_lines - left_over),
   )
 }
 
@@ -57,18 +69,27 @@ pub type Waste { debt: Int = 0 }  // It's in words.
 
 pub fn Waste.new() -> Waste { Waste {} }
 
-// Counts a collection that an object of this size has just caused, with `missed` still unused.
-pub fn Waste.add(edit self, space: Space, words: Int, missed: Unused) {
+// Charges for the collection that a miss has just caused.
+pub fn Waste.charge_collection(edit self, space: Space, miss: Miss) {
   // An object that's too large to fit anyway says nothing about the gaps.
-  if not policy.fits_once_packed(space, words) { return }
+  if not policy.fits_once_packed(space, miss.words) { return }
 
-  earned = percent_earned * percent_used(Unused.of(space), missed, words) / 100
+  earned = percent_earned * miss.percent_used(Unused.of(space)) / 100
   @debt = max(@debt + collection_cost(space) * (100 - earned) / 100, 0)
 }
 
-// Counts the further collections that it took to make room for that object.
-pub fn Waste.add_remedies(edit self, space: Space, collections: Int) {
-  @debt += collection_cost(space) * min(collections, most_remedies)
+// Charges for the further collections that it took to make room, of which some were `compactions`
+// of a fragmented heap.
+pub fn Waste.charge_remedies(
+  edit self,
+  space: Space,
+  miss: Miss,
+  collections: Int,
+  compactions: Int,
+) {
+  // If a packed heap would have collected too, it would also have had to compact.
+  charged = if miss.is_early() { collections } else { collections - compactions }
+  @debt += collection_cost(space) * min(charged, most_remedies)
 }
 
 // Packing may copy the whole heap. So one that's over half full runs up its debt more slowly, the

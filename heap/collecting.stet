@@ -56,8 +56,7 @@ fn Heap.trace(edit self, plan: Plan, take moves: Moves) {
 // Evacuates the sparse blocks, straight after a collection. Returns whether fewer are left. It may
 // take several rounds of that to free a block.
 fn Heap.compact(edit self) -> Bool {
-  claim @is_intact(old self)
-  claim @epoch >= old @epoch and @keeps_size(old self)
+  claim @only_collects(old self)
 
   plan = policy.compaction(@space)
   sparse_before = policy.sparse_count(@space)
@@ -67,8 +66,7 @@ fn Heap.compact(edit self) -> Bool {
 
 // Compacts until at most one block is sparse.
 fn Heap.compact_fully(edit self) {
-  claim @is_intact(old self)
-  claim @epoch >= old @epoch and @keeps_size(old self)
+  claim @only_collects(old self)
 
   while policy.sparse_count(@space) >= 2 and @compact() {}
 }
@@ -76,8 +74,7 @@ fn Heap.compact_fully(edit self) {
 // Closes up blocks that compaction leaves alone, for a heap that's to shrink to this many. Returns
 // whether that freed enough to be worth another round.
 fn Heap.squeeze(edit self, block_count: Size) -> Bool {
-  claim @is_intact(old self)
-  claim @epoch >= old @epoch and @keeps_size(old self)
+  claim @only_collects(old self)
 
   plan = policy.squeeze(@space, block_count) else return false
   free_before = @space.free_blocks
@@ -87,8 +84,7 @@ fn Heap.squeeze(edit self, block_count: Size) -> Bool {
 
 // Moves small objects out of the way of large ones. Returns whether the lowest of them rose.
 fn Heap.lift(edit self) -> Bool {
-  claim @is_intact(old self)
-  claim @epoch >= old @epoch and @keeps_size(old self)
+  claim @only_collects(old self)
 
   plan = policy.lift(@space)
   lowest_before = @space.lowest_small_block()

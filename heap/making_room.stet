@@ -1,4 +1,13 @@
-// What an allocation tries when its object doesn't fit.
+// What an allocation does when its object doesn't fit, in this order:
+//
+// 1. For a large object, it raises the boundary. That's all, if it makes room with no collection.
+// 2. It collects, unless step 1 made room. A heap that's due to grow or shrink goes on to step 6.
+// 3. Unless step 1 made room, it packs a heap that has been collecting too often, compacts one
+//    that's fragmented, and for a large object joins up the free blocks.
+// 4. If there's still no room for a large object, it moves small ones out of the way.
+// 5. If there's still no room, it packs the heap.
+// 6. It resizes a heap that's due to, or that still has no room and may grow. If that isn't enough,
+//    it repeats step 1 and steps 3 to 5.
 
 part of markregion
 
@@ -10,8 +19,7 @@ inline fn Heap.take_room(edit self, words: Int) -> Int? {
   @space.allocate(words)
 }
 
-// Collects, resizes the heap if that's due, and then returns the start of the room for an object,
-// if there is any.
+// Returns the start of the room for an object that doesn't fit, or none if it has to be refused.
 fn Heap.make_room(edit self, shape: Shape) -> Int? {
   claim @is_intact(old self)
   claim if result is some(start) and (old self).is_sound() { @has_room(start, shape.words()) }
@@ -23,82 +31,56 @@ fn Heap.make_room(edit self, shape: Shape) -> Int? {
   fits = shape.is_large() and @raise_boundary_for(words)
   if fits and @stats.collections == collections { return @take_room(words) }
 
-  missed = Unused.of(@space)
+  miss = Miss.of(@space, words)
   if not fits { @collect() }
 
   (size, need) = (@space.blocks.size, @space.live_words() + words)
-  wanted = @sizing.review(size, need)
-  if wanted != size { return @allocate_by_resizing(shape, wanted) }
-  if fits { return @take_room(words) }
-  @allocate_by_moving(shape, missed) else @allocate_by_resizing(shape, @sizing.grown(size, need))
-}
+  var wanted = @sizing.review(size, need)
+  if wanted == size {
+    if fits { return @take_room(words) }
+    if @make_room_by_moving(shape, miss) is some(start) { return start }
 
-// Makes room in a heap of this many blocks. Returns none at once if that's the size it has.
-fn Heap.allocate_by_resizing(edit self, shape: Shape, block_count: Size) -> Int? {
-  claim @is_intact(old self)
-  claim if result is some(start) and (old self).is_sound() { @has_room(start, shape.words()) }
-  claim @epoch >= old @epoch and @space.blocks.size == block_count
+    // It grows sooner than refuse.
+    wanted = @sizing.grown(size, need)
+    if wanted == size { return none }
+  }
 
-  if block_count == @space.blocks.size { return none }
-  if block_count > @space.blocks.size { @grow(block_count) } else { @shrink(block_count) }
-
-  words = shape.words()
+  if wanted > size { @grow(wanted) } else { @shrink(wanted) }
   if @take_room(words) is some(start) { return start }
   if shape.is_large() and @raise_boundary_for(words) { return @take_room(words) }
-  @allocate_by_moving(shape, Unused {})
+  @make_room_by_moving(shape, Miss.after_resizing(words))
 }
 
-// Does all that can be done to make room, straight after a collection. `missed` is the room that
-// was unused before that.
-fn Heap.allocate_by_moving(edit self, shape: Shape, missed: Unused) -> Int? {
-  claim @is_intact(old self)
+// Steps 3 to 5, straight after a collection.
+fn Heap.make_room_by_moving(edit self, shape: Shape, miss: Miss) -> Int? {
+  claim @only_collects(old self)
   claim if result is some(start) and (old self).is_sound() { @has_room(start, shape.words()) }
-  claim @epoch >= old @epoch and @keeps_size(old self)
 
   words = shape.words()
-  var uncharged = @stats.collections
-  @waste.add(@space, words, missed)
+  collections = @stats.collections
+  @waste.charge_collection(@space, miss)
   if @waste.calls_for_packing(@space) and policy.fits_once_packed(@space, words) {
     @pack(:free_in_middle)
   }
 
-  uncompacted = @stats.collections
-  while policy.is_fragmented(@space, words) and @compact() {
-    invariant @is_intact(old self) and @epoch >= old @epoch and @keeps_size(old self)
-  }
-
-  // If a packed heap would have collected now, it would have had to compact too.
-  if not missed.would_hold(words) { uncharged += @stats.collections - uncompacted }
-
-  start = try @allocate_by_remedies(shape)
-  @waste.add_remedies(@space, @stats.collections - uncharged)
-  start
-}
-
-// Tries each way to make room in turn, in a heap that isn't fragmented or can't be compacted.
-fn Heap.allocate_by_remedies(edit self, shape: Shape) -> Int? {
-  claim @is_intact(old self)
-  claim if result is some(start) and (old self).is_sound() { @has_room(start, shape.words()) }
-  claim @epoch >= old @epoch and @keeps_size(old self)
-
-  words = shape.words()
+  compactions = @defragment_for(words)
+  if shape.is_large() and policy.is_scattered(@space) { _ = @lift() }
 
   // A heap with unused room but no hole for a small object counts as fragmented, so evacuation has
   // done all that it can for one.
-  if not shape.is_large() { return @take_room(words) else @allocate_by_packing(words) }
+  var start = @take_room(words)
+  if start is none and shape.is_large() and @clear_way_for(words) { start = @take_room(words) }
+  if start is none and @pack_for(words) { start = @take_room(words) }
+  if start is none { return none }
 
-  if policy.is_scattered(@space) { _ = @lift() }
-  @allocate_or_retry(words, (edit heap) => heap.compact())
-    else @allocate_or_retry(words, (edit heap) => heap.lift())
-    else @allocate_by_clearing(words)
-    else @allocate_by_packing(words)
+  @waste.charge_remedies(@space, miss, @stats.collections - collections, compactions)
+  start
 }
 
 // Makes room for a large object at the expense of the small blocks, until the boundary is at the
 // top. Returns whether there's room now.
 fn Heap.raise_boundary_for(edit self, words: Int) -> Bool {
-  claim @is_intact(old self)
-  claim @epoch >= old @epoch and @keeps_size(old self)
+  claim @only_collects(old self)
 
   // An object that can never fit mustn't make the heap use more memory.
   if words > room.words_when_empty(@space.blocks.size) { return false }
@@ -108,45 +90,47 @@ fn Heap.raise_boundary_for(edit self, words: Int) -> Bool {
     @space.raise_boundary(policy.next_boundary(@space, words))
     proof untouched_is_intact(earlier, self)
     _ = @lift()
-    if @space.find_large_room(words) is not none { return true }
+    if @fits_large(words) { return true }
   }
 
   false
 }
 
-// Makes room for a large object when each gap that's wide enough has small objects in it.
-fn Heap.allocate_by_clearing(edit self, words: Int) -> Int? {
-  claim @is_intact(old self)
-  claim if result is some(start) and (old self).is_sound() { @has_room(start, words) }
-  claim @epoch >= old @epoch and @keeps_size(old self)
+// Compacts for as long as the heap is fragmented for objects of this size, and that helps. Returns
+// how many collections it took.
+fn Heap.defragment_for(edit self, words: Int) -> Int {
+  claim @only_collects(old self)
 
-  @collect_by(try policy.clearing(@space, words))
-  @take_room(words)
+  collections = @stats.collections
+  while policy.is_fragmented(@space, words) and @compact() {}
+  @stats.collections - collections
 }
 
-// The last resort, which moves large objects. It leaves them alone unless that's sure to make room.
-fn Heap.allocate_by_packing(edit self, words: Int) -> Int? {
-  claim @is_intact(old self)
-  claim if result is some(start) and (old self).is_sound() { @has_room(start, words) }
-  claim @epoch >= old @epoch and @keeps_size(old self)
+// Moves small objects out of the way of a large one. Returns whether there's room now.
+fn Heap.clear_way_for(edit self, words: Int) -> Bool {
+  claim @only_collects(old self)
 
-  // Packing moves small blocks whole, and an earlier remedy may have left sparse ones.
+  while @compact() and not @fits_large(words) {}
+  while not @fits_large(words) and @lift() {}
+  if @fits_large(words) { return true }
+
+  // Each gap that's wide enough still has small objects in it.
+  @collect_by(policy.clearing(@space, words) else return false)
+  @fits_large(words)
+}
+
+// The last resort, which moves large objects. It leaves them alone, and returns false, unless
+// that's sure to make room.
+fn Heap.pack_for(edit self, words: Int) -> Bool {
+  claim @only_collects(old self)
+
+  // Packing moves small blocks whole, and an earlier step may have left sparse ones.
   while not policy.fits_once_packed(@space, words) {
-    if policy.sparse_count(@space) < 2 or not @compact() { return none }
+    if policy.sparse_count(@space) < 2 or not @compact() { return false }
   }
 
   @pack(:free_in_middle)
-  @take_room(words)
+  true
 }
 
-// Tries a remedy until there's room, or until it returns false to say that more of it won't help.
-fn Heap.allocate_or_retry(edit self, words: Int, remedy: fn(edit Heap) -> Bool) -> Int? {
-  claim @is_intact(old self)
-  claim if result is some(start) and (old self).is_sound() { @has_room(start, words) }
-  claim @epoch >= old @epoch and @keeps_size(old self)
-
-  loop {
-    if @take_room(words) is some(start) { return start }
-    if not remedy(edit self) { return @take_room(words) }
-  }
-}
+fn Heap.fits_large(self, words: Int) -> Bool { @space.find_large_room(words) is not none }

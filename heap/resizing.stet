@@ -35,8 +35,7 @@ fn Heap.grow(edit self, block_count: Size) {
 // Moves the small objects together, straight after a collection. Returns whether the heap could
 // then shrink to this many blocks.
 fn Heap.compact_into(edit self, block_count: Size) -> Bool {
-  claim @is_intact(old self)
-  claim @epoch >= old @epoch and @keeps_size(old self)
+  claim @only_collects(old self)
 
   if @space.live_words() > room.words_when_empty(block_count) { return false }
 
