@@ -10,6 +10,7 @@ pub module
 
 part heap/collecting, heap/making_room, heap/resizing, rules, promises
 
+import ./collector/arguments { Arguments }
 import ./collector/graph { Object }
 import ./collector/lines { block_words, word_bytes }
 import ./collector/lists
@@ -90,6 +91,7 @@ pub unique type Heap {
   space: Space,
   sizing: Sizing,
   roots: Roots = Roots.new(),
+  arguments: Arguments = Arguments.new(),
   objects: ProofOnly<List<Object>> = proof_only([]),  // See collector/graph.stet.
   pub readonly stats: Stats = Stats {},
   mark: Mark = 0,              // Every object has this mark, except during a collection.
@@ -212,10 +214,11 @@ pub inline fn Heap.allocate(edit self, tag: u8, refs: [Ref?], data: [u32]) -> Re
   for index, target in refs {
     invariant every done in 0..index {
       is_current_or_none(refs[done], @epoch)
-        and @roots.held[missed.roots.held.size + done] == RootEntry { at: word_for(refs[done]) }
+        and @arguments.entries[missed.arguments.entries.size + done]
+          == RootEntry { at: word_for(refs[done]) }
     }
 
-    @hold(encode(target, @epoch))
+    @arguments.push(encode(target, @epoch))
   }
 
   object = @expire_all_but(@allocate_elsewhere(tag, shape, refs.size), tag, shape)
@@ -286,40 +289,35 @@ inline fn Heap.record(edit self, at: Int, shape: Shape) {
   @objects = proof_only(@objects + [Object { at, shape }])
 }
 
-fn Heap.hold(edit self, at: u32) { lists.push(edit @roots.held, RootEntry { at }) }
-
-// Gives back the room that earlier allocations' references were held in.
-fn Heap.trim_held(edit self) {
-  claim @is_intact(old self)
-
-  @roots.held = lists.copy_of(@roots.held)
-}
-
 // Makes an object that doesn't fit at the cursor, apart from its data, and returns its offset. The
-// last `held` references that are being held are let go, and become its first ones.
-fn Heap.allocate_elsewhere(edit self, tag: u8, shape: Shape, held: Size) -> objects.Offset
+// last `given` arguments are released, and become its first references.
+fn Heap.allocate_elsewhere(edit self, tag: u8, shape: Shape, given: Size) -> objects.Offset
     fails OutOfMemory {
-  spec kept = old @roots.held.size - held
-  spec is_sound = (old self).is_sound() and 0 <= kept and held <= shape.refs
+  spec kept = old @arguments.entries.size - given
+  spec is_sound = (old self).is_sound() and 0 <= kept and given <= shape.refs
   claim @epoch >= old @epoch and (succeeds or @epoch > old @epoch)
   claim @keeps_bounds(old self)
   claim if is_sound {
     @is_sound()
       and graph.survives((old self).array(), old @objects, @array(), @objects)
       and tracer.roots_follow(old @objects, old @roots, @objects, @roots)
-      and tracer.entries_follow(old @objects, (old @roots).held[..kept], @objects, @roots.held)
+      and tracer.entries_follow(
+        old @objects,
+        (old @arguments).entries[..kept],
+        @objects,
+        @arguments.entries,
+      )
   }
 
   claim if is_sound and succeeds {
     @is_new(old self, result, tag, shape) and every index in 0..shape.refs {
-      was = if index < held { (old @roots).held[kept + index].at } else { null }
+      was = if index < given { (old @arguments).entries[kept + index].at } else { null }
       graph.follows(old @objects, was, @objects, @array()[result - 1 - index])
     }
   }
 
-  first_held = @roots.held.size - held
   start = @take_room(shape.words()) else @make_room(shape) else {
-    @roots.held.truncate(first_held)
+    @arguments.release(given)
     @epoch += 1
     fail OutOfMemory { ref_count: shape.refs, data_count: shape.data }
   }
@@ -329,12 +327,12 @@ fn Heap.allocate_elsewhere(edit self, tag: u8, shape: Shape, held: Size) -> obje
   prove grown.is_intact(old self)
   edit words = @words[front_margin..]
   at = objects.write_header(edit words, start, tag, shape, @mark)
-  words[start..at - held].fill(null)
+  words[start..at - given].fill(null)
   spec blank = words
-  for index, target in @roots.held[first_held..] {
+  for index, target in @arguments.last(given) {
     invariant graph.differs_only_in(blank, words, at - index, at) and words.size == blank.size
     invariant every slot in at - index..at {
-      slot >= 0 and words[slot] == @roots.held[first_held + at - 1 - slot].at
+      slot >= 0 and words[slot] == @arguments.last(given)[at - 1 - slot].at
     }
 
     words[at - 1 - index] = target.at
@@ -346,7 +344,7 @@ fn Heap.allocate_elsewhere(edit self, tag: u8, shape: Shape, held: Size) -> obje
     keeps_twice(old self, grown, self)
   }
 
-  @roots.held.truncate(first_held)
+  @arguments.release(given)
   at
 }
 
@@ -495,7 +493,7 @@ pub fn Heap.trim(edit self) {
 
   @collect()
   wanted = @sizing.shrunk(@space.blocks.size, @space.live_words())
-  if wanted < @space.blocks.size { @shrink(wanted) } else { @trim_held() }
+  if wanted < @space.blocks.size { @shrink(wanted) } else { @arguments.trim() }
 }
 
 // Gives the heap a new limit, rounded down to whole blocks of 8 KiB. One below the least size

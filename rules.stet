@@ -13,6 +13,7 @@ spec fn Heap.is_sound(self) -> Bool {
     and graph.are_taken(@space, @objects)
     and @roots.is_valid()
     and tracer.are_roots(@objects, @roots)
+    and tracer.are_entries(@objects, @arguments.entries)
 }
 
 // What a trace needs, which is less: `words` stands for the array, and no line has to be marked.
@@ -22,6 +23,7 @@ spec fn Heap.can_trace(self, words: [u32]) -> Bool {
     and tracer.are_in_use(@space, @objects)
     and @roots.is_valid()
     and tracer.are_roots(@objects, @roots)
+    and tracer.are_entries(@objects, @arguments.entries)
 }
 
 // Rules 1 and 2: whether every root leads to the same object as it did, and so does every reference
@@ -32,7 +34,9 @@ spec fn Heap.keeps(self, earlier: Heap) -> Bool {
 
 spec fn Heap.keeps_roots(self, earlier: Heap) -> Bool {
   tracer.roots_follow(earlier.objects, earlier.roots, @objects, @roots)
-    and tracer.entries_follow(earlier.objects, earlier.roots.held, @objects, @roots.held)
+    and tracer.entries_follow(
+      earlier.objects, earlier.arguments.entries, @objects, @arguments.entries,
+    )
 }
 
 // Whether a heap that was sound still is, has lost nothing, and has no new object.
@@ -179,7 +183,7 @@ proof fn keeps_twice(first: Heap, second: Heap, third: Heap) {
 // A heap is intact if only its array has grown, or more of its space has been taken.
 proof fn untouched_is_intact(earlier: Heap, heap: Heap) {
   require heap.objects == earlier.objects, heap.mark == earlier.mark
-  require identical(heap.roots, earlier.roots)
+  require identical(heap.roots, earlier.roots), heap.arguments.entries == earlier.arguments.entries
   require heap.words.size <= max(earlier.words.size, array_size(max_blocks))
   require graph.differs_only_in(earlier.words, heap.words, 0, 0),
     space.keeps_taken(earlier.space, heap.space)
@@ -192,6 +196,7 @@ proof fn packed_is_ready(earlier: Heap, heap: Heap, moves: Moves) {
   require moves.carries(earlier.array(), earlier.space, heap.array(), heap.space)
   require heap.objects == graph.moved(earlier.objects, moves), heap.words.size == earlier.words.size
   require heap.roots.has_caught_up(earlier.roots, moves), heap.mark == earlier.mark
+  require roots.have_moved(earlier.arguments.entries, heap.arguments.entries, moves)
 
   spec ahead = graph.caught_up(heap.array(), heap.objects, moves)
   claim heap.can_trace(ahead) and heap.objects.size == earlier.objects.size
@@ -234,6 +239,7 @@ proof fn filling_room(earlier: Heap, heap: Heap, at: Int, tag: u8, shape: Shape)
   require earlier.is_sound(), earlier.has_room(object.start(), shape.words())
   require heap.objects == earlier.objects + [object], identical(heap.space, earlier.space)
   require heap.mark == earlier.mark, identical(heap.roots, earlier.roots)
+  require heap.arguments.entries == earlier.arguments.entries
   require heap.words.size == earlier.words.size
   require graph.differs_only_in(earlier.array(), heap.array(), object.start(), object.end())
   require graph.is_stored(heap.array(), object, heap.mark),

@@ -21,9 +21,8 @@ pub data RootEntry { at: u32 = null, refs: u32 = 0 } where refs <= at
 pub type Roots {
   pub near: List<RootEntry> = [],
   pub far: List<RootEntry> = [],
-  pub held: List<RootEntry> = [],  // What an allocation was given, while it makes room.
-  vacant: List<Size> = [],         // The indexes in `near` that can be given out.
-  vacant_far: Int = 0,             // How many entries of `far` are vacant.
+  vacant: List<Size> = [],  // The indexes in `near` that can be given out.
+  vacant_far: Int = 0,      // How many entries of `far` are vacant.
 
   // The index of each entry of `far`. They fall, so the next that `near` will reach is last.
   far_indexes: List<Size> = [],
@@ -31,7 +30,7 @@ pub type Roots {
 }
 
 pub fn Roots.new() -> Roots {
-  claim result.is_valid() and result.held.is_empty()
+  claim result.is_valid()
   claim every index: Int { result.entry(index).at == null }
 
   Roots {}
@@ -147,7 +146,7 @@ pub fn Roots.tidy(edit self) {
   }
 
   (near, directory) = (lists.copy_of(@near[..cut]), Directory.of(far_indexes))
-  self = Roots { near, far, held: @held.take(), vacant, far_indexes, directory }
+  self = Roots { near, far, vacant, far_indexes, directory }
 }
 
 // Brings every entry up to date after a packing.
@@ -156,11 +155,10 @@ pub fn Roots.catch_up(edit self, moves: Moves) {
 
   move_all(edit @near, moves)
   move_all(edit @far, moves)
-  move_all(edit @held, moves)
 }
 
-fn move_all(edit entries: [RootEntry], moves: Moves) {
-  claim every place in 0..entries.size { has_moved((old entries)[place], entries[place], moves) }
+pub fn move_all(edit entries: [RootEntry], moves: Moves) {
+  claim have_moved(old entries, entries, moves)
 
   for edit entry in entries { entry.at = moves.apply(entry.at) }
 }
@@ -199,16 +197,18 @@ spec fn are_vacant(near: [RootEntry], vacant: [Size]) -> Bool {
 }
 
 pub spec fn Roots.differs_only_at(self, earlier: Roots, index: Int, entry: RootEntry) -> Bool {
-  @is_valid() and @held == earlier.held and @entry(index) == entry and every other: Int {
+  @is_valid() and @entry(index) == entry and every other: Int {
     other == index or are_alike(@entry(other), earlier.entry(other))
   }
 }
 
 pub spec fn Roots.has_caught_up(self, earlier: Roots, moves: Moves) -> Bool {
-  @is_valid()
-    and (every index: Int { has_moved(earlier.entry(index), @entry(index), moves) })
-    and @held.size == earlier.held.size
-    and every place in 0..@held.size { has_moved(earlier.held[place], @held[place], moves) }
+  @is_valid() and every index: Int { has_moved(earlier.entry(index), @entry(index), moves) }
+}
+
+pub spec fn have_moved(was: [RootEntry], entries: [RootEntry], moves: Moves) -> Bool {
+  entries.size == was.size
+    and every place in 0..entries.size { has_moved(was[place], entries[place], moves) }
 }
 
 spec fn has_moved(was: RootEntry, entry: RootEntry, moves: Moves) -> Bool {
@@ -216,7 +216,7 @@ spec fn has_moved(was: RootEntry, entry: RootEntry, moves: Moves) -> Bool {
 }
 
 pub spec fn Roots.is_same_as(self, earlier: Roots) -> Bool {
-  @held == earlier.held and every index: Int { are_alike(@entry(index), earlier.entry(index)) }
+  every index: Int { are_alike(@entry(index), earlier.entry(index)) }
 }
 
 spec fn are_alike(one: RootEntry, other: RootEntry) -> Bool {
@@ -225,7 +225,7 @@ spec fn are_alike(one: RootEntry, other: RootEntry) -> Bool {
 
 // Whether only the entries have changed, and not where any root is stored.
 pub spec fn Roots.has_places_of(self, earlier: Roots) -> Bool {
-  identical(self, Roots { ..earlier, near: @near, far: @far, held: @held })
+  identical(self, Roots { ..earlier, near: @near, far: @far })
     and @near.size == earlier.near.size
     and @far.size == earlier.far.size
 }

@@ -43,12 +43,14 @@ type Tracer {
 }
 
 // Gives every reachable object `mark`, which no object has yet, and updates the roots and
-// references of those that move. It leaves at least `keep_free` of the free blocks. The roots have
-// caught up with `moves`, and the references haven't. `all` is the proofs' list of objects.
+// references of those that move. An allocation's `arguments` count as roots. It leaves at least
+// `keep_free` of the free blocks. The roots have caught up with `moves`, and the references
+// haven't. `all` is the proofs' list of objects.
 pub fn trace(
   edit words: [u32],
   edit space: Space,
   edit roots: Roots,
+  edit arguments: [RootEntry],
   edit all: ProofOnly<List<Object>>,
   mark: Mark,
   keep_free: Int,
@@ -59,6 +61,7 @@ pub fn trace(
     and are_in_use(old space, old all)
     and (old roots).is_valid()
     and are_roots(old all, old roots)
+    and are_entries(old all, old arguments)
 
   // These hold for any `keep_free` and any evacuating blocks, so wherever the room runs out.
   claim if is_sound {
@@ -69,9 +72,12 @@ pub fn trace(
     all.size == (old all).size and graph.survives(was, old all, words, all)
   }
 
-  claim if is_sound { roots.is_valid() and are_roots(all, roots) }
+  claim if is_sound {
+    roots.is_valid() and are_roots(all, roots) and are_entries(all, arguments)
+  }
+
   claim if is_sound { roots_follow(old all, old roots, all, roots) }
-  claim if is_sound { entries_follow(old all, (old roots).held, all, roots.held) }
+  claim if is_sound { entries_follow(old all, old arguments, all, arguments) }
 
   var tracer = Tracer {
     mark,
@@ -83,7 +89,7 @@ pub fn trace(
   proof if is_sound { entries_are_references(all, roots) }
   tracer.visit_roots(edit words, edit space, edit roots.near)
   tracer.visit_roots(edit words, edit space, edit roots.far)
-  tracer.visit_roots(edit words, edit space, edit roots.held)
+  tracer.visit_roots(edit words, edit space, edit arguments)
   tracer.drain(edit words, edit space)
   proof if is_sound {
     end_is_whole(tracer.progress, words, mark)
@@ -386,10 +392,14 @@ spec fn are_references(all: [Object], entries: [RootEntry]) -> Bool {
   every place in 0..entries.size { graph.is_reference(all, entries[place].at) }
 }
 
-// Whether each root leads to a live object, and so does each reference that an allocation holds.
+// Whether each root leads to a live object.
 pub spec fn are_roots(all: [Object], roots: Roots) -> Bool {
-  (every index: Int { is_root(all, roots.entry(index)) })
-    and every place in 0..roots.held.size { is_root(all, roots.held[place]) }
+  every index: Int { is_root(all, roots.entry(index)) }
+}
+
+// The same for each place in a list.
+pub spec fn are_entries(all: [Object], entries: [RootEntry]) -> Bool {
+  every place in 0..entries.size { is_root(all, entries[place]) }
 }
 
 spec fn is_root(all: [Object], entry: RootEntry) -> Bool {

@@ -40,6 +40,7 @@ fn Heap.trace(edit self, plan: Plan, take moves: Moves) {
     edit @words[front_margin..],
     edit @space,
     edit @roots,
+    edit @arguments.to_trace(),
     edit @objects,
     @mark,
     plan.keep_free,
@@ -103,6 +104,7 @@ fn Heap.pack(edit self, layout: Layout) {
   moves = packing.pack(edit @words[front_margin..], edit @space, layout)
   @objects = proof_only(graph.moved(@objects, moves))
   @roots.catch_up(moves)
+  @arguments.catch_up(moves)
 
   spec packed = self
   spec ahead = graph.caught_up(@array(), @objects, moves)

@@ -58,7 +58,7 @@ fn Heap.shrink(edit self, block_count: Size) {
   @pack(:free_on_top)
   @resize_space(block_count, policy.shrunk_boundary(@space, block_count))
   if @words.size > array_size(block_count) { @replace_array() }
-  @trim_held()
+  @arguments.trim()
   @stats.shrinks += 1
 }
 

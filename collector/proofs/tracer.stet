@@ -493,9 +493,7 @@ spec fn Progress.is_to_follow(self, words: [u32], slot: Int) -> Bool {
 // A trace goes through the lists of entries, but a caller knows each root by its index.
 proof fn entries_are_references(all: [Object], table: Roots) {
   require table.is_valid(), are_roots(all, table)
-  claim are_references(all, table.near)
-    and are_references(all, table.far)
-    and are_references(all, table.held)
+  claim are_references(all, table.near) and are_references(all, table.far)
 
   roots.far_is_found(table)
 }
@@ -506,6 +504,5 @@ proof fn entries_are_roots(before: [Object], was: Roots, after: [Object], table:
   require every id in 0..before.size { after[id].shape == before[id].shape }
   require entries_follow(before, was.near, after, table.near)
   require entries_follow(before, was.far, after, table.far)
-  require entries_follow(before, was.held, after, table.held)
   claim table.is_valid() and are_roots(after, table) and roots_follow(before, was, after, table)
 }
