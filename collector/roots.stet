@@ -110,8 +110,7 @@ fn Roots.far_place(self, index: Int) -> Int {
   panic("this Root is from another heap")
 }
 
-// Drops most of the vacant entries, once they outnumber the roots. It leaves few enough that the
-// removals before the next time pay for it.
+// Drops most of the vacant entries, once they outnumber the roots.
 pub fn Roots.tidy(edit self) {
   claim if (old self).is_valid() { @is_valid() and @is_same_as(old self) }
 
@@ -119,14 +118,35 @@ pub fn Roots.tidy(edit self) {
   count = @near.size + @far.size - vacancies
   if vacancies <= count + 2 * few { return }
 
+  (cut, vacant) = @find_cut(vacancies_kept(count))
+  (far, far_indexes) = @gather_from(cut, count - (cut - vacant.size))
+  (near, directory) = (lists.copy_of(@near[..cut]), Directory.of(far_indexes))
+  self = Roots { near, far, vacant, far_indexes, directory }
+}
+
+// The more vacant entries stay, the fewer roots have to move to `far`, where they're slower to
+// read. With a quarter as many as there are roots, over a third of the roots still have to be
+// removed before the next cut, and that pays for it.
+fn vacancies_kept(count: Int) -> Int { count / 4 + few }
+
+// Returns where to cut `near` so that it keeps at most this many vacant entries, and their indexes.
+fn Roots.find_cut(self, most_vacant: Int) -> (Size, List<Size>) {
+  claim result.0 <= @near.size and are_vacant(@near[..result.0], result.1)
+
   var vacant = List<Size>(), cut = 0
-  while cut < @near.size and vacant.size < count / 4 + few {
+  while cut < @near.size and vacant.size < most_vacant {
     if @near[cut].at == null { lists.push(edit vacant, cut) }
     cut += 1
   }
 
-  far_count = count - (cut - vacant.size)
-  var far = lists.with_room<RootEntry>(far_count), far_indexes = lists.with_room<Size>(far_count)
+  (cut, vacant)
+}
+
+// Returns the entries and the indexes of the `count` roots beyond a cut, from the highest down.
+fn Roots.gather_from(self, cut: Size, count: Int) -> (List<RootEntry>, List<Size>) {
+  claim if @is_valid() and cut <= @near.size { @are_gathered(result.0, result.1, cut) }
+
+  var far = lists.with_room<RootEntry>(count), far_indexes = lists.with_room<Size>(count)
   for place, entry in @far {
     invariant if @is_valid() { @are_gathered(far, far_indexes, @index_at(place) + 1) }
 
@@ -145,8 +165,7 @@ pub fn Roots.tidy(edit self) {
     far_indexes.push(index)
   }
 
-  (near, directory) = (lists.copy_of(@near[..cut]), Directory.of(far_indexes))
-  self = Roots { near, far, vacant, far_indexes, directory }
+  (far, far_indexes)
 }
 
 // Brings every entry up to date after a packing.
