@@ -6,6 +6,7 @@
 
 part proofs/tracer
 
+import ./arguments { Arguments }
 import ./graph { Object }
 import ./lines
 import ./objects { Mark, null }
@@ -50,7 +51,7 @@ pub fn trace(
   edit words: [u32],
   edit space: Space,
   edit roots: Roots,
-  edit arguments: [RootEntry],
+  edit arguments: Arguments,
   edit all: ProofOnly<List<Object>>,
   mark: Mark,
   keep_free: Int,
@@ -61,7 +62,7 @@ pub fn trace(
     and are_in_use(old space, old all)
     and (old roots).is_valid()
     and are_roots(old all, old roots)
-    and are_entries(old all, old arguments)
+    and are_entries(old all, (old arguments).entries)
 
   // These hold for any `keep_free` and any evacuating blocks, so wherever the room runs out.
   claim if is_sound {
@@ -73,11 +74,13 @@ pub fn trace(
   }
 
   claim if is_sound {
-    roots.is_valid() and are_roots(all, roots) and are_entries(all, arguments)
+    roots.is_valid() and are_roots(all, roots) and are_entries(all, arguments.entries)
   }
 
   claim if is_sound { roots_follow(old all, old roots, all, roots) }
-  claim if is_sound { entries_follow(old all, old arguments, all, arguments) }
+  claim if is_sound {
+    entries_follow(old all, (old arguments).entries, all, arguments.entries)
+  }
 
   var tracer = Tracer {
     mark,
@@ -89,7 +92,7 @@ pub fn trace(
   proof if is_sound { entries_are_references(all, roots) }
   tracer.visit_roots(edit words, edit space, edit roots.near)
   tracer.visit_roots(edit words, edit space, edit roots.far)
-  tracer.visit_roots(edit words, edit space, edit arguments)
+  tracer.visit_roots(edit words, edit space, edit arguments.to_trace())
   tracer.drain(edit words, edit space)
   proof if is_sound {
     end_is_whole(tracer.progress, words, mark)

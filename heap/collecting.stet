@@ -40,7 +40,7 @@ fn Heap.trace(edit self, plan: Plan, take moves: Moves) {
     edit @words[front_margin..],
     edit @space,
     edit @roots,
-    edit @arguments.to_trace(),
+    edit @arguments,
     edit @objects,
     @mark,
     plan.keep_free,
