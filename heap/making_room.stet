@@ -36,6 +36,7 @@ fn Heap.make_room(edit self, shape: Shape) -> Int? {
 
   (size, need) = (@space.blocks.size, @space.live_words() + words)
   var wanted = @sizing.review(size, need)
+  prove @is_intact(old self)
   if wanted == size {
     if fits { return @take_room(words) }
     if @make_room_by_moving(shape, miss) is some(start) { return start }
@@ -46,6 +47,7 @@ fn Heap.make_room(edit self, shape: Shape) -> Int? {
   }
 
   if wanted > size { @grow(wanted) } else { @shrink(wanted) }
+  prove @is_intact(old self)
   if @take_room(words) is some(start) { return start }
   if shape.is_large() and @raise_boundary_for(words) { return @take_room(words) }
   @make_room_by_moving(shape, Miss.after_resizing(words))
