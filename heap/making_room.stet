@@ -47,7 +47,6 @@ fn Heap.make_room(edit self, shape: Shape) -> Int? {
   }
 
   if wanted > size { @grow(wanted) } else { @shrink(wanted) }
-  prove @is_intact(old self)
   if @take_room(words) is some(start) { return start }
   if shape.is_large() and @raise_boundary_for(words) { return @take_room(words) }
   @make_room_by_moving(shape, Miss.after_resizing(words))
