@@ -36,8 +36,8 @@ proof fn path_follows(earlier: Heap, heap: Heap, root: Int, path: [Int]) {
   graph.id_is_unique(heap.objects)
 }
 
-// Rules 1 and 4: after a collection or an allocation, even one that was refused, any path from a
-// root leads to the same tag and data as before.
+// Rule 1: after a collection or an allocation, even one that was refused, any path from a root
+// leads to the same tag and data as before.
 internal proof fn nothing_reachable_is_lost(earlier: Heap, heap: Heap, root: Int, path: [Int]) {
   require earlier.is_sound(), heap.is_sound(), heap.keeps(earlier)
 
@@ -86,7 +86,7 @@ internal fn write_is_private(
   heap.tag(other) == tag and heap.data(other) == data
 }
 
-// Rule 7: whatever a path from a root leads to lies inside the present size.
+// Rule 6: whatever a path from a root leads to lies inside the present size.
 internal proof fn nothing_is_outside(heap: Heap, root: Int, path: [Int]) {
   require heap.is_sound()
 

@@ -47,7 +47,7 @@ spec fn Heap.is_intact(self, earlier: Heap) -> Bool {
     or (@is_sound() and @keeps(earlier) and @objects.size == earlier.objects.size)
 }
 
-// Rule 7: whether the size is between the least size and the limit.
+// Rule 6: whether the size is between the least size and the limit.
 spec fn Heap.is_in_bounds(self) -> Bool { @sizing.least <= @space.blocks.size <= @sizing.limit }
 
 spec fn Heap.keeps_size(self, earlier: Heap) -> Bool {

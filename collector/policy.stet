@@ -134,7 +134,7 @@ pub fn words_needed(words: Int) -> Int {
   if words > max_small_words { words } else { block_words }
 }
 
-// The arithmetic behind rule 5. Once compaction is done, a heap of 256 KiB or more has room for
+// The arithmetic behind rule 4. Once compaction is done, a heap of 256 KiB or more has room for
 // whatever leaves it half full, even counting the part of a block that its size was rounded down
 // by.
 pub proof fn half_always_fits(space: Space, words: Int) {

@@ -28,7 +28,7 @@ pub fn Sizing.grown(self, size: Size, need: Int) -> Size {
   claim result == size
     or (result > size and need <= @limit * block_words and @is_fitting(result, need))
 
-  // Rule 5: a need that the limit has to hold gets a size at which `policy.half_always_fits`.
+  // Rule 4: a need that the limit has to hold gets a size at which `policy.half_always_fits`.
   claim if need <= @limit * block_words {
     result >= @limit or (result >= 32 and 2 * need <= result * block_words)
   }

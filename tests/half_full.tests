@@ -1,4 +1,4 @@
-// Rule 5 for any mix of sizes: a heap of 256 KiB or more never refuses what leaves it half full.
+// Rule 4 for any mix of sizes: a heap of 256 KiB or more never refuses what leaves it half full.
 
 import random
 import ../markregion { Heap }

@@ -1,4 +1,4 @@
-// Rule 5: a heap of about twice the live data is enough, whatever it held earlier.
+// Rule 4: a heap of about twice the live data is enough, whatever it held earlier.
 
 import random
 import ../fixtures/common { kib }
