@@ -150,7 +150,7 @@ The benchmark is a whole day of 200 million allocations, with 223 MiB alive in a
 - They're about calls that return, or that fail with `OutOfMemory` or `LimitTooLow`. They assume that each Ref and Root came from this heap, and say nothing about time or the program's memory.
 - A heap that refused every allocation and every lower limit, or never freed anything, would meet every claim on it. The tests rule that out.
 - `data` returns the words themselves, so it's proved through two small callers, of which one reads them all and one writes a word.
-- The arithmetic of two more rules is proved. A new size is two to three times the need, within the bounds below. A compacted heap of 256 KiB or more has enough blocks for any object that leaves it half full. That the heap gives that arithmetic the right counts, and acts on its answers, is only tested.
+- The arithmetic of two more rules is proved. A new size is two to three times the [need](#when-the-size-changes), raised to 256 KiB and brought within the least size and the limit. Once all but one of its small blocks are over three quarters full, a heap of 256 KiB or more has enough blocks for any object that leaves it half full. That the heap gives that arithmetic the right counts, and acts on its answers, is only tested.
 
 promises.stet states the main rules as a caller sees them. The claims on each call are in markregion.stet, and the modules in collector/ have their own, such as those on headers and on the search for a hole.
 
